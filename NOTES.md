@@ -1,0 +1,14 @@
+# Notes
+
+## Open questions
+- **Is a rejected tree enough to call it mixing?** The spec doesn't say. A tree that's simply wrong is rejected too, so mixing is only called supported if all three possible trees are rejected. If another tree fits, the report names it.
+- **How strong does the evidence have to be?** A tree is rejected when f4 is at least 3 standard errors from zero, as is usual for this test. A standard error from a handful of blocks is unreliable, so with fewer than 10 blocks the figures are printed, but no tree is judged.
+- **What does the laboratory's file look like?** The spec gives no format, so README.md defines a plain table.
+
+## Rules that must always hold
+1. A site is only used if it's present in all four groups, and the number of sites used is exactly the plain version's. So are the sums.
+2. Swapping the two groups of a pair reverses the sign of the result, and changes nothing else about it.
+3. Mixing is never called supported unless it survives removing the damage-prone sites.
+4. A family tree that's merely wrong is never reported as mixing.
+5. A line that can't be read stops the run. It's never skipped or taken as missing data.
+6. The same sites give the same report, in any order and on any number of cores.
