@@ -1,0 +1,68 @@
+// Estimates the mean product, f4, and how uncertain it is, by leaving out each block in turn.
+//
+// Patchy data gives blocks very different numbers of sites, so this is the weighted jackknife of
+// Busing, Meijer and van der Leeden (1999).
+import ./sums { scale }
+
+// A block's number of sites, and the sum of their products, in units of 1 / scale².
+pub data Block { sites: Int, sum: i128 } where sites > 0
+
+pub data Estimate {
+  blocks: Size,
+  f4: F64,
+  uncertainty: Uncertainty?,  // This takes at least two blocks.
+}
+
+pub data Uncertainty {
+  standard_error: F64,
+  most_influential: Size,  // The index of the first block whose removal moves f4 the furthest.
+  f4_without_it: F64,
+}
+
+// How many standard errors f4 is from zero. If every block has the same mean, there's no spread to
+// measure that by, so it's none unless that mean is zero.
+pub fn Estimate.z(self) -> F64? {
+  standard_error = try @uncertainty?.standard_error
+  if @f4 == 0.0 { 0.0 } else if standard_error > 0.0 { @f4 / standard_error } else { none }
+}
+
+// Returns none if there are no blocks.
+pub fn estimate(blocks: [Block]) -> Estimate? {
+  if blocks.is_empty() { return none }
+
+  whole = Block { sites: blocks.sum(block => block.sites), sum: blocks.sum(block => block.sum) }
+  Estimate {
+    blocks: blocks.size,
+    f4: mean(whole.sum, whole.sites),
+    uncertainty: if blocks.size > 1 { leave_each_out(blocks, whole) } else { none },
+  }
+}
+
+fn leave_each_out(blocks: [Block], whole: Block) -> Uncertainty {
+  require blocks.size > 1
+
+  var weighted_squares = 0.0, largest_shift = 0.0, most_influential: Size = 0
+  for index, block in blocks {
+    shift = shift_without(block, whole)
+    weighted_squares += F64(whole.sites - block.sites) / F64(block.sites) * shift * shift
+    if shift.abs() > largest_shift { (largest_shift, most_influential) = (shift.abs(), index) }
+  }
+
+  left_out = blocks[most_influential]
+  Uncertainty {
+    standard_error: (weighted_squares / F64(blocks.size)).sqrt(),
+    most_influential,
+    f4_without_it: mean(whole.sum - left_out.sum, whole.sites - left_out.sites),
+  }
+}
+
+// How far f4 moves when a block is left out. The two means are nearly equal, so they're subtracted
+// as exact fractions. Subtracting floats would leave rounding noise that looks like a tiny spread.
+fn shift_without(block: Block, whole: Block) -> F64 {
+  mean(
+    whole.sum * block.sites - block.sum * whole.sites,
+    i128(whole.sites) * (whole.sites - block.sites),
+  )
+}
+
+fn mean(sum: i128, sites: i128) -> F64 { F64(sum) / F64(sites) / F64(scale * scale) }

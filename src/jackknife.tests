@@ -1,0 +1,82 @@
+const one = 1_000_000_000_000
+
+// A block of 1 to 65,536 sites, whose mean product is from -1 to 1.
+data AnyBlock { extra_sites: u16, mean: i16 }
+
+fn AnyBlock.block(self) -> Block {
+  sites = Int(@extra_sites) + 1
+  Block { sites, sum: i128(sites) * @mean * one / 32_768 }
+}
+
+fn is_close(x: F64, y: F64) -> Bool { (x - y).abs() <= 1e-9 }
+
+// The standard error as the paper gives it, by pseudovalues.
+fn textbook_standard_error(blocks: [Block]) -> F64 {
+  g = F64(blocks.size)
+  n = F64(blocks.sum(block => block.sites))
+  total = F64(blocks.sum(block => block.sum)) / 1e12
+  theta = total / n
+  without = blocks.map(block => (total - F64(block.sum) / 1e12) / (n - F64(block.sites)))
+
+  var theta_jack = g * theta
+  for j, block in blocks { theta_jack -= (1.0 - F64(block.sites) / n) * without[j] }
+
+  var variance = 0.0
+  for j, block in blocks {
+    h = n / F64(block.sites)
+    pseudovalue = h * theta - (h - 1.0) * without[j]
+    variance += (pseudovalue - theta_jack).powi(2) / (h - 1.0) / g
+  }
+
+  variance.sqrt()
+}
+
+test "equal blocks give the ordinary standard error of their means" {
+  // The means are 0.1, 0.2 and 0.6, whose sample variance is 0.07.
+  found = estimate([1, 2, 6].map(n => Block { sites: 10, sum: n * one })) else panic("no estimate")
+  uncertainty = found.uncertainty else panic("no uncertainty")
+  expect is_close(found.f4, 0.3)
+  expect is_close(uncertainty.standard_error, (0.07 / 3.0).sqrt())
+  expect found.z() is some(z) and is_close(z, 0.3 / (0.07 / 3.0).sqrt())
+  expect uncertainty.most_influential == 2 and is_close(uncertainty.f4_without_it, 0.15)
+}
+
+test "unequal blocks give the paper's standard error" (
+  first: AnyBlock,
+  second: AnyBlock,
+  others: List<AnyBlock>,
+) {
+  blocks = [first, second].map(drawn => drawn.block()) + others.map(drawn => drawn.block())
+  uncertainty = estimate(blocks)?.uncertainty else panic("no uncertainty")
+  expect is_close(uncertainty.standard_error, textbook_standard_error(blocks))
+}
+
+test "reversing every sum reverses f4 and Z exactly" (first: AnyBlock, others: List<AnyBlock>) {
+  blocks = [first].map(drawn => drawn.block()) + others.map(drawn => drawn.block())
+  before = estimate(blocks) else panic("no estimate")
+  after =
+    estimate(blocks.map(block => Block { ..block, sum: -block.sum })) else panic("no estimate")
+  expect after.f4 == -before.f4
+  expect after.z() == before.z().map(z => -z)
+  expect after.uncertainty?.standard_error == before.uncertainty?.standard_error
+  expect after.uncertainty?.most_influential == before.uncertainty?.most_influential
+}
+
+test "there's no estimate without a block, and no Z without two" {
+  expect estimate([]) is none
+  expect estimate([Block { sites: 2, sum: one }]) is some(found)
+    and found.f4 == 0.5
+    and found.uncertainty is none
+    and found.z() is none
+}
+
+test "blocks with the same mean give no Z, unless that mean is zero" {
+  sizes = [3, 7, 11, 1001]
+  expect estimate(sizes.map(sites => Block { sites, sum: sites * 333_333_333 }))?.z() is none
+  expect estimate(sizes.map(sites => Block { sites, sum: 0 }))?.z() == 0.0
+}
+
+test "a trillion sites don't overflow" {
+  blocks = [Block { sites: one, sum: i128(one) * one }, Block { sites: one, sum: -i128(one) * one }]
+  expect estimate(blocks)?.uncertainty?.standard_error is some(error) and is_close(error, 1.0)
+}
