@@ -1,0 +1,53 @@
+// Decides what the estimates say about mixing.
+import ./jackknife { Estimate }
+
+pub const z_cutoff = 3.0
+
+// With fewer blocks, the standard error is itself too uncertain to judge a tree by.
+pub const min_blocks = 10
+
+// Whether a tree can explain the data without mixing. If it can, its f4 is near zero.
+pub type Fit = fits | too_high | too_low | unknown
+
+pub fn fit(estimate: Estimate?) -> Fit {
+  found = estimate else return :unknown
+  z = found.z() else return :unknown
+  if found.blocks < min_blocks { return :unknown }
+
+  if z >= z_cutoff { :too_high } else if z <= -z_cutoff { :too_low } else { :fits }
+}
+
+pub fn Fit.is_rejected(self) -> Bool { self is :too_high | :too_low }
+
+// A tree's estimates from all sites, and from those that aren't damage-prone.
+pub data Evidence { all: Estimate?, undamaged: Estimate? }
+
+fn Evidence.survives(self) -> Bool { fit(@all).is_rejected() and fit(@undamaged) == fit(@all) }
+
+pub fn Evidence.ever_fits(self) -> Bool { fit(@all) is :fits or fit(@undamaged) is :fits }
+
+fn Evidence.is_partly_unknown(self) -> Bool { fit(@all) is :unknown or fit(@undamaged) is :unknown }
+
+pub type Verdict =
+  | supported
+  | proposed_tree_fits
+  | another_tree_fits
+  | depends_on_damage
+  | too_little_data
+
+// A wrong tree is rejected just as a mixed one is, so it's only mixing if the others are too.
+pub fn judge(proposed: Evidence, others: [Evidence; 2]) -> Verdict {
+  if proposed.survives() and others[0].survives() and others[1].survives() { return :supported }
+
+  if fit(proposed.all) is :fits and not fit(proposed.undamaged).is_rejected() {
+    return :proposed_tree_fits
+  }
+
+  if proposed.is_partly_unknown() { return :too_little_data }
+  if not proposed.survives() { return :depends_on_damage }
+  if others[0].ever_fits() or others[1].ever_fits() { return :another_tree_fits }
+  if others[0].is_partly_unknown() or others[1].is_partly_unknown() { return :too_little_data }
+
+  // Another tree is rejected both times, but in opposite directions.
+  :depends_on_damage
+}

@@ -1,0 +1,48 @@
+import ./jackknife { Uncertainty }
+
+fn with_z(z: F64?, blocks: Size = 100) -> Estimate? {
+  uncertainty = Uncertainty { standard_error: 1.0, most_influential: 0, f4_without_it: 0.0 }
+  Estimate { blocks, f4: try z, uncertainty }
+}
+
+fn evidence(all: F64?, undamaged: F64?) -> Evidence {
+  Evidence { all: with_z(all), undamaged: with_z(undamaged) }
+}
+
+test fit {
+  with_z(2.999)    => :fits
+  with_z(-2.999)   => :fits
+  with_z(3.0)      => :too_high
+  with_z(-3.0)     => :too_low
+  with_z(50.0, 10) => :too_high
+  with_z(50.0, 9)  => :unknown
+  with_z(0.0, 9)   => :unknown
+  none             => :unknown
+}
+
+test "the proposed tree's two results, when the other trees are firmly rejected" {
+  others = [evidence(20.0, 15.0), evidence(-20.0, -15.0)]
+  expect judge(evidence(5.0, 4.0), others) == :supported
+  expect judge(evidence(-5.0, -4.0), others) == :supported
+  expect judge(evidence(1.0, -1.0), others) == :proposed_tree_fits
+  expect judge(evidence(1.0, none), others) == :proposed_tree_fits
+  expect judge(evidence(5.0, 2.9), others) == :depends_on_damage
+  expect judge(evidence(5.0, -5.0), others) == :depends_on_damage
+  expect judge(evidence(1.0, 5.0), others) == :depends_on_damage
+  expect judge(evidence(5.0, none), others) == :too_little_data
+  expect judge(evidence(none, none), others) == :too_little_data
+}
+
+test "either other tree's two results, when the proposed tree is firmly rejected" {
+  firm = evidence(20.0, 15.0)
+  is_first = each(true, false)
+  for (other, verdict) in [
+    (evidence(1.0, 1.0), Verdict.another_tree_fits),
+    (evidence(5.0, 1.0), Verdict.another_tree_fits),
+    (evidence(1.0, 5.0), Verdict.another_tree_fits),
+    (evidence(5.0, -5.0), Verdict.depends_on_damage),
+    (evidence(5.0, none), Verdict.too_little_data),
+  ] {
+    expect judge(firm, if is_first { [other, firm] } else { [firm, other] }) == verdict
+  }
+}
