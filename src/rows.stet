@@ -1,0 +1,76 @@
+// The lines of the input: a header, and then one site on each line.
+import ./frequency
+import ./sums { Frequency }
+import ./tree { Tree }
+
+pub const field_count = 7
+
+// A position along a chromosome, in bases.
+pub type Position = Int where it >= 1
+
+// One of the four columns of frequencies.
+pub type Column = Int where 0 <= it < 4
+
+pub data Site {
+  chromosome: [u8],
+  position: Position,
+  is_damage_prone: Bool,
+  frequencies: [Frequency; 4],  // These are in the order of the file's columns.
+}
+
+pub type Problem =
+  | bad_header
+  | group_not_in_header(Text)
+  | wrong_field_count(Int)
+  | bad_position
+  | bad_damage_mark
+  | bad_frequency(Column)
+
+pub fn Problem.message(self) -> Text {
+  match self {
+    :bad_header => "expected a header with chrom, pos, damage and the names of four groups"
+    :group_not_in_header(name) => "the tree's group {name} isn't in the header"
+    :wrong_field_count(count) => "expected {field_count} fields, but found {count}"
+    :bad_position => "pos has to be a whole number, from 1 up"
+    :bad_damage_mark => "damage has to be 0 or 1"
+    :bad_frequency(column) => "field {column + 4} has to be a frequency from 0 to 1, or NA"
+  }
+}
+
+pub fn is_blank_or_comment(line: [u8]) -> Bool { line.trim_start().first() is none | some('#') }
+
+// Returns the columns of the tree's groups a, b, c and d.
+pub fn parse_header(line: [u8], tree: Tree) -> [Column; 4] {
+  fields = line.words().list()
+  if fields.size != field_count
+      or fields[0] != "chrom"
+      or fields[1] != "pos"
+      or fields[2] != "damage" {
+    fail Problem.bad_header
+  }
+
+  var columns: [Column; 4] = [0; 4]
+  for index, name in tree.groups() {
+    columns[index] =
+      fields[3..].find_where(field => field == name) else fail Problem.group_not_in_header(name)
+  }
+
+  columns
+}
+
+pub fn parse_site(line: [u8]) -> Site {
+  fields = line.words().list()
+  if fields.size != field_count { fail Problem.wrong_field_count(fields.size) }
+
+  number = fields[1].parse_digits(10) else fail Problem.bad_position
+  position = Position.of(number) else fail Problem.bad_position
+  if fields[2] != "0" and fields[2] != "1" { fail Problem.bad_damage_mark }
+
+  var frequencies: [Frequency; 4] = [0; 4]
+  for column in 0..4 {
+    frequencies[column] =
+      frequency.parse(fields[3 + column]) else fail Problem.bad_frequency(column)
+  }
+
+  Site { chromosome: fields[0], position, is_damage_prone: fields[2] == "1", frequencies }
+}

@@ -1,0 +1,38 @@
+fn proposed() -> Tree { Tree { a: "A", b: "B", c: "C", d: "D" } }
+
+test "the header's groups may come in any order" {
+  expect parse_header("chrom\tpos\tdamage\tC\tA\tD\tB\r\n", proposed()) == [1, 3, 0, 2]
+}
+
+test "a header has to name its columns" {
+  expect parse_header("1 100 0 0 1 0 1", proposed()) fails :bad_header
+  expect parse_header("chrom damage pos A B C D", proposed()) fails :bad_header
+  expect parse_header("chrom pos damage A B C D E", proposed()) fails :bad_header
+  expect parse_header("chrom pos damage A B C C", proposed()) fails :group_not_in_header("D")
+}
+
+test "a site's fields are separated by tabs or spaces" {
+  expect parse_site(" chrX\t1200  1\t0.25 NA 1 .\r\n") == Site {
+    chromosome: "chrX",
+    position: 1200,
+    is_damage_prone: true,
+    frequencies: [250_000, -1, 1_000_000, -1],
+  }
+}
+
+test "each field is checked, even at a site that won't be used" {
+  expect parse_site("1\t5\t0\t0\t\t0\t0") fails :wrong_field_count(6)
+  expect parse_site("1 5 0 0 0 0 0 0") fails :wrong_field_count(8)
+  expect parse_site("1 0 0 NA 0 0 0") fails :bad_position
+  expect parse_site("1 -5 0 NA 0 0 0") fails :bad_position
+  expect parse_site("1 9223372036854775808 0 NA 0 0 0") fails :bad_position
+  expect parse_site("1 5 2 NA 0 0 0") fails :bad_damage_mark
+  expect parse_site("1 5 0 NA 0 1.5 0") fails :bad_frequency(2)
+}
+
+test is_blank_or_comment {
+  ""               => true
+  " \r\n"          => true
+  "# made by hand" => true
+  "1 # 0"          => false
+}
