@@ -20,8 +20,19 @@ pub data Sums { sites: Int = 0, ab_cd: i128 = 0, ac_bd: i128 = 0 }
 // The sum of (a - d)(b - c), which follows from the other two.
 pub fn Sums.ad_bc(self) -> i128 { @ac_bd - @ab_cd }
 
+fn Sums.add(edit self, more: Sums) {
+  @sites += more.sites
+  @ab_cd += more.ab_cd
+  @ac_bd += more.ac_bd
+}
+
 // The sums over all complete sites, and over those of them that aren't damage-prone.
 pub data Totals { all: Sums = Sums {}, undamaged: Sums = Sums {} }
+
+pub fn Totals.add(edit self, more: Totals) {
+  @all.add(more.all)
+  @undamaged.add(more.undamaged)
+}
 
 // Adds up the sites that are present in all four groups. Each argument has an item for each site.
 pub simd fn masked_sums(
