@@ -1,0 +1,134 @@
+// Tests the three trees, with and without the damage-prone sites, and puts the results in words.
+import arrays
+import printf
+import unicode
+import ./blocks { BlockId, BlockSize, Genome }
+import ./jackknife { Block, Estimate, estimate }
+import ./sums { Sums }
+import ./tree { Tree }
+import ./verdict { Evidence, fit, judge, min_blocks, z_cutoff }
+
+// The test of each tree on one set of sites.
+data Trial {
+  sites: Int,
+  blocks: List<BlockId>,      // Only those that have a site in the set.
+  estimates: [Estimate?; 3],  // The proposed tree's, and then its alternatives'.
+}
+
+fn Trial.new(blocks: [(BlockId, Sums)]) -> Trial {
+  used = blocks.filter(((_, sums)) => sums.sites > 0)
+  Trial {
+    sites: used.sum(((_, sums)) => sums.sites),
+    blocks: used.map(((id, _)) => id),
+    estimates: [
+      estimate(used.map(((_, sums)) => Block { sites: sums.sites, sum: sums.ab_cd })),
+      estimate(used.map(((_, sums)) => Block { sites: sums.sites, sum: sums.ac_bd })),
+      estimate(used.map(((_, sums)) => Block { sites: sums.sites, sum: sums.ad_bc() })),
+    ],
+  }
+}
+
+pub fn report(genome: Genome, proposed: Tree, block_size: BlockSize) -> Text {
+  blocks = genome.sorted_blocks()
+  all = Trial.new(blocks.map(((id, totals)) => (id, totals.all)))
+  undamaged = Trial.new(blocks.map(((id, totals)) => (id, totals.undamaged)))
+  [second, third] = proposed.alternatives()
+  trees = [proposed, second, third]
+
+  var out = "Proposed tree: {proposed.newick()}\n"
+  out.add("Read {genome.sites_read.with_noun("site")}. ")
+  out.add("A block is {block_size.with_noun("base")} long.\n\n")
+  out.add("Present in all four groups: {trial_text(all, trees, block_size)}\n")
+  out.add("Without damage-prone sites: {trial_text(undamaged, trees, block_size)}\n")
+  if all.sites > 0 and undamaged.sites == all.sites {
+    out.add("Note: no site that was used is marked as damage-prone, so both tests are the same.\n")
+  }
+
+  evidence = arrays.map([0, 1, 2], index => Evidence {
+    all: all.estimates[index],
+    undamaged: undamaged.estimates[index],
+  })
+
+  out.add("Verdict: {verdict_text(trees, evidence)}\n")
+  out
+}
+
+fn trial_text(trial: Trial, trees: [Tree; 3], block_size: BlockSize) -> Text {
+  var rows: List<List<Text>> = [["Tree", "f4", "Std. error", "Z", "Result"]]
+  for index, tree in trees { rows.push(table_row(tree, trial.estimates[index])) }
+
+  var out = "{trial.sites.with_noun("site")} in {trial.blocks.size.with_noun("block")}\n"
+  for line in unicode.format_table(rows, [:left, :right, :right, :right]).lines() {
+    out.add("  {line}\n")
+  }
+
+  if trial.estimates[0]?.uncertainty is some(uncertainty) {
+    block = block_name(trial.blocks[uncertainty.most_influential], block_size)
+    f4 = fixed(uncertainty.f4_without_it, f4_places)
+    out.add("  Leaving out {block} moves the proposed tree's f4 the most, to {f4}.\n")
+  }
+
+  out
+}
+
+const f4_places = 8
+
+fn table_row(tree: Tree, found: Estimate?) -> List<Text> {
+  [
+    tree.newick(),
+    fixed(found?.f4, f4_places),
+    fixed(found?.uncertainty?.standard_error, f4_places),
+    fixed(found?.z(), 2),
+    match fit(found) {
+      :fits => "fits"
+      :too_high | :too_low => "rejected"
+      :unknown => "not judged"
+    },
+  ]
+}
+
+fn fixed(number: F64?, places: u8) -> Text { number?.to_fixed(places) else "NA" }
+
+fn block_name(id: BlockId, block_size: BlockSize) -> Text {
+  "{printf.replace_control_chars(id.chromosome.utf8_lossy())}:{id.start}-{i128(id.start) + block_size - 1}"
+}
+
+fn verdict_text(trees: [Tree; 3], evidence: [Evidence; 3]) -> Text {
+  match judge(evidence[0], [evidence[1], evidence[2]]) {
+    :supported => """
+      mixing is supported.
+      All three trees are rejected (|Z| >= {z_cutoff}), with and without the damage-prone sites.
+      On the proposed tree, the extra sharing is {sharing_text(trees[0], evidence[0])}.
+      """
+    :proposed_tree_fits => """
+      mixing is not supported.
+      The proposed tree fits (|Z| < {z_cutoff}) without any mixing.
+      """
+    :another_tree_fits => {
+      fitting = [1, 2].filter(index => evidence[index].ever_fits())
+      names = fitting.map(index => trees[index].newick()).join(" or ")
+      """
+        mixing is not supported.
+        The proposed tree is rejected, but {names} could explain the data without mixing.
+        """
+    }
+    :depends_on_damage => """
+      mixing is not supported.
+      The result changes when the damage-prone sites are removed.
+      """
+    :too_little_data => """
+      mixing is not supported, because there's too little data to tell.
+      Each test needs at least {min_blocks} blocks, and they can't all give the same f4.
+      """
+  }
+}
+
+fn sharing_text(tree: Tree, evidence: Evidence) -> Text {
+  (with_a, with_b) = if fit(evidence.all) is :too_high {
+    (tree.c, tree.d)
+  } else {
+    (tree.d, tree.c)
+  }
+
+  "between {tree.a} and {with_a}, or {tree.b} and {with_b}"
+}
