@@ -10,6 +10,11 @@ pub data BlockId { chromosome: List<u8>, start: Position }
 // What has been read. A block is listed even if none of its sites is complete.
 pub data Genome { sites_read: Int = 0, blocks: Map<BlockId, Totals> = Map() }
 
+pub fn Genome.add(edit self, more: Genome) {
+  @sites_read += more.sites_read
+  for id, totals in more.blocks { @blocks.get_or_insert(id, Totals {}).add(totals) }
+}
+
 // The blocks in a fixed order, so that the order of the input can't affect how floats are rounded.
 pub fn Genome.sorted_blocks(self) -> List<(BlockId, Totals)> {
   @blocks.map((id, totals) => (id, totals)).sorted_by(((id, _)) => (id.chromosome[..], id.start))

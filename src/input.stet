@@ -1,5 +1,8 @@
 // Reads a whole table of frequencies, without holding it in memory.
+import cores
 import io
+import streams
+import system
 import ./blocks { BlockSize, Genome, Tally }
 import ./rows { Column, Problem }
 import ./tree { Tree }
@@ -7,13 +10,49 @@ import ./tree { Tree }
 // Lines are counted from 1.
 pub data BadLine { line: Int, problem: Problem }
 
-pub fn read_genome(take reader: io.Reader, tree: Tree, block_size: BlockSize) -> Genome {
-  var (tree_columns, line) = read_header(edit reader, tree)
-  var tally = Tally.new(block_size, tree_columns)
-  while reader.read_line() is some(text) {
+// Batches of lines are added up on all cores. The sums are exact, so it doesn't matter where one
+// batch ends and the next begins.
+pub fn read_genome(
+  take reader: io.Reader,
+  tree: Tree,
+  block_size: BlockSize,
+  batch_bytes: Size = 1 << 20,
+) -> Genome {
+  (tree_columns, header_line) = read_header(edit reader, tree)
+  lines = streams.LineReader.new_batching(system.no_limit, batch_bytes)
+  (genome, _) = cores.fold_stream(
+    Batches { reader, lines, header_line },
+    Batches.next,
+    :in_order,
+    Genome {},
+    batch => batch.add_up(Tally.new(block_size, tree_columns)),
+    (edit genome, take part) => genome.add(part),
+  )
+
+  genome
+}
+
+data Batch { first_line: Int, text: List<u8> }
+
+type Batches { reader: io.Reader, lines: streams.LineReader, header_line: Int }
+
+fn Batches.next(edit self) -> Batch? {
+  first_line = @header_line + @lines.number + 1
+  has_more = @lines.next(() => @reader.next()) catch streams.LineTooLong(_) {
+    panic("lines have no limit on their length")
+  }
+
+  if has_more { Batch { first_line, text: @lines.take_line_with_ending() } } else { none }
+}
+
+fn Batch.add_up(self, take tally: Tally) -> Genome {
+  var line = @first_line
+  for text in @text.split('\n') {
+    if not rows.is_blank_or_comment(text) {
+      tally.add(rows.parse_site(text) catch problem { fail BadLine { line, problem } })
+    }
+
     line += 1
-    if rows.is_blank_or_comment(text) { continue }
-    tally.add(rows.parse_site(text) catch problem { fail BadLine { line, problem } })
   }
 
   tally.finish()
