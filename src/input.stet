@@ -4,6 +4,7 @@ import io
 import streams
 import system
 import ./blocks { BlockSize, Genome, Tally }
+import ./fast_rows
 import ./rows { Column, Problem }
 import ./tree { Tree }
 
@@ -45,11 +46,19 @@ fn Batches.next(edit self) -> Batch? {
   if has_more { Batch { first_line, text: @lines.take_line_with_ending() } } else { none }
 }
 
-fn Batch.add_up(self, take tally: Tally) -> Genome {
-  var line = @first_line
-  for text in @text.split('\n') {
-    if not rows.is_blank_or_comment(text) {
-      tally.add(rows.parse_site(text) catch problem { fail BadLine { line, problem } })
+simd fn Batch.add_up(self, take tally: Tally) -> Genome {
+  var at: Size = 0, line = @first_line, edges = fast_rows.new_edges()
+  while at < @text.size {
+    if fast_rows.read_site(@text, at, edit edges) is some((site, next_line)) {
+      tally.add(site)
+      at = next_line
+    } else {
+      text = @text[at..].cut('\n').0
+      if not rows.is_blank_or_comment(text) {
+        tally.add(rows.parse_site(text) catch problem { fail BadLine { line, problem } })
+      }
+
+      at += text.size + 1
     }
 
     line += 1
