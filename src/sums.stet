@@ -1,6 +1,7 @@
 // Adds up, over many sites, the frequency difference within one pair times that within the other.
 //
 // Frequencies are integers, so every sum is exact, and no order of adding can change it.
+part sums_proofs
 
 pub const scale = 1_000_000
 
@@ -44,10 +45,16 @@ pub simd fn masked_sums(
 ) -> Totals {
   require a.size <= max_run
   require b.size == a.size, c.size == a.size, d.size == a.size, is_damage_prone.size == a.size
+  spec columns = Columns { a, b, c, d, is_damage_prone }
+  claim result.all.are_of(columns, :all)
+  claim result.undamaged.are_of(columns, :undamaged)
 
   var sites = 0, ab_cd = 0, ac_bd = 0
   var undamaged_sites = 0, undamaged_ab_cd = 0, undamaged_ac_bd = 0
   for i in 0..a.size {
+    invariant columns.add_up_to(i, :all, sites, ab_cd, ac_bd)
+    invariant columns.add_up_to(i, :undamaged, undamaged_sites, undamaged_ab_cd, undamaged_ac_bd)
+
     is_complete = (a[i] | b[i] | c[i] | d[i]) >= 0
     used = Int(is_complete)
     first = if is_complete { Int(a[i] - b[i]) * Int(c[i] - d[i]) } else { 0 }
@@ -61,6 +68,8 @@ pub simd fn masked_sums(
     undamaged_ac_bd += if is_damage_prone[i] { 0 } else { second }
   }
 
+  proof third_sum_follows(columns, a.size, :all)
+  proof third_sum_follows(columns, a.size, :undamaged)
   Totals {
     all: Sums { sites, ab_cd, ac_bd },
     undamaged: Sums { sites: undamaged_sites, ab_cd: undamaged_ab_cd, ac_bd: undamaged_ac_bd },

@@ -37,6 +37,17 @@ pub type Verdict =
 
 // A wrong tree is rejected just as a mixed one is, so it's only mixing if the others are too.
 pub fn judge(proposed: Evidence, others: [Evidence; 2]) -> Verdict {
+  // Mixing is supported if and only if every tree is rejected, and stays so without the damage.
+  claim (result is :supported)
+    == (is_firmly_rejected(proposed) and every other in others { is_firmly_rejected(other) })
+
+  // Whatever the rule is, damage alone or a wrong tree must never pass for mixing.
+  claim if result is :supported { proposed.undamaged is some(found) and found.f4 != 0.0 }
+  claim if is_near_zero(proposed.undamaged) { result is not :supported }
+  claim if others.any(other => is_near_zero(other.all) or is_near_zero(other.undamaged)) {
+    result is not :supported
+  }
+
   if proposed.survives() and others[0].survives() and others[1].survives() { return :supported }
 
   if fit(proposed.all) is :fits and not fit(proposed.undamaged).is_rejected() {
@@ -51,3 +62,16 @@ pub fn judge(proposed: Evidence, others: [Evidence; 2]) -> Verdict {
   // Another tree is rejected both times, but in opposite directions.
   :depends_on_damage
 }
+
+// The claims' terms repeat the cutoffs, so that a slip in the constants above is caught too.
+spec fn is_firmly_rejected(evidence: Evidence) -> Bool {
+  evidence.all is some(all)
+    and evidence.undamaged is some(undamaged)
+    and all.blocks >= 10
+    and undamaged.blocks >= 10
+    and all.z() is some(z)
+    and undamaged.z() is some(undamaged_z)
+    and ((z >= 3.0 and undamaged_z >= 3.0) or (z <= -3.0 and undamaged_z <= -3.0))
+}
+
+spec fn is_near_zero(estimate: Estimate?) -> Bool { estimate?.z() is some(z) and z.abs() < 3.0 }
