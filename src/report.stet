@@ -1,5 +1,4 @@
 // Tests the three trees, with and without the damage-prone sites, and puts the results in words.
-import arrays
 import printf
 import unicode
 import ./blocks { BlockId, BlockSize, Genome }
@@ -44,7 +43,7 @@ pub fn report(genome: Genome, proposed: Tree, block_size: BlockSize) -> Text {
     out.add("Note: no site that was used is marked as damage-prone, so both tests are the same.\n")
   }
 
-  evidence = arrays.map([0, 1, 2], index => Evidence {
+  evidence = List.filled_by(trees.size, index => Evidence {
     all: all.estimates[index],
     undamaged: undamaged.estimates[index],
   })
@@ -93,7 +92,7 @@ fn block_name(id: BlockId, block_size: BlockSize) -> Text {
   "{printf.replace_control_chars(id.chromosome.utf8_lossy())}:{id.start}-{i128(id.start) + block_size - 1}"
 }
 
-fn verdict_text(trees: [Tree; 3], evidence: [Evidence; 3]) -> Text {
+fn verdict_text(trees: [Tree; 3], evidence: [Evidence]) -> Text {
   match judge(evidence[0], [evidence[1], evidence[2]]) {
     :supported => """
       mixing is supported.
