@@ -12,3 +12,12 @@
 4. A family tree that's merely wrong is never reported as mixing.
 5. A line that can't be read stops the run. It's never skipped or taken as missing data.
 6. The same sites give the same report, in any order and on any number of cores.
+
+## Other rules
+- Each line is a site. Two lines with the same position both count, as they should for a site with several variants.
+- Chromosome and group names are compared exactly, so `chr1` and `1` are different chromosomes.
+- A block only counts in a test if it has a site that the test uses.
+- If every block gives exactly the same f4, there's no spread to judge it by. Z is then NA and the tree isn't judged, unless f4 is zero, which has a Z of 0.
+- Z is judged before it's rounded for printing, so a Z of 2.996 is shown as 3.00 and still fits.
+- If no site that's used is marked as damage-prone, the two tests are the same. Mixing can still be supported, and the report notes that nothing was removed.
+- If several lines are bad, the first one is named.
