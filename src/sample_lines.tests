@@ -1,5 +1,7 @@
 // Lines for the tests of the fast readers.
 import sim
+import ./blocks { BlockId, Genome }
+import ./sums { Totals }
 
 // These are all ordinary sites.
 pub const samples: List<Text> = [
@@ -45,4 +47,9 @@ fn any_piece() -> Text {
     1 => sim.one_of([" ", "0"]).repeat(Sim.below(70))
     else => sim.one_of(["0", "1", "2", ".", "0.", "1.", "N", "A", "NA", "#", "e-1", "\n", " "])
   }
+}
+
+// The blocks that have a complete site. The report ignores any others.
+pub fn used_blocks(genome: Genome) -> List<(BlockId, Totals)> {
+  genome.sorted_blocks().filter(((_, totals)) => totals.all.sites > 0)
 }
