@@ -1,70 +1,85 @@
 // Reads a whole table of frequencies, without holding it in memory.
 import cores
 import io
-import streams
-import system
-import ./blocks { BlockSize, Genome, Tally }
-import ./fast_rows
+import ./batches { Adder, Batch, Part }
+import ./blocks { BlockSize, Genome }
 import ./rows { Column, Problem }
 import ./tree { Tree }
 
 // Lines are counted from 1.
 pub data BadLine { line: Int, problem: Problem }
 
-// Batches of lines are added up on all cores. The sums are exact, so it doesn't matter where one
-// batch ends and the next begins.
+// Reads the file, or else standard input. Batches of lines are added up on all cores. The sums are
+// exact, so it doesn't matter where one batch ends and the next begins.
 pub fn read_genome(
-  take reader: io.Reader,
+  path: Path?,
   tree: Tree,
   block_size: BlockSize,
-  batch_bytes: Size = 1 << 20,
+  batch_bytes: Size = 1 << 18,
 ) -> Genome {
+  file = if path is some(name) { io.open(name) } else { io.open_stdin() }
+  var reader = if file is some(opened) { opened.reader() } else { io.stdin() }
   (tree_columns, header_line) = read_header(edit reader, tree)
-  lines = streams.LineReader.new_batching(system.no_limit, batch_bytes)
-  (genome, _) = cores.fold_stream(
-    Batches { reader, lines, header_line },
-    Batches.next,
+  source = Source { file, at: reader.position() + reader.buffered().size, end: reader.size() }
+  (total, _) = cores.fold_stream(
+    Stream { source, unused: reader.buffered(), batch_bytes },
+    Stream.next,
     :in_order,
-    Genome {},
-    batch => batch.add_up(Tally.new(block_size, tree_columns)),
-    (edit genome, take part) => genome.add(part),
+    Total { lines: header_line },
+    ((batch, size)) => {
+      var adder = Adder.new(block_size, tree_columns)
+      adder.add(batch, size)
+      adder.finish()
+    },
+    Total.add,
   )
 
-  genome
+  total.genome
 }
 
-data Batch { first_line: Int, text: List<u8> }
+data Total { genome: Genome = Genome {}, lines: Int }
 
-type Batches { reader: io.Reader, lines: streams.LineReader, header_line: Int }
-
-fn Batches.next(edit self) -> Batch? {
-  first_line = @header_line + @lines.number + 1
-  has_more = @lines.next(() => @reader.next()) catch streams.LineTooLong(_) {
-    panic("lines have no limit on their length")
-  }
-
-  if has_more { Batch { first_line, text: @lines.take_line_with_ending() } } else { none }
+fn Total.add(edit self, take part: Part) {
+  @lines += part.lines
+  if part.problem is some(problem) { fail BadLine { line: @lines, problem } }
+  @genome.add(part.genome)
 }
 
-simd fn Batch.add_up(self, take tally: Tally) -> Genome {
-  var at: Size = 0, line = @first_line, edges = fast_rows.new_edges()
-  while at < @text.size {
-    if fast_rows.read_site(@text, at, edit edges) is some((site, next_line)) {
-      tally.add(site)
-      at = next_line
-    } else {
-      text = @text[at..].cut('\n').0
-      if not rows.is_blank_or_comment(text) {
-        tally.add(rows.parse_site(text) catch problem { fail BadLine { line, problem } })
-      }
+// The input after its header. With no file, it's standard input. A regular file has an `end`, which
+// is the size that it had when it was opened.
+type Source { file: io.File?, at: Size, end: Size? }
 
-      at += text.size + 1
-    }
+fn Source.read(edit self, edit into: [u8]) -> Size {
+  file = @file else return read_stdin(edit into)
+  wanted = if @end is some(end) { min(into.size, end - @at) } else { into.size }
+  count = file.read_at(@at, edit into[..wanted])
+  if count < wanted and @end is not none { fail file.error(:busy) }
 
-    line += 1
+  @at += count
+  count
+}
+
+fn read_stdin(edit into: [u8]) -> Size {
+  reason = match Stdin.read_into(edit into) {
+    :ok(count) => return count
+    :closed => return 0
+    :failed(reason) => reason
+    :canceled => :canceled
+    :timed_out => :busy
+    :malformed => :other
   }
 
-  tally.finish()
+  fail io.Error { path: "standard input", reason }
+}
+
+type Stream { source: Source, unused: List<u8>, batch_bytes: Size }
+
+// Returns a batch, and the size of its whole lines.
+fn Stream.next(edit self) -> (Batch, Size)? {
+  var batch = Batch.new(@unused, @batch_bytes)
+  size = batch.read_lines(@batch_bytes, (edit into) => @source.read(edit into))
+  @unused = batch.text()[size..]
+  if size > 0 { (batch, size) } else { none }
 }
 
 // Returns the columns of the tree's groups, and the header's line number.

@@ -1,5 +1,8 @@
 import sim
-import system { FakeDisk }
+import system { FakeDisk, FakeStdin }
+import ./blocks { BlockId }
+import ./sample_lines { any_line, ordinary_frequency, used_blocks }
+import ./sums { Sums, Totals, missing }
 
 with Fs, Disk, FileInfo, FileControl = FakeDisk.new()
 
@@ -11,7 +14,7 @@ fn table_lines() -> List<Text> {
 
 fn read_lines(lines: [Text], batch_bytes: Size) -> Genome {
   io.save("in", lines.join("\n"))
-  read_genome(io.reader("in"), Tree { a: "A", b: "B", c: "C", d: "D" }, 100, batch_bytes)
+  read_genome("in", Tree { a: "A", b: "B", c: "C", d: "D" }, 100, batch_bytes)
 }
 
 test "it doesn't matter where batches end, or in which order the cores finish them" {
@@ -44,4 +47,77 @@ test "a read that fails never gives part of the sums" {
     genome = read_lines(table_lines(), 100) catch io.Error(_) { return }
     expect genome == whole
   })
+}
+
+// The plain version reads one line at a time, and adds up one site at a time.
+fn plain_genome(body: Str, block_size: BlockSize) -> Genome {
+  var genome = Genome {}
+  for index, line in body.split('\n').list() {
+    if rows.is_blank_or_comment(line) { continue }
+    site = rows.parse_site(line) catch problem { fail BadLine { line: index + 2, problem } }
+    genome.sites_read += 1
+    if site.frequencies.has(missing) { continue }
+
+    [c, a, d, b] = site.frequencies
+    all = Sums { sites: 1, ab_cd: i128(a - b) * (c - d), ac_bd: i128(a - c) * (b - d) }
+    start = (site.position - 1) / block_size * block_size + 1
+    genome.blocks.get_or_insert(BlockId { chromosome: site.chromosome, start }, Totals {})
+      .add(Totals { all, undamaged: if site.is_damage_prone { Sums {} } else { all } })
+  }
+
+  genome
+}
+
+type Outcome = sums(Int, List<(BlockId, Totals)>) | bad(BadLine)
+
+fn outcome(genome: Genome) -> Outcome { :sums(genome.sites_read, used_blocks(genome)) }
+
+// Reads the lines from a file and from a pipe.
+fn expect_plain_outcome(body: Str, block_size: BlockSize, batch_bytes: Size) {
+  expected = outcome(plain_genome(body, block_size)) catch bad { :bad(bad) }
+  text = "chrom pos damage C A D B\n" + body
+  io.save("in", text)
+  tree = Tree { a: "A", b: "B", c: "C", d: "D" }
+  paths: [Path?; 2] = ["in", none]
+  with Stdin = FakeStdin.new(text) {
+    for path in paths {
+      found = outcome(read_genome(path, tree, block_size, batch_bytes)) catch BadLine(bad) {
+        :bad(bad)
+      }
+
+      expect found == expected
+    }
+  }
+}
+
+fn sorted_sites(count: Size) -> Text {
+  List
+    .filled_by(count, site => {
+      frequencies = List.filled_by(4, _ => ordinary_frequency()).join("\t")
+      "chr{site / 700}\t{1 + 17 * (site % 700)}\t{Sim.below(2)}\t{frequencies}\n"
+    })
+    .join("")
+}
+
+test "generated tables give the plain version's sums, or its first bad line" (count: u8) {
+  var body = ""
+  for _ in 0..count % 8 { body.add(sorted_sites(Sim.below(8)) + any_line()) }
+  body.truncate(max(body.size - Sim.below(3), 0))
+  expect_plain_outcome(body, sim.one_of([1, 100, 5_000_000]), sim.one_of([7, 64, 1 << 16]))
+}
+
+test "a table of many tiles, with an unusual line among them" {
+  unusual = each("", "# note\n", "1 5 0 1e-3 .5 1 0\n", "1 5 0 NA 2 1 0\n")
+  expect_plain_outcome(sorted_sites(1000) + unusual + sorted_sites(400), 10_000, 30_000)
+}
+
+test "a line may be longer than a tile or a batch" {
+  long = each("#" + "x".repeat(20_000), "1 5 0 0 1 1 0." + "3".repeat(20_000))
+  expect_plain_outcome("{sorted_sites(5)}{long}\n{sorted_sites(5)}{long}", 100, each(900, 1 << 16))
+}
+
+test "a file that has become shorter is an error, and not the end of the input" {
+  io.save("in", "12345")
+  var source = Source { file: io.open("in"), at: 0, end: 6 }, into = [u8(0); 8]
+  expect source.read(edit into) fails io.Error { reason: :busy, .. }
 }

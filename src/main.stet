@@ -37,11 +37,7 @@ fn main() -> u8 {
     return report_error(cannot_start, "--tree {e.message}")
   }
 
-  genome = input.read_genome(
-    io.reader_or_stdin(options.file?.path()),
-    proposed,
-    options.block_size,
-  ) catch e {
+  genome = input.read_genome(options.file?.path(), proposed, options.block_size) catch e {
     return match e {
       input.BadLine(bad) => report_error(bad_data, "line {bad.line}: {bad.problem.message()}")
       io.Error(reason) => report_error(cannot_start, "{reason}")

@@ -1,0 +1,108 @@
+// Holds text as it's read, and adds up its lines with the fastest reader that can take them.
+import ./blocks { BlockSize, Genome, Tally }
+import ./fast_rows
+import ./layout { max_tile_bytes }
+import ./rows { Column, Problem }
+import ./tiles { TileReader, margin, padded_tile_bytes }
+
+// Text that's read straight into place, with the padding around it that tiles need.
+pub type Batch { bytes: List<u8>, pub readonly size: Size = 0 }
+
+const padding = padded_tile_bytes
+
+// The batch has room for `room_bytes` after `start`.
+pub fn Batch.new(start: [u8], room_bytes: Size) -> Batch {
+  var bytes = List<u8>.filled(start.size + room_bytes + padding, 0)
+  bytes[margin - 1] = '\n'
+  bytes[margin..margin + start.size].copy_from(start)
+  Batch { bytes, size: start.size }
+}
+
+pub fn Batch.text(self) -> [u8] { @bytes[margin..margin + @size] }
+
+// Calls `read` until the batch has a whole line, and returns the size of its whole lines. `read`
+// returns how many bytes it has filled in, which is 0 at the end of the input, as the result is.
+pub fn Batch.read_lines<E>(edit self, room_bytes: Size, read: fn(edit [u8]) -> Size fails E) -> Size
+    fails E {
+  var searched: Size = 0
+  loop {
+    if @text()[searched..].find_last('\n') is some(at) { return searched + at + 1 }
+
+    searched = @size
+    @bytes.grow_to(@size + room_bytes + padding, 0)
+    count = read(edit @bytes[margin + @size..margin + @size + room_bytes])
+    @size += count
+    if count == 0 {
+      // The last line may have no newline.
+      if @size > 0 {
+        @bytes[margin + @size] = '\n'
+        @size += 1
+      }
+
+      return @size
+    }
+  }
+}
+
+pub fn Batch.drop_front(edit self, count: Size) {
+  require count <= @size
+
+  @bytes.copy_items(margin + count, margin, @size - count)
+  @size -= count
+}
+
+// What a stretch of the input adds up to. If it has a problem, that's in the last of its lines.
+pub data Part { genome: Genome, lines: Int, problem: Problem? }
+
+pub type Adder {
+  tally: Tally,
+  tiles: TileReader = TileReader.new(),
+  lines: Int = 0,
+  pub readonly problem: Problem? = none,
+}
+
+pub fn Adder.new(block_size: BlockSize, tree_columns: [Column; 4]) -> Adder {
+  Adder { tally: Tally.new(block_size, tree_columns) }
+}
+
+// Adds the whole lines in the batch's first `size` bytes, and stops after a bad one.
+pub fn Adder.add(edit self, batch: Batch, size: Size) {
+  var at: Size = 0
+  while at < size and @problem is none {
+    text = batch.text()[at..size]
+    last = text.first_items(max_tile_bytes).find_last('\n') else text.find_or_end('\n')
+    if last < max_tile_bytes
+        and @tiles.add(batch.bytes[at..], last + 1, edit @tally) is some(lines) {
+      @lines += lines
+    } else {
+      @add_each_line(batch.bytes[margin + at..], last + 1)
+    }
+
+    at += last + 1
+  }
+}
+
+simd fn Adder.add_each_line(edit self, text: [u8], size: Size) {
+  var at: Size = 0, edges = fast_rows.new_edges()
+  while at < size {
+    @lines += 1
+    if fast_rows.read_site(text, at, edit edges) is some((site, next_line)) {
+      @tally.add(site)
+      at = next_line
+    } else {
+      line = text[at..].cut('\n').0
+      if not rows.is_blank_or_comment(line) {
+        @tally.add(rows.parse_site(line) catch problem {
+          @problem = problem
+          return
+        })
+      }
+
+      at += line.size + 1
+    }
+  }
+}
+
+pub fn Adder.finish(take self) -> Part {
+  Part { genome: (take @tally).finish(), lines: @lines, problem: @problem }
+}
