@@ -9,33 +9,33 @@ import ./tree { Tree }
 // Lines are counted from 1.
 pub data BadLine { line: Int, problem: Problem }
 
-// Reads the file, or else standard input. Batches of lines are added up on all cores. The sums are
-// exact, so it doesn't matter where one batch ends and the next begins.
+// A batch is what's read at once. A piece is the part of a file that one core reads by itself.
+pub data Sizes { batch_bytes: Size = 1 << 17, piece_bytes: Size = 1 << 22 }
+
+// Reads the file, or else standard input, and adds up its lines on all cores. The sums are exact,
+// so it doesn't matter how the lines are divided among them.
 pub fn read_genome(
   path: Path?,
   tree: Tree,
   block_size: BlockSize,
-  batch_bytes: Size = 1 << 18,
+  sizes: Sizes = Sizes {},
 ) -> Genome {
   file = if path is some(name) { io.open(name) } else { io.open_stdin() }
   var reader = if file is some(opened) { opened.reader() } else { io.stdin() }
   (tree_columns, header_line) = read_header(edit reader, tree)
-  source = Source { file, at: reader.position() + reader.buffered().size, end: reader.size() }
-  (total, _) = cores.fold_stream(
-    Stream { source, unused: reader.buffered(), batch_bytes },
-    Stream.next,
-    :in_order,
-    Total { lines: header_line },
-    ((batch, size)) => {
-      var adder = Adder.new(block_size, tree_columns)
-      adder.add(batch, size)
-      adder.finish()
-    },
-    Total.add,
-  )
+  job = Job { block_size, tree_columns, sizes }
+  start = Total { lines: header_line }
+  total = if file is some(opened) and reader.size() is some(end) {
+    job.add_file(opened, Span { at: reader.position(), end }, start)
+  } else {
+    unused = reader.buffered()
+    job.add_stream(file, Stream { at: reader.position() + unused.size, unused }, start)
+  }
 
   total.genome
 }
+
+data Job { block_size: BlockSize, tree_columns: [Column; 4], sizes: Sizes }
 
 data Total { genome: Genome = Genome {}, lines: Int }
 
@@ -45,18 +45,90 @@ fn Total.add(edit self, take part: Part) {
   @genome.add(part.genome)
 }
 
-// The input after its header. With no file, it's standard input. A regular file has an `end`, which
-// is the size that it had when it was opened.
-type Source { file: io.File?, at: Size, end: Size? }
+// Each core copies its own pieces out of the file, through one batch that stays in its cache.
+fn Job.add_file(self, file: io.File, body: Span, start: Total) -> Total {
+  cores.fold_stream(
+    body,
+    (edit rest) => rest.next_piece(file, @sizes.piece_bytes),
+    :in_order,
+    start,
+    piece => @add_piece(file, piece),
+    Total.add,
+  ).0
+}
 
-fn Source.read(edit self, edit into: [u8]) -> Size {
-  file = @file else return read_stdin(edit into)
-  wanted = if @end is some(end) { min(into.size, end - @at) } else { into.size }
-  count = file.read_at(@at, edit into[..wanted])
-  if count < wanted and @end is not none { fail file.error(:busy) }
+fn Job.add_piece(self, file: io.File, piece: Span) -> Part {
+  room_bytes = min(@sizes.batch_bytes, piece.end - piece.at)
+  var adder = Adder.new(@block_size, @tree_columns), batch = Batch.new([], room_bytes), rest = piece
+  while adder.problem is none {
+    size = batch.read_lines(room_bytes, (edit into) => rest.read(file, edit into))
+    if size == 0 { break }
+    adder.add(batch, size)
+    batch.drop_front(size)
+  }
 
+  adder.finish()
+}
+
+// The bytes of a regular file that are still to be read.
+data Span { at: Size, end: Size }
+
+// Fails if the file has become shorter since it was opened.
+fn Span.read(edit self, file: io.File, edit into: [u8]) -> Size {
+  count = min(into.size, @end - @at)
+  if count > 0 and file.read_at(@at, edit into[..count]) < count { fail file.error(:busy) }
   @at += count
   count
+}
+
+// Takes `piece_bytes`, and then the rest of the line.
+fn Span.next_piece(edit self, file: io.File, piece_bytes: Size) -> Span? {
+  start = @at
+  if start == @end { return none }
+
+  @at = min(start + piece_bytes, @end)
+  var bytes = [u8(0); 1024]
+  while @at < @end {
+    count = @read(file, edit bytes)
+    if bytes[..count].find('\n') is some(newline) {
+      @at -= count - newline - 1
+      break
+    }
+  }
+
+  Span { at: start, end: @at }
+}
+
+// A pipe has to be read in order, so the cores take turns, and each adds up what it has read.
+fn Job.add_stream(self, file: io.File?, take stream: Stream, start: Total) -> Total {
+  cores.fold_stream(
+    stream,
+    (edit rest) => rest.next_batch(file, @sizes.batch_bytes),
+    :in_order,
+    start,
+    ((batch, size)) => {
+      var adder = Adder.new(@block_size, @tree_columns)
+      adder.add(batch, size)
+      adder.finish()
+    },
+    Total.add,
+  ).0
+}
+
+// How much of a pipe has been read, and what of that isn't in a batch yet.
+data Stream { at: Size, unused: List<u8> }
+
+// Returns a batch, and the size of its whole lines. With no file, it reads standard input.
+fn Stream.next_batch(edit self, file: io.File?, batch_bytes: Size) -> (Batch, Size)? {
+  var batch = Batch.new(@unused, batch_bytes)
+  size = batch.read_lines(batch_bytes, (edit into) => {
+    count = if file is some(pipe) { pipe.read_at(@at, edit into) } else { read_stdin(edit into) }
+    @at += count
+    count
+  })
+
+  @unused = batch.text()[size..]
+  if size > 0 { (batch, size) } else { none }
 }
 
 fn read_stdin(edit into: [u8]) -> Size {
@@ -70,16 +142,6 @@ fn read_stdin(edit into: [u8]) -> Size {
   }
 
   fail io.Error { path: "standard input", reason }
-}
-
-type Stream { source: Source, unused: List<u8>, batch_bytes: Size }
-
-// Returns a batch, and the size of its whole lines.
-fn Stream.next(edit self) -> (Batch, Size)? {
-  var batch = Batch.new(@unused, @batch_bytes)
-  size = batch.read_lines(@batch_bytes, (edit into) => @source.read(edit into))
-  @unused = batch.text()[size..]
-  if size > 0 { (batch, size) } else { none }
 }
 
 // Returns the columns of the tree's groups, and the header's line number.

@@ -12,9 +12,11 @@ fn table_lines() -> List<Text> {
   ["# note", "chrom pos damage A B C D"] + sites
 }
 
+fn sizes_for(batch_bytes: Size) -> Sizes { Sizes { batch_bytes, piece_bytes: 3 * batch_bytes / 2 } }
+
 fn read_lines(lines: [Text], batch_bytes: Size) -> Genome {
   io.save("in", lines.join("\n"))
-  read_genome("in", Tree { a: "A", b: "B", c: "C", d: "D" }, 100, batch_bytes)
+  read_genome("in", Tree { a: "A", b: "B", c: "C", d: "D" }, 100, sizes_for(batch_bytes))
 }
 
 test "it doesn't matter where batches end, or in which order the cores finish them" {
@@ -81,7 +83,9 @@ fn expect_plain_outcome(body: Str, block_size: BlockSize, batch_bytes: Size) {
   paths: [Path?; 2] = ["in", none]
   with Stdin = FakeStdin.new(text) {
     for path in paths {
-      found = outcome(read_genome(path, tree, block_size, batch_bytes)) catch BadLine(bad) {
+      found = outcome(
+        read_genome(path, tree, block_size, sizes_for(batch_bytes))
+      ) catch BadLine(bad) {
         :bad(bad)
       }
 
@@ -118,6 +122,6 @@ test "a line may be longer than a tile or a batch" {
 
 test "a file that has become shorter is an error, and not the end of the input" {
   io.save("in", "12345")
-  var source = Source { file: io.open("in"), at: 0, end: 6 }, into = [u8(0); 8]
-  expect source.read(edit into) fails io.Error { reason: :busy, .. }
+  var span = Span { at: 0, end: 6 }, into = [u8(0); 8]
+  expect span.read(io.open("in"), edit into) fails io.Error { reason: :busy, .. }
 }
