@@ -19,6 +19,12 @@ pub inline fn row_of(word: fn(Lane) -> u64) -> Row {
   row
 }
 
+pub inline fn has_any(row: Row) -> Bool {
+  var bits: u64 = 0
+  for k in 0..row_words { bits |= row[k] }
+  bits != 0
+}
+
 // Moves each mark on by one byte.
 pub inline fn next_byte(marks: Row, edit carry: Row) -> Row {
   spilled = pass_on(row_of(k => marks[k] >> 63), edit carry)

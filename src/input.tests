@@ -115,6 +115,10 @@ test "a table of many tiles, with an unusual line among them" {
   expect_plain_outcome(sorted_sites(1000) + unusual + sorted_sites(400), 10_000, 30_000)
 }
 
+test "a table of the shortest sites" {
+  expect_plain_outcome("1 1 0 0 1 1 0\n".repeat(1100), 100, 1 << 16)
+}
+
 test "a line may be longer than a tile or a batch" {
   long = each("#" + "x".repeat(20_000), "1 5 0 0 1 1 0." + "3".repeat(20_000))
   expect_plain_outcome("{sorted_sites(5)}{long}\n{sorted_sites(5)}{long}", 100, each(900, 1 << 16))

@@ -16,6 +16,8 @@ pub type TileSize = Int where 0 < it <= max_tile_bytes
 
 pub const max_words = max_tile_bytes / 64
 
+pub fn rows_in(size: TileSize) -> Int { (size + 64 * row_words - 1) / (64 * row_words) }
+
 // `value_marks` has this many unused bytes first, so that a word can be loaded that ends anywhere.
 pub const marks_margin = 64
 
@@ -133,7 +135,7 @@ simd fn Layout.check_fields(edit self, size: TileSize) -> Int? {
   var faults = no_bits, lines = no_bits
   var field_carries = [no_bits; 9], value_carries = [no_bits; 7], missing_carry = no_bits
   field_carries[1] = mark_before_start
-  for row in 0..(size + 64 * row_words - 1) / (64 * row_words) {
+  for row in 0..rows_in(size) {
     first_word = row * row_words
     bytes = @kinds(first_word)
     fields = find_fields(bytes, edit field_carries, edit faults)
@@ -153,7 +155,7 @@ simd fn Layout.check_fields(edit self, size: TileSize) -> Int? {
     }
   }
 
-  if faults == no_bits { Int(lines.sum()) } else { none }
+  if bit_rows.has_any(faults) { none } else { Int(lines.sum()) }
 }
 
 // Each line has to have seven fields, and not be a comment.

@@ -2,8 +2,9 @@
 //
 // Each stage is a short loop over the whole tile, with no branch on what a field holds.
 import masks
+import ./bit_rows { no_bits, row_of, row_words }
 import ./blocks { RunSize, SiteColumns, Tally }
-import ./layout { Layout, TileSize, marks_margin, max_tile_bytes }
+import ./layout { Layout, TileSize, marks_margin, max_tile_bytes, max_words }
 import ./rows { Position, Site }
 import ./sums { max_run, scale }
 
@@ -12,7 +13,12 @@ import ./sums { max_run, scale }
 pub const margin = 384
 pub const padded_tile_bytes = margin + max_tile_bytes + 64
 
-type Offset = Int where 0 <= it < max_tile_bytes + 64
+type Offset = Int where 0 <= it < max_tile_bytes
+
+const in_each_quarter: u64 = 0x0001_0001_0001_0001
+
+// This is enough for any row's offsets, so that one guard covers them all.
+const ends_slack = 2 * 64 * row_words
 
 // Words are converted this many at a time.
 const lanes = 16
@@ -25,8 +31,9 @@ type Label = [u8; label_bytes]
 // Scratch space, with an item for each complete site.
 pub type TileReader {
   layout: Layout = Layout.new(),
-  ends: [Offset; max_run + 4] = [0; max_run + 4],
-  frequency_words: [[u64; max_run]; 4] = [[0; max_run]; 4],
+  packed_ends: [u64; max_words] = [0; max_words],
+  ends: [u8; 2 * max_run + ends_slack] = [0; 2 * max_run + ends_slack],  // Each offset is a u16.
+  frequency_words: [[u64; max_run + lanes]; 4] = [[0; max_run + lanes]; 4],
   position_words: [u64; max_run] = [0; max_run],
   sites: SiteColumns = SiteColumns {},
 }
@@ -39,7 +46,7 @@ pub fn TileReader.add(edit self, text: [u8], size: TileSize, edit tally: Tally) 
   require text.size >= padded_tile_bytes
 
   lines = try @layout.check(text[margin..], size)
-  count = @list_ends(size)
+  count = try @list_ends(size)
   if count > 0 {
     (first_label, differences) = try @gather(text, count)
     @convert(count)
@@ -52,30 +59,46 @@ pub fn TileReader.add(edit self, text: [u8], size: TileSize, edit tally: Tally) 
   lines
 }
 
-// Lists the newlines of the complete sites, and returns how many there are.
-simd fn TileReader.list_ends(edit self, size: TileSize) -> RunSize {
+// Lists the newlines of the complete sites, and returns how many there are. It returns none if a
+// word has more than four, which takes a run of the very shortest lines.
+simd fn TileReader.list_ends(edit self, size: TileSize) -> RunSize? {
+  rows = layout.rows_in(size)
+
+  // Each word's first four offsets are packed into one word, whether it has that many or not.
+  var left_over = no_bits, starts = row_of(k => u64(64 * k) * in_each_quarter)
+  for row in 0..rows {
+    var bits = row_of(k => @layout.complete_ends[row * row_words + k]), packed = copy starts
+    for quarter in 0..4 {
+      for k in 0..row_words {
+        packed[k] +%= u64((~bits[k] & (bits[k] -% 1)).count_ones()) <<% (16 * quarter)
+        bits[k] &= bits[k] -% 1
+      }
+    }
+
+    for k in 0..row_words { left_over[k] |= bits[k] }
+    for k in 0..row_words { starts[k] +%= 64 * row_words * in_each_quarter }
+    for k in 0..row_words { @packed_ends[row * row_words + k] = packed[k] }
+  }
+
+  if bit_rows.has_any(left_over) { return none }
+
+  // Each store overwrites the unused offsets of the one before.
   var count: Size = 0
-  for word in 0..(size + 63) / 64 {
-    var bits = @layout.complete_ends[word]
-    total = count + bits.count_ones()
-
-    // A word seldom has more than three, so that many are written whether it has them or not.
-    edit places = @ends[count..count + 3]
-    for k in 0..3 {
-      places[k] = 64 * word + masks.first_set_bit(bits)
-      bits = masks.clear_first_set_bit(bits)
+  for row in 0..rows {
+    edit room = @ends[2 * count..2 * count + ends_slack]
+    var found = 0
+    for k in 0..row_words {
+      room.store_le64(2 * found, @packed_ends[row * row_words + k])
+      found += @layout.complete_ends[row * row_words + k].count_ones()
     }
 
-    while bits != 0 {
-      @ends[total - bits.count_ones()] = 64 * word + masks.first_set_bit(bits)
-      bits = masks.clear_first_set_bit(bits)
-    }
-
-    count = total
+    count += found
   }
 
   count
 }
+
+inline fn TileReader.end_of(self, site: Size) -> Offset { Int(@ends.load_le16(2 * site)) }
 
 // The value marks of the 57 or more bytes that end at `last`, whose own is the top bit.
 inline fn TileReader.marks_up_to(self, last: Int) -> u64 {
@@ -108,16 +131,16 @@ inline fn label_at(text: [u8], damage_at: Int) -> Label {
 simd fn TileReader.gather(edit self, text: [u8], count: RunSize) -> (Label, Label)? {
   require text.size >= padded_tile_bytes
 
-  first_label = label_at(text, @find_marks(@ends[0]).0[0])
+  first_label = label_at(text, @find_marks(@end_of(0)).0[0])
   var differences = [u8(0); label_bytes], all_gaps = 0
   for site in 0..count {
-    (marks, gaps) = @find_marks(@ends[site])
+    (marks, gaps) = @find_marks(@end_of(site))
     all_gaps |= gaps
     for column in 0..4 {
       @frequency_words[column][site] = text.load_le64(marks[column + 1])
     }
 
-    @position_words[site] = text.load_le64(marks[0] - 9)
+    @position_words[site] = text.load_be64(marks[0] - 9)
     @sites.is_damage_prone[site] = (text[marks[0]] & 1) != 0
     label = label_at(text, marks[0])
     for k in 0..label_bytes { differences[k] |= label[k] ^ first_label[k] }
@@ -127,31 +150,65 @@ simd fn TileReader.gather(edit self, text: [u8], count: RunSize) -> (Label, Labe
 }
 
 simd fn TileReader.convert(edit self, count: RunSize) {
+  // The last row is filled out, so that it holds nothing from an earlier tile.
   for column in 0..4 {
-    edit words = @frequency_words[column]
-    words[count..count.round_up(lanes)].fill(0)
-    for row in 0..(count + lanes - 1) / lanes {
-      var values = [i32(0); lanes]
-      for k in 0..lanes { values[k] = millionths(words[row * lanes + k]) }
-      for k in 0..lanes { @sites.frequencies[column][row * lanes + k] = values[k] }
+    for k in 0..lanes { @frequency_words[column][count + k] = 0 }
+  }
+
+  var highest = [u32(0); lanes]
+  for row in 0..(count + lanes - 1) / lanes {
+    for column in 0..4 {
+      values = millionths(k => @frequency_words[column][row * lanes + k])
+      for k in 0..lanes { highest[k] = max(highest[k], values[k]) }
+      for k in 0..lanes {
+        @sites.frequencies[column][row * lanes + k] = i32(min(values[k], scale))
+      }
     }
   }
+
+  // `min` hides nothing, because of this test. It's much faster than a guard on each row.
+  if highest.any(value => value > scale) { panic("a frequency above 1 passed the layout's check") }
 }
 
-// Reads a frequency from the word at its value mark. That begins with a decimal point, with a 1, or
-// with the space after a 0. The word has room for seven places, and the last decides the rounding.
-inline fn millionths(word: u64) -> i32 {
-  // Of the bytes that can be in the word, only digits have this bit.
-  non_digits = (~word & 0x1010_1010_1010_1000) >> 4
-  digits = word & 0x0f0f_0f0f_0f0f_0f01 & (non_digits -% 1) & ~non_digits
-  i32((eight_digits(if (word & 0xff) > 0x20 { digits } else { 0 }) + 5) / 10)
+// Reads frequencies from the words at their value marks. Each begins with a decimal point, with a
+// 1, or with the space after a 0. So its first byte is its units, and it has room for seven places.
+inline fn millionths(word: fn(masks.Lane16) -> u64) -> [u32; lanes] {
+  var bytes = [u8(0); 8 * lanes], spaces = [u8(0); 8 * lanes], digits = [u8(0); 8 * lanes]
+  for k in 0..lanes { bytes.store_le64(8 * k, word(k)) }
+
+  // A point or a space counts as a zero, and so does all that follows the first space.
+  for k in 0..8 * lanes { spaces[k] = u8(' ' + 1).saturating_sub(bytes[k]) }
+  for k in 0..8 * lanes { digits[k] = bytes[k].saturating_sub('0') }
+  for k in 0..lanes {
+    bytes.store_le64(8 * k, digits.load_le64(8 * k) & (spaces.load_le64(8 * k) -% 1))
+  }
+
+  // Neighbors are joined three times over, to make 4 numbers, then 2, and then 1.
+  var pairs = [i16(0); 4 * lanes], halves = [i32(0); 2 * lanes], values = [u32(0); lanes]
+  for k in 0..4 * lanes {
+    two = bytes.load_le16(2 * k)
+    pairs[k] = i16(((two *% pair_factors[k]) +% pair_offsets[k]) >> Int(pair_shifts[k]))
+  }
+
+  for k in 0..2 * lanes {
+    halves[k] = i32(pairs[2 * k]) * (if k % 2 == 0 { 100 } else { 10 }) + i32(pairs[2 * k + 1])
+  }
+
+  for k in 0..lanes { values[k] = u32(halves[2 * k] * 1000 + halves[2 * k + 1]) }
+  values
 }
 
-// The number whose decimal digits are a word's bytes, lowest byte first.
-inline fn eight_digits(digits: u64) -> u32 {
-  pairs = ((digits *% 10) +% (digits >> 8)) & 0x00ff_00ff_00ff_00ff
-  fours = ((pairs *% 100) +% (pairs >> 16)) & 0x0000_ffff_0000_ffff
-  u32((fours & 0xffff) * 10_000 + (fours >> 32))
+// These make 10a + b from the digits a and b. From a word's last two they make (8a + b + 3) / 8,
+// which is a, rounded up if b is 5 or more.
+const pair_factors: [u16; 4 * lanes] = for_each_word(u16(0x0a01), 0x0801)
+const pair_offsets: [u16; 4 * lanes] = for_each_word(u16(0), 0x0300)
+const pair_shifts: [Shift; 4 * lanes] = for_each_word<Shift>(8, 11)
+type Shift = u16 where 8 <= it <= 11
+
+fn for_each_word<T: Plain>(first_three: T, last: T) -> [T; 4 * lanes] {
+  var row = [first_three; 4 * lanes]
+  for k in 0..lanes { row[4 * k + 3] = last }
+  row
 }
 
 // Adds the sites in one go if they're all in the same block, as they nearly always are in a sorted
@@ -175,20 +232,26 @@ fn TileReader.add_together(
     return false
   }
 
-  (low, high) = range_of(@position_words[..count], u64(0x0f0f_0f0f_0f0f_0f0f) <<% (64 - 8 * digits))
+  (low, high) = range_of(@position_words[..count], u64.max_value() >> (64 - 8 * digits))
   start = position - position % 100_000_000
-  tally.add_stretch(chromosome, start + low, start + high, @sites, count)
+  tally.add_stretch(chromosome, start + number_in(low), start + number_in(high), @sites, count)
 }
 
-// The least and greatest of the numbers in the words' masked digits.
-simd fn range_of(words: [u64], digit_mask: u64) -> (Int, Int) {
-  var low = u32.max_value(), high: u32 = 0
+// The least and greatest of the masked words.
+simd fn range_of(words: [u64], mask: u64) -> (u64, u64) {
+  var low = u64.max_value(), high: u64 = 0
   for word in words {
-    number = eight_digits(word & digit_mask)
-    (low, high) = (min(low, number), max(high, number))
+    (low, high) = (min(low, word & mask), max(high, word & mask))
   }
 
-  (Int(low), Int(high))
+  (low, high)
+}
+
+// Reads a big-endian word of digits, which may begin with zero bytes.
+fn number_in(word: u64) -> Int {
+  var number = 0
+  for byte in word.be_bytes() { number = 10 * number + Int(byte & 0xf) }
+  number
 }
 
 fn TileReader.add_singly(self, text: [u8], count: RunSize, edit tally: Tally) {
@@ -207,7 +270,7 @@ fn TileReader.add_singly(self, text: [u8], count: RunSize, edit tally: Tally) {
 // A complete site's chromosome and position.
 fn TileReader.place_of(self, text: [u8], site: Size) -> ([u8], Position) {
   var fields =
-    (text[..margin + @ends[site]].cut_last('\n').1 else panic("a tile follows a newline")).words()
+    (text[..margin + @end_of(site)].cut_last('\n').1 else panic("a tile follows a newline")).words()
   chromosome = fields.next() else panic("the line was checked")
   (chromosome, fields.next()?.parse_digits(10) else panic("the line was checked"))
 }

@@ -96,7 +96,12 @@ test "fields that are too long to reach across are left to the other readers" {
   expect not reader.reads("1 1 0 1 1 1 1\n1 1 0 {each("0 1 {long} {long}", "{long} {long} 0 1")}\n")
 }
 
-test "a tile may be full of the shortest sites" {
+test "a tile may be full of short sites" {
   var reader = TileReader.new()
-  expect reader.reads("1 1 0 0 1 1 0\n".repeat(max_run))
+  expect reader.reads("1 123 0 0 1 1 0\n".repeat(max_tile_bytes / 16))
+}
+
+test "five complete sites that end in one word are left to the other readers" {
+  var reader = TileReader.new()
+  expect not reader.reads("1 1 0 0 1 1 0\n".repeat(max_run))
 }
