@@ -9,9 +9,12 @@ import ./tiles { TileReader, margin, padded_tile_bytes }
 pub type Batch { bytes: List<u8>, pub readonly size: Size = 0 }
 
 const padding = padded_tile_bytes
+const growth_bytes = 64 << 10
 
-// The batch has room for `room_bytes` after `start`.
+// The batch has room for `room_bytes` after `start`, and only grows if one line fills it.
 pub fn Batch.new(start: [u8], room_bytes: Size) -> Batch {
+  require room_bytes > 0
+
   var bytes = List<u8>.filled(start.size + room_bytes + padding, 0)
   bytes[margin - 1] = '\n'
   bytes[margin..margin + start.size].copy_from(start)
@@ -22,15 +25,15 @@ pub fn Batch.text(self) -> [u8] { @bytes[margin..margin + @size] }
 
 // Calls `read` until the batch has a whole line, and returns the size of its whole lines. `read`
 // returns how many bytes it has filled in, which is 0 at the end of the input, as the result is.
-pub fn Batch.read_lines<E>(edit self, room_bytes: Size, read: fn(edit [u8]) -> Size fails E) -> Size
-    fails E {
+pub fn Batch.read_lines<E>(edit self, read: fn(edit [u8]) -> Size fails E) -> Size fails E {
   var searched: Size = 0
   loop {
     if @text()[searched..].find_last('\n') is some(at) { return searched + at + 1 }
 
     searched = @size
-    @bytes.grow_to(@size + room_bytes + padding, 0)
-    count = read(edit @bytes[margin + @size..margin + @size + room_bytes])
+    if @size + padding >= @bytes.size { @bytes.grow_by(growth_bytes, 0) }
+    room_end = margin + @bytes.size - padding
+    count = read(edit @bytes[margin + @size..room_end])
     @size += count
     if count == 0 {
       // The last line may have no newline.
@@ -61,7 +64,7 @@ pub type Adder {
   pub readonly problem: Problem? = none,
 }
 
-pub fn Adder.new(block_size: BlockSize, tree_columns: [Column; 4]) -> Adder {
+pub inline fn Adder.new(block_size: BlockSize, tree_columns: [Column; 4]) -> Adder {
   Adder { tally: Tally.new(block_size, tree_columns) }
 }
 
@@ -103,6 +106,6 @@ simd fn Adder.add_each_line(edit self, text: [u8], size: Size) {
   }
 }
 
-pub fn Adder.finish(take self) -> Part {
-  Part { genome: (take @tally).finish(), lines: @lines, problem: @problem }
+pub fn Adder.finish(edit self) -> Part {
+  Part { genome: @tally.finish(), lines: @lines, problem: @problem }
 }

@@ -50,7 +50,7 @@ pub type Tally {
 }
 
 // `tree_columns` has the columns of the tree's groups a, b, c and d.
-pub fn Tally.new(block_size: BlockSize, tree_columns: [Column; 4]) -> Tally {
+pub inline fn Tally.new(block_size: BlockSize, tree_columns: [Column; 4]) -> Tally {
   Tally { block_size, tree_columns }
 }
 
@@ -85,9 +85,10 @@ pub fn Tally.add_stretch(
 // Counts sites that are missing in some group, and so belong in no sum.
 pub fn Tally.add_incomplete(edit self, count: Int) { @genome.sites_read += count }
 
-pub fn Tally.finish(take self) -> Genome {
+// This edits the tally, since taking it would copy its columns.
+pub fn Tally.finish(edit self) -> Genome {
   @end_run()
-  take @genome
+  replace(edit @genome, Genome {})
 }
 
 fn Tally.is_in_block(self, chromosome: [u8], position: Position) -> Bool {

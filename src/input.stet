@@ -9,8 +9,13 @@ import ./tree { Tree }
 // Lines are counted from 1.
 pub data BadLine { line: Int, problem: Problem }
 
-// A batch is what's read at once. A piece is the part of a file that one core reads by itself.
-pub data Sizes { batch_bytes: Size = 1 << 17, piece_bytes: Size = 1 << 22 }
+pub data Sizes {
+  // The part of a file that one core reads by itself, and how much of that it reads at once.
+  piece_bytes: Size = 4 << 20,
+  file_batch_bytes: Size = 96 << 10,
+  // `cat` writes this much at once. Reading less than that at a time takes 15% longer.
+  pipe_batch_bytes: Size = 128 << 10,
+}
 
 // Reads the file, or else standard input, and adds up its lines on all cores. The sums are exact,
 // so it doesn't matter how the lines are divided among them.
@@ -58,10 +63,10 @@ fn Job.add_file(self, file: io.File, body: Span, start: Total) -> Total {
 }
 
 fn Job.add_piece(self, file: io.File, piece: Span) -> Part {
-  room_bytes = min(@sizes.batch_bytes, piece.end - piece.at)
+  room_bytes = min(@sizes.file_batch_bytes, piece.end - piece.at)
   var adder = Adder.new(@block_size, @tree_columns), batch = Batch.new([], room_bytes), rest = piece
   while adder.problem is none {
-    size = batch.read_lines(room_bytes, (edit into) => rest.read(file, edit into))
+    size = batch.read_lines((edit into) => rest.read(file, edit into))
     if size == 0 { break }
     adder.add(batch, size)
     batch.drop_front(size)
@@ -103,7 +108,7 @@ fn Span.next_piece(edit self, file: io.File, piece_bytes: Size) -> Span? {
 fn Job.add_stream(self, file: io.File?, take stream: Stream, start: Total) -> Total {
   cores.fold_stream(
     stream,
-    (edit rest) => rest.next_batch(file, @sizes.batch_bytes),
+    (edit rest) => rest.next_batch(file, @sizes.pipe_batch_bytes),
     :in_order,
     start,
     ((batch, size)) => {
@@ -121,7 +126,7 @@ data Stream { at: Size, unused: List<u8> }
 // Returns a batch, and the size of its whole lines. With no file, it reads standard input.
 fn Stream.next_batch(edit self, file: io.File?, batch_bytes: Size) -> (Batch, Size)? {
   var batch = Batch.new(@unused, batch_bytes)
-  size = batch.read_lines(batch_bytes, (edit into) => {
+  size = batch.read_lines((edit into) => {
     count = if file is some(pipe) { pipe.read_at(@at, edit into) } else { read_stdin(edit into) }
     @at += count
     count

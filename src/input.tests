@@ -12,7 +12,13 @@ fn table_lines() -> List<Text> {
   ["# note", "chrom pos damage A B C D"] + sites
 }
 
-fn sizes_for(batch_bytes: Size) -> Sizes { Sizes { batch_bytes, piece_bytes: 3 * batch_bytes / 2 } }
+fn sizes_for(batch_bytes: Size) -> Sizes {
+  Sizes {
+    piece_bytes: 3 * batch_bytes / 2,
+    file_batch_bytes: batch_bytes,
+    pipe_batch_bytes: batch_bytes,
+  }
+}
 
 fn read_lines(lines: [Text], batch_bytes: Size) -> Genome {
   io.save("in", lines.join("\n"))

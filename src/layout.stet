@@ -31,7 +31,7 @@ pub type Layout {
   pub readonly value_marks: [u8; marks_margin + 8 * max_words] = [0; marks_margin + 8 * max_words],
 }
 
-pub fn Layout.new() -> Layout { Layout {} }
+pub inline fn Layout.new() -> Layout { Layout {} }
 
 // Returns the number of lines in `text[..size]`, or none unless they're all ordinary sites.
 pub fn Layout.check(edit self, text: [u8], size: TileSize) -> Int? {

@@ -38,7 +38,7 @@ pub type TileReader {
   sites: SiteColumns = SiteColumns {},
 }
 
-pub fn TileReader.new() -> TileReader { TileReader {} }
+pub inline fn TileReader.new() -> TileReader { TileReader {} }
 
 // Adds the sites in `text[margin..margin + size]`, and returns the number of lines. If any line is
 // unusual, it adds nothing and returns none.
@@ -239,8 +239,17 @@ fn TileReader.add_together(
 
 // The least and greatest of the masked words.
 simd fn range_of(words: [u64], mask: u64) -> (u64, u64) {
+  var lows = [u64.max_value(); row_words], highs = no_bits
+  for row in 0..words.size / row_words {
+    for k in 0..row_words {
+      word = words[row * row_words + k] & mask
+      (lows[k], highs[k]) = (min(lows[k], word), max(highs[k], word))
+    }
+  }
+
   var low = u64.max_value(), high: u64 = 0
-  for word in words {
+  for k in 0..row_words { (low, high) = (min(low, lows[k]), max(high, highs[k])) }
+  for word in words.last_items(row_words) {
     (low, high) = (min(low, word & mask), max(high, word & mask))
   }
 
