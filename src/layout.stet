@@ -3,8 +3,9 @@
 // Nothing here looks at one line by itself. Each kind of byte gets a string of bits, and arithmetic
 // on those strings steps through the fields of all the lines together.
 //
-// It only accepts ordinary lines, which `rows.parse_site` would accept too. Those have a position
-// of up to nine digits with no leading zero, and frequencies such as 0, 0.25, 1, 1.00, NA or a dot.
+// It accepts no line that `rows.parse_site` wouldn't. It's meant for ordinary lines, whose position
+// has up to nine digits and no leading zero, and whose frequencies look like 0, 0.25, 1.00, NA or a
+// dot.
 import masks
 import ./bit_rows { Row, mark_before_start, next_byte, next_stop, no_bits, row_of, row_words }
 import ./sums { max_run }

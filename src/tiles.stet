@@ -43,7 +43,7 @@ pub inline fn TileReader.new() -> TileReader { TileReader {} }
 // Adds the sites in `text[margin..margin + size]`, and returns the number of lines. If any line is
 // unusual, it adds nothing and returns none.
 pub fn TileReader.add(edit self, text: [u8], size: TileSize, edit tally: Tally) -> Int? {
-  require text.size >= padded_tile_bytes
+  require text.size >= padded_tile_bytes, text[margin + size - 1] == '\n'
 
   lines = try @layout.check(text[margin..], size)
   count = try @list_ends(size)
@@ -126,8 +126,9 @@ inline fn label_at(text: [u8], damage_at: Int) -> Label {
   label
 }
 
-// Copies a word of each field into its column. It returns the first site's label, and the bits in
-// which any other's differs from it, or none if a site's fields are too long.
+// Copies a word of each field into its column. A position's is big-endian, so that it sorts as the
+// number does. It returns the first site's label, and the bits in which any other's differs from
+// it, or none if a site's fields are too long.
 simd fn TileReader.gather(edit self, text: [u8], count: RunSize) -> (Label, Label)? {
   require text.size >= padded_tile_bytes
 
