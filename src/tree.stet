@@ -23,6 +23,18 @@ const ends_name = ascii_set("(),:; \t\r\n")
 // Reads a tree in Newick form, without branch lengths. The first group that's written is `a`, and
 // each pair keeps the order in which it's written.
 pub fn parse(newick: Str) -> Tree {
+  claim terminates
+
+  // A group that's compared with itself would give an f4 that means nothing.
+  claim if succeeds {
+    result.a != result.b
+      and result.a != result.c
+      and result.a != result.d
+      and result.b != result.c
+      and result.b != result.d
+      and result.c != result.d
+  }
+
   (shape, names) = shape_and_names(newick.trim().trim_suffix(";"))
   [w, x, y, z] = names else fail TreeError.bad_shape
   tree = match shape {
@@ -40,6 +52,9 @@ pub fn parse(newick: Str) -> Tree {
 fn shape_and_names(newick: Str) -> (Text, List<Text>) {
   var shape = "", names = List<Text>(), rest = newick.trim_start()
   while not rest.is_empty() {
+    invariant rest.is_empty() or not rest[0].is_space()
+    decreases rest.size
+
     var size: Size = 1
     if punctuation.has(rest[0]) {
       shape.add(rest[..size])
