@@ -2,6 +2,8 @@
 //
 // Patchy data gives blocks very different numbers of sites, so this is the weighted jackknife of
 // Busing, Meijer and van der Leeden (1999).
+part proofs/jackknife
+
 import ./sums { scale }
 
 // A block's number of sites, and the sum of their products, in units of 1 / scale².
@@ -23,7 +25,7 @@ pub data Uncertainty {
 // measure that by, so it's none unless that mean is zero.
 pub fn Estimate.z(self) -> F64? {
   standard_error = try @uncertainty?.standard_error
-  if @f4 == 0.0 { 0.0 } else if standard_error > 0.0 { @f4 / standard_error } else { none }
+  if @f4 == 0.0 { 0.0 } else if standard_error > 0.0 { divide(@f4, standard_error) } else { none }
 }
 
 // Returns none if there are no blocks.
@@ -45,7 +47,7 @@ fn leave_each_out(blocks: [Block], whole: Block) -> Uncertainty {
   for index, block in blocks {
     shift = shift_without(block, whole)
     weighted_squares += F64(whole.sites - block.sites) / F64(block.sites) * shift * shift
-    if shift.abs() > largest_shift { (largest_shift, most_influential) = (shift.abs(), index) }
+    if shift > largest_shift { (largest_shift, most_influential) = (shift, index) }
   }
 
   left_out = blocks[most_influential]
@@ -60,9 +62,20 @@ fn leave_each_out(blocks: [Block], whole: Block) -> Uncertainty {
 // as exact fractions. Subtracting floats would leave rounding noise that looks like a tiny spread.
 fn shift_without(block: Block, whole: Block) -> F64 {
   mean(
-    whole.sum * block.sites - block.sum * whole.sites,
+    (whole.sum * block.sites - block.sum * whole.sites).abs(),
     i128(whole.sites) * (whole.sites - block.sites),
   )
 }
 
-fn mean(sum: i128, sites: i128) -> F64 { F64(sum) / F64(sites) / F64(scale * scale) }
+// These two round the magnitude and then restore the sign. Floats round alike on both sides of
+// zero, so that changes no result, but the proof that a swap reverses f4 and Z needs it spelled
+// out.
+fn mean(sum: i128, sites: i128) -> F64 {
+  magnitude = F64(sum.abs()) / F64(sites) / F64(scale * scale)
+  if sum < 0 { -magnitude } else { magnitude }
+}
+
+fn divide(number: F64, divisor: F64) -> F64 {
+  magnitude = number.abs() / divisor
+  if number < 0.0 { -magnitude } else { magnitude }
+}
