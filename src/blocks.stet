@@ -1,6 +1,7 @@
 // Gathers sites into chromosome blocks, and adds each block up.
+import ./plain { Figure, Record, Setup, block_start, is_block_of }
 import ./rows { Column, Position, Site }
-import ./sums { Frequency, Totals, masked_sums, max_run }
+import ./sums { Frequency, Selection, Term, Totals, masked_sums, max_run }
 
 // The length of a block, in bases.
 pub type BlockSize = Int where it >= 1
@@ -10,9 +11,40 @@ pub data BlockId { chromosome: List<u8>, start: Position }
 // What has been read. A block may be listed even if none of its sites is complete.
 pub data Genome { sites_read: Int = 0, blocks: Map<BlockId, Totals> = Map() }
 
+pub spec fn Genome.figure(self, figure: Figure) -> Int {
+  match figure {
+    :sites_read => @sites_read
+    :sites_used(selection) => @blocks.values().sum(totals => totals.of(selection).sites)
+    :in_block(id, selection, term) => if @blocks.get(id) is some(totals) {
+      totals.of(selection).term(term)
+    } else {
+      0
+    }
+  }
+}
+
 pub fn Genome.add(edit self, more: Genome) {
+  claim every figure: Figure {
+    @figure(figure) == (old self).figure(figure) + more.figure(figure)
+  }
+
   @sites_read += more.sites_read
-  for id, totals in more.blocks { @blocks.get_or_insert(id, Totals {}).add(totals) }
+  for id, totals in more.blocks {
+    invariant every selection: Selection {
+      @figure(:sites_used(selection))
+          + _rest.entry_list().sum(entry => entry.value.of(selection).sites)
+        == (old self).figure(:sites_used(selection)) + more.figure(:sites_used(selection))
+    }
+
+    invariant every figure: Figure {
+      if figure is :in_block(block, _, _) {
+        @figure(figure)
+          == (old self).figure(figure) + if _rest.has(block) { 0 } else { more.figure(figure) }
+      }
+    }
+
+    @blocks.get_or_insert(id, Totals {}).add(totals)
+  }
 }
 
 // The blocks in a fixed order, so that the order of the input can't affect how floats are rounded.
@@ -28,7 +60,63 @@ pub data SiteColumns {
   is_damage_prone: [Bool; max_run] = [false; max_run],
 }
 
+pub spec fn SiteColumns.term_at(
+  self,
+  site: Int,
+  tree_columns: [Column; 4],
+  selection: Selection,
+  term: Term,
+) -> Int {
+  require 0 <= site < max_run
+
+  plain.term_of(
+    @frequencies[tree_columns[0]][site],
+    @frequencies[tree_columns[1]][site],
+    @frequencies[tree_columns[2]][site],
+    @frequencies[tree_columns[3]][site],
+    @is_damage_prone[site],
+    selection,
+    term,
+  )
+}
+
+pub spec fn SiteColumns.total(
+  self,
+  size: RunSize,
+  tree_columns: [Column; 4],
+  selection: Selection,
+  term: Term,
+) -> Int {
+  range_list(0, size).sum(site => @term_at(site, tree_columns, selection, term))
+}
+
+// What the first `size` sites add to a figure, if they're all in the block that has this start.
+pub spec fn SiteColumns.share(
+  self,
+  size: RunSize,
+  chromosome: [u8],
+  start: Int,
+  figure: Figure,
+  tree_columns: [Column; 4],
+) -> Int {
+  match figure {
+    :sites_read => size
+    :sites_used(selection) => @total(size, tree_columns, selection, :sites)
+    :in_block(id, selection, term) => if id.chromosome == chromosome and id.start == start {
+      @total(size, tree_columns, selection, term)
+    } else {
+      0
+    }
+  }
+}
+
 fn SiteColumns.add_up(self, size: RunSize, tree_columns: [Column; 4]) -> Totals {
+  claim every selection: Selection {
+    every term: Term {
+      result.of(selection).term(term) == @total(size, tree_columns, selection, term)
+    }
+  }
+
   [a, b, c, d] = tree_columns
   masked_sums(
     @frequencies[a][..size],
@@ -48,13 +136,32 @@ pub type Tally {
   run_size: RunSize = 0,
   run: SiteColumns = SiteColumns {},
 }
+  claim (@run_block.start - 1) % @block_size == 0
+  claim every method { @setup() == (old self).setup() }
+
+pub spec fn Tally.setup(self) -> Setup {
+  Setup { block_size: @block_size, tree_columns: @tree_columns }
+}
+
+// This includes the run that hasn't been added up yet.
+pub spec fn Tally.figure(self, figure: Figure) -> Int {
+  @genome.figure(figure)
+    + @run.share(@run_size, @run_block.chromosome, @run_block.start, figure, @tree_columns)
+}
 
 // `tree_columns` has the columns of the tree's groups a, b, c and d.
 pub inline fn Tally.new(block_size: BlockSize, tree_columns: [Column; 4]) -> Tally {
+  claim result.setup() == Setup { block_size, tree_columns }
+  claim every figure: Figure { result.figure(figure) == 0 }
+
   Tally { block_size, tree_columns }
 }
 
 pub fn Tally.add(edit self, site: Site) {
+  claim every figure: Figure {
+    @figure(figure) == (old self).figure(figure) + site.record().share(figure, @setup())
+  }
+
   if not @is_in_block(site.chromosome, site.position) or @run_size == max_run {
     @start_run(site.chromosome, site.position)
   }
@@ -75,6 +182,18 @@ pub fn Tally.add_stretch(
   columns: SiteColumns,
   size: RunSize,
 ) -> Bool {
+  spec start = block_start(first, old @block_size)
+  claim result == (block_start(last, @block_size) == start)
+  claim every figure: Figure {
+    @figure(figure)
+      == (old self).figure(figure)
+        + if result {
+          columns.share(size, chromosome, start, figure, @tree_columns)
+        } else {
+          0
+        }
+  }
+
   @start_run(chromosome, first)
   if not @is_in_block(chromosome, last) { return false }
 
@@ -83,19 +202,32 @@ pub fn Tally.add_stretch(
 }
 
 // Counts sites that are missing in some group, and so belong in no sum.
-pub fn Tally.add_incomplete(edit self, count: Int) { @genome.sites_read += count }
+pub fn Tally.add_incomplete(edit self, count: Int) {
+  claim every figure: Figure {
+    @figure(figure) == (old self).figure(figure) + if figure is :sites_read { count } else { 0 }
+  }
+
+  @genome.sites_read += count
+}
 
 // This edits the tally, since taking it would copy its columns.
 pub fn Tally.finish(edit self) -> Genome {
+  claim every figure: Figure { result.figure(figure) == (old self).figure(figure) }
+
   @end_run()
   replace(edit @genome, Genome {})
 }
 
 fn Tally.is_in_block(self, chromosome: [u8], position: Position) -> Bool {
+  claim result == is_block_of(@run_block, chromosome, position, @setup())
+
   0 <= position - @run_block.start < @block_size and chromosome == @run_block.chromosome
 }
 
 fn Tally.start_run(edit self, chromosome: [u8], position: Position) {
+  claim @run_size == 0 and is_block_of(@run_block, chromosome, position, @setup())
+  claim every figure: Figure { @figure(figure) == (old self).figure(figure) }
+
   @end_run()
   @run_block.chromosome.clear()
   @run_block.chromosome.extend(chromosome)
@@ -103,6 +235,9 @@ fn Tally.start_run(edit self, chromosome: [u8], position: Position) {
 }
 
 fn Tally.end_run(edit self) {
+  claim @run_size == 0
+  claim every figure: Figure { @genome.figure(figure) == (old self).figure(figure) }
+
   if @run_size == 0 { return }
 
   @add_totals(@run.add_up(@run_size, @tree_columns), @run_size)

@@ -1,5 +1,6 @@
 // The lines of the input: a header, and then one site on each line.
 import ./frequency
+import ./plain { Record }
 import ./sums { Frequency }
 import ./tree { Tree }
 
@@ -16,6 +17,15 @@ pub data Site {
   position: Position,
   is_damage_prone: Bool,
   frequencies: [Frequency; 4],  // These are in the order of the file's columns.
+}
+
+pub spec fn Site.record(self) -> Record {
+  Record {
+    chromosome: @chromosome,
+    position: @position,
+    is_damage_prone: @is_damage_prone,
+    frequencies: @frequencies,
+  }
 }
 
 pub type Problem =

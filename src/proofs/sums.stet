@@ -13,8 +13,6 @@ spec data Columns {
 spec fn Columns.a_with_c(self) -> Columns { Columns { ..self, b: @c, c: @b } }
 spec fn Columns.a_with_d(self) -> Columns { Columns { ..self, b: @d, c: @b, d: @c } }
 
-type Selection = all | undamaged
-
 spec fn Columns.is_used(self, i: Int, selection: Selection) -> Bool {
   is_present(@a, i)
     and is_present(@b, i)
@@ -68,6 +66,27 @@ proof fn third_sum_follows(columns: Columns, n: Int, selection: Selection) {
     == columns.a_with_c().plain_sum(n, selection) - columns.plain_sum(n, selection)
 
   if n > 0 { third_sum_follows(columns, n - 1, selection) }
+}
+
+proof fn terms_add_up(columns: Columns, n: Int, selection: Selection) {
+  spec (a, b, c, d, is_damage_prone) =
+    (columns.a, columns.b, columns.c, columns.d, columns.is_damage_prone)
+
+  require 0 <= n <= a.size
+  require b.size == a.size, c.size == a.size, d.size == a.size, is_damage_prone.size == a.size
+
+  claim every term: Term {
+    range_list(0, n)
+        .sum(i => plain.term_of(a[i], b[i], c[i], d[i], is_damage_prone[i], selection, term))
+      == match term {
+        :sites => range_list(0, n).count(i => columns.is_used(i, selection))
+        :ab_cd => columns.plain_sum(n, selection)
+        :ac_bd => columns.a_with_c().plain_sum(n, selection)
+        :ad_bc => columns.a_with_d().plain_sum(n, selection)
+      }
+  }
+
+  if n > 0 { terms_add_up(columns, n - 1, selection) }
 }
 
 spec fn Totals.is_reverse_of(self, other: Totals) -> Bool {

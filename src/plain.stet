@@ -1,0 +1,74 @@
+// The plain version that the program is proved equal to. It's only for claims, and is never built.
+//
+// Everything that's read from a table is a `Figure`, and each figure is a sum, to which every site
+// adds its share. So it can't matter how the sites are ordered, or divided among batches and cores.
+import ./blocks { BlockId, BlockSize }
+import ./rows { Column }
+import ./sums { Selection, Term }
+
+pub type Figure = sites_read | sites_used(Selection) | in_block(BlockId, Selection, Term)
+
+// `tree_columns` has the columns of the tree's groups a, b, c and d.
+pub spec data Setup { block_size: BlockSize, tree_columns: [Column; 4] }
+
+// A site, with its frequencies in the order of the file's columns. A missing one is -1.
+pub spec data Record {
+  chromosome: List<u8>,
+  position: Int,
+  is_damage_prone: Bool,
+  frequencies: [i32; 4],
+}
+
+pub spec fn Record.share(self, figure: Figure, setup: Setup) -> Int {
+  match figure {
+    :sites_read => 1
+    :sites_used(selection) => @term(setup, selection, :sites)
+    :in_block(id, selection, term) => if is_block_of(id, @chromosome, @position, setup) {
+      @term(setup, selection, term)
+    } else {
+      0
+    }
+  }
+}
+
+pub spec fn Record.term(self, setup: Setup, selection: Selection, term: Term) -> Int {
+  term_of(
+    @frequencies[setup.tree_columns[0]],
+    @frequencies[setup.tree_columns[1]],
+    @frequencies[setup.tree_columns[2]],
+    @frequencies[setup.tree_columns[3]],
+    @is_damage_prone,
+    selection,
+    term,
+  )
+}
+
+pub spec fn term_of(
+  a: Int,
+  b: Int,
+  c: Int,
+  d: Int,
+  is_damage_prone: Bool,
+  selection: Selection,
+  term: Term,
+) -> Int {
+  if a == -1 or b == -1 or c == -1 or d == -1 { return 0 }
+  if selection is :undamaged and is_damage_prone { return 0 }
+
+  match term {
+    :sites => 1
+    :ab_cd => (a - b) * (c - d)
+    :ac_bd => (a - c) * (b - d)
+    :ad_bc => (a - d) * (b - c)
+  }
+}
+
+pub spec fn is_block_of(id: BlockId, chromosome: [u8], position: Int, setup: Setup) -> Bool {
+  id.chromosome == chromosome and id.start == block_start(position, setup.block_size)
+}
+
+pub spec fn block_start(position: Int, block_size: BlockSize) -> Int {
+  claim if position >= 1 { 1 <= result <= position < result + block_size }
+
+  (position - 1) / block_size * block_size + 1
+}
