@@ -1,7 +1,7 @@
 // Gathers sites into chromosome blocks, and adds each block up.
 import ./plain { Figure, Record, Setup, block_start, is_block_of }
 import ./rows { Column, Position, Site }
-import ./sums { Frequency, Selection, Term, Totals, masked_sums, max_run }
+import ./sums { Frequency, Selection, Sums, Term, Totals, masked_sums, max_run }
 
 // The length of a block, in bases.
 pub type BlockSize = Int where it >= 1
@@ -49,7 +49,47 @@ pub fn Genome.add(edit self, more: Genome) {
 
 // The blocks in a fixed order, so that the order of the input can't affect how floats are rounded.
 pub fn Genome.sorted_blocks(self) -> List<(BlockId, Totals)> {
+  claim result.strictly_sorted((first, second) => comes_before(first.0, second.0))
+  claim every (id, totals) in result { @blocks.get(id) == totals }
+  claim every id, _ in @blocks {
+    any entry in result { entry.0 == id }
+  }
+
+  claim every selection: Selection {
+    result.sum(((_, totals)) => totals.of(selection).sites) == @figure(:sites_used(selection))
+  }
+
   @blocks.map((id, totals) => (id, totals)).sorted_by(((id, _)) => (id.chromosome[..], id.start))
+}
+
+// The blocks that have a site in the selection, in that order.
+pub fn Genome.used_blocks(self, selection: Selection) -> List<(BlockId, Sums)> {
+  claim @lists_used_blocks(result.map(((id, _)) => id), selection)
+  claim every (id, sums) in result {
+    @blocks.get(id) is some(totals) and sums == totals.of(selection)
+  }
+
+  claim result.sum(((_, sums)) => sums.sites) == @figure(:sites_used(selection))
+
+  selected = @sorted_blocks().map(((id, totals)) => (id, totals.of(selection)))
+  used = selected.filter(((_, sums)) => sums.sites > 0)
+  prove every id, totals in @blocks { selected.has((id, totals.of(selection))) }
+  prove every id, totals in @blocks {
+    if totals.of(selection).sites > 0 { used.has((id, totals.of(selection))) }
+  }
+
+  prove every entry in used { used.map(((id, _)) => id).has(entry.0) }
+  used
+}
+
+pub spec fn comes_before(first: BlockId, second: BlockId) -> Bool {
+  (first.chromosome, first.start) < (second.chromosome, second.start)
+}
+
+pub spec fn Genome.lists_used_blocks(self, ids: [BlockId], selection: Selection) -> Bool {
+  ids.strictly_sorted(comes_before) and every id: BlockId {
+    ids.has(id) == (@figure(:in_block(id, selection, :sites)) > 0)
+  }
 }
 
 pub type RunSize = Int where 0 <= it <= max_run

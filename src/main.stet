@@ -3,6 +3,7 @@ import cli
 import io
 import system
 import ./blocks { BlockSize }
+import ./findings { Findings }
 import ./input
 import ./report { report }
 import ./tree
@@ -44,7 +45,7 @@ fn main() -> u8 {
     }
   }
 
-  io.write_stdout(report(genome, proposed, options.block_size)) catch e {
+  io.write_stdout(report(Findings.new(genome), proposed, options.block_size)) catch e {
     return report_error(output_lost, "the report is incomplete: {e}")
   }
 

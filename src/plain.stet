@@ -72,3 +72,16 @@ pub spec fn block_start(position: Int, block_size: BlockSize) -> Int {
 
   (position - 1) / block_size * block_size + 1
 }
+
+// Swapping the groups of a pair gives each figure the value that this one had, times the sign.
+pub spec fn Figure.swapped(self) -> Figure {
+  match self {
+    :in_block(id, selection, :ac_bd) => :in_block(id, selection, :ad_bc)
+    :in_block(id, selection, :ad_bc) => :in_block(id, selection, :ac_bd)
+    else => self
+  }
+}
+
+pub spec fn Figure.swapped_sign(self) -> Int {
+  if self is :in_block(_, _, :ab_cd) { -1 } else { 1 }
+}

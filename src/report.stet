@@ -1,41 +1,20 @@
-// Tests the three trees, with and without the damage-prone sites, and puts the results in words.
+// Puts the findings in words.
 import printf
 import unicode
-import ./blocks { BlockId, BlockSize, Genome }
-import ./jackknife { Block, Estimate, estimate }
-import ./sums { Sums }
+import ./blocks { BlockId, BlockSize }
+import ./findings { Findings, Trial }
+import ./jackknife { Estimate }
 import ./tree { Tree }
-import ./verdict { Evidence, fit, judge, min_blocks, z_cutoff }
+import ./verdict { Evidence, fit, min_blocks, z_cutoff }
 
-// The test of each tree on one set of sites.
-data Trial {
-  sites: Int,
-  blocks: List<BlockId>,      // Only those that have a site in the set.
-  estimates: [Estimate?; 3],  // The proposed tree's, and then its alternatives'.
-}
+pub fn report(findings: Findings, proposed: Tree, block_size: BlockSize) -> Text {
+  claim result.ends_with("Verdict: {verdict_text(findings, proposed.and_alternatives())}\n")
 
-fn Trial.new(blocks: [(BlockId, Sums)]) -> Trial {
-  used = blocks.filter(((_, sums)) => sums.sites > 0)
-  Trial {
-    sites: used.sum(((_, sums)) => sums.sites),
-    blocks: used.map(((id, _)) => id),
-    estimates: [
-      estimate(used.map(((_, sums)) => Block { sites: sums.sites, sum: sums.ab_cd })),
-      estimate(used.map(((_, sums)) => Block { sites: sums.sites, sum: sums.ac_bd })),
-      estimate(used.map(((_, sums)) => Block { sites: sums.sites, sum: sums.ad_bc() })),
-    ],
-  }
-}
-
-pub fn report(genome: Genome, proposed: Tree, block_size: BlockSize) -> Text {
-  blocks = genome.sorted_blocks()
-  all = Trial.new(blocks.map(((id, totals)) => (id, totals.all)))
-  undamaged = Trial.new(blocks.map(((id, totals)) => (id, totals.undamaged)))
-  [second, third] = proposed.alternatives()
-  trees = [proposed, second, third]
+  Findings { sites_read, all, undamaged } = findings
+  trees = proposed.and_alternatives()
 
   var out = "Proposed tree: {proposed.newick()}\n"
-  out.add("Read {genome.sites_read.with_noun("site")}. ")
+  out.add("Read {sites_read.with_noun("site")}. ")
   out.add("A block is {block_size.with_noun("base")} long.\n\n")
   out.add("Present in all four groups: {trial_text(all, trees, block_size)}\n")
   out.add("Without damage-prone sites: {trial_text(undamaged, trees, block_size)}\n")
@@ -43,12 +22,7 @@ pub fn report(genome: Genome, proposed: Tree, block_size: BlockSize) -> Text {
     out.add("Note: no site that was used is marked as damage-prone, so both tests are the same.\n")
   }
 
-  evidence = List.filled_by(trees.size, index => Evidence {
-    all: all.estimates[index],
-    undamaged: undamaged.estimates[index],
-  })
-
-  out.add("Verdict: {verdict_text(trees, evidence)}\n")
+  out.add("Verdict: {verdict_text(findings, trees)}\n")
   out
 }
 
@@ -92,19 +66,23 @@ fn block_name(id: BlockId, block_size: BlockSize) -> Text {
   "{printf.replace_control_chars(id.chromosome.utf8_lossy())}:{id.start}-{i128(id.start) + block_size - 1}"
 }
 
-fn verdict_text(trees: [Tree; 3], evidence: [Evidence]) -> Text {
-  match judge(evidence[0], [evidence[1], evidence[2]]) {
+fn verdict_text(findings: Findings, trees: [Tree; 3]) -> Text {
+  claim result.starts_with(
+    if findings.verdict() is :supported { "mixing is supported" } else { "mixing is not supported" }
+  )
+
+  match findings.verdict() {
     :supported => """
       mixing is supported.
       All three trees are rejected (|Z| >= {z_cutoff}), with and without the damage-prone sites.
-      On the proposed tree, the extra sharing is {sharing_text(trees[0], evidence[0])}.
+      On the proposed tree, the extra sharing is {sharing_text(trees[0], findings.evidence(0))}.
       """
     :proposed_tree_fits => """
       mixing is not supported.
       The proposed tree fits (|Z| < {z_cutoff}) without any mixing.
       """
     :another_tree_fits => {
-      fitting = [1, 2].filter(index => evidence[index].ever_fits())
+      fitting = [1, 2].filter(index => findings.evidence(index).ever_fits())
       names = fitting.map(index => trees[index].newick()).join(" or ")
       """
         mixing is not supported.

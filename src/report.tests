@@ -1,4 +1,5 @@
-import ./sums { Totals }
+import ./blocks { Genome }
+import ./sums { Sums, Totals }
 
 // The mean products of a set of sites, in hundredths.
 data Means { ab_cd: Int, ac_bd: Int }
@@ -26,7 +27,7 @@ fn report_on(undamaged: Means, damaged: Means, blocks: Int = 10) -> Text {
     genome.blocks[BlockId { chromosome: copy "chr1".bytes, start: 1 + 1000 * block }] = totals
   }
 
-  report(genome, Tree { a: "A", b: "B", c: "C", d: "D" }, 1000)
+  report(Findings.new(genome), Tree { a: "A", b: "B", c: "C", d: "D" }, 1000)
 }
 
 fn reason(undamaged: Means, damaged: Means) -> Text {

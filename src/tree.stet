@@ -12,6 +12,11 @@ pub fn Tree.alternatives(self) -> [Tree; 2] {
   [Tree { a: @a, b: @c, c: @b, d: @d }, Tree { a: @a, b: @d, c: @b, d: @c }]
 }
 
+pub fn Tree.and_alternatives(self) -> [Tree; 3] {
+  [second, third] = @alternatives()
+  [self, second, third]
+}
+
 pub table TreeError | message: Str {
   bad_shape         | "has to be a tree of four groups, such as '((A,B),(C,D))' or '(((A,B),C),D)'"
   repeated_group    | "has to name four different groups"

@@ -64,7 +64,7 @@ pub fn judge(proposed: Evidence, others: [Evidence; 2]) -> Verdict {
 }
 
 // The claims' terms repeat the cutoffs, so that a slip in the constants above is caught too.
-spec fn is_firmly_rejected(evidence: Evidence) -> Bool {
+pub spec fn is_firmly_rejected(evidence: Evidence) -> Bool {
   evidence.all is some(all)
     and evidence.undamaged is some(undamaged)
     and all.blocks >= 10

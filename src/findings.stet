@@ -1,0 +1,104 @@
+// Tests the three trees, with and without the damage-prone sites.
+part proofs/findings
+
+import ./blocks { BlockId, Genome }
+import ./jackknife { Block, Estimate, estimate }
+import ./plain { Figure }
+import ./sums { Selection, Term }
+import ./verdict { Evidence, Verdict, judge }
+
+// The test of each tree on one set of sites.
+pub data Trial {
+  sites: Int,
+  blocks: List<BlockId>,      // Only those that have a site in the set.
+  estimates: [Estimate?; 3],  // The proposed tree's, and then its alternatives'.
+}
+
+fn Trial.new(genome: Genome, selection: Selection) -> Trial {
+  claim result.is_of(genome, selection)
+
+  used = genome.used_blocks(selection)
+  Trial {
+    sites: used.sum(((_, sums)) => sums.sites),
+    blocks: used.map(((id, _)) => id),
+    estimates: [
+      estimate(used.map(((_, sums)) => Block { sites: sums.sites, sum: sums.ab_cd })),
+      estimate(used.map(((_, sums)) => Block { sites: sums.sites, sum: sums.ac_bd })),
+      estimate(used.map(((_, sums)) => Block { sites: sums.sites, sum: sums.ad_bc() })),
+    ],
+  }
+}
+
+spec fn Trial.is_of(self, genome: Genome, selection: Selection) -> Bool {
+  @sites == genome.figure(:sites_used(selection))
+    and genome.lists_used_blocks(@blocks, selection)
+    and is_estimate_of(@estimates[0], genome, @blocks, selection, :ab_cd)
+    and is_estimate_of(@estimates[1], genome, @blocks, selection, :ac_bd)
+    and is_estimate_of(@estimates[2], genome, @blocks, selection, :ad_bc)
+}
+
+spec fn is_estimate_of(
+  found: Estimate?,
+  genome: Genome,
+  ids: [BlockId],
+  selection: Selection,
+  term: Term,
+) -> Bool {
+  (found is none) == ids.is_empty() and any blocks: List<Block> {
+    are_sums_of(blocks, genome, ids, selection, term) and identical(found, estimate(blocks))
+  }
+}
+
+spec fn are_sums_of(
+  blocks: [Block],
+  genome: Genome,
+  ids: [BlockId],
+  selection: Selection,
+  term: Term,
+) -> Bool {
+  blocks.size == ids.size and every i in 0..ids.size {
+    blocks[i].sites == genome.figure(:in_block(ids[i], selection, :sites))
+      and blocks[i].sum == genome.figure(:in_block(ids[i], selection, term))
+  }
+}
+
+// All that the report says about the data.
+pub data Findings { sites_read: Int, all: Trial, undamaged: Trial }
+
+pub fn Findings.new(genome: Genome) -> Findings {
+  claim result.are_of(genome)
+
+  Findings {
+    sites_read: genome.sites_read,
+    all: Trial.new(genome, :all),
+    undamaged: Trial.new(genome, :undamaged),
+  }
+}
+
+pub spec fn Findings.are_of(self, genome: Genome) -> Bool {
+  @sites_read == genome.figure(:sites_read)
+    and @all.is_of(genome, :all)
+    and @undamaged.is_of(genome, :undamaged)
+}
+
+pub fn Findings.evidence(self, tree: Int) -> Evidence {
+  require 0 <= tree < 3
+
+  Evidence { all: @all.estimates[tree], undamaged: @undamaged.estimates[tree] }
+}
+
+pub fn Findings.verdict(self) -> Verdict {
+  claim (result is :supported) == every tree in 0..3 {
+    verdict.is_firmly_rejected(Evidence {
+      all: @all.estimates[tree],
+      undamaged: @undamaged.estimates[tree],
+    })
+  }
+
+  // Mixing is never supported if some tree fits the sites that aren't damage-prone.
+  claim if result is :supported {
+    every found in @undamaged.estimates { found?.z() is some(z) and z.abs() >= 3.0 }
+  }
+
+  judge(@evidence(0), [@evidence(1), @evidence(2)])
+}
