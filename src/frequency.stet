@@ -4,6 +4,17 @@ import ./sums { Frequency, missing, scale }
 // Reads a number from 0 to 1, such as 0.25, .25 or 2.5e-1, to the nearest millionth. A half rounds
 // up. NA or a dot means that the site is missing.
 pub fn parse(text: [u8]) -> Frequency? {
+  claim never panics
+  claim terminates
+  claim (result == missing) == (text == "NA" or text == ".")
+  claim if is_decimal(text) {
+    if millionths_of(text) <= 1_000_000 {
+      result is some(value) and value == millionths_of(text)
+    } else {
+      result is none
+    }
+  }
+
   if text == "NA" or text == "." { return missing }
 
   exponent_at = text.find_where(byte => byte is 'e' | 'E') else text.size
@@ -20,6 +31,10 @@ pub fn parse(text: [u8]) -> Frequency? {
   // The seventh decimal place decides the rounding, and later ones can't change it.
   var ten_millionths = 0, place = point + exponent + 7
   for index, byte in mantissa {
+    invariant place == point + exponent + 7 - index + Int(index > point)
+    invariant 0 <= ten_millionths <= 90_000_000 * (8 - place).clamp(0, 8)
+    invariant if is_decimal(text) { ten_millionths == ten_millionths_of(text[..index]) }
+
     if index == point { continue }
     digit = try byte.to_digit(10)
     place -= 1
@@ -30,6 +45,30 @@ pub fn parse(text: [u8]) -> Frequency? {
 
   millionths = (ten_millionths + 5) / 10
   if millionths <= scale { i32(millionths) } else { none }
+}
+
+// One digit, with or without a point and decimal places.
+pub spec fn is_decimal(text: [u8]) -> Bool {
+  text.size > 0 and every i in 0..text.size {
+    if i == 1 { text[i] == '.' } else { '0' <= text[i] <= '9' }
+  }
+}
+
+pub spec fn millionths_of(decimal: [u8]) -> Int { (ten_millionths_of(decimal) + 5) / 10 }
+
+pub spec fn ten_millionths_of(decimal: [u8]) -> Int {
+  10_000_000 * digit_at(decimal, 0)
+    + 1_000_000 * digit_at(decimal, 2)
+    + 100_000 * digit_at(decimal, 3)
+    + 10_000 * digit_at(decimal, 4)
+    + 1000 * digit_at(decimal, 5)
+    + 100 * digit_at(decimal, 6)
+    + 10 * digit_at(decimal, 7)
+    + digit_at(decimal, 8)
+}
+
+pub spec fn digit_at(decimal: [u8], i: Size) -> Int {
+  if i < decimal.size { Int(decimal[i]) - 48 } else { 0 }
 }
 
 test parse {

@@ -3,6 +3,7 @@
 // Everything that's read from a table is a `Figure`, and each figure is a sum, to which every site
 // adds its share. So it can't matter how the sites are ordered, or divided among batches and cores.
 import ./blocks { BlockId, BlockSize }
+import ./frequency
 import ./rows { Column }
 import ./sums { Selection, Term }
 
@@ -17,6 +18,38 @@ pub spec data Record {
   position: Int,
   is_damage_prone: Bool,
   frequencies: [i32; 4],
+}
+
+pub spec fn is_ignored(line: [u8]) -> Bool {
+  fields = line.word_list()
+  fields.is_empty() or fields[0].first() == '#'
+}
+
+// The site on a line, or none if the line can't be read.
+pub spec fn site_of(line: [u8]) -> Record? {
+  opaque
+  fields = line.word_list()
+  if fields.size != 7 { return none }
+
+  position = try fields[1].parse_digits(10)
+  if position < 1 or (fields[2] != "0" and fields[2] != "1") { return none }
+
+  Record {
+    chromosome: fields[0],
+    position,
+    is_damage_prone: fields[2] == "1",
+    frequencies: [
+      try frequency_of(fields[3]),
+      try frequency_of(fields[4]),
+      try frequency_of(fields[5]),
+      try frequency_of(fields[6]),
+    ],
+  }
+}
+
+// No text that a program can hold is longer than this.
+pub spec fn frequency_of(field: [u8]) -> i32? {
+  if field.size <= 1 << 48 { frequency.parse(field) } else { none }
 }
 
 pub spec fn Record.share(self, figure: Figure, setup: Setup) -> Int {

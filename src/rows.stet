@@ -47,10 +47,19 @@ pub fn Problem.message(self) -> Text {
   }
 }
 
-pub fn is_blank_or_comment(line: [u8]) -> Bool { line.trim_start().first() is none | some('#') }
+pub fn is_blank_or_comment(line: [u8]) -> Bool {
+  claim result == plain.is_ignored(line)
+
+  line.trim_start().first() is none | some('#')
+}
 
 // Returns the columns of the tree's groups a, b, c and d.
 pub fn parse_header(line: [u8], tree: Tree) -> [Column; 4] {
+  claim if succeeds {
+    line.word_list().size == 7
+      and every group in 0..4 { line.word_list()[3 + result[group]] == tree.groups()[group] }
+  }
+
   fields = line.words().list()
   if fields.size != field_count
       or fields[0] != "chrom"
@@ -69,6 +78,9 @@ pub fn parse_header(line: [u8], tree: Tree) -> [Column; 4] {
 }
 
 pub fn parse_site(line: [u8]) -> Site {
+  claim fails == (plain.site_of(line) is none)
+  claim if succeeds { plain.site_of(line) == result.record() }
+
   fields = line.words().list()
   if fields.size != field_count { fail Problem.wrong_field_count(fields.size) }
 
