@@ -2,11 +2,14 @@
 import ./blocks { BlockSize, Genome, Tally }
 import ./fast_rows
 import ./layout { max_tile_bytes }
+import ./plain { Figure, figure_of, first_bad_line, is_whole_lines, newlines_in }
+import ./proofs/edges { Line }
 import ./rows { Column, Problem }
 import ./tiles { TileReader, margin, padded_tile_bytes }
 
 // Text that's read straight into place, with the padding around it that tiles need.
 pub type Batch { bytes: List<u8>, pub readonly size: Size = 0 }
+  claim @size + padding <= @bytes.size and @bytes[margin - 1] == '\n'
 
 const padding = padded_tile_bytes
 const growth_bytes = 64 << 10
@@ -26,6 +29,8 @@ pub fn Batch.text(self) -> [u8] { @bytes[margin..margin + @size] }
 // Calls `read` until the batch has a whole line, and returns the size of its whole lines. `read`
 // returns how many bytes it has filled in, which is 0 at the end of the input, as the result is.
 pub fn Batch.read_lines<E>(edit self, read: fn(edit [u8]) -> Size fails E) -> Size fails E {
+  claim if succeeds { result <= @size and is_whole_lines(@text()[..result]) }
+
   var searched: Size = 0
   loop {
     if @text()[searched..].find_last('\n') is some(at) { return searched + at + 1 }
@@ -68,8 +73,23 @@ pub inline fn Adder.new(block_size: BlockSize, tree_columns: [Column; 4]) -> Add
   Adder { tally: Tally.new(block_size, tree_columns) }
 }
 
+// It has added these lines since it was `before`, or has stopped at the first bad one.
+spec fn Adder.has_added(self, before: Adder, text: [u8]) -> Bool {
+  @tally.setup() == before.tally.setup() and match first_bad_line(text) {
+    some(bad) => @problem is not none and @lines == before.lines + bad + 1
+    none => @problem is none
+      and @lines == before.lines + newlines_in(text)
+      and every figure: Figure {
+        @tally.figure(figure)
+          == before.tally.figure(figure) + figure_of(text, figure, @tally.setup())
+      }
+  }
+}
+
 // Adds the whole lines in the batch's first `size` bytes, and stops after a bad one.
 pub fn Adder.add(edit self, batch: Batch, size: Size) {
+  proved require size <= batch.size, is_whole_lines(batch.text()[..size])
+
   var at: Size = 0
   while at < size and @problem is none {
     text = batch.text()[at..size]
@@ -86,8 +106,17 @@ pub fn Adder.add(edit self, batch: Batch, size: Size) {
 }
 
 simd fn Adder.add_each_line(edit self, text: [u8], size: Size) {
+  proved require @problem is none, size <= text.size, is_whole_lines(text[..size])
+  claim @has_added(old self, text[..size])
+
+  proof plain.nothing_to_read()
   var at: Size = 0, edges = fast_rows.new_edges()
   while at < size {
+    invariant at <= size and is_whole_lines(text[..at])
+    invariant @problem is none and @has_added(old self, text[..at])
+
+    spec next = Line { text, start: at }.end() + 1
+    proof plain.one_more_line(text, at, next, size)
     @lines += 1
     if fast_rows.read_site(text, at, edit edges) is some((site, next_line)) {
       @tally.add(site)

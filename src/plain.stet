@@ -2,6 +2,8 @@
 //
 // Everything that's read from a table is a `Figure`, and each figure is a sum, to which every site
 // adds its share. So it can't matter how the sites are ordered, or divided among batches and cores.
+part proofs/plain
+
 import ./blocks { BlockId, BlockSize }
 import ./frequency
 import ./rows { Column }
@@ -10,7 +12,7 @@ import ./sums { Selection, Term }
 pub type Figure = sites_read | sites_used(Selection) | in_block(BlockId, Selection, Term)
 
 // `tree_columns` has the columns of the tree's groups a, b, c and d.
-pub spec data Setup { block_size: BlockSize, tree_columns: [Column; 4] }
+pub data Setup { block_size: BlockSize, tree_columns: [Column; 4] }
 
 // A site, with its frequencies in the order of the file's columns. A missing one is -1.
 pub spec data Record {
@@ -19,6 +21,24 @@ pub spec data Record {
   is_damage_prone: Bool,
   frequencies: [i32; 4],
 }
+
+// A figure of the lines that follow a table's header.
+pub spec fn figure_of(text: [u8], figure: Figure, setup: Setup) -> Int {
+  opaque
+  text.parts('\n').sum(line => line_share(line, figure, setup))
+}
+
+// The lines are counted from 0.
+pub spec fn first_bad_line(text: [u8]) -> Int? {
+  opaque
+  text.parts('\n').find_where(is_bad)
+}
+
+pub spec fn line_share(line: [u8], figure: Figure, setup: Setup) -> Int {
+  if not is_ignored(line) and site_of(line) is some(site) { site.share(figure, setup) } else { 0 }
+}
+
+pub spec fn is_bad(line: [u8]) -> Bool { not is_ignored(line) and site_of(line) is none }
 
 pub spec fn is_ignored(line: [u8]) -> Bool {
   fields = line.word_list()

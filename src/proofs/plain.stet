@@ -1,0 +1,134 @@
+// A table can be cut between any two lines, and its figures added up.
+part of plain
+
+pub spec fn is_whole_lines(text: [u8]) -> Bool { text.is_empty() or text[text.size - 1] == '\n' }
+
+pub spec fn newlines_in(text: [u8]) -> Int { text.count(byte => byte == '\n') }
+
+proof fn count_parts(text: [u8]) {
+  decreases text.size
+  claim text.parts('\n').size == newlines_in(text) + 1
+
+  end = text.find_or_end('\n')
+  if end < text.size {
+    count_parts(text[end + 1..])
+    prove text == text[..end] + ['\n'] + text[end + 1..]
+  }
+}
+
+pub proof fn nothing_to_read() {
+  claim first_bad_line([]) is none
+  claim every figure: Figure {
+    every setup: Setup { figure_of([], figure, setup) == 0 }
+  }
+
+  lone_line([])
+}
+
+proof fn lone_line(line: [u8]) {
+  require not line.has('\n')
+  claim first_bad_line(line) == if is_bad(line) { some(0) } else { none }
+  claim every figure: Figure {
+    every setup: Setup {
+      figure_of(line, figure, setup) == line_share(line, figure, setup)
+    }
+  }
+
+  parts_one(line, '\n')
+}
+
+proof fn joined_by_newline(first: [u8], second: [u8]) {
+  spec whole = first + ['\n'] + second
+  claim first_bad_line(whole)
+    == if first_bad_line(first) is some(bad) {
+      some(bad)
+    } else if first_bad_line(second) is some(later) {
+      some(newlines_in(first) + 1 + later)
+    } else {
+      none
+    }
+
+  claim every figure: Figure {
+    every setup: Setup {
+      figure_of(whole, figure, setup)
+        == figure_of(first, figure, setup) + figure_of(second, figure, setup)
+    }
+  }
+
+  parts_join(first, '\n', second)
+  count_parts(first)
+}
+
+pub proof fn last_newline_is_optional(text: [u8]) {
+  claim first_bad_line(text + ['\n']) == first_bad_line(text)
+  claim every figure: Figure {
+    every setup: Setup {
+      figure_of(text + ['\n'], figure, setup) == figure_of(text, figure, setup)
+    }
+  }
+
+  joined_by_newline(text, [])
+  nothing_to_read()
+}
+
+pub proof fn lines_add_up(first: [u8], second: [u8]) {
+  spec whole = first + second
+
+  require is_whole_lines(first)
+
+  claim newlines_in(whole) == newlines_in(first) + newlines_in(second)
+  claim first_bad_line(whole)
+    == if first_bad_line(first) is some(bad) {
+      some(bad)
+    } else if first_bad_line(second) is some(later) {
+      some(newlines_in(first) + later)
+    } else {
+      none
+    }
+
+  claim every figure: Figure {
+    every setup: Setup {
+      figure_of(whole, figure, setup)
+        == figure_of(first, figure, setup) + figure_of(second, figure, setup)
+    }
+  }
+
+  nothing_to_read()
+  if not first.is_empty() {
+    start = first[..first.size - 1]
+    prove first == start + ['\n']
+    joined_by_newline(start, second)
+    last_newline_is_optional(start)
+  }
+}
+
+// The line in `start..next` follows some readable ones, and is among those in the first `size`
+// bytes.
+pub proof fn one_more_line(text: [u8], start: Int, next: Int, size: Int) {
+  spec line = text[start..next - 1]
+
+  require 0 <= start < next <= size <= text.size
+  require text[next - 1] == '\n', every at in start..next - 1 { text[at] != '\n' }
+  require is_whole_lines(text[..start]), first_bad_line(text[..start]) is none
+
+  claim newlines_in(text[..next]) == newlines_in(text[..start]) + 1
+  claim if is_bad(line) {
+    first_bad_line(text[..size]) == newlines_in(text[..start])
+  } else {
+    first_bad_line(text[..next]) is none
+  }
+
+  claim every figure: Figure {
+    every setup: Setup {
+      figure_of(text[..next], figure, setup)
+        == figure_of(text[..start], figure, setup) + line_share(line, figure, setup)
+    }
+  }
+
+  lone_line(line)
+  last_newline_is_optional(line)
+  prove text[..next] == text[..start] + (line + ['\n'])
+  lines_add_up(text[..start], line + ['\n'])
+  prove text[..size] == text[..next] + text[next..size]
+  lines_add_up(text[..next], text[next..size])
+}
