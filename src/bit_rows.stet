@@ -14,19 +14,83 @@ pub const no_bits: Row = [0; row_words]
 pub const mark_before_start: Row = [0, 0, 0, 0, 0, 0, 0, 1]
 
 pub inline fn row_of(word: fn(Lane) -> u64) -> Row {
+  claim every k in 0..row_words { result[k] == word(k) }
+
   var row = no_bits
   for k in 0..row_words { row[k] = word(k) }
   row
 }
 
 pub inline fn has_any(row: Row) -> Bool {
+  claim result or every k in 0..row_words { row[k] == 0 }
+
   var bits: u64 = 0
   for k in 0..row_words { bits |= row[k] }
   bits != 0
 }
 
+// How one word passes marks along. A bit of `before` is set if a mark is on its way as that byte
+// begins, and one of `after` if it still is as that byte ends.
+pub spec data Chain { before: u64, after: u64, carry: u64 }
+
+pub spec fn Chain.follows(self, carry_in: u64) -> Bool {
+  @before == (@after <<% 1) | carry_in and @carry <= @after >> 63
+}
+
+pub spec fn shifting(marks: u64, carry_in: u64) -> Chain {
+  Chain { before: (marks <<% 1) | carry_in, after: marks, carry: marks >> 63 }
+}
+
+pub spec fn borrowing(stops: u64, marks: u64, carry_in: u64) -> Chain {
+  before = borrows(stops, marks, carry_in)
+  Chain {
+    before,
+    after: (marks & ~stops) | (before & ~(stops ^ marks)),
+    carry: borrow_out(stops, marks),
+  }
+}
+
+pub spec fn borrows(stops: u64, marks: u64, carry_in: u64) -> u64 {
+  opaque
+  (stops -% marks -% carry_in) ^ stops ^ marks
+}
+
+pub spec fn borrow_out(stops: u64, marks: u64) -> u64 {
+  opaque
+
+  claim result <= 1
+
+  (((stops -% marks) | marks) & ~stops) >> 63
+}
+
+pub proof fn borrows_follow(stops: u64, marks: u64, carry_in: u64) {
+  spec chain = borrowing(stops, marks, carry_in)
+
+  require carry_in <= 1, (stops & marks) == 0
+
+  claim chain.follows(carry_in)
+  claim if (stops | marks) != 0 { chain.carry == chain.after >> 63 }
+  claim if (stops | marks) == 0 {
+    chain.carry == 0 and chain.after >> 63 == carry_in and chain.before == 0 -% carry_in
+  }
+
+  claim if carry_in == 1 and marks == 0 and stops != 0 { (stops & chain.before) != 0 }
+
+  unfold borrows(stops, marks, carry_in)
+  unfold borrow_out(stops, marks)
+}
+
+pub spec fn carry_into(lane: Lane, carry_before: Row, carry: Row) -> u64 {
+  if lane == 0 { carry_before[7] } else { carry[lane - 1] }
+}
+
 // Moves each mark on by one byte.
 pub inline fn next_byte(marks: Row, edit carry: Row) -> Row {
+  claim every k in 0..row_words {
+    chain = shifting(marks[k], carry_into(k, old carry, carry))
+    result[k] == chain.before and carry[k] == chain.carry
+  }
+
   spilled = pass_on(row_of(k => marks[k] >> 63), edit carry)
   row_of(k => (marks[k] <<% 1) | spilled[k])
 }
@@ -37,14 +101,24 @@ pub inline fn next_byte(marks: Row, edit carry: Row) -> Row {
 // A borrow only reaches the next word. If that has neither a stop nor a mark, all of its bits are
 // set, and the borrow is lost.
 pub inline fn subtract(stops: Row, marks: Row, edit carry: Row) -> Row {
+  claim every k in 0..row_words {
+    chain = borrowing(stops[k], marks[k], carry_into(k, old carry, carry))
+    result[k] == stops[k] ^ marks[k] ^ chain.before and carry[k] == chain.carry
+  }
+
   difference = row_of(k => stops[k] -% marks[k])
-  borrows = pass_on(row_of(k => ((difference[k] | marks[k]) & ~stops[k]) >> 63), edit carry)
-  row_of(k => difference[k] -% borrows[k])
+  borrowed = pass_on(row_of(k => ((difference[k] | marks[k]) & ~stops[k]) >> 63), edit carry)
+  row_of(k => difference[k] -% borrowed[k])
 }
 
 // Moves each mark on to the first stop after it, passing over any that are marked. A mark that
 // would have to cross a whole word is lost.
 pub inline fn next_stop(stops: Row, marks: Row, edit carry: Row) -> Row {
+  claim every k in 0..row_words {
+    chain = borrowing(stops[k] & ~marks[k], marks[k], carry_into(k, old carry, carry))
+    result[k] == stops[k] & ~marks[k] & chain.before and carry[k] == chain.carry
+  }
+
   unmarked = row_of(k => stops[k] & ~marks[k])
   difference = subtract(unmarked, marks, edit carry)
   row_of(k => unmarked[k] & ~difference[k])

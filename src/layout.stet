@@ -6,8 +6,15 @@
 // It accepts no line that `rows.parse_site` wouldn't. It's meant for ordinary lines, whose position
 // has up to nine digits and no leading zero, and whose frequencies look like 0, 0.25, 1.00, NA or a
 // dot.
+part proofs/layout_words, proofs/layout_scan
+
 import masks
-import ./bit_rows { Row, mark_before_start, next_byte, next_stop, no_bits, row_of, row_words }
+import ./bit_rows {
+  Chain, Lane, Row, borrowing, carry_into, shifting, mark_before_start, next_byte, next_stop,
+  no_bits, row_of, row_words,
+}
+import ./plain
+import ./proofs/scanning { Scan, byte_at, scan_to }
 import ./sums { max_run }
 
 // A tile is the whole lines that are checked together. It fits in the fastest cache, and since a
@@ -37,9 +44,26 @@ pub inline fn Layout.new() -> Layout { Layout {} }
 // Returns the number of lines in `text[..size]`, or none unless they're all ordinary sites.
 pub fn Layout.check(edit self, text: [u8], size: TileSize) -> Int? {
   require text.size >= max_tile_bytes, text[size - 1] == '\n'
+  claim if result is some(lines) {
+    @describes(text[..size]) and lines == plain.newlines_in(text[..size])
+  }
 
   @classify(text, size)
-  @check_fields(size)
+  lines = try @check_fields(size)
+  proof layout_is_scanned(self, text[..size])
+  lines
+}
+
+// The tile's lines are all ordinary sites, and these are their marks.
+pub spec fn Layout.describes(self, tile: [u8]) -> Bool {
+  0 < tile.size <= max_tile_bytes
+    and scanning.is_ordinary(tile)
+    and (every at in 0..64 * row_words * rows_in(tile.size) {
+      has_bit(@complete_ends[at / 64], at % 64) == scanning.is_complete_end(tile, at)
+    })
+    and every at in 0..tile.size {
+      has_bit(@value_marks[marks_margin + at / 8], at % 8) == scanning.is_value_mark(tile, at)
+    }
 }
 
 // The classes are numbered so that a few of their four bits pick out each set that's needed.
@@ -72,13 +96,20 @@ fn make_class_table() -> [u8; 64] {
   entries
 }
 
-inline fn fast_class_of(byte: u8) -> u8 { min(class_table[Int(byte & 63)] ^ byte, other) }
+inline fn fast_class_of(byte: u8) -> u8 {
+  claim result == class_of(byte)
+
+  min(class_table[Int(byte & 63)] ^ byte, other)
+}
 
 simd fn Layout.classify(edit self, text: [u8], size: TileSize) {
   require text.size >= max_tile_bytes
+  claim every word in 0..row_words * rows_in(size) { has_classes(@class_bits, word, text[..size]) }
 
   words = (size + 63) / 64
   for word in 0..words {
+    invariant every done in 0..word { has_classes(@class_bits, done, text) }
+
     var classes = [u8(0); 64]
     for k in 0..64 { classes[k] = fast_class_of(text[64 * word + k]) }
     @class_bits[0][word] = masks.bitmask_x64(k => (classes[k] & 1) != 0)
@@ -109,6 +140,7 @@ data Kinds {
 
 inline fn Layout.kinds(self, first_word: Size) -> Kinds {
   require first_word + row_words <= max_words
+  claim every k in 0..row_words { result.lane(k) == kinds_at(@class_bits, first_word + k) }
 
   ones = row_of(k => @class_bits[0][first_word + k])
   twos = row_of(k => @class_bits[1][first_word + k])
@@ -132,26 +164,54 @@ inline fn Layout.kinds(self, first_word: Size) -> Kinds {
 // Where each line's fields begin.
 data Fields { chromosome: Row, position: Row, damage: Row, frequencies: Row }
 
-simd fn Layout.check_fields(edit self, size: TileSize) -> Int? {
-  var faults = no_bits, lines = no_bits
-  var field_carries = [no_bits; 9], value_carries = [no_bits; 7], missing_carry = no_bits
-  field_carries[1] = mark_before_start
-  for row in 0..rows_in(size) {
-    first_word = row * row_words
-    bytes = @kinds(first_word)
-    fields = find_fields(bytes, edit field_carries, edit faults)
-    marks = check_values(bytes, fields, edit value_carries, edit faults)
+// What spills from one row into the next.
+data RowCarries {
+  fields: [Row; 9] = [no_bits; 9],
+  values: [Row; 7] = [no_bits; 7],
+  missing: Row = no_bits,
+}
 
-    // A missing frequency clears its line's newline, unless the borrow is lost on the way.
-    missing = row_of(k => fields.frequencies[k] & ~bytes.digit[k])
-    kept = bit_rows.subtract(bytes.newline, missing, edit missing_carry)
-    for k in 0..row_words {
-      faults[k] |= if (bytes.newline[k] | missing[k]) == 0 { kept[k] } else { 0 }
-      lines[k] +%= u64(bytes.newline[k].count_ones())
+simd fn Layout.check_fields(edit self, size: TileSize) -> Int? {
+  spec class_bits = old @class_bits
+  spec words = row_words * rows_in(size)
+  claim if result is some(count) {
+    count == newlines_before(class_bits, words) and every word in 0..words {
+      word_at(class_bits, word).faults == 0 and @has_word(word, word_at(class_bits, word))
+    }
+  }
+
+  var faults = no_bits, lines = no_bits, carries = RowCarries {}
+  carries.fields[1] = mark_before_start
+  for row in 0..rows_in(size) {
+    invariant carries.lane(7) == carries_at(class_bits, row * row_words)
+    invariant every word in 0..row * row_words { @has_word(word, word_at(class_bits, word)) }
+    invariant if every k in 0..row_words { faults[k] == 0 } {
+      every word in 0..row * row_words { word_at(class_bits, word).faults == 0 }
     }
 
-    for k in 0..row_words { @complete_ends[first_word + k] = bytes.newline[k] & kept[k] }
+    invariant every k in 0..row_words { lines[k] <= 64 * row }
+    invariant total_of(lines) == newlines_before(class_bits, row * row_words)
+
+    first_word = row * row_words
+    bytes = @kinds(first_word)
+    spec (earlier, earlier_faults) = (carries, faults)
+    (marks, ends) = check_row(bytes, edit carries, edit faults)
+    proof lanes_are_words(class_bits, first_word, bytes, earlier, carries)
+    prove every word in first_word..first_word + row_words {
+      found = word_at(class_bits, word)
+      k = word - first_word
+      marks[k] == found.values.marks
+        and ends[k] == found.complete_ends
+        and faults[k] == earlier_faults[k] | found.faults
+    }
+
+    for k in 0..row_words { lines[k] +%= u64(bytes.newline[k].count_ones()) }
+    for k in 0..row_words { @complete_ends[first_word + k] = ends[k] }
     for k in 0..row_words {
+      invariant every word in 0..first_word + k {
+        @value_marks.load_le64(marks_margin + 8 * word) == word_at(class_bits, word).values.marks
+      }
+
       @value_marks.store_le64(marks_margin + 8 * (first_word + k), marks[k])
     }
   }
@@ -159,8 +219,70 @@ simd fn Layout.check_fields(edit self, size: TileSize) -> Int? {
   if bit_rows.has_any(faults) { none } else { Int(lines.sum()) }
 }
 
+// Returns the value marks, and the newlines of the complete sites.
+inline fn check_row(bytes: Kinds, edit carries: RowCarries, edit faults: Row) -> (Row, Row) {
+  claim every k in 0..row_words {
+    word = word_of(bytes.lane(k), carries.into(k, old carries))
+    result.0[k] == word.values.marks
+      and result.1[k] == word.complete_ends
+      and faults[k] == (old faults)[k] | word.faults
+      and carries.lane(k) == word.carries()
+  }
+
+  fields = find_fields(bytes, edit carries.fields, edit faults)
+  marks = check_values(bytes, fields, edit carries.values, edit faults)
+
+  // A missing frequency clears its line's newline, unless the borrow is lost on the way.
+  missing = row_of(k => fields.frequencies[k] & ~bytes.digit[k])
+  kept = bit_rows.subtract(bytes.newline, missing, edit carries.missing)
+  prove every k in 0..row_words {
+    into = carries.into(k, old carries)
+    into.fields == carries_into(k, old carries.fields, carries.fields)
+      and into.values == carries_into(k, old carries.values, carries.values)
+  }
+
+  prove every k in 0..row_words {
+    word = word_of(bytes.lane(k), carries.into(k, old carries))
+    fields.lane(k) == word.fields.starts
+      and marks[k] == word.values.marks
+      and faults[k] == (old faults)[k] | word.fields.faults | word.values.faults
+      and kept[k] == bytes.newline[k] ^ missing[k] ^ word.missing.before
+      and carries.lane(k) == word.carries()
+  }
+
+  spec earlier_faults = faults
+  for k in 0..row_words {
+    invariant every lane in 0..row_words {
+      faults[lane]
+        == earlier_faults[lane]
+          | if lane < k and (bytes.newline[lane] | missing[lane]) == 0 { kept[lane] } else { 0 }
+    }
+
+    faults[k] |= if (bytes.newline[k] | missing[k]) == 0 { kept[k] } else { 0 }
+  }
+
+  prove every k in 0..row_words {
+    word = word_of(bytes.lane(k), carries.into(k, old carries))
+    faults[k] == (old faults)[k] | word.faults
+  } by {
+    word = word_of(bytes.lane(k), carries.into(k, old carries))
+    lost = if (bytes.newline[k] | missing[k]) == 0 { kept[k] } else { 0 }
+    prove word.faults == word.fields.faults | word.values.faults | lost
+    prove faults[k] == (old faults)[k] | word.fields.faults | word.values.faults | lost
+  }
+
+  (marks, row_of(k => bytes.newline[k] & kept[k]))
+}
+
 // Each line has to have seven fields, and not be a comment.
 inline fn find_fields(bytes: Kinds, edit carries: [Row; 9], edit faults: Row) -> Fields {
+  claim every k in 0..row_words {
+    word = field_word(bytes.lane(k), carries_into(k, old carries, carries))
+    result.lane(k) == word.starts
+      and faults[k] == (old faults)[k] | word.faults
+      and every chain in 0..9 { carries[chain][k] == word.chains[chain].carry }
+  }
+
   after_field = next_byte(bytes.in_field, edit carries[0])
   stops = row_of(k => (bytes.in_field[k] & ~after_field[k]) | bytes.newline[k])
   chromosome = next_stop(stops, bytes.newline, edit carries[1])
@@ -187,6 +309,13 @@ inline fn check_values(
   edit carries: [Row; 7],
   edit faults: Row,
 ) -> Row {
+  claim every k in 0..row_words {
+    word = value_word(bytes.lane(k), fields.lane(k), carries_into(k, old carries, carries))
+    result[k] == word.marks
+      and faults[k] == (old faults)[k] | word.faults
+      and every chain in 0..7 { carries[chain][k] == word.chains[chain].carry }
+  }
+
   Kinds { in_field, dot, letter_n, letter_a, digit, zero, one, .. } = bytes
   starts = fields.frequencies
   in_name = bit_rows.subtract(fields.position, fields.chromosome, edit carries[0])
@@ -199,6 +328,12 @@ inline fn check_values(
   after_zeros =
     next_stop(row_of(k => ~zero[k]), row_of(k => after_one[k] & dot[k]), edit carries[6])
   for k in 0..row_words {
+    invariant every lane in 0..row_words {
+      word =
+        value_word(bytes.lane(lane), fields.lane(lane), carries_into(lane, old carries, carries))
+      faults[lane] == if lane < k { (old faults)[lane] | word.faults } else { (old faults)[lane] }
+    }
+
     after_units = after_zero[k] | after_one[k]
     may_be_symbol = in_name[k] | after_units | after_n[k] | (starts[k] & (letter_n[k] | dot[k]))
     stray_symbols = in_field[k] & ~digit[k] & ~may_be_symbol
