@@ -14,6 +14,12 @@ pub type Figure = sites_read | sites_used(Selection) | in_block(BlockId, Selecti
 // `tree_columns` has the columns of the tree's groups a, b, c and d.
 pub data Setup { block_size: BlockSize, tree_columns: [Column; 4] }
 
+pub spec fn Setup.has_every_column(self) -> Bool {
+  every column in 0..4 {
+    any group in 0..4 { @tree_columns[group] == column }
+  }
+}
+
 // A site, with its frequencies in the order of the file's columns. A missing one is -1.
 pub spec data Record {
   chromosome: List<u8>,

@@ -5,6 +5,7 @@ import masks
 import ./bit_rows { no_bits, row_of, row_words }
 import ./blocks { RunSize, SiteColumns, Tally }
 import ./layout { Layout, TileSize, marks_margin, max_tile_bytes, max_words }
+import ./proofs/ordinary
 import ./rows { Position, Site }
 import ./sums { max_run, scale }
 

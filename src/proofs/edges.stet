@@ -80,6 +80,18 @@ pub proof fn edges_rise(line: Line, first: Int, second: Int) {
   if first < second { edges_rise(line, first, second - 1) }
 }
 
+pub proof fn count_between(line: Line, count: Int, at: Int) {
+  spec found = line.edges_before(at)
+
+  require 0 <= count, line.start <= at <= line.edge(count), count == 0 or line.edge(count - 1) < at
+
+  claim found == count
+
+  edges_around(line, at)
+  if found < count { edges_rise(line, found, count - 1) }
+  if found > count { edges_rise(line, count, found - 1) }
+}
+
 pub proof fn no_edge_between(line: Line, from: Int, to: Int) {
   require from <= to, every at in from..to { not line.is_edge(at) }
   decreases to - from
