@@ -1,11 +1,14 @@
 // Adds up a tile of ordinary lines. `layout` checks them all, and only the complete sites are read.
 //
 // Each stage is a short loop over the whole tile, with no branch on what a field holds.
+part proofs/tile_ends
+
 import masks
 import ./bit_rows { no_bits, row_of, row_words }
 import ./blocks { RunSize, SiteColumns, Tally }
 import ./layout { Layout, TileSize, marks_margin, max_tile_bytes, max_words }
-import ./proofs/ordinary
+import ./proofs/ordinary { ends_before }
+import ./proofs/scanning { is_complete_end }
 import ./rows { Position, Site }
 import ./sums { max_run, scale }
 
@@ -31,6 +34,7 @@ type Label = [u8; label_bytes]
 
 // Scratch space, with an item for each complete site.
 pub type TileReader {
+  tile: ProofOnly<List<u8>> = proof_only([]),
   layout: Layout = Layout.new(),
   packed_ends: [u64; max_words] = [0; max_words],
   ends: [u8; 2 * max_run + ends_slack] = [0; 2 * max_run + ends_slack],  // Each offset is a u16.
@@ -46,6 +50,7 @@ pub inline fn TileReader.new() -> TileReader { TileReader {} }
 pub fn TileReader.add(edit self, text: [u8], size: TileSize, edit tally: Tally) -> Int? {
   require text.size >= padded_tile_bytes, text[margin + size - 1] == '\n'
 
+  @tile = proof_only(text[margin..margin + size])
   lines = try @layout.check(text[margin..], size)
   count = try @list_ends(size)
   if count > 0 {
@@ -63,17 +68,47 @@ pub fn TileReader.add(edit self, text: [u8], size: TileSize, edit tally: Tally) 
 // Lists the newlines of the complete sites, and returns how many there are. It returns none if a
 // word has more than four, which takes a run of the very shortest lines.
 simd fn TileReader.list_ends(edit self, size: TileSize) -> RunSize? {
+  proved require @layout.describes(@tile), @tile.size == size
+  claim if result is some(count) {
+    count == ends_before(@tile, size).size and lists_ends(@ends, count, @tile)
+  }
+
   rows = layout.rows_in(size)
 
   // Each word's first four offsets are packed into one word, whether it has that many or not.
   var left_over = no_bits, starts = row_of(k => u64(64 * k) * in_each_quarter)
   for row in 0..rows {
+    invariant every k in 0..row_words { starts[k] == 64 * (row * row_words + k) * in_each_quarter }
+    invariant every word in 0..row * row_words {
+      @packed_ends[word] == packed_offsets(@layout.complete_ends[word], word, 4)
+    }
+
+    invariant if every k in 0..row_words { left_over[k] == 0 } {
+      every word in 0..row * row_words { without_first(@layout.complete_ends[word], 4) == 0 }
+    }
+
     var bits = row_of(k => @layout.complete_ends[row * row_words + k]), packed = copy starts
+    spec ends = bits
     for quarter in 0..4 {
+      invariant every k in 0..row_words {
+        bits[k] == without_first(ends[k], quarter)
+          and packed[k] == packed_offsets(ends[k], row * row_words + k, quarter)
+      }
+
       for k in 0..row_words {
+        invariant every lane in 0..row_words {
+          done = quarter + Int(lane < k)
+          bits[lane] == without_first(ends[lane], done)
+            and packed[lane] == packed_offsets(ends[lane], row * row_words + lane, done)
+        }
+
         packed[k] +%= u64((~bits[k] & (bits[k] -% 1)).count_ones()) <<% (16 * quarter)
         bits[k] &= bits[k] -% 1
       }
+    }
+
+    prove every word in row * row_words..(row + 1) * row_words {
+      bits[word - row * row_words] == without_first(@layout.complete_ends[word], 4)
     }
 
     for k in 0..row_words { left_over[k] |= bits[k] }
@@ -86,16 +121,35 @@ simd fn TileReader.list_ends(edit self, size: TileSize) -> RunSize? {
   // Each store overwrites the unused offsets of the one before.
   var count: Size = 0
   for row in 0..rows {
+    invariant count == ends_before(@tile, 64 * row * row_words).size
+      and lists_ends(@ends, count, @tile)
+
+    spec tile = @tile
     edit room = @ends[2 * count..2 * count + ends_slack]
     var found = 0
     for k in 0..row_words {
+      invariant 0 <= found <= 4 * k
+        and count + found == ends_before(tile, 64 * (row * row_words + k)).size
+      invariant every site in 0..found { is_end_of(tile, count + site, offset_at(room, site)) }
+
+      proof packed_offsets_are_ends(@layout, tile, row * row_words + k)
+      spec before = room
       room.store_le64(2 * found, @packed_ends[row * row_words + k])
+      proof store_adds_offsets(before, room, found, @packed_ends[row * row_words + k])
       found += @layout.complete_ends[row * row_words + k].count_ones()
+    }
+
+    prove every site in 0..count + found { is_end_of(tile, site, offset_at(@ends, site)) } by {
+      if site >= count {
+        prove offset_at(@ends, site)
+          == offset_at(@ends[2 * count..2 * count + ends_slack], site - count)
+      }
     }
 
     count += found
   }
 
+  proof ordinary.no_end_between(@tile, size, 64 * rows * row_words)
   count
 }
 
