@@ -1,14 +1,16 @@
 // Adds up a tile of ordinary lines. `layout` checks them all, and only the complete sites are read.
 //
 // Each stage is a short loop over the whole tile, with no branch on what a field holds.
-part proofs/tile_ends
+part proofs/tile_ends, proofs/tile_values
 
 import masks
 import ./bit_rows { no_bits, row_of, row_words }
 import ./blocks { RunSize, SiteColumns, Tally }
+import ./frequency
 import ./layout { Layout, TileSize, marks_margin, max_tile_bytes, max_words }
-import ./proofs/ordinary { ends_before }
-import ./proofs/scanning { is_complete_end }
+import ./proofs/edges { Line }
+import ./proofs/ordinary { ends_before, line_at, mark_on, site_on }
+import ./proofs/scanning { is_complete_end, is_value_mark }
 import ./rows { Position, Site }
 import ./sums { max_run, scale }
 
@@ -49,13 +51,19 @@ pub inline fn TileReader.new() -> TileReader { TileReader {} }
 // unusual, it adds nothing and returns none.
 pub fn TileReader.add(edit self, text: [u8], size: TileSize, edit tally: Tally) -> Int? {
   require text.size >= padded_tile_bytes, text[margin + size - 1] == '\n'
+  proved require text[margin - 1] == '\n'
 
   @tile = proof_only(text[margin..margin + size])
   lines = try @layout.check(text[margin..], size)
   count = try @list_ends(size)
   if count > 0 {
     (first_label, differences) = try @gather(text, count)
+    spec gathered = self
     @convert(count)
+    prove every site in 0..count { @has_site(site) } by {
+      words_give_site(gathered, self, text, site)
+    }
+
     if not @add_together(text, count, first_label, differences, edit tally) {
       @add_singly(text, count, edit tally)
     }
@@ -153,19 +161,46 @@ simd fn TileReader.list_ends(edit self, size: TileSize) -> RunSize? {
   count
 }
 
-inline fn TileReader.end_of(self, site: Size) -> Offset { Int(@ends.load_le16(2 * site)) }
+inline fn TileReader.end_of(self, site: Size) -> Offset {
+  claim 2 * site + 2 <= @ends.size and result == offset_at(@ends, site)
+
+  Int(@ends.load_le16(2 * site))
+}
 
 // The value marks of the 57 or more bytes that end at `last`, whose own is the top bit.
 inline fn TileReader.marks_up_to(self, last: Int) -> u64 {
+  claim if @layout.describes(@tile) and last < @tile.size { has_marks(result, @tile, last) } by {
+    loaded_marks(@layout, @tile, last)
+  }
+
   @layout.value_marks.load_le64(marks_margin - 7 + (last >> 3)) <<% (~last & 7)
 }
 
 // Returns where a site's five value marks are in the padded text, by working back from its newline.
 // The Int is at least 64 if any of them was out of reach.
 inline fn TileReader.find_marks(self, end: Offset) -> ([Int; 5], Int) {
+  spec line = line_at(@tile, end)
+  proved require @layout.describes(@tile), is_complete_end(@tile, end)
+  claim result.1 >= 0
+  claim if result.1 < 64 {
+    every mark in 0..5 { result.0[mark] == margin + mark_on(line, mark) }
+  }
+
+  proof ordinary.complete_end_ends_a_line(@tile, end)
   var marks = [0; 5], at: Int = end + 1, bits: u64 = 0, gaps = 0
+  spec var is_found = true
   for k in reverse 0..5 {
+    invariant gaps >= 0 and at <= end + 1
+    invariant is_found or gaps >= 64 or (bits == 0 and k is 4 | 2 | 1)
+    invariant if is_found {
+      at == (if k == 5 { end + 1 } else { mark_on(line, k) })
+        and has_marks(bits, @tile, at - 1)
+        and every mark in k..5 { marks[mark] == margin + mark_on(line, mark) }
+    }
+
     if k == 4 or k == 2 { bits = @marks_up_to(at - 1) }
+    proof if is_found { top_bit_is_mark(line, k, at, bits) }
+    spec is_found = is_found and bits != 0
     gap = bits.leading_zeros()
     (at, bits) = (at - gap - 1, (bits <<% 1) <<% (gap & 63))
     marks[k] = margin + at
@@ -186,10 +221,26 @@ inline fn label_at(text: [u8], damage_at: Int) -> Label {
 // it, or none if a site's fields are too long.
 simd fn TileReader.gather(edit self, text: [u8], count: RunSize) -> (Label, Label)? {
   require text.size >= padded_tile_bytes
+  proved require count > 0, @layout.describes(@tile), lists_ends(@ends, count, @tile)
+  claim if result is some((first_label, differences)) {
+    is_label(first_label, text, @line(0)) and every site in 0..count {
+      @has_words(text, site) and is_like_label(first_label, differences, text, @line(site))
+    }
+  }
 
   first_label = label_at(text, @find_marks(@end_of(0)).0[0])
   var differences = [u8(0); label_bytes], all_gaps = 0
   for site in 0..count {
+    invariant all_gaps >= 0
+    invariant if all_gaps < 64 and site > 0 { is_label(first_label, text, @line(0)) }
+    invariant if all_gaps < 64 {
+      every done in 0..site { @has_words(text, done) }
+    }
+
+    invariant if all_gaps < 64 {
+      every done in 0..site { is_like_label(first_label, differences, text, @line(done)) }
+    }
+
     (marks, gaps) = @find_marks(@end_of(site))
     all_gaps |= gaps
     for column in 0..4 {
@@ -206,14 +257,38 @@ simd fn TileReader.gather(edit self, text: [u8], count: RunSize) -> (Label, Labe
 }
 
 simd fn TileReader.convert(edit self, count: RunSize) {
+  claim every site in 0..count {
+    @sites.is_damage_prone[site] == (old @sites.is_damage_prone)[site] and every column in 0..4 {
+      is_value_of((old @frequency_words)[column][site], @sites.frequencies[column][site])
+    }
+  }
+
   // The last row is filled out, so that it holds nothing from an earlier tile.
   for column in 0..4 {
+    invariant every each in 0..4 {
+      every site in 0..count {
+        @frequency_words[each][site] == (old @frequency_words)[each][site]
+      }
+    }
+
     for k in 0..lanes { @frequency_words[column][count + k] = 0 }
   }
 
   var highest = [u32(0); lanes]
   for row in 0..(count + lanes - 1) / lanes {
+    invariant every site in 0..row * lanes {
+      every column in 0..4 {
+        is_value_of(@frequency_words[column][site], @sites.frequencies[column][site])
+      }
+    }
+
     for column in 0..4 {
+      invariant every each in 0..4 {
+        every site in 0..(row + Int(each < column)) * lanes {
+          is_value_of(@frequency_words[each][site], @sites.frequencies[each][site])
+        }
+      }
+
       values = millionths(k => @frequency_words[column][row * lanes + k])
       for k in 0..lanes { highest[k] = max(highest[k], values[k]) }
       for k in 0..lanes {
@@ -229,20 +304,45 @@ simd fn TileReader.convert(edit self, count: RunSize) {
 // Reads frequencies from the words at their value marks. Each begins with a decimal point, with a
 // 1, or with the space after a 0. So its first byte is its units, and it has room for seven places.
 inline fn millionths(word: fn(masks.Lane16) -> u64) -> [u32; lanes] {
+  claim every k in 0..lanes {
+    if has_digits(word(k)) { result[k] == rounded_digits(word(k)) }
+  }
+
   var bytes = [u8(0); 8 * lanes], spaces = [u8(0); 8 * lanes], digits = [u8(0); 8 * lanes]
-  for k in 0..lanes { bytes.store_le64(8 * k, word(k)) }
+  for k in 0..lanes {
+    invariant every done in 0..k { bytes.load_le64(8 * done) == word(done) }
+
+    bytes.store_le64(8 * k, word(k))
+  }
+
+  spec words = bytes
 
   // A point or a space counts as a zero, and so does all that follows the first space.
   for k in 0..8 * lanes { spaces[k] = u8(' ' + 1).saturating_sub(bytes[k]) }
   for k in 0..8 * lanes { digits[k] = bytes[k].saturating_sub('0') }
   for k in 0..lanes {
+    invariant every done in 0..k {
+      bytes.load_le64(8 * done) == digits.load_le64(8 * done) & (spaces.load_le64(8 * done) -% 1)
+    }
+
     bytes.store_le64(8 * k, digits.load_le64(8 * k) & (spaces.load_le64(8 * k) -% 1))
+  }
+
+  prove every k in 0..lanes {
+    every place in 0..8 { bytes[8 * k + place] == digit_in(word(k), place) }
+  } by {
+    digits_are_masked(words, spaces, digits, bytes, 8 * k)
   }
 
   // Neighbors are joined three times over, to make 4 numbers, then 2, and then 1.
   var pairs = [i16(0); 4 * lanes], halves = [i32(0); 2 * lanes], values = [u32(0); lanes]
   for k in 0..4 * lanes {
+    invariant every done in 0..k {
+      is_pair(pairs[done], bytes[2 * done], bytes[2 * done + 1], done % 4 == 3)
+    }
+
     two = bytes.load_le16(2 * k)
+    proof pair_is_joined(two, bytes[2 * k], bytes[2 * k + 1], k)
     pairs[k] = i16(((two *% pair_factors[k]) +% pair_offsets[k]) >> Int(pair_shifts[k]))
   }
 
@@ -251,6 +351,15 @@ inline fn millionths(word: fn(masks.Lane16) -> u64) -> [u32; lanes] {
   }
 
   for k in 0..lanes { values[k] = u32(halves[2 * k] * 1000 + halves[2 * k + 1]) }
+  prove every k in 0..lanes {
+    if has_digits(word(k)) { values[k] == rounded_digits(word(k)) }
+  } by {
+    prove is_pair(pairs[4 * k], bytes[8 * k], bytes[8 * k + 1], false)
+    prove is_pair(pairs[4 * k + 1], bytes[8 * k + 2], bytes[8 * k + 3], false)
+    prove is_pair(pairs[4 * k + 2], bytes[8 * k + 4], bytes[8 * k + 5], false)
+    prove is_pair(pairs[4 * k + 3], bytes[8 * k + 6], bytes[8 * k + 7], true)
+  }
+
   values
 }
 

@@ -472,7 +472,7 @@ proof fn newlines_are_counted(class_bits: ClassBits, tile: [u8], words: Int, at:
   }
 }
 
-proof fn byte_has_bits_of_word(bytes: [u8], start: Int, bit: Int) {
+pub proof fn byte_has_bits_of_word(bytes: [u8], start: Int, bit: Int) {
   require 0 <= start <= bytes.size - 8, 0 <= bit < 64
   claim has_bit(bytes[start + bit / 8], bit % 8) == has_bit(bytes.load_le64(start), bit)
 
