@@ -69,6 +69,8 @@ pub type Adder {
   pub readonly problem: Problem? = none,
 }
 
+pub spec fn Adder.setup(self) -> plain.Setup { @tally.setup() }
+
 pub inline fn Adder.new(block_size: BlockSize, tree_columns: [Column; 4]) -> Adder {
   Adder { tally: Tally.new(block_size, tree_columns) }
 }
@@ -88,10 +90,19 @@ spec fn Adder.has_added(self, before: Adder, text: [u8]) -> Bool {
 
 // Adds the whole lines in the batch's first `size` bytes, and stops after a bad one.
 pub fn Adder.add(edit self, batch: Batch, size: Size) {
-  proved require size <= batch.size, is_whole_lines(batch.text()[..size])
+  spec lines_given = batch.text()[..size]
+  proved require size <= batch.size, is_whole_lines(lines_given)
+  proved require @problem is none, plain.has_every_column(@tally.setup().tree_columns)
+  claim @has_added(old self, lines_given)
 
+  proof plain.nothing_to_read()
   var at: Size = 0
   while at < size and @problem is none {
+    invariant at <= size
+      and is_whole_lines(lines_given[..at])
+      and @has_added(old self, lines_given[..at])
+
+    spec before = self
     text = batch.text()[at..size]
     last = text.first_items(max_tile_bytes).find_last('\n') else text.find_or_end('\n')
     if last < max_tile_bytes
@@ -101,8 +112,14 @@ pub fn Adder.add(edit self, batch: Batch, size: Size) {
       @add_each_line(batch.bytes[margin + at..], last + 1)
     }
 
+    prove @has_added(before, text[..last + 1])
+    prove lines_given[..at + last + 1] == lines_given[..at] + text[..last + 1]
+    proof plain.lines_add_up(lines_given[..at], text[..last + 1])
     at += last + 1
   }
+
+  prove lines_given == lines_given[..at] + lines_given[at..]
+  proof plain.lines_add_up(lines_given[..at], lines_given[at..])
 }
 
 simd fn Adder.add_each_line(edit self, text: [u8], size: Size) {

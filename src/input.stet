@@ -3,6 +3,7 @@ import cores
 import io
 import ./batches { Adder, Batch, Part }
 import ./blocks { BlockSize, Genome }
+import ./plain
 import ./rows { Column, Problem }
 import ./tree { Tree }
 
@@ -25,6 +26,8 @@ pub fn read_genome(
   block_size: BlockSize,
   sizes: Sizes = Sizes {},
 ) -> Genome {
+  proved require tree.has_four_groups()
+
   file = if path is some(name) { io.open(name) } else { io.open_stdin() }
   var reader = if file is some(opened) { opened.reader() } else { io.stdin() }
   (tree_columns, header_line) = read_header(edit reader, tree)
@@ -40,7 +43,8 @@ pub fn read_genome(
   total.genome
 }
 
-data Job { block_size: BlockSize, tree_columns: [Column; 4], sizes: Sizes }
+type Job { block_size: BlockSize, tree_columns: [Column; 4], sizes: Sizes }
+  claim plain.has_every_column(@tree_columns)
 
 data Total { genome: Genome = Genome {}, lines: Int }
 
@@ -151,6 +155,8 @@ fn read_stdin(edit into: [u8]) -> Size {
 
 // Returns the columns of the tree's groups, and the header's line number.
 fn read_header(edit reader: io.Reader, tree: Tree) -> ([Column; 4], Int) {
+  claim if succeeds and tree.has_four_groups() { plain.has_every_column(result.0) }
+
   var line = 1
   while reader.read_line() is some(text) {
     if not rows.is_blank_or_comment(text) {

@@ -14,9 +14,9 @@ pub type Figure = sites_read | sites_used(Selection) | in_block(BlockId, Selecti
 // `tree_columns` has the columns of the tree's groups a, b, c and d.
 pub data Setup { block_size: BlockSize, tree_columns: [Column; 4] }
 
-pub spec fn Setup.has_every_column(self) -> Bool {
+pub spec fn has_every_column(tree_columns: [Column; 4]) -> Bool {
   every column in 0..4 {
-    any group in 0..4 { @tree_columns[group] == column }
+    any group in 0..4 { tree_columns[group] == column }
   }
 }
 

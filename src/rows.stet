@@ -60,6 +60,8 @@ pub fn parse_header(line: [u8], tree: Tree) -> [Column; 4] {
       and every group in 0..4 { line.word_list()[3 + result[group]] == tree.groups()[group] }
   }
 
+  claim if succeeds and tree.has_four_groups() { plain.has_every_column(result) }
+
   fields = line.words().list()
   if fields.size != field_count
       or fields[0] != "chrom"

@@ -1,13 +1,14 @@
 // Adds up a tile of ordinary lines. `layout` checks them all, and only the complete sites are read.
 //
 // Each stage is a short loop over the whole tile, with no branch on what a field holds.
-part proofs/tile_ends, proofs/tile_values
+part proofs/tile_ends, proofs/tile_values, proofs/tile_blocks
 
 import masks
 import ./bit_rows { no_bits, row_of, row_words }
-import ./blocks { RunSize, SiteColumns, Tally }
+import ./blocks { BlockSize, RunSize, SiteColumns, Tally }
 import ./frequency
 import ./layout { Layout, TileSize, marks_margin, max_tile_bytes, max_words }
+import ./plain { Figure, Setup }
 import ./proofs/edges { Line }
 import ./proofs/ordinary { ends_before, line_at, mark_on, site_on }
 import ./proofs/scanning { is_complete_end, is_value_mark }
@@ -51,9 +52,20 @@ pub inline fn TileReader.new() -> TileReader { TileReader {} }
 // unusual, it adds nothing and returns none.
 pub fn TileReader.add(edit self, text: [u8], size: TileSize, edit tally: Tally) -> Int? {
   require text.size >= padded_tile_bytes, text[margin + size - 1] == '\n'
-  proved require text[margin - 1] == '\n'
+  spec tile = text[margin..margin + size]
+  proved require text[margin - 1] == '\n', plain.has_every_column(tally.setup().tree_columns)
+  claim tally.setup() == (old tally).setup()
+  claim if result is some(lines) {
+    plain.first_bad_line(tile) is none and lines == plain.newlines_in(tile)
+  }
 
-  @tile = proof_only(text[margin..margin + size])
+  claim every figure: Figure {
+    tally.figure(figure)
+      == (old tally).figure(figure)
+        + if result is none { 0 } else { plain.figure_of(tile, figure, tally.setup()) }
+  }
+
+  @tile = proof_only(tile)
   lines = try @layout.check(text[margin..], size)
   count = try @list_ends(size)
   if count > 0 {
@@ -69,6 +81,7 @@ pub fn TileReader.add(edit self, text: [u8], size: TileSize, edit tally: Tally) 
     }
   }
 
+  proof listed_sites_give_the_figures(self, count, tally.setup())
   tally.add_incomplete(lines - count)
   lines
 }
@@ -386,6 +399,18 @@ fn TileReader.add_together(
   differences: Label,
   edit tally: Tally,
 ) -> Bool {
+  proved require count > 0, @has_sites(text, count), is_label(first_label, text, @line(0))
+  proved require every site in 0..count {
+    @position_words[site] == position_word(text, @line(site))
+      and is_like_label(first_label, differences, text, @line(site))
+  }
+
+  claim tally.setup() == (old tally).setup()
+  claim every figure: Figure {
+    tally.figure(figure)
+      == (old tally).figure(figure) + if result { @shares(count, figure, tally.setup()) } else { 0 }
+  }
+
   newline = first_label.find_last('\n') else return false
   position_end = label_bytes - 2
   if not first_label[position_end - 1].is_digit() { return false }
@@ -397,24 +422,78 @@ fn TileReader.add_together(
     return false
   }
 
-  (low, high) = range_of(@position_words[..count], u64.max_value() >> (64 - 8 * digits))
+  mask = u64.max_value() >> (64 - 8 * digits)
+  (low, high) = range_of(@position_words[..count], mask)
   start = position - position % 100_000_000
+  prove every site in 0..count {
+    word = @position_words[site] & mask
+    is_number(word, digits)
+      and site_on(@line(site)).chromosome == chromosome
+      and site_on(@line(site)).position == start + number_of(word)
+  } by {
+    ordinary.complete_end_ends_a_line(@tile, offset_at(@ends, 0))
+    ordinary.complete_end_ends_a_line(@tile, offset_at(@ends, site))
+    like_label_gives_place(text, @line(0), @line(site), first_label, differences, newline, digits)
+  }
+
+  prove is_number(low, digits), is_number(high, digits)
+  prove every site in 0..count {
+    start + number_of(low) <= site_on(@line(site)).position <= start + number_of(high)
+  } by {
+    numbers_sort_as_words(low, @position_words[site] & mask, digits)
+    numbers_sort_as_words(@position_words[site] & mask, high, digits)
+  }
+
+  proof stretch_is_in_one_block(
+    self,
+    count,
+    chromosome,
+    start + number_of(low),
+    start + number_of(high),
+    tally.setup(),
+  )
   tally.add_stretch(chromosome, start + number_in(low), start + number_in(high), @sites, count)
 }
 
 // The least and greatest of the masked words.
 simd fn range_of(words: [u64], mask: u64) -> (u64, u64) {
+  claim every word in words { result.0 <= (word & mask) <= result.1 }
+  claim words.is_empty() or (is_masked(result.0, words, mask) and is_masked(result.1, words, mask))
+
   var lows = [u64.max_value(); row_words], highs = no_bits
   for row in 0..words.size / row_words {
+    invariant every at in 0..row * row_words {
+      lows[at % row_words] <= (words[at] & mask) <= highs[at % row_words]
+    }
+
+    invariant every k in 0..row_words { are_candidates(lows[k], highs[k], words, mask) }
+
     for k in 0..row_words {
+      invariant every at in 0..row * row_words + k {
+        lows[at % row_words] <= (words[at] & mask) <= highs[at % row_words]
+      }
+
+      invariant every lane in 0..row_words { are_candidates(lows[lane], highs[lane], words, mask) }
+
       word = words[row * row_words + k] & mask
       (lows[k], highs[k]) = (min(lows[k], word), max(highs[k], word))
     }
   }
 
   var low = u64.max_value(), high: u64 = 0
-  for k in 0..row_words { (low, high) = (min(low, lows[k]), max(high, highs[k])) }
-  for word in words.last_items(row_words) {
+  for k in 0..row_words {
+    invariant are_candidates(low, high, words, mask)
+    invariant every lane in 0..k { low <= lows[lane] and highs[lane] <= high }
+
+    (low, high) = (min(low, lows[k]), max(high, highs[k]))
+  }
+
+  for _done, word in words.last_items(row_words) {
+    invariant are_candidates(low, high, words, mask)
+    invariant every at in 0..max(words.size - row_words, 0) + _done {
+      low <= (words[at] & mask) <= high
+    }
+
     (low, high) = (min(low, word & mask), max(high, word & mask))
   }
 
@@ -423,14 +502,27 @@ simd fn range_of(words: [u64], mask: u64) -> (u64, u64) {
 
 // Reads a big-endian word of digits, which may begin with zero bytes.
 fn number_in(word: u64) -> Int {
+  claim result == number_of(word)
+
   var number = 0
   for byte in word.be_bytes() { number = 10 * number + Int(byte & 0xf) }
   number
 }
 
 fn TileReader.add_singly(self, text: [u8], count: RunSize, edit tally: Tally) {
+  proved require @has_sites(text, count)
+  claim tally.setup() == (old tally).setup()
+  claim every figure: Figure {
+    tally.figure(figure) == (old tally).figure(figure) + @shares(count, figure, tally.setup())
+  }
+
   columns = @sites.frequencies
   for site in 0..count {
+    invariant tally.setup() == (old tally).setup()
+    invariant every figure: Figure {
+      tally.figure(figure) == (old tally).figure(figure) + @shares(site, figure, tally.setup())
+    }
+
     (chromosome, position) = @place_of(text, site)
     tally.add(Site {
       chromosome,
@@ -443,6 +535,13 @@ fn TileReader.add_singly(self, text: [u8], count: RunSize, edit tally: Tally) {
 
 // A complete site's chromosome and position.
 fn TileReader.place_of(self, text: [u8], site: Size) -> ([u8], Position) {
+  proved require site < max_run,
+    is_padded(text, @tile),
+    scanning.is_ordinary(@tile),
+    is_complete_end(@tile, offset_at(@ends, site))
+  claim result.0 == site_on(@line(site)).chromosome and result.1 == site_on(@line(site)).position
+
+  proof line_is_cut_out(text, @tile, offset_at(@ends, site))
   var fields =
     (text[..margin + @end_of(site)].cut_last('\n').1 else panic("a tile follows a newline")).words()
   chromosome = fields.next() else panic("the line was checked")

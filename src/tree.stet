@@ -5,6 +5,11 @@ pub data Tree { a: Text, b: Text, c: Text, d: Text }
 
 pub fn Tree.groups(self) -> [Text; 4] { [@a, @b, @c, @d] }
 
+// A group that's compared with itself would give an f4 that means nothing.
+pub spec fn Tree.has_four_groups(self) -> Bool {
+  @a != @b and @a != @c and @a != @d and @b != @c and @b != @d and @c != @d
+}
+
 pub fn Tree.newick(self) -> Text { "(({@a},{@b}),({@c},{@d}))" }
 
 // These pair a with c, and a with d.
@@ -29,16 +34,7 @@ const ends_name = ascii_set("(),:; \t\r\n")
 // each pair keeps the order in which it's written.
 pub fn parse(newick: Str) -> Tree {
   claim terminates
-
-  // A group that's compared with itself would give an f4 that means nothing.
-  claim if succeeds {
-    result.a != result.b
-      and result.a != result.c
-      and result.a != result.d
-      and result.b != result.c
-      and result.b != result.d
-      and result.c != result.d
-  }
+  claim if succeeds { result.has_four_groups() }
 
   (shape, names) = shape_and_names(newick.trim().trim_suffix(";"))
   [w, x, y, z] = names else fail TreeError.bad_shape

@@ -100,6 +100,29 @@ pub proof fn no_edge_between(line: Line, from: Int, to: Int) {
   if from < to { no_edge_between(line, from, to - 1) }
 }
 
+pub proof fn same_spaces_give_same_edges(line: Line, other: Line, size: Int) {
+  spec count = line.edges_before(line.start + size)
+
+  require 0 <= size, line.start + size <= line.text.size, other.start + size <= other.text.size
+  require every i in 0..size {
+    line.text[line.start + i].is_space() == other.text[other.start + i].is_space()
+  }
+
+  decreases size
+
+  claim other.edges_before(other.start + size) == count
+  claim every number in 0..count {
+    line.edge(number) - line.start == other.edge(number) - other.start
+  }
+
+  if size > 0 {
+    same_spaces_give_same_edges(line, other, size - 1)
+    edges_around(line, line.start + size - 1)
+    edges_around(other, other.start + size - 1)
+    prove line.is_edge(line.start + size - 1) == other.is_edge(other.start + size - 1)
+  }
+}
+
 // The words that are left after some of the fields.
 proof fn words_from(line: Line, number: Int) {
   spec (text, end, from) = (line.text, line.end(), line.edge(2 * number - 1))

@@ -304,6 +304,17 @@ pub proof fn no_end_between(tile: [u8], from: Int, to: Int) {
   if from < to { no_end_between(tile, from, to - 1) }
 }
 
+pub proof fn end_is_listed(tile: [u8], end: Int, size: Int) {
+  spec site = ends_before(tile, end).size
+
+  require is_complete_end(tile, end), end < size
+  decreases size
+
+  claim site < ends_before(tile, size).size and ends_before(tile, size)[site] == end
+
+  if end < size - 1 { end_is_listed(tile, end, size - 1) }
+}
+
 pub proof fn complete_end_ends_a_line(tile: [u8], end: Int) {
   spec line = line_at(tile, end)
 
@@ -316,7 +327,7 @@ pub proof fn complete_end_ends_a_line(tile: [u8], end: Int) {
 
 proof fn incomplete_site_is_only_counted(site: Record, figure: Figure, setup: Setup) {
   require any column in 0..4 { site.frequencies[column] == -1 }
-  require setup.has_every_column()
+  require plain.has_every_column(setup.tree_columns)
   claim site.share(figure, setup) == Int(figure is :sites_read)
 }
 
@@ -325,7 +336,7 @@ pub proof fn complete_sites_give_the_figures(tile: [u8], size: Int, setup: Setup
   require is_ordinary(tile),
     0 <= size <= tile.size <= 1 << 48,
     plain.is_whole_lines(tile[..size]),
-    setup.has_every_column()
+    plain.has_every_column(setup.tree_columns)
   decreases size
   claim first_bad_line(tile[..size]) is none
   claim every figure: Figure {
