@@ -1,5 +1,5 @@
 // Holds text as it's read, and adds up its lines with the fastest reader that can take them.
-import ./blocks { BlockSize, Genome, Tally }
+import ./blocks { BlockSize, Genome, Setup, Tally }
 import ./fast_rows
 import ./layout { max_tile_bytes }
 import ./plain { Figure, figure_of, first_bad_line, is_whole_lines, newlines_in }
@@ -17,6 +17,7 @@ const growth_bytes = 64 << 10
 // The batch has room for `room_bytes` after `start`, and only grows if one line fills it.
 pub fn Batch.new(start: [u8], room_bytes: Size) -> Batch {
   require room_bytes > 0
+  claim result.text() == start
 
   var bytes = List<u8>.filled(start.size + room_bytes + padding, 0)
   bytes[margin - 1] = '\n'
@@ -54,24 +55,52 @@ pub fn Batch.read_lines<E>(edit self, read: fn(edit [u8]) -> Size fails E) -> Si
 
 pub fn Batch.drop_front(edit self, count: Size) {
   require count <= @size
+  claim @text() == (old self).text()[count..]
 
   @bytes.copy_items(margin + count, margin, @size - count)
   @size -= count
 }
 
 // What a stretch of the input adds up to. If it has a problem, that's in the last of its lines.
-pub data Part { genome: Genome, lines: Int, problem: Problem? }
+pub type Part {
+  pub readonly genome: Genome,
+  pub readonly lines: Int,
+  pub readonly problem: Problem?,
+  pub readonly text: ProofOnly<List<u8>>,
+  pub readonly setup: Setup,
+}
+  claim is_whole_lines(@text)
+  claim match first_bad_line(@text) {
+    some(bad) => @problem is not none and @lines == bad + 1
+    none =>
+      @problem is none and @lines == newlines_in(@text) and @genome.has_figures_of(@text, @setup)
+  }
 
 pub type Adder {
   tally: Tally,
   tiles: TileReader = TileReader.new(),
   lines: Int = 0,
   pub readonly problem: Problem? = none,
+  pub readonly text: ProofOnly<List<u8>> = proof_only([]),  // All that it has been given.
 }
 
-pub spec fn Adder.setup(self) -> plain.Setup { @tally.setup() }
+// It holds the plain version's figures for its text, or has stopped at the first bad line.
+pub spec fn Adder.is_up_to_date(self) -> Bool {
+  is_whole_lines(@text) and match first_bad_line(@text) {
+    some(bad) => @problem is not none and @lines == bad + 1
+    none => @problem is none
+      and @lines == newlines_in(@text)
+      and every figure: Figure { @tally.figure(figure) == figure_of(@text, figure, @setup()) }
+  }
+}
+
+pub spec fn Adder.setup(self) -> Setup { @tally.setup() }
 
 pub inline fn Adder.new(block_size: BlockSize, tree_columns: [Column; 4]) -> Adder {
+  claim result.is_up_to_date() and result.text.is_empty() and result.problem is none
+  claim result.setup() == Setup { block_size, tree_columns }
+
+  proof plain.nothing_to_read()
   Adder { tally: Tally.new(block_size, tree_columns) }
 }
 
@@ -93,7 +122,8 @@ pub fn Adder.add(edit self, batch: Batch, size: Size) {
   spec lines_given = batch.text()[..size]
   proved require size <= batch.size, is_whole_lines(lines_given)
   proved require @problem is none, plain.has_every_column(@tally.setup().tree_columns)
-  claim @has_added(old self, lines_given)
+  proved require @is_up_to_date()
+  claim @is_up_to_date() and @text == old @text + lines_given and @setup() == (old self).setup()
 
   proof plain.nothing_to_read()
   var at: Size = 0
@@ -120,6 +150,9 @@ pub fn Adder.add(edit self, batch: Batch, size: Size) {
 
   prove lines_given == lines_given[..at] + lines_given[at..]
   proof plain.lines_add_up(lines_given[..at], lines_given[at..])
+  prove @has_added(old self, lines_given)
+  proof plain.lines_add_up(@text, lines_given)
+  @text = proof_only(@text + lines_given)
 }
 
 simd fn Adder.add_each_line(edit self, text: [u8], size: Size) {
@@ -153,5 +186,14 @@ simd fn Adder.add_each_line(edit self, text: [u8], size: Size) {
 }
 
 pub fn Adder.finish(edit self) -> Part {
-  Part { genome: @tally.finish(), lines: @lines, problem: @problem }
+  proved require @is_up_to_date()
+  claim result.text == old @text and result.setup == (old self).setup()
+
+  Part {
+    genome: @tally.finish(),
+    lines: @lines,
+    problem: @problem,
+    text: @text,
+    setup: @tally.setup(),
+  }
 }

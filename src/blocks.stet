@@ -1,10 +1,13 @@
 // Gathers sites into chromosome blocks, and adds each block up.
-import ./plain { Figure, Record, Setup, block_start, is_block_of }
+import ./plain { Figure, Record, block_start, is_block_of }
 import ./rows { Column, Position, Site }
 import ./sums { Frequency, Selection, Sums, Term, Totals, masked_sums, max_run }
 
 // The length of a block, in bases.
 pub type BlockSize = Int where it >= 1
+
+// How sites are added up. `tree_columns` has the columns of the tree's groups a, b, c and d.
+pub data Setup { block_size: BlockSize, tree_columns: [Column; 4] }
 
 pub data BlockId { chromosome: List<u8>, start: Position }
 
@@ -21,6 +24,10 @@ pub spec fn Genome.figure(self, figure: Figure) -> Int {
       0
     }
   }
+}
+
+pub spec fn Genome.has_figures_of(self, text: [u8], setup: Setup) -> Bool {
+  every figure: Figure { @figure(figure) == plain.figure_of(text, figure, setup) }
 }
 
 pub fn Genome.add(edit self, more: Genome) {
@@ -179,7 +186,7 @@ pub type Tally {
   claim (@run_block.start - 1) % @block_size == 0
   claim every method { @setup() == (old self).setup() }
 
-pub spec fn Tally.setup(self) -> Setup {
+pub fn Tally.setup(self) -> Setup {
   Setup { block_size: @block_size, tree_columns: @tree_columns }
 }
 

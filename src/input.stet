@@ -2,8 +2,8 @@
 import cores
 import io
 import ./batches { Adder, Batch, Part }
-import ./blocks { BlockSize, Genome }
-import ./plain
+import ./blocks { BlockSize, Genome, Setup }
+import ./plain { first_bad_line, is_whole_lines, newlines_in }
 import ./rows { Column, Problem }
 import ./tree { Tree }
 
@@ -32,7 +32,7 @@ pub fn read_genome(
   var reader = if file is some(opened) { opened.reader() } else { io.stdin() }
   (tree_columns, header_line) = read_header(edit reader, tree)
   job = Job { block_size, tree_columns, sizes }
-  start = Total { lines: header_line }
+  start = Total.new(header_line, Setup { block_size, tree_columns })
   total = if file is some(opened) and reader.size() is some(end) {
     job.add_file(opened, Span { at: reader.position(), end }, start)
   } else {
@@ -46,12 +46,35 @@ pub fn read_genome(
 type Job { block_size: BlockSize, tree_columns: [Column; 4], sizes: Sizes }
   claim plain.has_every_column(@tree_columns)
 
-data Total { genome: Genome = Genome {}, lines: Int }
+// What the parts add up to so far. `text` is all of their lines.
+type Total {
+  genome: Genome = Genome {},
+  header_line: Int,
+  lines: Int = 0,
+  text: ProofOnly<List<u8>> = proof_only([]),
+  setup: Setup,
+}
+  claim is_whole_lines(@text) and first_bad_line(@text) is none and @lines == newlines_in(@text)
+  claim @genome.has_figures_of(@text, @setup)
+
+fn Total.new(header_line: Int, setup: Setup) -> Total {
+  proof plain.nothing_to_read()
+  Total { header_line, setup }
+}
 
 fn Total.add(edit self, take part: Part) {
-  @lines += part.lines
-  if part.problem is some(problem) { fail BadLine { line: @lines, problem } }
+  require part.setup == @setup
+  spec text = old @text + old part.text
+  claim match first_bad_line(text) {
+    some(bad) => fails BadLine(found) and found.line == @header_line + bad + 1
+    none => succeeds and @text == text
+  }
+
+  proof plain.lines_add_up(@text, part.text)
+  lines = @lines + part.lines
+  if part.problem is some(problem) { fail BadLine { line: @header_line + lines, problem } }
   @genome.add(part.genome)
+  (@lines, @text) = (lines, proof_only(text))
 }
 
 // Each core copies its own pieces out of the file, through one batch that stays in its cache.
@@ -70,6 +93,8 @@ fn Job.add_piece(self, file: io.File, piece: Span) -> Part {
   room_bytes = min(@sizes.file_batch_bytes, piece.end - piece.at)
   var adder = Adder.new(@block_size, @tree_columns), batch = Batch.new([], room_bytes), rest = piece
   while adder.problem is none {
+    invariant adder.is_up_to_date() and plain.has_every_column(adder.setup().tree_columns)
+
     size = batch.read_lines((edit into) => rest.read(file, edit into))
     if size == 0 { break }
     adder.add(batch, size)

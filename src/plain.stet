@@ -4,15 +4,12 @@
 // adds its share. So it can't matter how the sites are ordered, or divided among batches and cores.
 part proofs/plain
 
-import ./blocks { BlockId, BlockSize }
+import ./blocks { BlockId, BlockSize, Setup }
 import ./frequency
 import ./rows { Column }
 import ./sums { Selection, Term }
 
 pub type Figure = sites_read | sites_used(Selection) | in_block(BlockId, Selection, Term)
-
-// `tree_columns` has the columns of the tree's groups a, b, c and d.
-pub data Setup { block_size: BlockSize, tree_columns: [Column; 4] }
 
 pub spec fn has_every_column(tree_columns: [Column; 4]) -> Bool {
   every column in 0..4 {

@@ -5,10 +5,10 @@ part proofs/tile_ends, proofs/tile_values, proofs/tile_blocks
 
 import masks
 import ./bit_rows { no_bits, row_of, row_words }
-import ./blocks { BlockSize, RunSize, SiteColumns, Tally }
+import ./blocks { BlockSize, RunSize, Setup, SiteColumns, Tally }
 import ./frequency
 import ./layout { Layout, TileSize, marks_margin, max_tile_bytes, max_words }
-import ./plain { Figure, Setup }
+import ./plain { Figure }
 import ./proofs/edges { Line }
 import ./proofs/ordinary { ends_before, line_at, mark_on, site_on }
 import ./proofs/scanning { is_complete_end, is_value_mark }

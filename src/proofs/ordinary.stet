@@ -1,6 +1,7 @@
 // Each line that the scan allows is a site to the plain reader, and the scan's marks are on it.
+import ../blocks { Setup }
 import ../frequency { is_decimal, millionths_of }
-import ../plain { Figure, Record, Setup, figure_of, first_bad_line, newlines_in }
+import ../plain { Figure, Record, figure_of, first_bad_line, newlines_in }
 import ./edges { Line }
 import ./scanning { Place, Scan, is_complete_end, is_ordinary, is_value_mark, scan_to }
 
