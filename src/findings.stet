@@ -1,7 +1,7 @@
 // Tests the three trees, with and without the damage-prone sites.
 part proofs/findings
 
-import ./blocks { BlockId, Genome }
+import ./blocks { BlockId, Genome, Setup }
 import ./jackknife { Block, Estimate, estimate }
 import ./plain { Figure }
 import ./sums { Selection, Term }
@@ -101,4 +101,78 @@ pub fn Findings.verdict(self) -> Verdict {
   }
 
   judge(@evidence(0), [@evidence(1), @evidence(2)])
+}
+
+// Two tables with the same lines, in any order, give the same findings, bit for bit.
+pub proof fn order_of_lines_is_ignored(
+  text: [u8],
+  shuffled: [u8],
+  setup: Setup,
+  one: Genome,
+  other: Genome,
+) {
+  require is_permutation(text.parts('\n'), shuffled.parts('\n'))
+  require one.has_figures_of(text, setup), other.has_figures_of(shuffled, setup)
+  claim if Findings.new(one) returns first and Findings.new(other) returns second {
+    identical(first, second)
+  }
+
+  prove every figure: Figure { one.figure(figure) == other.figure(figure) } by {
+    unfold plain.figure_of(text, figure, setup)
+    unfold plain.figure_of(shuffled, figure, setup)
+  }
+
+  same_figures_give_same_findings(one, other)
+}
+
+// Swapping either pair reverses the proposed tree's f4 and Z, and changes nothing else.
+pub proof fn swapping_a_pair_reverses_the_findings(
+  text: [u8],
+  setup: Setup,
+  swapped: Setup,
+  before: Genome,
+  after: Genome,
+) {
+  require is_swap_of(swapped, setup)
+  require before.has_figures_of(text, setup), after.has_figures_of(text, swapped)
+  claim if Findings.new(after) returns first and Findings.new(before) returns second {
+    first.are_reverse_of(second)
+  }
+
+  prove every figure: Figure {
+    after.figure(figure) == figure.swapped_sign() * before.figure(figure.swapped())
+  } by {
+    unfold plain.figure_of(text, figure, swapped)
+    unfold plain.figure_of(text, figure.swapped(), setup)
+    swap_reverses_shares(text.parts('\n'), figure, swapped, setup)
+  }
+
+  swapped_figures_reverse_findings(after, before)
+}
+
+spec fn is_swap_of(after: Setup, before: Setup) -> Bool {
+  [a, b, c, d] = before.tree_columns
+  after.block_size == before.block_size
+    and (after.tree_columns == [b, a, c, d] or after.tree_columns == [a, b, d, c])
+}
+
+// Swapping a pair turns each of the other two trees into the other.
+spec fn Trial.is_reverse_of(self, other: Trial) -> Bool {
+  @sites == other.sites
+    and @blocks == other.blocks
+    and is_reverse_of(@estimates[0], other.estimates[0])
+    and identical(@estimates[1], other.estimates[2])
+    and identical(@estimates[2], other.estimates[1])
+}
+
+spec fn is_reverse_of(after: Estimate?, before: Estimate?) -> Bool {
+  (after is none) == (before is none)
+    and if after is some(x) and before is some(y) { x.is_reverse_of(y) }
+}
+
+pub spec fn Findings.are_reverse_of(self, other: Findings) -> Bool {
+  @sites_read == other.sites_read
+    and @all.is_reverse_of(other.all)
+    and @undamaged.is_reverse_of(other.undamaged)
+    and @verdict() == other.verdict()
 }

@@ -93,7 +93,7 @@ proof fn same_figures_give_same_trial(
 }
 
 // So neither the order in which blocks were met, nor a block with no complete site, can matter.
-pub proof fn same_figures_give_same_findings(one: Genome, other: Genome) {
+proof fn same_figures_give_same_findings(one: Genome, other: Genome) {
   require every figure: Figure { one.figure(figure) == other.figure(figure) }
   claim if Findings.new(one) returns first and Findings.new(other) returns second {
     identical(first, second)
@@ -105,28 +105,7 @@ pub proof fn same_figures_give_same_findings(one: Genome, other: Genome) {
   }
 }
 
-// Swapping a pair turns each of the other two trees into the other.
-spec fn Trial.is_reverse_of(self, other: Trial) -> Bool {
-  @sites == other.sites
-    and @blocks == other.blocks
-    and is_reverse_of(@estimates[0], other.estimates[0])
-    and identical(@estimates[1], other.estimates[2])
-    and identical(@estimates[2], other.estimates[1])
-}
-
-spec fn is_reverse_of(after: Estimate?, before: Estimate?) -> Bool {
-  (after is none) == (before is none)
-    and if after is some(x) and before is some(y) { x.is_reverse_of(y) }
-}
-
-pub spec fn Findings.are_reverse_of(self, other: Findings) -> Bool {
-  @sites_read == other.sites_read
-    and @all.is_reverse_of(other.all)
-    and @undamaged.is_reverse_of(other.undamaged)
-    and @verdict() == other.verdict()
-}
-
-pub spec fn has_swapped_figures(after: Genome, before: Genome) -> Bool {
+spec fn has_swapped_figures(after: Genome, before: Genome) -> Bool {
   every figure: Figure {
     after.figure(figure) == figure.swapped_sign() * before.figure(figure.swapped())
   }
@@ -217,7 +196,7 @@ proof fn fit_reverses(after: Estimate?, before: Estimate?) {
   }
 }
 
-pub proof fn swapped_figures_reverse_findings(after: Genome, before: Genome) {
+proof fn swapped_figures_reverse_findings(after: Genome, before: Genome) {
   require has_swapped_figures(after, before)
   claim if Findings.new(after) returns first and Findings.new(before) returns second {
     first.are_reverse_of(second)
@@ -228,5 +207,22 @@ pub proof fn swapped_figures_reverse_findings(after: Genome, before: Genome) {
     swapped_figures_reverse_trial(first.undamaged, second.undamaged, after, before, :undamaged)
     fit_reverses(first.all.estimates[0], second.all.estimates[0])
     fit_reverses(first.undamaged.estimates[0], second.undamaged.estimates[0])
+  }
+}
+
+proof fn swap_reverses_share(line: [u8], figure: Figure, after: Setup, before: Setup) {
+  require is_swap_of(after, before)
+  claim plain.line_share(line, figure, after)
+    == figure.swapped_sign() * plain.line_share(line, figure.swapped(), before)
+}
+
+proof fn swap_reverses_shares(lines: [[u8]], figure: Figure, after: Setup, before: Setup) {
+  require is_swap_of(after, before)
+  claim lines.sum(line => plain.line_share(line, figure, after))
+    == figure.swapped_sign() * lines.sum(line => plain.line_share(line, figure.swapped(), before))
+
+  if lines.last() is some(last) {
+    swap_reverses_shares(lines[..lines.size - 1], figure, after, before)
+    swap_reverses_share(last, figure, after, before)
   }
 }
