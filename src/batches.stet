@@ -8,7 +8,11 @@ import ./rows { Column, Problem }
 import ./tiles { TileReader, margin, padded_tile_bytes }
 
 // Text that's read straight into place, with the padding around it that tiles need.
-pub type Batch { bytes: List<u8>, pub readonly size: Size = 0 }
+pub type Batch {
+  bytes: List<u8>,
+  pub readonly size: Size = 0,
+  searched: Size = 0,  // This much is known to have no newline.
+}
   claim @size + padding <= @bytes.size and @bytes[margin - 1] == '\n'
 
 const padding = padded_tile_bytes
@@ -27,30 +31,28 @@ pub fn Batch.new(start: [u8], room_bytes: Size) -> Batch {
 
 pub fn Batch.text(self) -> [u8] { @bytes[margin..margin + @size] }
 
-// Calls `read` until the batch has a whole line, and returns the size of its whole lines. `read`
-// returns how many bytes it has filled in, which is 0 at the end of the input, as the result is.
-pub fn Batch.read_lines<E>(edit self, read: fn(edit [u8]) -> Size fails E) -> Size fails E {
-  claim if succeeds { result <= @size and is_whole_lines(@text()[..result]) }
+// Returns the size of the batch's whole lines. If it has none yet, it calls `read` and returns
+// none, so call it again. `read` returns how many bytes it has filled in, which is 0 at the end of
+// the input, as the result is.
+pub fn Batch.read_lines<E>(edit self, read: fn(edit [u8]) -> Size fails E) -> Size? fails E {
+  claim if succeeds and result is some(size) { size <= @size and is_whole_lines(@text()[..size]) }
 
-  var searched: Size = 0
-  loop {
-    if @text()[searched..].find_last('\n') is some(at) { return searched + at + 1 }
+  if @text()[@searched..].find_last('\n') is some(at) { return @searched + at + 1 }
 
-    searched = @size
-    if @size + padding >= @bytes.size { @bytes.grow_by(growth_bytes, 0) }
-    room_end = margin + @bytes.size - padding
-    count = read(edit @bytes[margin + @size..room_end])
-    @size += count
-    if count == 0 {
-      // The last line may have no newline.
-      if @size > 0 {
-        @bytes[margin + @size] = '\n'
-        @size += 1
-      }
+  @searched = @size
+  if @size + padding >= @bytes.size { @bytes.grow_by(growth_bytes, 0) }
+  room_end = margin + @bytes.size - padding
+  count = read(edit @bytes[margin + @size..room_end])
+  @size += count
+  if count > 0 { return none }
 
-      return @size
-    }
+  // The last line may have no newline.
+  if @size > 0 {
+    @bytes[margin + @size] = '\n'
+    @size += 1
   }
+
+  @size
 }
 
 pub fn Batch.drop_front(edit self, count: Size) {
@@ -58,7 +60,7 @@ pub fn Batch.drop_front(edit self, count: Size) {
   claim @text() == (old self).text()[count..]
 
   @bytes.copy_items(margin + count, margin, @size - count)
-  @size -= count
+  (@size, @searched) = (@size - count, 0)
 }
 
 // What a stretch of the input adds up to. If it has a problem, that's in the last of its lines.

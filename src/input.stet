@@ -90,13 +90,26 @@ fn Job.add_file(self, file: io.File, body: Span, start: Total) -> Total {
 }
 
 fn Job.add_piece(self, file: io.File, piece: Span) -> Part {
+  claim never uses files except [files.read]
+
+  // If nothing changes the file, it's given all of the piece, or stops at a bad line in it.
+  claim every contents: List<u8> {
+    if succeeds and io.holds(file.name, contents) and piece.end <= contents.size {
+      bytes = contents[piece.at..piece.end]
+      result.text.is_prefix_of(bytes + ['\n'])
+        and (result.problem is not none or result.text.size >= bytes.size)
+    }
+  }
+
   room_bytes = min(@sizes.file_batch_bytes, piece.end - piece.at)
   var adder = Adder.new(@block_size, @tree_columns), batch = Batch.new([], room_bytes), rest = piece
   while adder.problem is none {
     invariant adder.is_up_to_date() and plain.has_every_column(adder.setup().tree_columns)
+    invariant has_copied(file, piece, rest, adder.text, batch.text())
 
-    size = batch.read_lines((edit into) => rest.read(file, edit into))
+    size = batch.read_lines((edit into) => rest.read(file, edit into)) else continue
     if size == 0 { break }
+    prove has_copied(file, piece, rest, adder.text + batch.text()[..size], batch.text()[size..])
     adder.add(batch, size)
     batch.drop_front(size)
   }
@@ -104,11 +117,35 @@ fn Job.add_piece(self, file: io.File, piece: Span) -> Part {
   adder.finish()
 }
 
+// What has been added and what's waiting make up the piece as far as `rest`. A last line that had
+// no newline has been given one.
+spec fn has_copied(file: io.File, piece: Span, rest: Span, added: [u8], waiting: [u8]) -> Bool {
+  piece.at <= rest.at and rest.end == piece.end and every contents: List<u8> {
+    if io.holds(file.name, contents) and piece.end <= contents.size {
+      added + waiting == contents[piece.at..rest.at]
+        or (rest.at == rest.end
+          and waiting.is_empty()
+          and added == contents[piece.at..rest.at] + ['\n'])
+    }
+  }
+}
+
 // The bytes of a regular file that are still to be read.
-data Span { at: Size, end: Size }
+data Span { at: Size, end: Size } where at <= end
 
 // Fails if the file has become shorter since it was opened.
 fn Span.read(edit self, file: io.File, edit into: [u8]) -> Size {
+  claim @end == old @end
+  claim if succeeds {
+    result == min(into.size, @end - old @at) and @at == old @at + result
+  }
+
+  claim every contents: List<u8> {
+    if succeeds and io.holds(file.name, contents) and result > 0 {
+      @at <= contents.size and into[..result] == contents[old @at..@at]
+    }
+  }
+
   count = min(into.size, @end - @at)
   if count > 0 and file.read_at(@at, edit into[..count]) < count { fail file.error(:busy) }
   @at += count
@@ -117,6 +154,23 @@ fn Span.read(edit self, file: io.File, edit into: [u8]) -> Size {
 
 // Takes `piece_bytes`, and then the rest of the line.
 fn Span.next_piece(edit self, file: io.File, piece_bytes: Size) -> Span? {
+  require piece_bytes > 0
+  claim never uses files except [files.read]
+
+  // The pieces leave no gap and don't overlap, and none ends inside a line.
+  claim @end == old @end
+  claim if succeeds {
+    if result is some(piece) {
+      piece.at == old @at and piece.end == @at and piece.at < piece.end
+    } else {
+      @at == @end and old @at == @end
+    }
+  }
+
+  claim every contents: List<u8> {
+    if succeeds and io.holds(file.name, contents) and @at < @end { contents.get(@at - 1) == '\n' }
+  }
+
   start = @at
   if start == @end { return none }
 
@@ -154,15 +208,34 @@ data Stream { at: Size, unused: List<u8> }
 
 // Returns a batch, and the size of its whole lines. With no file, it reads standard input.
 fn Stream.next_batch(edit self, file: io.File?, batch_bytes: Size) -> (Batch, Size)? {
-  var batch = Batch.new(@unused, batch_bytes)
-  size = batch.read_lines((edit into) => {
-    count = if file is some(pipe) { pipe.read_at(@at, edit into) } else { read_stdin(edit into) }
-    @at += count
-    count
-  })
+  // Each byte that's read goes into the batch's whole lines, or is kept for the next batch.
+  spec waiting = (old @unused).size - old @at
+  claim if succeeds and result is some((batch, size)) {
+    (old @unused).is_prefix_of(batch.text())
+      and size <= batch.size
+      and is_whole_lines(batch.text()[..size])
+      and @unused == batch.text()[size..]
+      and (batch.size == waiting + @at or (batch.size == waiting + @at + 1 and size == batch.size))
+  }
 
-  @unused = batch.text()[size..]
-  if size > 0 { (batch, size) } else { none }
+  claim if succeeds and result is none { (old @unused).is_empty() and @at == old @at }
+
+  var batch = Batch.new(@unused, batch_bytes)
+  loop {
+    invariant (old @unused).is_prefix_of(batch.text())
+      and batch.size == waiting + @at
+      and old @at <= @at
+
+    size = batch.read_lines((edit into) => @read(file, edit into)) else continue
+    @unused = batch.text()[size..]
+    return if size > 0 { (batch, size) } else { none }
+  }
+}
+
+fn Stream.read(edit self, file: io.File?, edit into: [u8]) -> Size {
+  count = if file is some(pipe) { pipe.read_at(@at, edit into) } else { read_stdin(edit into) }
+  @at += count
+  count
 }
 
 fn read_stdin(edit into: [u8]) -> Size {
