@@ -33,6 +33,19 @@ fn report_error(exit_code: u8, message: Str) -> u8 {
 }
 
 fn main() -> u8 {
+  // A report is only printed, and the exit code is only 0 after reading, if the whole table was
+  // read.
+  claim before io.write_stdout(_) { input.read_genome returned _ }
+  claim if input.read_genome failed _ { result != 0 }
+
+  // The report is about the table that was read, and names the tree and blocks that it was read
+  // for.
+  claim before report(findings, named_tree, named_size) {
+    any input.read_genome(_, used_tree, used_size, _) returned genome {
+      findings.are_of(genome) and named_tree == used_tree and named_size == used_size
+    }
+  }
+
   options = cli.read<Options>("herdmix") catch e { return cli.report(e) }
   proposed = tree.parse(options.tree) catch e {
     return report_error(cannot_start, "--tree {e.message}")
