@@ -292,6 +292,19 @@ fn Tally.end_run(edit self) {
 }
 
 fn Tally.add_totals(edit self, totals: Totals, sites: RunSize) {
+  claim every figure: Figure {
+    @genome.figure(figure)
+      == (old @genome).figure(figure) + match figure {
+        :sites_read => sites
+        :sites_used(selection) => totals.of(selection).sites
+        :in_block(id, selection, term) => if id == @run_block {
+          totals.of(selection).term(term)
+        } else {
+          0
+        }
+      }
+  }
+
   @genome.blocks.get_or_insert(@run_block, Totals {}).add(totals)
   @genome.sites_read += sites
 }
