@@ -118,3 +118,24 @@ test "every frequency reads back from six places" (frequency: Frequency) {
     expect parse("{frequency}e-6") == frequency
   }
 }
+
+// The proofs take this reader's word for a number that isn't in the usual form.
+test "any spelling is read as its exact value, rounded" (
+  number: u64,
+  size: u8,
+  point: u8,
+  nearby: u8,
+) {
+  digits = "{number}".first_bytes(1 + size % 20).pad_start(1 + size % 22, '0')
+  units = point % (digits.size + 1)
+  exponent = Int(nearby % 12) - 8 - units + digits.skip(0, "0")
+  text = "{digits[..units]}.{digits[units..]}{if size % 2 == 0 { "e" } else { "E" }}{exponent}"
+
+  // The value is numerator / denominator millionths.
+  var numerator = i128(digits.to_u64() else panic("these are digits")), denominator: i128 = 1
+  power = exponent - (digits.size - units) + 6
+  for _ in 0..power { numerator *= 10 }
+  for _ in power..0 { denominator *= 10 }
+  rounded = (2 * numerator + denominator) / (2 * denominator)
+  expect parse(text).map(found => i128(found)) == if rounded <= 1_000_000 { rounded } else { none }
+}

@@ -57,6 +57,28 @@ test "a read that fails never gives part of the sums" {
   })
 }
 
+test "a pipe's first bad line is the one that's named, in whichever order the cores finish" {
+  // The comment is longer than what's read along with the header, so the rest takes many batches.
+  comment = "#" + "x".repeat(70_000)
+  lines = table_lines() + [comment] + List.filled(20, "2 1 0 1 0 1 0") + ["1 1 0"]
+  text = lines.join("\n") + "\n1".repeat(100)
+  tree = Tree { a: "A", b: "B", c: "C", d: "D" }
+  simulate(only: [], () => {
+    with Stdin = FakeStdin.new(text) {
+      expect read_genome(none, tree, 100, sizes_for(100)) fails BadLine {
+        line: 54,
+        problem: :wrong_field_count(3),
+      }
+    }
+  })
+}
+
+test "a pipe that breaks is an error, and not the end of the input" {
+  var stream = Stream { at: 0, unused: "1 1 0 1 0 1 0.2" }
+  Stdin.read_into.answer_next(each(:failed(:other), :canceled, :timed_out, :malformed))
+  expect stream.next_batch(none, 100) fails io.Error { .. }
+}
+
 // The plain version reads one line at a time, and adds up one site at a time.
 fn plain_genome(body: Str, block_size: BlockSize) -> Genome {
   var genome = Genome {}

@@ -153,3 +153,32 @@ test "swapping a pair reverses f4 and Z, and leaves the rest" (seed: u64) with s
       == before.lines().first_where(line => line.starts_with("Verdict"))
   })
 }
+
+// Twelve blocks, each with some sites at which the two groups in `sharing` have a variant alone.
+// The last of those kinds of site has the damage mark `last_mark`, and the others have none.
+fn table_with(sharing: [Str], last_mark: Int) -> Text {
+  var text = copy header
+  for block in 0..12 {
+    // These make the blocks' means differ, so that there's a spread to judge by.
+    text.add("1 {100 * block + 1} 0 0 0 0 0\n".repeat(block % 3))
+    for kind, pair in sharing {
+      frequencies = ["A", "B", "C", "D"].map(group => if pair.contains(group) { "1" } else { "0" })
+      mark = if kind == sharing.size - 1 { last_mark } else { 0 }
+      count = 12 / (kind + 1) + block % (kind + 2)
+      text.add("1 {100 * block + 1} {mark} {frequencies.join(" ")}\n".repeat(count))
+    }
+  }
+
+  text
+}
+
+test "whichever tree is proposed, only real mixing is called mixing" with scenarios {
+  newick = each("((A,B),(C,D))", "((C,A),(B,D))", "((A,D),(C,B))", "(((D,C),B),A)", "(B,(D,(A,C)))")
+  with_tool(() => {
+    supported = "Verdict: mixing is supported."
+    not_supported = "Verdict: mixing is not supported."
+    expect run_on(table_with(["AB"], 0), newick).stdout.contains(not_supported)
+    expect run_on(table_with(["AB", "BC"], 1), newick).stdout.contains(not_supported)
+    expect run_on(table_with(["AB", "BC"], 0), newick).stdout.contains(supported)
+  })
+}
