@@ -2,6 +2,7 @@
 //
 // The first byte has the lowest bit of the first word. What spills from one row into the next is
 // kept in a `carry`, so each place that calls one of these needs a carry of its own.
+part proofs/bit_rows
 
 pub const row_words = 8
 
@@ -27,61 +28,6 @@ pub inline fn has_any(row: Row) -> Bool {
   var bits: u64 = 0
   for k in 0..row_words { bits |= row[k] }
   bits != 0
-}
-
-// How one word passes marks along. A bit of `before` is set if a mark is on its way as that byte
-// begins, and one of `after` if it still is as that byte ends.
-pub spec data Chain { before: u64, after: u64, carry: u64 }
-
-pub spec fn Chain.follows(self, carry_in: u64) -> Bool {
-  @before == (@after <<% 1) | carry_in and @carry <= @after >> 63
-}
-
-pub spec fn shifting(marks: u64, carry_in: u64) -> Chain {
-  Chain { before: (marks <<% 1) | carry_in, after: marks, carry: marks >> 63 }
-}
-
-pub spec fn borrowing(stops: u64, marks: u64, carry_in: u64) -> Chain {
-  before = borrows(stops, marks, carry_in)
-  Chain {
-    before,
-    after: (marks & ~stops) | (before & ~(stops ^ marks)),
-    carry: borrow_out(stops, marks),
-  }
-}
-
-pub spec fn borrows(stops: u64, marks: u64, carry_in: u64) -> u64 {
-  opaque
-  (stops -% marks -% carry_in) ^ stops ^ marks
-}
-
-pub spec fn borrow_out(stops: u64, marks: u64) -> u64 {
-  opaque
-
-  claim result <= 1
-
-  (((stops -% marks) | marks) & ~stops) >> 63
-}
-
-pub proof fn borrows_follow(stops: u64, marks: u64, carry_in: u64) {
-  spec chain = borrowing(stops, marks, carry_in)
-
-  require carry_in <= 1, (stops & marks) == 0
-
-  claim chain.follows(carry_in)
-  claim if (stops | marks) != 0 { chain.carry == chain.after >> 63 }
-  claim if (stops | marks) == 0 {
-    chain.carry == 0 and chain.after >> 63 == carry_in and chain.before == 0 -% carry_in
-  }
-
-  claim if carry_in == 1 and marks == 0 and stops != 0 { (stops & chain.before) != 0 }
-
-  unfold borrows(stops, marks, carry_in)
-  unfold borrow_out(stops, marks)
-}
-
-pub spec fn carry_into(lane: Lane, carry_before: Row, carry: Row) -> u64 {
-  if lane == 0 { carry_before[7] } else { carry[lane - 1] }
 }
 
 // Moves each mark on by one byte.
@@ -115,8 +61,8 @@ pub inline fn subtract(stops: Row, marks: Row, edit carry: Row) -> Row {
 // would have to cross a whole word is lost.
 pub inline fn next_stop(stops: Row, marks: Row, edit carry: Row) -> Row {
   claim every k in 0..row_words {
-    chain = borrowing(stops[k] & ~marks[k], marks[k], carry_into(k, old carry, carry))
-    result[k] == stops[k] & ~marks[k] & chain.before and carry[k] == chain.carry
+    (chain, found) = seeking(stops[k], marks[k], carry_into(k, old carry, carry))
+    result[k] == found and carry[k] == chain.carry
   }
 
   unmarked = row_of(k => stops[k] & ~marks[k])

@@ -10,8 +10,8 @@ part proofs/layout_words, proofs/layout_scan
 
 import masks
 import ./bit_rows {
-  Chain, Lane, Row, borrowing, carry_into, shifting, mark_before_start, next_byte, next_stop,
-  no_bits, row_of, row_words,
+  Chain, Lane, Row, borrowing, carry_into, seeking, shifting, mark_before_start, next_byte,
+  next_stop, no_bits, row_of, row_words,
 }
 import ./plain
 import ./proofs/scanning { Scan, byte_at, scan_to }
@@ -295,6 +295,11 @@ inline fn find_fields(bytes: Kinds, edit carries: [Row; 9], edit faults: Row) ->
   end = next_stop(stops, fourth, edit carries[8])
   frequencies = row_of(k => first[k] | second[k] | third[k] | fourth[k])
   for k in 0..row_words {
+    invariant every lane in 0..row_words {
+      word = field_word(bytes.lane(lane), carries_into(lane, old carries, carries))
+      faults[lane] == if lane < k { (old faults)[lane] | word.faults } else { (old faults)[lane] }
+    }
+
     too_few = (chromosome[k] | position[k] | damage[k] | frequencies[k]) & bytes.newline[k]
     faults[k] |= too_few | (end[k] ^ bytes.newline[k]) | (chromosome[k] & bytes.hash[k])
   }

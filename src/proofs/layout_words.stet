@@ -69,21 +69,6 @@ spec fn Fields.lane(self, k: Lane) -> StartWords {
 
 spec data FieldWord { chains: [Chain; 9], stops: u64, starts: StartWords, faults: u64 }
 
-// What `next_stop` does to one word, and the stops that it finds.
-spec fn seeking(stops: u64, marks: u64, carry_in: u64) -> (Chain, u64) {
-  opaque
-
-  claim every bit in 0..64 {
-    has_bit(result.1, bit)
-        == (has_bit(stops, bit) and not has_bit(marks, bit) and has_bit(result.0.before, bit))
-      and has_bit(result.0.after, bit)
-        == (has_bit(marks, bit) or (has_bit(result.0.before, bit) and not has_bit(stops, bit)))
-  }
-
-  chain = borrowing(stops & ~marks, marks, carry_in)
-  (chain, stops & ~marks & chain.before)
-}
-
 spec fn field_word(bytes: KindWords, carries: [u64]) -> FieldWord {
   opaque
 
