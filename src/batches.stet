@@ -102,7 +102,6 @@ pub inline fn Adder.new(block_size: BlockSize, tree_columns: [Column; 4]) -> Add
   claim result.is_up_to_date() and result.text.is_empty() and result.problem is none
   claim result.setup() == Setup { block_size, tree_columns }
 
-  proof plain.nothing_to_read()
   Adder { tally: Tally.new(block_size, tree_columns) }
 }
 
@@ -134,7 +133,6 @@ pub fn Adder.add(edit self, batch: Batch, size: Size) {
       and is_whole_lines(lines_given[..at])
       and @has_added(old self, lines_given[..at])
 
-    spec before = self
     text = batch.text()[at..size]
     last = text.first_items(max_tile_bytes).find_last('\n') else text.find_or_end('\n')
     if last < max_tile_bytes
@@ -144,8 +142,6 @@ pub fn Adder.add(edit self, batch: Batch, size: Size) {
       @add_each_line(batch.bytes[margin + at..], last + 1)
     }
 
-    prove @has_added(before, text[..last + 1])
-    prove lines_given[..at + last + 1] == lines_given[..at] + text[..last + 1]
     proof plain.lines_add_up(lines_given[..at], text[..last + 1])
     at += last + 1
   }
@@ -161,10 +157,8 @@ simd fn Adder.add_each_line(edit self, text: [u8], size: Size) {
   proved require @problem is none, size <= text.size, is_whole_lines(text[..size])
   claim @has_added(old self, text[..size])
 
-  proof plain.nothing_to_read()
   var at: Size = 0, edges = fast_rows.new_edges()
   while at < size {
-    invariant at <= size and is_whole_lines(text[..at])
     invariant @problem is none and @has_added(old self, text[..at])
 
     spec next = Line { text, start: at }.end() + 1

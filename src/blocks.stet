@@ -80,10 +80,6 @@ pub fn Genome.used_blocks(self, selection: Selection) -> List<(BlockId, Sums)> {
 
   selected = @sorted_blocks().map(((id, totals)) => (id, totals.of(selection)))
   used = selected.filter(((_, sums)) => sums.sites > 0)
-  prove every id, totals in @blocks { selected.has((id, totals.of(selection))) }
-  prove every id, totals in @blocks {
-    if totals.of(selection).sites > 0 { used.has((id, totals.of(selection))) }
-  }
 
   prove every entry in used { used.map(((id, _)) => id).has(entry.0) }
   used

@@ -65,7 +65,6 @@ inline fn find_edges(text: [u8], start: Size, edit edges: Edges) -> Size? {
   while at + window_bytes + word_bytes <= text.size {
     invariant start <= at <= line.end() and found == line.edges_before(at) and found <= edge_count
     invariant ended_in_field == if at > start and fields.is_in_field(text, at - 1) { 1 } else { 0 }
-    invariant every k in 0..found { edges[k] == line.edge(k) }
 
     window = text[at..at + window_bytes]
     in_field = ~masks.bitmask_x64(k => window[k].is_space())
@@ -80,6 +79,7 @@ inline fn find_edges(text: [u8], start: Size, edit edges: Edges) -> Size? {
     if total > edge_count { return none }
 
     for k in 0..edge_count {
+      // The bits that are left are the edges from `from` on.
       invariant at <= from <= end and marks_edges(line, at, from, end, bits)
       invariant line.edges_before(from) == min(found + k, total)
       invariant every earlier in 0..min(found + k, total) { edges[earlier] == line.edge(earlier) }
@@ -137,15 +137,9 @@ inline fn read_frequencies(text: [u8], edges: Edges) -> [Frequency; 4]? {
 
   if (bad_bits & top_bits) != 0 { return none }
 
-  prove every k in 0..4 { is_read(words[k], sizes[k], values[k]) }
-
   // Places after the sixth didn't fit in the word. The first of them decides the rounding.
   var frequencies: [Frequency; 4] = [0; 4]
   for k in 0..4 {
-    invariant every done in 0..k {
-      plain.frequency_of(text[starts[done]..starts[done] + sizes[done]]) == frequencies[done]
-    }
-
     proof word_gives_frequency(text, starts[k], sizes[k], values[k])
     var value = values[k]
     if sizes[k] > word_bytes {

@@ -117,11 +117,6 @@ pub proof fn order_of_lines_is_ignored(
     identical(first, second)
   }
 
-  prove every figure: Figure { one.figure(figure) == other.figure(figure) } by {
-    unfold plain.figure_of(text, figure, setup)
-    unfold plain.figure_of(shuffled, figure, setup)
-  }
-
   same_figures_give_same_findings(one, other)
 }
 
@@ -142,8 +137,6 @@ pub proof fn swapping_a_pair_reverses_the_findings(
   prove every figure: Figure {
     after.figure(figure) == figure.swapped_sign() * before.figure(figure.swapped())
   } by {
-    unfold plain.figure_of(text, figure, swapped)
-    unfold plain.figure_of(text, figure.swapped(), setup)
     swap_reverses_shares(text.parts('\n'), figure, swapped, setup)
   }
 

@@ -57,10 +57,7 @@ type Total {
   claim is_whole_lines(@text) and first_bad_line(@text) is none and @lines == newlines_in(@text)
   claim @genome.has_figures_of(@text, @setup)
 
-fn Total.new(header_line: Int, setup: Setup) -> Total {
-  proof plain.nothing_to_read()
-  Total { header_line, setup }
-}
+fn Total.new(header_line: Int, setup: Setup) -> Total { Total { header_line, setup } }
 
 fn Total.add(edit self, take part: Part) {
   require part.setup == @setup

@@ -183,7 +183,10 @@ simd fn Layout.check_fields(edit self, size: TileSize) -> Int? {
   var faults = no_bits, lines = no_bits, carries = RowCarries {}
   carries.fields[1] = mark_before_start
   for row in 0..rows_in(size) {
+    // The rows so far have done just what `word_at` does, one word after another.
     invariant carries.lane(7) == carries_at(class_bits, row * row_words)
+
+    // Their marks and newlines have been stored.
     invariant every word in 0..row * row_words { @has_word(word, word_at(class_bits, word)) }
     invariant if every k in 0..row_words { faults[k] == 0 } {
       every word in 0..row * row_words { word_at(class_bits, word).faults == 0 }
@@ -250,14 +253,7 @@ inline fn check_row(bytes: Kinds, edit carries: RowCarries, edit faults: Row) ->
       and carries.lane(k) == word.carries()
   }
 
-  spec earlier_faults = faults
   for k in 0..row_words {
-    invariant every lane in 0..row_words {
-      faults[lane]
-        == earlier_faults[lane]
-          | if lane < k and (bytes.newline[lane] | missing[lane]) == 0 { kept[lane] } else { 0 }
-    }
-
     faults[k] |= if (bytes.newline[k] | missing[k]) == 0 { kept[k] } else { 0 }
   }
 
@@ -295,11 +291,6 @@ inline fn find_fields(bytes: Kinds, edit carries: [Row; 9], edit faults: Row) ->
   end = next_stop(stops, fourth, edit carries[8])
   frequencies = row_of(k => first[k] | second[k] | third[k] | fourth[k])
   for k in 0..row_words {
-    invariant every lane in 0..row_words {
-      word = field_word(bytes.lane(lane), carries_into(lane, old carries, carries))
-      faults[lane] == if lane < k { (old faults)[lane] | word.faults } else { (old faults)[lane] }
-    }
-
     too_few = (chromosome[k] | position[k] | damage[k] | frequencies[k]) & bytes.newline[k]
     faults[k] |= too_few | (end[k] ^ bytes.newline[k]) | (chromosome[k] & bytes.hash[k])
   }

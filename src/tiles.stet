@@ -117,12 +117,6 @@ simd fn TileReader.list_ends(edit self, size: TileSize) -> RunSize? {
       }
 
       for k in 0..row_words {
-        invariant every lane in 0..row_words {
-          done = quarter + Int(lane < k)
-          bits[lane] == without_first(ends[lane], done)
-            and packed[lane] == packed_offsets(ends[lane], row * row_words + lane, done)
-        }
-
         packed[k] +%= u64((~bits[k] & (bits[k] -% 1)).count_ones()) <<% (16 * quarter)
         bits[k] &= bits[k] -% 1
       }
@@ -158,13 +152,6 @@ simd fn TileReader.list_ends(edit self, size: TileSize) -> RunSize? {
       room.store_le64(2 * found, @packed_ends[row * row_words + k])
       proof store_adds_offsets(before, room, found, @packed_ends[row * row_words + k])
       found += @layout.complete_ends[row * row_words + k].count_ones()
-    }
-
-    prove every site in 0..count + found { is_end_of(tile, site, offset_at(@ends, site)) } by {
-      if site >= count {
-        prove offset_at(@ends, site)
-          == offset_at(@ends[2 * count..2 * count + ends_slack], site - count)
-      }
     }
 
     count += found
@@ -289,12 +276,6 @@ simd fn TileReader.convert(edit self, count: RunSize) {
 
   var highest = [u32(0); lanes]
   for row in 0..(count + lanes - 1) / lanes {
-    invariant every site in 0..row * lanes {
-      every column in 0..4 {
-        is_value_of(@frequency_words[column][site], @sites.frequencies[column][site])
-      }
-    }
-
     for column in 0..4 {
       invariant every each in 0..4 {
         every site in 0..(row + Int(each < column)) * lanes {
@@ -431,12 +412,9 @@ fn TileReader.add_together(
       and site_on(@line(site)).chromosome == chromosome
       and site_on(@line(site)).position == start + number_of(word)
   } by {
-    ordinary.complete_end_ends_a_line(@tile, offset_at(@ends, 0))
-    ordinary.complete_end_ends_a_line(@tile, offset_at(@ends, site))
     like_label_gives_place(text, @line(0), @line(site), first_label, differences, newline, digits)
   }
 
-  prove is_number(low, digits), is_number(high, digits)
   prove every site in 0..count {
     start + number_of(low) <= site_on(@line(site)).position <= start + number_of(high)
   } by {
@@ -466,8 +444,6 @@ simd fn range_of(words: [u64], mask: u64) -> (u64, u64) {
       lows[at % row_words] <= (words[at] & mask) <= highs[at % row_words]
     }
 
-    invariant every k in 0..row_words { are_candidates(lows[k], highs[k], words, mask) }
-
     for k in 0..row_words {
       invariant every at in 0..row * row_words + k {
         lows[at % row_words] <= (words[at] & mask) <= highs[at % row_words]
@@ -488,11 +464,8 @@ simd fn range_of(words: [u64], mask: u64) -> (u64, u64) {
     (low, high) = (min(low, lows[k]), max(high, highs[k]))
   }
 
-  for _done, word in words.last_items(row_words) {
+  for word in words.last_items(row_words) {
     invariant are_candidates(low, high, words, mask)
-    invariant every at in 0..max(words.size - row_words, 0) + _done {
-      low <= (words[at] & mask) <= high
-    }
 
     (low, high) = (min(low, word & mask), max(high, word & mask))
   }

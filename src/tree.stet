@@ -53,6 +53,7 @@ pub fn parse(newick: Str) -> Tree {
 fn shape_and_names(newick: Str) -> (Text, List<Text>) {
   var shape = "", names = List<Text>(), rest = newick.trim_start()
   while not rest.is_empty() {
+    // No name can be empty, so each pass takes at least a byte.
     invariant rest.is_empty() or not rest[0].is_space()
     decreases rest.size
 

@@ -62,9 +62,6 @@ pub proof fn borrows_follow(stops: u64, marks: u64, carry_in: u64) {
   }
 
   claim if carry_in == 1 and marks == 0 and stops != 0 { (stops & chain.before) != 0 }
-
-  unfold borrows(stops, marks, carry_in)
-  unfold borrow_out(stops, marks)
 }
 
 pub spec fn carry_into(lane: Lane, carry_before: Row, carry: Row) -> u64 {

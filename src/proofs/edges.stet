@@ -119,7 +119,6 @@ pub proof fn same_spaces_give_same_edges(line: Line, other: Line, size: Int) {
     same_spaces_give_same_edges(line, other, size - 1)
     edges_around(line, line.start + size - 1)
     edges_around(other, other.start + size - 1)
-    prove line.is_edge(line.start + size - 1) == other.is_edge(other.start + size - 1)
   }
 }
 
@@ -132,13 +131,6 @@ proof fn words_from(line: Line, number: Int) {
   claim from <= end
   claim text[from..end].word_list()
     == [line.field(number)] + text[line.edge(2 * number + 1)..end].word_list()
-
-  edges_rise(line, 2 * number - 1, 2 * number)
-  edges_rise(line, 2 * number, 2 * number + 1)
-  rest = text[from..end]
-  prove rest.word_start(0) == line.edge(2 * number) - from
-  prove rest.word_end(rest.word_start(0) + 1) == line.edge(2 * number + 1) - from
-  prove rest[line.edge(2 * number + 1) - from..] == text[line.edge(2 * number + 1)..end]
 }
 
 proof fn last_words(line: Line, number: Int) {
@@ -157,8 +149,6 @@ proof fn last_words(line: Line, number: Int) {
   if number < 7 {
     last_words(line, number + 1)
     words_from(line, number)
-  } else {
-    prove line.text[from..end].word_start(0) == end - from
   }
 }
 
@@ -171,8 +161,6 @@ pub proof fn fields_are_words(line: Line) {
   last_words(line, 0)
   prove every number in 0..13 { line.edge(number) < line.edge(number + 1) <= line.end() } by {
     last_words(line, 7)
-    edges_rise(line, number, number + 1)
-    edges_rise(line, number + 1, 13)
   }
 }
 
@@ -194,5 +182,4 @@ pub proof fn spelled_site_is_read(line: Line, site: plain.Record) {
   claim not plain.is_ignored(line.bytes()) and plain.site_of(line.bytes()) == site
 
   fields_are_words(line)
-  unfold plain.site_of(line.bytes())
 }

@@ -27,11 +27,6 @@ proof fn window_has_edges(line: Line, at: Int, in_field: u64, newlines: u64, end
   prove every k in 0..64 {
     has_bit(newlines ^ (newlines -% 1), k) == (k <= masks.first_set_bit(newlines))
   }
-
-  prove every k in 0..64 {
-    has_bit((in_field <<% 1) | ended_in_field, k)
-      == if k == 0 { ended_in_field == 1 } else { has_bit(in_field, k - 1) }
-  }
 }
 
 proof fn first_bit_is_next_edge(line: Line, at: Int, from: Int, end: Int, bits: u64) {
@@ -48,10 +43,6 @@ proof fn first_bit_is_next_edge(line: Line, at: Int, from: Int, end: Int, bits: 
       and line.edges_before(first + 1) == count + 1
       and line.edges_before(end) > count
       and marks_edges(line, at, first + 1, end, masks.clear_first_set_bit(bits))
-  }
-
-  prove every place in from..min(first, end) { not line.is_edge(place) } by {
-    prove not has_bit(bits, place - at)
   }
 
   fields.no_edge_between(line, from, min(first, end))
@@ -116,8 +107,6 @@ proof fn word_has_digits(word: u64, size: Int, in_field: u64) {
       and byte_of(moved, 1) == digit_in(word, size, 0)
       and (size < 2 or byte_of(word, 1) == '.')
       and (every k in 2..8 { byte_of(moved, k) == digit_in(word, size, k) })
-  } by {
-    cases min(max(size, 0), 8)
   }
 }
 
@@ -128,12 +117,5 @@ proof fn word_gives_frequency(text: [u8], start: Int, size: Int, value: Int) {
   spec rounded = value + Int(size > 8 and text[start + 8] >= '5')
   claim if (every at in start + 8..start + size { text[at].is_digit() }) and rounded <= scale {
     plain.frequency_of(text[start..start + size]) is some(found) and found == rounded
-  }
-
-  loaded_word_has_bytes(text, start)
-  field = text[start..start + size]
-  if value != -1 and every at in start + 8..start + size { text[at].is_digit() } {
-    prove frequency.is_decimal(field)
-    prove frequency.millionths_of(field) == rounded
   }
 }

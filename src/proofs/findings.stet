@@ -37,15 +37,6 @@ proof fn same_sums_give_same_estimate(
   }
 
   claim identical(found, other_found)
-
-  prove every first: List<Block> {
-    every second: List<Block> {
-      if are_sums_of(first, one, ids, selection, term)
-          and are_sums_of(second, other, ids, selection, other_term) {
-        first == second
-      }
-    }
-  }
 }
 
 proof fn same_figures_give_same_trial(

@@ -38,9 +38,6 @@ proof fn shift_stays(after: Block, before: Block, whole_after: Block, whole_befo
       and shift_without(before, whole_before) returns y {
     identical(x, y)
   }
-
-  prove whole_after.sum * after.sites - after.sum * whole_after.sites
-    == -(whole_before.sum * before.sites - before.sum * whole_before.sites)
 }
 
 proof fn spread_stays(after: [Block], before: [Block], whole_after: Block, whole_before: Block) {

@@ -59,7 +59,6 @@ proof fn fields_are_scanned(bytes: KindWords, carries: [u64; 9], bit: Int, scan:
     has_bit(word.chains[chain].after, bit) == is_seeking(scan.next(byte), chain)
   }
 
-  unfold field_word(bytes, carries)
   c = word.chains
   prove has_bit(c[0].before, bit) == (scan.place is not :gap)
   prove has_bit(c[1].before, bit) == (scan.fields == 0),
@@ -103,7 +102,6 @@ proof fn values_are_scanned(
     has_bit(word.chains[chain].after, bit) == is_carrying(scan.next(byte), chain)
   }
 
-  unfold value_word(bytes, starts, carries)
   c = word.chains
   prove has_bit(c[0].before, bit) == (scan.fields == 1),
     has_bit(c[1].before, bit) == (scan.fields == 2)
@@ -186,7 +184,6 @@ proof fn values_follow(bytes: KindWords, starts: StartWords, carries: [u64; 7]) 
 
   claim if word.faults == 0 { (word.position_digits & (word.position_digits >> 9)) == 0 }
 
-  unfold value_word(bytes, starts, carries)
   bit_rows.borrows_follow(starts.position, starts.chromosome, carries[0])
   bit_rows.borrows_follow(starts.damage, starts.position, carries[1])
   seeking_follows(~bytes.zero, word.chains[3].before & bytes.dot, carries[6])
@@ -250,11 +247,6 @@ proof fn byte_is_scanned(bytes: KindWords, carries: Carries, tile: [u8], start: 
   fields_follow(bytes, carries.fields)
   values_follow(bytes, starts, carries.values)
   bit_rows.borrows_follow(bytes.newline, marks, carries.missing)
-  prove every chain in 0..9 {
-    has_bit(word.fields.chains[chain].before, bit) == is_seeking(scan, chain)
-  } by {
-    chain_passes_bit(word.fields.chains[chain], carries.fields[chain], bit)
-  }
 
   prove every chain in 0..7 {
     has_bit(word.values.chains[chain].before, bit) == is_carrying(scan, chain)
@@ -265,8 +257,6 @@ proof fn byte_is_scanned(bytes: KindWords, carries: Carries, tile: [u8], start: 
   chain_passes_bit(word.missing, carries.missing, bit)
   fields_are_scanned(bytes, carries.fields, bit, scan, byte)
   values_are_scanned(bytes, starts, carries.values, bit, scan, byte)
-  prove scan_to(tile, start + bit + 1) == scan.next(byte)
-  prove has_bit(word.complete_ends, bit) == scan.is_complete_end(byte)
   prove has_bit(word.missing.after, bit) == scan.next(byte).has_missing
 }
 
@@ -285,30 +275,17 @@ proof fn word_stays_in_step(bytes: KindWords, carries: Carries, tile: [u8], star
 
   byte_is_scanned(bytes, carries, tile, start, 63)
   starts = word.fields.starts
-  scan = scan_to(tile, start + 64)
   prove word.fields.faults == 0
   fields_follow(bytes, carries.fields)
   if word.fields.stops != 0 {
     values_follow(bytes, starts, carries.values)
     bit_rows.borrows_follow(bytes.newline, starts.frequencies & ~bytes.digit, carries.missing)
     if bytes.zero == u64.max_value() {
-      prove every bit in 0..64 { byte_at(tile, start + bit) == '0' }
       same_bits(bytes.in_field, u64.max_value())
       same_bits(bytes.newline, 0)
     }
 
     prove word.missing.carry == word.missing.after >> 63
-    prove every chain in 0..9 {
-      word.fields.chains[chain].carry == u64(is_seeking(scan, chain))
-    }
-
-    prove every chain in 0..7 {
-      word.values.chains[chain].carry == u64(is_carrying(scan, chain))
-    }
-
-    prove is_in_step(word.carries(), scan)
-  } else {
-    prove is_lost(word.carries())
   }
 }
 
@@ -341,8 +318,6 @@ proof fn byte_stays_lost(bytes: KindWords, carries: [u64; 9], bit: Int) {
     not has_bit(c[6].before, bit),
     not has_bit(c[7].before, bit),
     not has_bit(c[8].before, bit)
-  prove not has_bit(word.faults, bit)
-  prove not has_bit(bytes.newline, bit)
 }
 
 proof fn word_stays_lost(bytes: KindWords, carries: Carries) {
@@ -353,10 +328,8 @@ proof fn word_stays_lost(bytes: KindWords, carries: Carries) {
   claim is_lost(word.carries())
   claim every bit in 0..64 { not has_bit(bytes.newline, bit) }
 
-  prove word.fields.faults == 0
   fields_follow(bytes, carries.fields)
   byte_stays_lost(bytes, carries.fields, 63)
-  prove every chain in 1..9 { word.fields.chains[chain].carry == 0 }
   prove every bit in 0..64 { not has_bit(bytes.newline, bit) } by {
     byte_stays_lost(bytes, carries.fields, bit)
   }
@@ -388,7 +361,6 @@ proof fn mark_is_never_lost(class_bits: ClassBits, tile: [u8], words: Int, word:
     unfold word_at(class_bits, word)
     word_stays_lost(kinds_at(class_bits, word), carries_at(class_bits, word))
     if 64 * (word + 1) < tile.size {
-      unfold carries_at(class_bits, word + 1)
       mark_is_never_lost(class_bits, tile, words, word + 1)
     } else {
       prove has_bit(kinds_at(class_bits, word).newline, tile.size - 1 - 64 * word)
@@ -401,7 +373,6 @@ proof fn words_are_in_step(class_bits: ClassBits, tile: [u8], words: Int, word: 
   decreases word
   claim is_in_step(carries_at(class_bits, word), scan_to(tile, 64 * word))
 
-  unfold carries_at(class_bits, word)
   if word > 0 {
     words_are_in_step(class_bits, tile, words, word - 1)
     unfold word_at(class_bits, word - 1)
@@ -412,8 +383,6 @@ proof fn words_are_in_step(class_bits: ClassBits, tile: [u8], words: Int, word: 
       64 * (word - 1),
     )
     mark_is_never_lost(class_bits, tile, words, word)
-  } else {
-    unfold scan_to(tile, 0)
   }
 }
 
@@ -440,10 +409,7 @@ proof fn tile_byte_is_scanned(class_bits: ClassBits, tile: [u8], words: Int, at:
       values_follow(bytes, word.fields.starts, carries.values)
       digits = word.values.position_digits
       prove (digits & (digits >> 9)) == 0
-      prove not (has_bit(digits, bit) and has_bit(digits, bit + 9))
     }
-  } else {
-    prove not has_bit(bytes.newline, bit)
   }
 }
 
@@ -476,11 +442,8 @@ pub proof fn byte_has_bits_of_word(bytes: [u8], start: Int, bit: Int) {
   require 0 <= start <= bytes.size - 8, 0 <= bit < 64
   claim has_bit(bytes[start + bit / 8], bit % 8) == has_bit(bytes.load_le64(start), bit)
 
-  loaded_word_has_bytes(bytes, start)
   prove has_bit(byte_of(bytes.load_le64(start), bit / 8), bit % 8)
-      == has_bit(bytes.load_le64(start), bit) by {
-    cases bit / 8
-  }
+    == has_bit(bytes.load_le64(start), bit)
 }
 
 proof fn layout_is_scanned(layout: Layout, tile: [u8]) {
@@ -500,7 +463,6 @@ proof fn layout_is_scanned(layout: Layout, tile: [u8]) {
     classes_give_kinds(class_bits, word, tile)
   }
 
-  prove has_no_fault(class_bits, tile, words)
   newlines_are_counted(class_bits, tile, words, 64 * words)
   prove every at in 0..tile.size { scanning.is_allowed(tile, at) } by {
     tile_byte_is_scanned(class_bits, tile, words, at)

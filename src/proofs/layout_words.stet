@@ -287,13 +287,6 @@ proof fn lanes_are_words(
 
   prove every k in 0..row_words {
     carries.lane(k) == carries_at(class_bits, first_word + k + 1)
-  } by {
-    unfold carries_at(class_bits, first_word + k + 1)
-  }
-
-  prove every k in 0..row_words {
-    newlines_before(class_bits, first_word + k + 1)
-      == newlines_before(class_bits, first_word + k) + bytes.newline[k].count_ones()
   }
 }
 

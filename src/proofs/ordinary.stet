@@ -51,11 +51,9 @@ proof fn scan_follows_edges(line: Line, at: Int) {
 
   claim scan.has_missing == has_missing(line, scan.fields)
 
-  unfold scan_to(line.text, at)
   if at > line.start {
     scan_follows_edges(line, at - 1)
     edges.edges_around(line, at - 1)
-    prove scanning.is_allowed(line.text, at - 1)
   }
 }
 
@@ -65,8 +63,6 @@ proof fn line_has_seven_fields(line: Line) {
   claim is_complete_end(line.text, line.end()) == is_complete(line)
 
   scan_follows_edges(line, line.end())
-  edges.edges_around(line, line.end())
-  prove scanning.is_allowed(line.text, line.end())
 }
 
 // What the scan knows at a byte of a field, or at the byte after it.
@@ -83,10 +79,8 @@ proof fn scan_in_field(line: Line, field: Int, at: Int) {
 
   line_has_seven_fields(line)
   edges.fields_are_words(line)
-  edges.edges_around(line, at)
   edges.count_between(line, 2 * field + Int(at > start), at)
   scan_follows_edges(line, at)
-  prove scanning.is_allowed(line.text, at)
 }
 
 // NA, a dot, or 0 or 1 with any decimal places, all of which are zeros after a 1.
@@ -107,8 +101,6 @@ proof fn frequency_is_ordinary(line: Line, field: Int) {
     and value == if first_byte(line, field).is_digit() { millionths_of(bytes) } else { -1 }
 
   (start, end, first) = (line.edge(2 * field), line.edge(2 * field + 1), first_byte(line, field))
-  line_has_seven_fields(line)
-  edges.fields_are_words(line)
   scan_in_field(line, field, start)
   scan_in_field(line, field, start + 1)
   if start + 2 <= end { scan_in_field(line, field, start + 2) }
@@ -118,11 +110,6 @@ proof fn frequency_is_ordinary(line: Line, field: Int) {
     } by {
       scan_in_field(line, field, start + i)
     }
-
-    prove is_decimal(bytes)
-    prove millionths_of(bytes) <= 1_000_000
-  } else {
-    prove bytes == "NA" or bytes == "."
   }
 }
 
@@ -150,7 +137,6 @@ proof fn position_is_ordinary(line: Line) {
   start = line.edge(2)
   line_has_seven_fields(line)
   edges.fields_are_words(line)
-  scan_in_field(line, 1, start)
   prove every i in 0..digits.size {
     digits[i].is_digit() and scanning.is_position_digit(line.text, start + i)
   } by {
@@ -161,13 +147,10 @@ proof fn position_is_ordinary(line: Line) {
     // Ten of its digits would be in one word.
     i = if start % 64 < 55 { 0 } else { 64 - start % 64 }
     prove digits[i].is_digit() and scanning.is_position_digit(line.text, start + i)
-    prove digits[i + 9].is_digit() and scanning.is_position_digit(line.text, start + (i + 9))
-    prove scanning.is_allowed(line.text, start + i)
   }
 
   digits_bound_value(digits)
   pow10_grows(digits.size, 18)
-  prove pow10(18) == 1_000_000_000_000_000_000
 }
 
 pub spec fn site_on(line: Line) -> Record {
@@ -208,7 +191,6 @@ pub proof fn ordinary_line_is_a_site(line: Line) {
     any column in 0..4 { site.frequencies[column] == -1 }
   }
 
-  unfold site_on(line)
   line_has_seven_fields(line)
   edges.fields_are_words(line)
   scan_in_field(line, 0, line.edge(0))
@@ -234,9 +216,6 @@ proof fn byte_is_marked(line: Line, at: Int) {
 
   scan_follows_edges(line, at)
   edges.edges_around(line, at)
-  prove scanning.is_allowed(line.text, at)
-  mark = line.edges_before(at) / 2 - 2
-  prove if is_value_mark(line.text, at) { 0 <= mark < 5 and at == mark_on(line, mark) }
 }
 
 pub proof fn complete_line_has_five_marks(line: Line) {
@@ -258,7 +237,6 @@ pub proof fn complete_line_has_five_marks(line: Line) {
     line.start < mark_on(line, mark) <= line.end() and is_value_mark(line.text, mark_on(line, mark))
   } by {
     scan_in_field(line, 2 + mark, line.edge(4 + 2 * mark))
-    scan_in_field(line, 2 + mark, line.edge(4 + 2 * mark) + 1)
   }
 
   prove every at in line.start..=line.end() {

@@ -10,10 +10,7 @@ proof fn count_parts(text: [u8]) {
   claim text.parts('\n').size == newlines_in(text) + 1
 
   end = text.find_or_end('\n')
-  if end < text.size {
-    count_parts(text[end + 1..])
-    prove text == text[..end] + ['\n'] + text[end + 1..]
-  }
+  if end < text.size { count_parts(text[end + 1..]) }
 }
 
 pub proof fn nothing_to_read() {
@@ -21,8 +18,6 @@ pub proof fn nothing_to_read() {
   claim every figure: Figure {
     every setup: Setup { figure_of([], figure, setup) == 0 }
   }
-
-  lone_line([])
 }
 
 proof fn lone_line(line: [u8]) {
@@ -33,8 +28,6 @@ proof fn lone_line(line: [u8]) {
       figure_of(line, figure, setup) == line_share(line, figure, setup)
     }
   }
-
-  parts_one(line, '\n')
 }
 
 proof fn joined_by_newline(first: [u8], second: [u8]) {
@@ -55,7 +48,6 @@ proof fn joined_by_newline(first: [u8], second: [u8]) {
     }
   }
 
-  parts_join(first, '\n', second)
   count_parts(first)
 }
 
@@ -67,7 +59,6 @@ pub proof fn last_newline_is_optional(text: [u8]) {
     }
   }
 
-  joined_by_newline(text, [])
   nothing_to_read()
 }
 
@@ -98,7 +89,6 @@ pub proof fn lines_add_up(first: [u8], second: [u8]) {
     start = first[..first.size - 1]
     prove first == start + ['\n']
     joined_by_newline(start, second)
-    last_newline_is_optional(start)
   }
 }
 
@@ -127,8 +117,6 @@ pub proof fn one_more_line(text: [u8], start: Int, next: Int, size: Int) {
 
   lone_line(line)
   last_newline_is_optional(line)
-  prove text[..next] == text[..start] + (line + ['\n'])
   lines_add_up(text[..start], line + ['\n'])
-  prove text[..size] == text[..next] + text[next..size]
   lines_add_up(text[..next], text[next..size])
 }

@@ -24,13 +24,8 @@ proof fn line_is_cut_out(text: [u8], tile: [u8], end: Int) {
   claim line.bytes().word_list()[0] == site_on(line).chromosome
   claim line.bytes().word_list()[1].parse_digits(10) == site_on(line).position
 
-  ordinary.complete_end_ends_a_line(tile, end)
   ordinary.ordinary_line_is_a_site(line)
   edges.fields_are_words(line)
-  prove text[margin + line.start - 1] == '\n'
-  prove every at in margin + line.start..margin + end { text[at] != '\n' } by {
-    prove text[at] == tile[at - margin]
-  }
 }
 
 spec fn is_masked(value: u64, words: [u64], mask: u64) -> Bool {
@@ -112,8 +107,6 @@ proof fn last_digits_split_off(digits: [u8], word: u64) {
     value_above(digits, place)
       == 10 * value_above(digits, place + 1) + digit_from_end(digits, place)
   }
-
-  prove value_of_digits(digits, 10) == value_above(digits, 0)
 }
 
 proof fn masked_word_has_last_bytes(text: [u8], at: Int, digits: Int) {
@@ -123,19 +116,6 @@ proof fn masked_word_has_last_bytes(text: [u8], at: Int, digits: Int) {
 
   claim every place in 0..8 {
     byte_of(word, place) == if place < digits { text[at + 7 - place] } else { 0 }
-  }
-
-  loaded_word_has_bytes(text, at)
-  prove every place in 0..8 {
-    byte_of(text.load_be64(at), place) == byte_of(text.load_le64(at), 7 - place)
-  } by {
-    cases place
-  }
-
-  prove every place in 0..8 {
-    byte_of(word, place) == if place < digits { byte_of(text.load_be64(at), place) } else { 0 }
-  } by {
-    cases digits
   }
 }
 
@@ -152,7 +132,6 @@ proof fn position_is_in_word(text: [u8], line: Line) {
   claim site_on(line).position == 100_000_000 * value_above(line.field(1), 8) + number_of(word)
 
   ordinary.ordinary_line_is_a_site(line)
-  edges.fields_are_words(line)
   masked_word_has_last_bytes(text, margin + line.edge(3) - 8, digits)
   last_digits_split_off(line.field(1), word)
 }
@@ -184,7 +163,6 @@ proof fn label_starts_line(text: [u8], line: Line, newline: Int) {
 
   ordinary.ordinary_line_is_a_site(line)
   edges.fields_are_words(line)
-  before_line = line.start + label_bytes - 2 - line.edge(4)
   prove line.start
     <= line.edge(0)
     < line.edge(1)
@@ -193,13 +171,6 @@ proof fn label_starts_line(text: [u8], line: Line, newline: Int) {
     < line.edge(4)
     < line.edge(5)
     <= line.end()
-  prove text[margin + line.start - 1] == '\n'
-  if before_line > newline { prove label_byte(text, line, before_line) == '\n' }
-  if before_line < newline {
-    prove label_byte(text, line, newline) == line.text[line.edge(4) + 1 - label_bytes + newline]
-  }
-
-  prove label_byte(text, line, label_bytes - 3) == line.text[line.edge(4) - 2]
 }
 
 // The labels are the same from a newline on, apart from some last digits of their positions.
@@ -229,12 +200,8 @@ proof fn alike_labels_give_alike_fields(
   claim value_above(line.field(1), 8) == value_above(first.field(1), 8)
 
   ordinary.ordinary_line_is_a_site(first)
-  ordinary.ordinary_line_is_a_site(line)
   edges.fields_are_words(first)
-  edges.fields_are_words(line)
   label_starts_line(text, first, newline)
-  prove first.start <= first.edge(0) < first.edge(1) < first.edge(2) < first.edge(3)
-  prove line.start <= line.edge(0) < line.edge(1) < line.edge(2) < line.edge(3) < line.edge(4)
   label_starts_line(text, line, newline)
   size = first.edge(3) - first.start
   prove every i in 0..size {
@@ -251,22 +218,9 @@ proof fn alike_labels_give_alike_fields(
 
   edges.same_spaces_give_same_edges(first, line, size)
   edges.count_between(first, 3, first.edge(3))
-  prove every number in 0..3 {
-    first.edge(number) - first.start == line.edge(number) - line.start
-  }
-
-  prove every i in 0..first.field(0).size { line.field(0)[i] == first.field(0)[i] } by {
-    prove line.text[line.start + (first.edge(0) - first.start + i)]
-      == first.text[first.start + (first.edge(0) - first.start + i)]
-  }
 
   above = first.field(1).size - digits
-  prove every i in 0..above { line.field(1)[i] == first.field(1)[i] } by {
-    prove line.text[line.start + (first.edge(2) - first.start + i)]
-      == first.text[first.start + (first.edge(2) - first.start + i)]
-  }
-
-  prove line.field(1)[..above] == first.field(1)[..above]
+  prove every i in 0..above { line.field(1)[i] == first.field(1)[i] }
 }
 
 proof fn few_bits_differ(byte: u8, first_byte: u8, differences: u8) {
@@ -304,12 +258,7 @@ proof fn like_label_gives_place(
 
   logarithm_counts_digits(first)
   ordinary.ordinary_line_is_a_site(first)
-  ordinary.ordinary_line_is_a_site(line)
-  edges.fields_are_words(first)
   label_starts_line(text, first, newline)
-  prove every k in label_bytes - 2 - digits..label_bytes - 2 { label[k].is_digit() } by {
-    prove label[k] == first.field(1)[first.field(1).size - (label_bytes - 2 - k)]
-  }
 
   prove every k in newline..label_bytes - 2 {
     (byte, first_byte) = (label_byte(text, line, k), label_byte(text, first, k))

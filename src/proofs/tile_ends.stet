@@ -95,10 +95,6 @@ proof fn cleared_bits_are_ends(tile: [u8], start: Int, bits: u64, cleared: Int) 
     == ends_before(tile, start).size + min(cleared, bits.count_ones())
 
   if cleared == 0 {
-    prove every at in start..start + first { not is_complete_end(tile, at) } by {
-      prove not has_bit(bits, at - start)
-    }
-
     ordinary.no_end_between(tile, start, start + first)
   } else {
     cleared_bits_are_ends(tile, start, bits, cleared - 1)
@@ -107,10 +103,6 @@ proof fn cleared_bits_are_ends(tile: [u8], start: Int, bits: u64, cleared: Int) 
     if earlier != 0 {
       gone = masks.first_set_bit(earlier)
       prove left == masks.clear_first_set_bit(earlier)
-      prove gone < first
-      prove every at in start + gone + 1..start + first { not is_complete_end(tile, at) } by {
-        prove not has_bit(left, at - start)
-      }
 
       ordinary.no_end_between(tile, start + gone + 1, start + first)
     }
@@ -131,7 +123,6 @@ proof fn packed_offsets_are_ends(marks: Layout, tile: [u8], word: Int) {
     is_end_of(tile, earlier + quarter, quarter_of(packed_offsets(bits, word, 4), quarter))
   }
 
-  prove every bit in 0..64 { has_bit(bits, bit) == is_complete_end(tile, 64 * word + bit) }
   cleared_bits_are_ends(tile, 64 * word, bits, 4)
   quarters_are_offsets(bits, word)
   prove every quarter in 0..bits.count_ones() {
@@ -148,6 +139,4 @@ proof fn store_adds_offsets(before: [u8], after: [u8], found: Int, packed: u64) 
     offset_at(after, site)
       == if site < found { offset_at(before, site) } else { quarter_of(packed, site - found) }
   }
-
-  loaded_word_has_bytes(after, 2 * found)
 }

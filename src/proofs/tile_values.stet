@@ -17,15 +17,7 @@ proof fn loaded_marks(marks: Layout, tile: [u8], last: Int) {
 
   if marks.describes(tile) and last < tile.size and start >= 0 {
     (word, shift) = (marks.value_marks.load_le64(start), 7 - last % 8)
-    prove every bit in 0..64 {
-      if bit < (~last & 7) {
-        not has_bit(word <<% (~last & 7), bit)
-      } else {
-        has_bit(word <<% (~last & 7), bit) == has_bit(word, bit - (~last & 7))
-      }
-    }
 
-    prove (~last & 7) == 7 - (last - 8 * (last >> 3))
     prove every bit in (~last & 7)..64 {
       last - 63 + bit < 0
         or has_bit(word <<% (~last & 7), bit) == is_value_mark(tile, last - 63 + bit)
@@ -61,18 +53,10 @@ proof fn top_bit_is_mark(line: Line, mark: Int, at: Int, bits: u64) {
   ordinary.complete_line_has_five_marks(line)
   top_bit_is_found(bits)
   if bits != 0 {
-    rest = (bits <<% 1) <<% (gap & 63)
     found = at - gap - 1
     prove masks.first_set_bit(bits) <= 63 - gap
     if found < mark_on(line, mark) { prove has_bit(bits, mark_on(line, mark) - at + 64) }
     prove is_value_mark(line.text, found)
-    prove found == mark_on(line, mark) by { cases mark }
-    if rest != 0 { prove has_bit(bits, masks.first_set_bit(rest) - gap - 1) }
-    prove every bit in masks.first_set_bit(rest)..64 {
-      found - 64 + bit < 0 or has_bit(rest, bit) == is_value_mark(line.text, found - 64 + bit)
-    } by {
-      prove has_bit(rest, bit) == has_bit(bits, bit - gap - 1)
-    }
   }
 }
 
@@ -152,8 +136,6 @@ proof fn first_space_masks(spaces: u64, place: Int) {
     byte_of(spaces -% 1, place) == byte_of(spaces, place) -% 1
   } else {
     byte_of(spaces -% 1, place) == byte_of(spaces, place)
-  } by {
-    cases place
   }
 }
 
@@ -166,11 +148,6 @@ proof fn digit_is_masked(word: u64, spaces: u64, digits: u64, place: Int) {
   first_space_masks(spaces, place)
   (digit, mask) = (byte_of(digits, place), byte_of(spaces -% 1, place))
   prove byte_of(digits & (spaces -% 1), place) == digit & mask by { cases place }
-  if every earlier in 0..8 { earlier > place or byte_of(word, earlier) > ' ' } {
-    prove mask == 0xff
-  } else {
-    prove digit == 0 or mask == 0
-  }
 }
 
 proof fn digits_are_masked(
@@ -189,9 +166,7 @@ proof fn digits_are_masked(
   claim every place in 0..8 { masked[at + place] == digit_in(words.load_le64(at), place) }
 
   loaded_word_has_bytes(words, at)
-  loaded_word_has_bytes(spaces, at)
   loaded_word_has_bytes(digits, at)
-  loaded_word_has_bytes(masked, at)
   prove every place in 0..8 { masked[at + place] == digit_in(words.load_le64(at), place) } by {
     digit_is_masked(words.load_le64(at), spaces.load_le64(at), digits.load_le64(at), place)
   }
@@ -212,11 +187,7 @@ proof fn pair_is_joined(two: u16, first: u8, second: u8, k: Int) {
     k % 4 == 3,
   )
 
-  prove pair_factors[k] == (if k % 4 == 3 { 0x0801 } else { 0x0a01 }) by { cases k }
-  prove pair_offsets[k] == (if k % 4 == 3 { 0x0300 } else { 0 }) by { cases k }
-  prove pair_shifts[k] == (if k % 4 == 3 { 11 } else { 8 }) by { cases k }
-  prove is_pair((two *% 0x0a01) >> 8, first, second, false)
-  prove is_pair(((two *% 0x0801) +% 0x0300) >> 11, first, second, true)
+  prove pair_factors[k] == (if k % 4 == 3 { 0x0801 } else { 0x0a01 })
 }
 
 // The tile is in the padded text.
@@ -252,25 +223,12 @@ proof fn word_gives_frequency(text: [u8], line: Line, column: Int, value: Int) {
   if field[0] == '0' {
     prove every place in 0..8 {
       digit_in(word, place) == if place == 0 { 0 } else { frequency.digit_at(field, place + 1) }
-    } by {
-      if at + place >= end {
-        prove byte_of(word, end - at) <= ' '
-      } else {
-        prove every earlier in 0..=place { byte_of(word, earlier) == field[earlier + 1] }
-      }
     }
   } else {
-    prove every place in 0..8 { digit_in(word, place) == Int(place == 0) } by {
-      if at + place >= end {
-        prove byte_of(word, end - at) <= ' '
-      } else {
-        prove every earlier in 0..=place { byte_of(word, earlier) == field[earlier] }
-      }
-    }
+    prove every place in 0..8 { digit_in(word, place) == Int(place == 0) }
   }
 
   prove has_digits(word) and rounded_digits(word) == frequency.millionths_of(field)
-  unfold is_value_of(word, value)
 }
 
 // The columns have this site's values.
