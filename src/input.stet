@@ -59,6 +59,7 @@ type Total {
 
 fn Total.new(header_line: Int, setup: Setup) -> Total { Total { header_line, setup } }
 
+// The setup is tested on each call, since a proof can't follow it through the fold.
 fn Total.add(edit self, take part: Part) {
   require part.setup == @setup
   spec text = old @text + old part.text
@@ -191,13 +192,18 @@ fn Job.add_stream(self, file: io.File?, take stream: Stream, start: Total) -> To
     (edit rest) => rest.next_batch(file, @sizes.pipe_batch_bytes),
     :in_order,
     start,
-    ((batch, size)) => {
-      var adder = Adder.new(@block_size, @tree_columns)
-      adder.add(batch, size)
-      adder.finish()
-    },
+    ((batch, size)) => @add_batch(batch, size),
     Total.add,
   ).0
+}
+
+fn Job.add_batch(self, batch: Batch, size: Size) -> Part {
+  proved require size <= batch.size, is_whole_lines(batch.text()[..size])
+  claim result.text == batch.text()[..size]
+
+  var adder = Adder.new(@block_size, @tree_columns)
+  adder.add(batch, size)
+  adder.finish()
 }
 
 // How much of a pipe has been read, and what of that isn't in a batch yet.
@@ -206,13 +212,13 @@ data Stream { at: Size, unused: List<u8> }
 // Returns a batch, and the size of its whole lines. With no file, it reads standard input.
 fn Stream.next_batch(edit self, file: io.File?, batch_bytes: Size) -> (Batch, Size)? {
   // Each byte that's read goes into the batch's whole lines, or is kept for the next batch.
-  spec waiting = (old @unused).size - old @at
   claim if succeeds and result is some((batch, size)) {
+    received = (old @unused).size + @at - old @at
     (old @unused).is_prefix_of(batch.text())
       and size <= batch.size
       and is_whole_lines(batch.text()[..size])
       and @unused == batch.text()[size..]
-      and (batch.size == waiting + @at or (batch.size == waiting + @at + 1 and size == batch.size))
+      and (batch.size == received or (batch.size == received + 1 and size == batch.size))
   }
 
   claim if succeeds and result is none { (old @unused).is_empty() and @at == old @at }
@@ -220,7 +226,7 @@ fn Stream.next_batch(edit self, file: io.File?, batch_bytes: Size) -> (Batch, Si
   var batch = Batch.new(@unused, batch_bytes)
   loop {
     invariant (old @unused).is_prefix_of(batch.text())
-      and batch.size == waiting + @at
+      and batch.size == (old @unused).size + @at - old @at
       and old @at <= @at
 
     size = batch.read_lines((edit into) => @read(file, edit into)) else continue

@@ -11,6 +11,8 @@ import ./sums { Selection, Term }
 
 pub type Figure = sites_read | sites_used(Selection) | in_block(BlockId, Selection, Term)
 
+// The tiles drop a site that's missing in any column, which is only right if the tree uses them
+// all.
 pub spec fn has_every_column(tree_columns: [Column; 4]) -> Bool {
   every column in 0..4 {
     any group in 0..4 { tree_columns[group] == column }

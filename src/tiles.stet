@@ -37,7 +37,7 @@ type Label = [u8; label_bytes]
 
 // Scratch space, with an item for each complete site.
 pub type TileReader {
-  tile: ProofOnly<List<u8>> = proof_only([]),
+  tile: ProofOnly<List<u8>> = proof_only([]),  // The lines that are being added.
   layout: Layout = Layout.new(),
   packed_ends: [u64; max_words] = [0; max_words],
   ends: [u8; 2 * max_run + ends_slack] = [0; 2 * max_run + ends_slack],  // Each offset is a u16.
