@@ -182,3 +182,19 @@ test "whichever tree is proposed, only real mixing is called mixing" with scenar
     expect run_on(table_with(["AB", "BC"], 0), newick).stdout.contains(supported)
   })
 }
+
+// One block, in which B shares with C about as often as A does, as it would without mixing.
+const one_region =
+  "1 1 0 1 1 0 0\n".repeat(100) + "1 1 0 0 1 1 0\n".repeat(31) + "1 1 0 1 0 1 0\n".repeat(30)
+
+// Each of these is a block of one site, at which the groups don't differ.
+fn stray_sites(count: Size) -> Text { List.filled_by(count, i => "un{i} 1 0 0 0 0 0\n").join("") }
+
+test "stray sites don't make one region enough to judge by" with scenarios {
+  strays = stray_sites(each(0, 9, 24))
+  with_tool(() => {
+    text = run_on(header + one_region + strays).stdout
+    expect text.count("not judged") == 6
+    expect text.contains("Verdict: mixing is not supported, because there's too little data")
+  })
+}
