@@ -1,5 +1,5 @@
 // Decides what the estimates say about mixing.
-import ./jackknife { Estimate }
+import ./jackknife { Block, Estimate }
 
 pub const z_cutoff = 3.0
 
@@ -15,6 +15,13 @@ pub fn fit(estimate: Estimate?) -> Fit {
   if found.blocks < min_blocks { return :unknown }
 
   if z >= z_cutoff { :too_high } else if z <= -z_cutoff { :too_low } else { :fits }
+}
+
+// However the blocks are counted, no tree is judged if one of them has a third of the sites.
+pub proof fn one_block_is_never_enough(blocks: [Block]) {
+  claim if jackknife.estimate(blocks) returns found and fit(found) is not :unknown {
+    every block in blocks { 3 * block.sites < blocks.sum(each => each.sites) }
+  }
 }
 
 pub fn Fit.is_rejected(self) -> Bool { self is :too_high | :too_low }

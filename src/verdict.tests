@@ -1,3 +1,4 @@
+import sim
 import ./jackknife { Uncertainty }
 
 fn with_z(z: F64?, blocks: Size = 100) -> Estimate? {
@@ -45,4 +46,25 @@ test "either other tree's two results, when the proposed tree is firmly rejected
   ] {
     expect judge(firm, if is_first { [other, firm] } else { [firm, other] }) == verdict
   }
+}
+
+// The first block's mean product is 1, and the others' are less, so that there's a spread.
+fn blocks_of(sizes: [Int]) -> List<Block> {
+  List.filled_by(sizes.size, i => {
+    tenths = if i == 0 { 10 } else { Sim.below(20) - 10 }
+    Block { sites: sizes[i], sum: i128(sizes[i]) * tenths * 100_000_000_000 }
+  })
+}
+
+// Up to 50 blocks, of up to four sites each.
+fn nearly_empty_sizes() -> List<Int> { List.filled_by(Sim.below(51), _ => 1 + Sim.below(4)) }
+
+test "nearly empty blocks never make up for too few full ones" (count: u8) {
+  full = List.filled_by(1 + count % 9, _ => 10_000 + Sim.below(10_000))
+  expect fit(jackknife.estimate(blocks_of(full + nearly_empty_sizes()))) == :unknown
+}
+
+test "ten blocks of about the same size are enough, whatever smaller ones there are" (extra: u8) {
+  full = List.filled_by(10 + extra % 4, _ => 10_000 + Sim.below(5000))
+  expect fit(jackknife.estimate(blocks_of(full + nearly_empty_sizes()))) != :unknown
 }
