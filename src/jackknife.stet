@@ -10,7 +10,7 @@ import ./sums { scale }
 pub data Block { sites: Int, sum: i128 } where sites > 0
 
 pub data Estimate {
-  blocks: Size,
+  effective_blocks: Int,
   f4: F64,
   uncertainty: Uncertainty?,  // This takes at least two blocks.
 }
@@ -34,10 +34,22 @@ pub fn estimate(blocks: [Block]) -> Estimate? {
 
   whole = Block { sites: blocks.sum(block => block.sites), sum: blocks.sum(block => block.sum) }
   Estimate {
-    blocks: blocks.size,
+    effective_blocks: count_effective(blocks, whole),
     f4: mean(whole.sum, whole.sites),
     uncertainty: if blocks.size > 1 { leave_each_out(blocks, whole) } else { none },
   }
+}
+
+// How many blocks of equal size these are worth (Kish's effective number), to the nearest whole
+// one. A block that has hardly any of the sites adds hardly anything.
+fn count_effective(blocks: [Block], whole: Block) -> Int {
+  claim if result >= 10 {
+    every block in blocks { 3 * block.sites < whole.sites }
+  }
+
+  squares = blocks.sum(block => i128(block.sites) * block.sites)
+  prove every block in blocks { block.sites * block.sites <= squares }
+  Int((i128(whole.sites) * whole.sites + squares / 2) / squares)
 }
 
 fn leave_each_out(blocks: [Block], whole: Block) -> Uncertainty {

@@ -76,6 +76,18 @@ test "blocks with the same mean give no Z, unless that mean is zero" {
   expect estimate(sizes.map(sites => Block { sites, sum: 0 }))?.z() == 0.0
 }
 
+fn effective_blocks(sizes: [Int]) -> Int? {
+  estimate(sizes.map(sites => Block { sites, sum: 0 }))?.effective_blocks
+}
+
+test "blocks count for less as their sizes grow uneven" {
+  expect effective_blocks([7]) == 1
+  expect effective_blocks([7, 7, 7, 7]) == 4
+  expect effective_blocks([3, 1]) == 2  // 16 / 10
+  expect effective_blocks([4, 1]) == 1  // 25 / 17
+  expect effective_blocks([1000, 1000, 1, 1, 1]) == 2
+}
+
 test "a trillion sites don't overflow" {
   blocks = [Block { sites: one, sum: i128(one) * one }, Block { sites: one, sum: -i128(one) * one }]
   expect estimate(blocks)?.uncertainty?.standard_error is some(error) and is_close(error, 1.0)

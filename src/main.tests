@@ -196,5 +196,6 @@ test "stray sites don't make one region enough to judge by" with scenarios {
     text = run_on(header + one_region + strays).stdout
     expect text.count("not judged") == 6
     expect text.contains("Verdict: mixing is not supported, because there's too little data")
+    expect text.count("that they only count as 1.") == if strays.is_empty() { 0 } else { 2 }
   })
 }

@@ -35,6 +35,11 @@ fn trial_text(trial: Trial, trees: [Tree; 3], block_size: BlockSize) -> Text {
     out.add("  {line}\n")
   }
 
+  if trial.estimates[0]?.effective_blocks is some(count)
+      and count < min_blocks <= trial.blocks.size {
+    out.add("  The blocks have such uneven numbers of sites that they only count as {count}.\n")
+  }
+
   if trial.estimates[0]?.uncertainty is some(uncertainty) {
     block = block_name(trial.blocks[uncertainty.most_influential], block_size)
     f4 = fixed(uncertainty.f4_without_it, f4_places)

@@ -3,7 +3,7 @@ import ./jackknife { Block, Estimate }
 
 pub const z_cutoff = 3.0
 
-// With fewer blocks, the standard error is itself too uncertain to judge a tree by.
+// With fewer effective blocks, the standard error is itself too uncertain to judge a tree by.
 pub const min_blocks = 10
 
 // Whether a tree can explain the data without mixing. If it can, its f4 is near zero.
@@ -12,7 +12,7 @@ pub type Fit = fits | too_high | too_low | unknown
 pub fn fit(estimate: Estimate?) -> Fit {
   found = estimate else return :unknown
   z = found.z() else return :unknown
-  if found.blocks < min_blocks { return :unknown }
+  if found.effective_blocks < min_blocks { return :unknown }
 
   if z >= z_cutoff { :too_high } else if z <= -z_cutoff { :too_low } else { :fits }
 }
@@ -74,8 +74,8 @@ pub fn judge(proposed: Evidence, others: [Evidence; 2]) -> Verdict {
 pub spec fn is_firmly_rejected(evidence: Evidence) -> Bool {
   evidence.all is some(all)
     and evidence.undamaged is some(undamaged)
-    and all.blocks >= 10
-    and undamaged.blocks >= 10
+    and all.effective_blocks >= 10
+    and undamaged.effective_blocks >= 10
     and all.z() is some(z)
     and undamaged.z() is some(undamaged_z)
     and ((z >= 3.0 and undamaged_z >= 3.0) or (z <= -3.0 and undamaged_z <= -3.0))

@@ -3,7 +3,7 @@ import ./jackknife { Uncertainty }
 
 fn with_z(z: F64?, blocks: Size = 100) -> Estimate? {
   uncertainty = Uncertainty { standard_error: 1.0, most_influential: 0, f4_without_it: 0.0 }
-  Estimate { blocks, f4: try z, uncertainty }
+  Estimate { effective_blocks: blocks, f4: try z, uncertainty }
 }
 
 fn evidence(all: F64?, undamaged: F64?) -> Evidence {

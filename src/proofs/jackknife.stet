@@ -13,7 +13,7 @@ pub spec fn are_opposite(after: [Block], before: [Block]) -> Bool {
 spec fn is_negation(x: F64, y: F64) -> Bool { identical(x, -y) or (x == 0.0 and y == 0.0) }
 
 pub spec fn Estimate.is_reverse_of(self, other: Estimate) -> Bool {
-  @blocks == other.blocks
+  @effective_blocks == other.effective_blocks
     and is_negation(@f4, other.f4)
     and (@uncertainty is none) == (other.uncertainty is none)
     and (if @uncertainty is some(x) and other.uncertainty is some(y) { x.is_reverse_of(y) })
@@ -97,7 +97,7 @@ proof fn no_block_is_the_whole(blocks: [Block]) {
 
 proof fn z_reverses(x: Estimate, y: Estimate) {
   require is_negation(x.f4, y.f4),
-    x.blocks == y.blocks,
+    x.effective_blocks == y.effective_blocks,
     (x.uncertainty is none) == (y.uncertainty is none)
   require if x.uncertainty is some(p) and y.uncertainty is some(q) { p.is_reverse_of(q) }
   claim x.is_reverse_of(y)
