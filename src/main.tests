@@ -199,3 +199,21 @@ test "stray sites don't make one region enough to judge by" with scenarios {
     expect text.count("that they only count as 1.") == if strays.is_empty() { 0 } else { 2 }
   })
 }
+
+// Twelve blocks of linked sites. B shares with C in eight of them, and A does in the other four,
+// which is well within chance.
+fn unmixed_blocks() -> Text {
+  List
+    .filled_by(12, block => {
+      by_chance = if block < 8 { "0 1 1 0" } else { "1 0 1 0" }
+      "chr{block} 1 0 1 1 0 0\n".repeat(100) + "chr{block} 1 0 {by_chance}\n".repeat(20)
+    })
+    .join("")
+}
+
+test "stray sites don't turn a tree that fits into mixing" with scenarios {
+  strays = stray_sites(each(0, 200, 2000))
+  with_tool(() => {
+    expect run_on(header + unmixed_blocks() + strays).stdout.contains("The proposed tree fits")
+  })
+}
