@@ -1,3 +1,4 @@
+import random
 import sim
 import ./jackknife { Uncertainty }
 
@@ -67,4 +68,40 @@ test "nearly empty blocks never make up for too few full ones" (count: u8) {
 test "ten blocks of about the same size are enough, whatever smaller ones there are" (extra: u8) {
   full = List.filled_by(10 + extra % 4, _ => 10_000 + Sim.below(5000))
   expect fit(jackknife.estimate(blocks_of(full + nearly_empty_sizes()))) != :unknown
+}
+
+fn standard_error_of(blocks: [Block]) -> F64 {
+  jackknife.estimate(blocks)?.uncertainty?.standard_error else panic("there are several blocks")
+}
+
+test "nearly empty blocks never make f4 look much more certain" (extra: u8) {
+  full = 10 + extra % 30
+  blocks = blocks_of(List.filled_by(full, _ => 10_000 + Sim.below(10_000)) + nearly_empty_sizes())
+  expect standard_error_of(blocks) >= 0.95 * standard_error_of(blocks[..full])
+}
+
+// The true f4 is zero. A block's sites are inherited together, so their mean is off by up to 0.1,
+// however many they are.
+fn unmixed_block(edit rng: random.Rng, sites: Int) -> Block {
+  Block { sites, sum: i128(sites) * rng.between(-1000, 1000) * 100_000_000 }
+}
+
+test "the true tree is seldom rejected, however the sites are spread" {
+  full = each(30, 200)
+  scaffolds = each(0, 100, 2000)
+  var rng = random.new(1), rejected = 0
+  for _ in 0..300 {
+    var blocks = List<Block>()
+    for i in 0..full + scaffolds {
+      sites = if i < full { rng.between(200, 2000) } else { rng.between(1, 3) }
+      blocks.push(unmixed_block(edit rng, sites))
+    }
+
+    found = fit(jackknife.estimate(blocks))
+    expect found != :unknown
+    if found.is_rejected() { rejected += 1 }
+  }
+
+  // Chance alone rejects one or two of the 300.
+  expect rejected <= 6
 }
