@@ -1,7 +1,8 @@
 // Estimates the mean product, f4, and how uncertain it is, by leaving out each block in turn.
 //
-// Patchy data gives blocks very different numbers of sites, so this is the weighted jackknife of
-// Busing, Meijer and van der Leeden (1999).
+// This is the plain delete-one jackknife, centered on f4, so a block counts by how far it moves f4.
+// Weighting the blocks by their sizes would assume that their sites are independent. They aren't,
+// and many small blocks would then hide the spread among the large ones.
 part proofs/jackknife
 
 import ./sums { scale }
@@ -55,16 +56,16 @@ fn count_effective(blocks: [Block], whole: Block) -> Int {
 fn leave_each_out(blocks: [Block], whole: Block) -> Uncertainty {
   require blocks.size > 1
 
-  var weighted_squares = 0.0, largest_shift = 0.0, most_influential: Size = 0
+  var squares = 0.0, largest_shift = 0.0, most_influential: Size = 0
   for index, block in blocks {
     shift = shift_without(block, whole)
-    weighted_squares += F64(whole.sites - block.sites) / F64(block.sites) * shift * shift
+    squares += shift * shift
     if shift > largest_shift { (largest_shift, most_influential) = (shift, index) }
   }
 
   left_out = blocks[most_influential]
   Uncertainty {
-    standard_error: (weighted_squares / F64(blocks.size)).sqrt(),
+    standard_error: (squares * F64(blocks.size - 1) / F64(blocks.size)).sqrt(),
     most_influential,
     f4_without_it: mean(whole.sum - left_out.sum, whole.sites - left_out.sites),
   }

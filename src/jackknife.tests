@@ -10,25 +10,22 @@ fn AnyBlock.block(self) -> Block {
 
 fn is_close(x: F64, y: F64) -> Bool { (x - y).abs() <= 1e-9 }
 
-// The standard error as the paper gives it, by pseudovalues.
+// The standard error by pseudovalues, each of which takes a new pass over the other blocks.
 fn textbook_standard_error(blocks: [Block]) -> F64 {
   g = F64(blocks.size)
-  n = F64(blocks.sum(block => block.sites))
-  total = F64(blocks.sum(block => block.sum)) / 1e12
-  theta = total / n
-  without = blocks.map(block => (total - F64(block.sum) / 1e12) / (n - F64(block.sites)))
-
-  var theta_jack = g * theta
-  for j, block in blocks { theta_jack -= (1.0 - F64(block.sites) / n) * without[j] }
+  theta = textbook_mean(blocks)
 
   var variance = 0.0
-  for j, block in blocks {
-    h = n / F64(block.sites)
-    pseudovalue = h * theta - (h - 1.0) * without[j]
-    variance += (pseudovalue - theta_jack).powi(2) / (h - 1.0) / g
+  for j in 0..blocks.size {
+    pseudovalue = g * theta - (g - 1.0) * textbook_mean(blocks[..j] + blocks[j + 1..])
+    variance += (pseudovalue - theta).powi(2) / (g - 1.0) / g
   }
 
   variance.sqrt()
+}
+
+fn textbook_mean(blocks: [Block]) -> F64 {
+  F64(blocks.sum(block => block.sum)) / 1e12 / F64(blocks.sum(block => block.sites))
 }
 
 test "equal blocks give the ordinary standard error of their means" {
@@ -41,7 +38,7 @@ test "equal blocks give the ordinary standard error of their means" {
   expect uncertainty.most_influential == 2 and is_close(uncertainty.f4_without_it, 0.15)
 }
 
-test "unequal blocks give the paper's standard error" (
+test "unequal blocks give the textbook's standard error" (
   first: AnyBlock,
   second: AnyBlock,
   others: List<AnyBlock>,

@@ -28,9 +28,8 @@ def plain_test(lines, tree, skips_damage):
     n, g = sum(map(len, blocks.values())), len(blocks)
     total = sum(map(sum, blocks.values()))
     f4 = total / n
-    left_out = [(n / len(block), (total - sum(block)) / (n - len(block))) for block in blocks.values()]
-    center = g * f4 - sum((1 - 1 / h) * without for h, without in left_out)
-    variance = sum((h * f4 - (h - 1) * without - center) ** 2 / (h - 1) for h, without in left_out) / g
+    left_out = [(total - sum(block)) / (n - len(block)) for block in blocks.values()]
+    variance = (g - 1) / g * sum((without - f4) ** 2 for without in left_out)
     return n, g, f4, math.sqrt(variance)
 
 
