@@ -81,6 +81,12 @@ test "each reason why mixing isn't supported" {
   expect reason(a_with_d, a_with_d).contains("but ((A,D),(B,C)) could")
 }
 
+test "a tree that only fits with the damage-prone sites isn't offered as the explanation" {
+  // Without those sites, all three trees are rejected. With them, ((A,C),(B,D)) has an f4 of zero.
+  expect reason(Means { ab_cd: 10, ac_bd: 4 }, Means { ab_cd: 10, ac_bd: -4 })
+    == "Verdict: mixing is not supported. The result changes when the damage-prone sites are removed."
+}
+
 test "too few blocks are never judged" {
   mixed = Means { ab_cd: 20, ac_bd: 50 }
   text = report_on(mixed, mixed, each(0, 1, 2, 9))
