@@ -55,6 +55,12 @@ pub fn judge(proposed: Evidence, others: [Evidence; 2]) -> Verdict {
     result is not :supported
   }
 
+  // A tree is never said to fit if the sites that aren't damage-prone reject it.
+  claim if result is :proposed_tree_fits { might_be_true(proposed) }
+  claim if result is :another_tree_fits {
+    is_firmly_rejected(proposed) and any other in others { might_be_true(other) }
+  }
+
   if proposed.survives() and others[0].survives() and others[1].survives() { return :supported }
 
   if fit(proposed.all) is :fits and not fit(proposed.undamaged).is_rejected() {
@@ -82,3 +88,12 @@ pub spec fn is_firmly_rejected(evidence: Evidence) -> Bool {
 }
 
 spec fn is_near_zero(estimate: Estimate?) -> Bool { estimate?.z() is some(z) and z.abs() < 3.0 }
+
+// The sites that aren't damage-prone have the last word, if there are enough of them to have one.
+spec fn might_be_true(evidence: Evidence) -> Bool {
+  if evidence.undamaged is some(found) and found.effective_blocks >= 10 and found.z() is some(z) {
+    not (z.abs() >= 3.0)
+  } else {
+    evidence.all?.z() is some(z) and not (z.abs() >= 3.0)
+  }
+}
