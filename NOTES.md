@@ -1,7 +1,7 @@
 # Notes
 
 ## Open questions
-- **Is a rejected tree enough to call it mixing?** The spec doesn't say. A tree that's simply wrong is rejected too, so mixing is only called supported if all three possible trees are rejected. If another tree fits, the report names it.
+- **Is a rejected tree enough to call it mixing?** The spec doesn't say. A tree that's simply wrong is rejected too, so mixing is only called supported if all three possible trees are rejected. If another tree fits, the report names it, unless it's rejected without the damage-prone sites.
 - **How strong does the evidence have to be?** A tree is rejected when f4 is at least 3 standard errors from zero, as is usual for this test. A standard error from a handful of blocks is unreliable, so with fewer than 10 blocks the figures are printed, but no tree is judged. Uneven blocks count for less, so ten to twenty patchy ones may not be enough.
 - **Does the standard error have to match other tools'?** It's the plain block jackknife. The weighted one of Busing and others (1999) is the usual choice, and agrees closely if every block has plenty of sites. But it takes small scaffolds for evidence, and then finds mixing where there was none. To use it, the laboratory would have to name the chromosomes that count.
 - **What does the laboratory's file look like?** The spec gives no format, so README.md defines a plain table.

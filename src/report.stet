@@ -87,7 +87,7 @@ fn verdict_text(findings: Findings, trees: [Tree; 3]) -> Text {
       The proposed tree fits (|Z| < {z_cutoff}) without any mixing.
       """
     :another_tree_fits => {
-      fitting = [1, 2].filter(index => findings.evidence(index).ever_fits())
+      fitting = [1, 2].filter(index => findings.evidence(index).could_explain())
       names = fitting.map(index => trees[index].newick()).join(" or ")
       """
         mixing is not supported.

@@ -31,7 +31,12 @@ pub data Evidence { all: Estimate?, undamaged: Estimate? }
 
 fn Evidence.survives(self) -> Bool { fit(@all).is_rejected() and fit(@undamaged) == fit(@all) }
 
-pub fn Evidence.ever_fits(self) -> Bool { fit(@all) is :fits or fit(@undamaged) is :fits }
+// Damage can hide mixing as well as mimic it, so a fit that needs the damage-prone sites is no fit.
+pub fn Evidence.could_explain(self) -> Bool {
+  claim if result { might_be_true(self) }
+
+  fit(@undamaged) is :fits or (fit(@undamaged) is :unknown and fit(@all) is :fits)
+}
 
 fn Evidence.is_partly_unknown(self) -> Bool { fit(@all) is :unknown or fit(@undamaged) is :unknown }
 
@@ -63,16 +68,14 @@ pub fn judge(proposed: Evidence, others: [Evidence; 2]) -> Verdict {
 
   if proposed.survives() and others[0].survives() and others[1].survives() { return :supported }
 
-  if fit(proposed.all) is :fits and not fit(proposed.undamaged).is_rejected() {
-    return :proposed_tree_fits
-  }
+  if fit(proposed.all) is :fits and proposed.could_explain() { return :proposed_tree_fits }
 
   if proposed.is_partly_unknown() { return :too_little_data }
   if not proposed.survives() { return :depends_on_damage }
-  if others[0].ever_fits() or others[1].ever_fits() { return :another_tree_fits }
+  if others[0].could_explain() or others[1].could_explain() { return :another_tree_fits }
   if others[0].is_partly_unknown() or others[1].is_partly_unknown() { return :too_little_data }
 
-  // Another tree is rejected both times, but in opposite directions.
+  // Another tree is rejected without the damage-prone sites, but not in the same way with them.
   :depends_on_damage
 }
 

@@ -41,7 +41,8 @@ test "either other tree's two results, when the proposed tree is firmly rejected
   for (other, verdict) in [
     (evidence(1.0, 1.0), Verdict.another_tree_fits),
     (evidence(5.0, 1.0), Verdict.another_tree_fits),
-    (evidence(1.0, 5.0), Verdict.another_tree_fits),
+    (evidence(1.0, none), Verdict.another_tree_fits),
+    (evidence(1.0, 5.0), Verdict.depends_on_damage),
     (evidence(5.0, -5.0), Verdict.depends_on_damage),
     (evidence(5.0, none), Verdict.too_little_data),
   ] {
