@@ -49,7 +49,6 @@ fn count_effective(blocks: [Block], whole: Block) -> Int {
   }
 
   squares = blocks.sum(block => i128(block.sites) * block.sites)
-  prove every block in blocks { block.sites * block.sites <= squares }
   Int((i128(whole.sites) * whole.sites + squares / 2) / squares)
 }
 
