@@ -1,6 +1,6 @@
 // These tests run the real main on a simulated machine.
 import random
-import server/scenarios { CommandResult, run_command, start_command }
+import server/scenarios { CommandResult, run_command, start_command, write_file }
 
 const header = "chrom\tpos\tdamage\tA\tB\tC\tD\n"
 
@@ -71,6 +71,62 @@ test "a bad line stops the run, and is named" with scenarios {
     expect run_on(header + "1 1 y 0 0 0 0\n") == failure(1, "line 2: damage has to be 0 or 1")
     expect run_on(header + "1 1 0 0 -9 0 0\n1 x\n")
       == failure(1, "line 2: field 5 has to be a frequency from 0 to 1, or NA")
+  })
+}
+
+fn cut_short_at(line: Int) -> CommandResult {
+  message = "no newline at the end, so the table may be cut short (if it's whole, add one)"
+  failure(1, "line {line}: {message}")
+}
+
+test "a table that's cut short is refused, from a file or a pipe" with scenarios {
+  start = "chrom pos damage A B C D\n1 10 0 1 0 1 0\n"
+  with_tool(() => {
+    for (table_text, expected) in [
+      (start + "1 20 0 1 0 1 0.", cut_short_at(3)),
+      (start + "\n1 20 0 1", cut_short_at(4)),
+      (start + "# the end", cut_short_at(3)),
+      (start + "  ", cut_short_at(3)),
+      (start + "1 20 2 1 0 1 0", cut_short_at(3)),
+      ("chrom pos damage A B C D\r", cut_short_at(1)),
+      (
+        "chrom pos damage A B C D\n1 10 2 1 0 1 0\n1 20 0 1 0 1 0",
+        failure(1, "line 2: damage has to be 0 or 1"),
+      ),
+    ] {
+      write_file("cut", table_text)
+      expect run_command("--tree ((A,B),(C,D)) cut") == expected
+      expect run_command("--tree ((A,B),(C,D))", input: table_text) == expected
+    }
+  })
+}
+
+test "the same table gets its report if it's whole" with scenarios {
+  rows = """
+    2 sites in 1 block
+      Tree                    f4  Std. error   Z  Result
+      ((A,B),(C,D))   0.62500000          NA  NA  not judged
+      ((A,C),(B,D))   0.00000000          NA  NA  not judged
+      ((A,D),(B,C))  -0.62500000          NA  NA  not judged
+    """
+
+  expected = """
+    Proposed tree: ((A,B),(C,D))
+    Read 2 sites. A block is 5,000,000 bases long.
+
+    Present in all four groups: {rows}
+
+    Without damage-prone sites: {rows}
+
+    Note: no site that was used is marked as damage-prone, so both tests are the same.
+    Verdict: mixing is not supported, because there's too little data to tell.
+    Each test needs at least 10 blocks, and they can't all give the same f4.
+
+    """
+
+  with_tool(() => {
+    write_file("whole", "chrom pos damage A B C D\n1 10 0 1 0 1 0\n1 20 0 1 0 1 0.75\n")
+    expect run_command("--tree ((A,B),(C,D)) whole") == CommandResult { stdout: expected }
   })
 }
 
