@@ -94,8 +94,10 @@ fn Job.add_piece(self, file: io.File, piece: Span) -> Part {
   claim every contents: List<u8> {
     if succeeds and io.holds(file.name, contents) and piece.end <= contents.size {
       bytes = contents[piece.at..piece.end]
-      result.text.is_prefix_of(bytes + ['\n'])
-        and (result.problem is not none or result.text.size >= bytes.size)
+      result.text == bytes
+        or (result.problem is not none
+          and result.text.is_prefix_of(bytes)
+          and is_whole_lines(result.text))
     }
   }
 
@@ -218,7 +220,7 @@ fn Stream.next_batch(edit self, file: io.File?, batch_bytes: Size) -> (Batch, Si
       and size <= batch.size
       and is_whole_lines(batch.text()[..size])
       and @unused == batch.text()[size..]
-      and (batch.size == received or (batch.size == received + 1 and size == batch.size))
+      and batch.size == received
   }
 
   claim if succeeds and result is none { (old @unused).is_empty() and @at == old @at }

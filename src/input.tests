@@ -82,7 +82,12 @@ test "a pipe that breaks is an error, and not the end of the input" {
 // The plain version reads one line at a time, and adds up one site at a time.
 fn plain_genome(body: Str, block_size: BlockSize) -> Genome {
   var genome = Genome {}
-  for index, line in body.split('\n').list() {
+  lines = body.split('\n').list()
+  for index, line in lines {
+    if index == lines.size - 1 and not line.is_empty() {
+      fail BadLine { line: index + 2, problem: :no_newline }
+    }
+
     if rows.is_blank_or_comment(line) { continue }
     site = rows.parse_site(line) catch problem { fail BadLine { line: index + 2, problem } }
     genome.sites_read += 1
@@ -138,6 +143,12 @@ test "generated tables give the plain version's sums, or its first bad line" (co
   expect_plain_outcome(body, sim.one_of([1, 100, 5_000_000]), sim.one_of([7, 64, 1 << 16]))
 }
 
+test "a table that's cut at any byte is refused, unless that's between two lines" (count: u8) {
+  var body = sorted_sites(1 + count % 20) + sim.one_of(["", "# note\n", " \r\n"]) + any_line()
+  body.truncate(Sim.below(body.size))
+  expect_plain_outcome(body, 100, sim.one_of([1, 7, 64, 1 << 16]))
+}
+
 test "a table of many tiles, with an unusual line among them" {
   unusual = each("", "# note\n", "1 5 0 1e-3 .5 1 0\n", "1 5 0 NA 2 1 0\n")
   expect_plain_outcome(sorted_sites(1000) + unusual + sorted_sites(400), 10_000, 30_000)
@@ -149,7 +160,8 @@ test "a table of the shortest sites" {
 
 test "a line may be longer than a tile or a batch" {
   long = each("#" + "x".repeat(20_000), "1 5 0 0 1 1 0." + "3".repeat(20_000))
-  expect_plain_outcome("{sorted_sites(5)}{long}\n{sorted_sites(5)}{long}", 100, each(900, 1 << 16))
+  body = "{sorted_sites(5)}{long}\n{sorted_sites(5)}{long}" + each("\n", "")
+  expect_plain_outcome(body, 100, each(900, 1 << 16))
 }
 
 test "a file that has become shorter is an error, and not the end of the input" {

@@ -101,6 +101,21 @@ test "a table that's cut short is refused, from a file or a pipe" with scenarios
   })
 }
 
+test "every cut inside a line is refused, before the header too" with scenarios {
+  whole = "\u{feff}# é\n\n \r\nchrom pos damage A B C D\r\n1 10 0 1 NA 1 0.75 \r\n# end\n"
+  with_tool(() => {
+    for size in 1..whole.size {
+      cut = whole.bytes[..size]
+      if cut.ends_with("\n") { continue }
+
+      expected = cut_short_at(1 + cut.count(byte => byte == '\n'))
+      write_file("cut", cut)
+      expect run_command("--tree ((A,B),(C,D)) cut") == expected
+      expect run_command("--tree ((A,B),(C,D))", input: cut) == expected
+    }
+  })
+}
+
 test "the same table gets its report if it's whole" with scenarios {
   rows = """
     2 sites in 1 block

@@ -33,10 +33,12 @@ pub spec fn figure_of(text: [u8], figure: Figure, setup: Setup) -> Int {
   text.parts('\n').sum(line => line_share(line, figure, setup))
 }
 
-// The lines are counted from 0.
+// The lines are counted from 0. A last line that has no newline is bad, whatever it holds.
 pub spec fn first_bad_line(text: [u8]) -> Int? {
   opaque
-  text.parts('\n').find_where(is_bad)
+  if text.parts('\n').find_where(is_bad) is some(bad) { return bad }
+
+  if is_whole_lines(text) { none } else { newlines_in(text) }
 }
 
 pub spec fn line_share(line: [u8], figure: Figure, setup: Setup) -> Int {

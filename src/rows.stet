@@ -35,6 +35,7 @@ pub type Problem =
   | bad_position
   | bad_damage_mark
   | bad_frequency(Column)
+  | no_newline
 
 pub fn Problem.message(self) -> Text {
   match self {
@@ -44,6 +45,7 @@ pub fn Problem.message(self) -> Text {
     :bad_position => "pos has to be a whole number, from 1 up"
     :bad_damage_mark => "damage has to be 0 or 1"
     :bad_frequency(column) => "field {column + 4} has to be a frequency from 0 to 1, or NA"
+    :no_newline => "no newline at the end, so the table may be cut short (if it's whole, add one)"
   }
 }
 

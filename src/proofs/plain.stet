@@ -22,44 +22,19 @@ pub proof fn nothing_to_read() {
 
 proof fn lone_line(line: [u8]) {
   require not line.has('\n')
-  claim first_bad_line(line) == if is_bad(line) { some(0) } else { none }
+  claim first_bad_line(line + ['\n']) == if is_bad(line) { some(0) } else { none }
   claim every figure: Figure {
     every setup: Setup {
-      figure_of(line, figure, setup) == line_share(line, figure, setup)
+      figure_of(line + ['\n'], figure, setup) == line_share(line, figure, setup)
     }
   }
+
+  parts_join(line, '\n', [])
 }
 
-proof fn joined_by_newline(first: [u8], second: [u8]) {
-  spec whole = first + ['\n'] + second
-  claim first_bad_line(whole)
-    == if first_bad_line(first) is some(bad) {
-      some(bad)
-    } else if first_bad_line(second) is some(later) {
-      some(newlines_in(first) + 1 + later)
-    } else {
-      none
-    }
-
-  claim every figure: Figure {
-    every setup: Setup {
-      figure_of(whole, figure, setup)
-        == figure_of(first, figure, setup) + figure_of(second, figure, setup)
-    }
-  }
-
-  count_parts(first)
-}
-
-pub proof fn last_newline_is_optional(text: [u8]) {
-  claim first_bad_line(text + ['\n']) == first_bad_line(text)
-  claim every figure: Figure {
-    every setup: Setup {
-      figure_of(text + ['\n'], figure, setup) == figure_of(text, figure, setup)
-    }
-  }
-
-  nothing_to_read()
+pub proof fn unfinished_line(line: [u8]) {
+  require not line.is_empty(), not line.has('\n')
+  claim first_bad_line(line) == 0
 }
 
 pub proof fn lines_add_up(first: [u8], second: [u8]) {
@@ -88,7 +63,9 @@ pub proof fn lines_add_up(first: [u8], second: [u8]) {
   if not first.is_empty() {
     start = first[..first.size - 1]
     prove first == start + ['\n']
-    joined_by_newline(start, second)
+    count_parts(start)
+    parts_join(start, '\n', [])
+    parts_join(start, '\n', second)
   }
 }
 
@@ -116,7 +93,6 @@ pub proof fn one_more_line(text: [u8], start: Int, next: Int, size: Int) {
   }
 
   lone_line(line)
-  last_newline_is_optional(line)
   lines_add_up(text[..start], line + ['\n'])
   lines_add_up(text[..next], text[next..size])
 }
