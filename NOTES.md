@@ -1,7 +1,7 @@
 # Notes
 
 ## Open questions
-- **Should a last line with no newline be refused?** It's read, since some editors save files that way. But then a table that's cut off inside its last field gets a report on the part that arrived, as about one in eight broken `.gz` files do. Refusing it would catch most of those, though not a cut between two lines.
+None.
 
 ## Rules that must always hold
 1. A site is only used if it's present in all four groups, and the number of sites used is exactly the plain version's. So are the sums.
@@ -12,6 +12,7 @@
 6. The same sites give the same report, in any order and on any number of cores.
 7. The verdict never names a tree as an explanation if that tree is rejected without the damage-prone sites.
 8. If no site that was used is marked as damage-prone, a report that supports mixing always says so.
+9. A table that stops in the middle of a line never gets a report.
 
 ## Other rules
 - Each line is a site. Two lines with the same position both count, as they should for a site with several variants.
@@ -21,4 +22,4 @@
 - If every block gives exactly the same f4, there's no spread to judge it by. Z is then NA and the tree isn't judged, unless f4 is zero, which has a Z of 0.
 - Z is judged before it's rounded for printing, so a Z of 2.996 is shown as 3.00 and still fits.
 - When the proposed tree is rejected and another fits, the verdict names exactly those others that could explain the data. One could if it fits without the damage-prone sites, or if it isn't judged without them and fits with them.
-- If several lines are bad, the first one is named.
+- If several lines are bad, the first one is named. A last line with no newline is refused for that, whatever it holds, and a carriage return alone doesn't end a line. Empty input is refused for having no header.

@@ -33,9 +33,11 @@ pub fn Batch.text(self) -> [u8] { @bytes[margin..margin + @size] }
 
 // Returns the size of the batch's whole lines. If it has none yet, it calls `read` and returns
 // none, so call it again. `read` returns how many bytes it has filled in, which is 0 at the end of
-// the input, as the result is.
+// the input. The result is then the size of what's left, which is 0 unless a line is unfinished.
 pub fn Batch.read_lines<E>(edit self, read: fn(edit [u8]) -> Size fails E) -> Size? fails E {
-  claim if succeeds and result is some(size) { size <= @size and is_whole_lines(@text()[..size]) }
+  claim if succeeds and result is some(size) {
+    size <= @size and (is_whole_lines(@text()[..size]) or size == @size)
+  }
 
   if @text()[@searched..].find_last('\n') is some(at) { return @searched + at + 1 }
 
@@ -44,15 +46,7 @@ pub fn Batch.read_lines<E>(edit self, read: fn(edit [u8]) -> Size fails E) -> Si
   room_end = margin + @bytes.size - padding
   count = read(edit @bytes[margin + @size..room_end])
   @size += count
-  if count > 0 { return none }
-
-  // The last line may have no newline.
-  if @size > 0 {
-    @bytes[margin + @size] = '\n'
-    @size += 1
-  }
-
-  @size
+  if count > 0 { none } else { @size }
 }
 
 pub fn Batch.drop_front(edit self, count: Size) {
@@ -71,7 +65,6 @@ pub type Part {
   pub readonly text: ProofOnly<List<u8>>,
   pub readonly setup: Setup,
 }
-  claim is_whole_lines(@text)
   claim match first_bad_line(@text) {
     some(bad) => @problem is not none and @lines == bad + 1
     none =>
@@ -88,7 +81,7 @@ pub type Adder {
 
 // It holds the plain version's figures for its text, or has stopped at the first bad line.
 pub spec fn Adder.is_up_to_date(self) -> Bool {
-  is_whole_lines(@text) and match first_bad_line(@text) {
+  match first_bad_line(@text) {
     some(bad) => @problem is not none and @lines == bad + 1
     none => @problem is none
       and @lines == newlines_in(@text)
@@ -118,10 +111,10 @@ spec fn Adder.has_added(self, before: Adder, text: [u8]) -> Bool {
   }
 }
 
-// Adds the whole lines in the batch's first `size` bytes, and stops after a bad one.
+// Adds the lines in the batch's first `size` bytes, and stops after a bad or an unfinished one.
 pub fn Adder.add(edit self, batch: Batch, size: Size) {
   spec lines_given = batch.text()[..size]
-  proved require size <= batch.size, is_whole_lines(lines_given)
+  proved require size <= batch.size
   proved require @problem is none, plain.has_every_column(@tally.setup().tree_columns)
   proved require @is_up_to_date()
   claim @is_up_to_date() and @text == old @text + lines_given and @setup() == (old self).setup()
@@ -135,6 +128,12 @@ pub fn Adder.add(edit self, batch: Batch, size: Size) {
 
     text = batch.text()[at..size]
     last = text.first_items(max_tile_bytes).find_last('\n') else text.find_or_end('\n')
+    if last == text.size {
+      proof plain.unfinished_line(text)
+      (@lines, @problem) = (@lines + 1, :no_newline)
+      break
+    }
+
     if last < max_tile_bytes
         and @tiles.add(batch.bytes[at..], last + 1, edit @tally) is some(lines) {
       @lines += lines

@@ -106,6 +106,7 @@ fn Job.add_piece(self, file: io.File, piece: Span) -> Part {
   while adder.problem is none {
     invariant adder.is_up_to_date() and plain.has_every_column(adder.setup().tree_columns)
     invariant has_copied(file, piece, rest, adder.text, batch.text())
+    invariant is_whole_lines(adder.text) or (rest.at == rest.end and batch.size == 0)
 
     size = batch.read_lines((edit into) => rest.read(file, edit into)) else continue
     if size == 0 { break }
@@ -117,15 +118,11 @@ fn Job.add_piece(self, file: io.File, piece: Span) -> Part {
   adder.finish()
 }
 
-// What has been added and what's waiting make up the piece as far as `rest`. A last line that had
-// no newline has been given one.
+// What has been added and what's waiting make up the piece as far as `rest`.
 spec fn has_copied(file: io.File, piece: Span, rest: Span, added: [u8], waiting: [u8]) -> Bool {
   piece.at <= rest.at and rest.end == piece.end and every contents: List<u8> {
     if io.holds(file.name, contents) and piece.end <= contents.size {
       added + waiting == contents[piece.at..rest.at]
-        or (rest.at == rest.end
-          and waiting.is_empty()
-          and added == contents[piece.at..rest.at] + ['\n'])
     }
   }
 }
@@ -200,7 +197,7 @@ fn Job.add_stream(self, file: io.File?, take stream: Stream, start: Total) -> To
 }
 
 fn Job.add_batch(self, batch: Batch, size: Size) -> Part {
-  proved require size <= batch.size, is_whole_lines(batch.text()[..size])
+  proved require size <= batch.size
   claim result.text == batch.text()[..size]
 
   var adder = Adder.new(@block_size, @tree_columns)
@@ -211,14 +208,16 @@ fn Job.add_batch(self, batch: Batch, size: Size) -> Part {
 // How much of a pipe has been read, and what of that isn't in a batch yet.
 data Stream { at: Size, unused: List<u8> }
 
-// Returns a batch, and the size of its whole lines. With no file, it reads standard input.
+// Returns a batch, and the size of its whole lines, or of an unfinished one at the end of the
+// input. With no file, it reads standard input.
 fn Stream.next_batch(edit self, file: io.File?, batch_bytes: Size) -> (Batch, Size)? {
-  // Each byte that's read goes into the batch's whole lines, or is kept for the next batch.
+  // Each byte that's read goes into the batch's lines, or is kept for the next batch.
   claim if succeeds and result is some((batch, size)) {
     received = (old @unused).size + @at - old @at
     (old @unused).is_prefix_of(batch.text())
       and size <= batch.size
-      and is_whole_lines(batch.text()[..size])
+      and (is_whole_lines(batch.text()[..size])
+        or (size == batch.size and last Stream.read returned 0))
       and @unused == batch.text()[size..]
       and batch.size == received
   }
@@ -256,18 +255,24 @@ fn read_stdin(edit into: [u8]) -> Size {
   fail io.Error { path: "standard input", reason }
 }
 
-// Returns the columns of the tree's groups, and the header's line number.
+const byte_order_mark = "\u{feff}"
+
+// Returns the columns of the tree's groups, and the header's line number. It doesn't use
+// `read_line`, which hides whether a line had its newline.
 fn read_header(edit reader: io.Reader, tree: Tree) -> ([Column; 4], Int) {
   claim if succeeds and tree.has_four_groups() { plain.has_every_column(result.0) }
 
   var line = 1
-  while reader.read_line() is some(text) {
+  loop {
+    start = reader.position()
+    bytes = reader.read_until('\n') else fail BadLine { line, problem: :bad_header }
+    if reader.position() == start + bytes.size { fail BadLine { line, problem: :no_newline } }
+
+    text = if line == 1 { bytes.strip_prefix(byte_order_mark) else bytes } else { bytes[..] }
     if not rows.is_blank_or_comment(text) {
       return (rows.parse_header(text, tree) catch problem { fail BadLine { line, problem } }, line)
     }
 
     line += 1
   }
-
-  fail BadLine { line, problem: :bad_header }
 }

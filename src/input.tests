@@ -21,7 +21,7 @@ fn sizes_for(batch_bytes: Size) -> Sizes {
 }
 
 fn read_lines(lines: [Text], batch_bytes: Size) -> Genome {
-  io.save("in", lines.join("\n"))
+  io.save("in", lines.join("\n") + "\n")
   read_genome("in", Tree { a: "A", b: "B", c: "C", d: "D" }, 100, sizes_for(batch_bytes))
 }
 

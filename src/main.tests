@@ -12,6 +12,7 @@ const sample = """
 
   1 5000001 1 0 1 0.5 0
   2 10 0 1 0 1 .
+
   """
 
 fn with_tool(scene: fn()) {
@@ -65,7 +66,7 @@ test "a bad line stops the run, and is named" with scenarios {
     expect run_on("# note\n1 1 0 0 0 0 0\n") == failure(1, "line 2: {no_header}")
     expect run_on(header, "((A,B),(C,E))")
       == failure(1, "line 1: the tree's group E isn't in the header")
-    expect run_on(sample + "\n2 9 0 1") == failure(1, "line 8: expected 7 fields, but found 4")
+    expect run_on(sample + "2 9 0 1\n") == failure(1, "line 8: expected 7 fields, but found 4")
     expect run_on(header + "1 x 0 0 0 0 0\n")
       == failure(1, "line 2: pos has to be a whole number, from 1 up")
     expect run_on(header + "1 1 y 0 0 0 0\n") == failure(1, "line 2: damage has to be 0 or 1")

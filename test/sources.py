@@ -21,9 +21,9 @@ def frequency():
     return "NA" if rng.random() < 0.2 else f"{rng.randint(0, copies) / copies:.{rng.choice([1, 6, 15])}g}"
 
 
-def outcomes(lines):
+def outcomes(lines, ending="\n"):
     with open("table", "w") as table:
-        table.write(HEADER + "\n".join(lines))
+        table.write(HEADER + "\n".join(lines) + ending)
     runs = [subprocess.run(["sh", "-c", source, "((A,B),(C,D))"], capture_output=True, text=True) for source in SOURCES]
     return {(run.returncode, run.stdout, run.stderr) for run in runs}
 
@@ -42,6 +42,11 @@ assert code == 0 and "Read 300,000 sites" in report, expected
 assert outcomes(lines) == expected
 assert outcomes(rng.sample(lines, len(lines))) == expected
 
+# A table that's cut short is refused, however many pieces come before the cut.
+CUT_SHORT = "no newline at the end, so the table may be cut short (if it's whole, add one)"
+assert outcomes(lines, ending="") == {(1, "", f"herdmix: line 300001: {CUT_SHORT}\n")}
+
 # Sites that no sum would use are still checked, and the first bad one is named.
 lines[250_000] = lines[290_000] = "chr10\t5\t0\tNA\t0\t0.12345678901x\t1"
-assert outcomes(lines) == {(1, "", "herdmix: line 250002: field 6 has to be a frequency from 0 to 1, or NA\n")}
+first_bad = {(1, "", "herdmix: line 250002: field 6 has to be a frequency from 0 to 1, or NA\n")}
+assert outcomes(lines) == outcomes(lines, ending="") == first_bad
