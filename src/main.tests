@@ -255,6 +255,47 @@ test "whichever tree is proposed, only real mixing is called mixing" with scenar
   })
 }
 
+// Ten blocks. In each, `@` in the sites stands for a frequency that's near 1.
+fn ten_blocks_of(sites: [Str]) -> Text {
+  var text = copy header
+  for block, frequency in ["1", "0.9", "1", "0.8", "1", "0.9", "1", "1", "0.9", "1"] {
+    for site in sites { text.add("c{block} {site.replace("@", frequency)}\n") }
+  }
+
+  text
+}
+
+test "a tree that only fits with the damage-prone sites isn't named beside one that fits without"
+    with scenarios {
+  expected = """
+    Proposed tree: ((A,B),(C,D))
+    Read 20 sites. A block is 5,000,000 bases long.
+
+    Present in all four groups: 20 sites in 10 blocks
+      Tree                    f4  Std. error       Z  Result
+      ((A,B),(C,D))  -0.45350000  0.02050813  -22.11  rejected
+      ((A,C),(B,D))   0.00000000  0.00000000    0.00  fits
+      ((A,D),(B,C))   0.45350000  0.02050813   22.11  rejected
+      Leaving out c3:1-5000000 moves the proposed tree's f4 the most, to -0.46833333.
+
+    Without damage-prone sites: 10 sites in 10 blocks
+      Tree                    f4  Std. error       Z  Result
+      ((A,B),(C,D))  -0.90700000  0.04101626  -22.11  rejected
+      ((A,C),(B,D))  -0.90700000  0.04101626  -22.11  rejected
+      ((A,D),(B,C))   0.00000000  0.00000000    0.00  fits
+      Leaving out c3:1-5000000 moves the proposed tree's f4 the most, to -0.93666667.
+
+    Verdict: mixing is not supported.
+    The proposed tree is rejected, but ((A,D),(B,C)) could explain the data without mixing.
+
+    """
+
+  table_text = ten_blocks_of(["1 0 @ 0 0 @", "2 1 @ @ 0 0"])
+  with_tool(() => {
+    expect run_command("-t ((A,B),(C,D))", input: table_text) == CommandResult { stdout: expected }
+  })
+}
+
 // One block, in which B shares with C about as often as A does, as it would without mixing.
 const one_region =
   "1 1 0 1 1 0 0\n".repeat(100) + "1 1 0 0 1 1 0\n".repeat(31) + "1 1 0 1 0 1 0\n".repeat(30)

@@ -5,7 +5,7 @@ import ./blocks { BlockId, BlockSize }
 import ./findings { Findings, Trial }
 import ./jackknife { Estimate }
 import ./tree { Tree }
-import ./verdict { Evidence, fit, min_blocks, z_cutoff }
+import ./verdict { Evidence, fit, might_be_true, min_blocks, z_cutoff }
 
 pub fn report(findings: Findings, proposed: Tree, block_size: BlockSize) -> Text {
   claim result.ends_with("Verdict: {verdict_text(findings, proposed.and_alternatives())}\n")
@@ -76,6 +76,18 @@ fn verdict_text(findings: Findings, trees: [Tree; 3]) -> Text {
     if findings.verdict() is :supported { "mixing is supported" } else { "mixing is not supported" }
   )
 
+  // It names exactly those other trees that could explain the data.
+  claim if findings.verdict() is :another_tree_fits {
+    second = trees[1].newick()
+    third = trees[2].newick()
+    match (might_be_true(findings.evidence(1)), might_be_true(findings.evidence(2))) {
+      (true, true) => offers(result, "{second} or {third}")
+      (true, false) => offers(result, second)
+      (false, true) => offers(result, third)
+      (false, false) => false
+    }
+  }
+
   match findings.verdict() {
     :supported => """
       mixing is supported.
@@ -103,6 +115,12 @@ fn verdict_text(findings: Findings, trees: [Tree; 3]) -> Text {
       Each test needs at least {min_blocks} blocks, and they can't all give the same f4.
       """
   }
+}
+
+// The verdict offers these trees as the explanation, and says nothing else.
+spec fn offers(text: Str, names: Str) -> Bool {
+  reason = "The proposed tree is rejected, but {names} could explain the data without mixing."
+  text == "mixing is not supported.\n{reason}"
 }
 
 fn sharing_text(tree: Tree, evidence: Evidence) -> Text {

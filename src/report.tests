@@ -1,4 +1,6 @@
+import arrays
 import ./blocks { Genome }
+import ./jackknife { Uncertainty }
 import ./sums { Sums, Totals }
 
 // The mean products of a set of sites, in hundredths.
@@ -85,6 +87,50 @@ test "a tree that only fits with the damage-prone sites isn't offered as the exp
   // Without those sites, all three trees are rejected. With them, ((A,C),(B,D)) has an f4 of zero.
   expect reason(Means { ab_cd: 10, ac_bd: 4 }, Means { ab_cd: 10, ac_bd: -4 })
     == "Verdict: mixing is not supported. The result changes when the damage-prone sites are removed."
+}
+
+// A Z of zero fits, the next two are rejected, and none isn't judged.
+const z_scores: [F64?; 4] = [0.0, 5.0, -5.0, none]
+
+fn trial_with(sites: Int, z: [F64?; 3]) -> Trial {
+  uncertainty = Uncertainty { standard_error: 1.0, most_influential: 0, f4_without_it: 0.0 }
+  Trial {
+    sites,
+    blocks: [BlockId { chromosome: copy "chr1".bytes, start: 1 }],
+    estimates: arrays.map(z, each_z => each_z.map(f4 => Estimate {
+      effective_blocks: 10,
+      f4,
+      uncertainty,
+    })),
+  }
+}
+
+// Every way that the three trees can come out in one test.
+fn all_outcomes() -> List<[F64?; 3]> {
+  List.filled_by(64, i => [z_scores[i % 4], z_scores[i / 4 % 4], z_scores[i / 16]])
+}
+
+test "whatever the results, the verdict names just the other trees that could explain them" {
+  proposed = Tree { a: "A", b: "B", c: "C", d: "D" }
+  for all in all_outcomes() {
+    for undamaged in all_outcomes() {
+      findings = Findings {
+        sites_read: 20,
+        all: trial_with(20, all),
+        undamaged: trial_with(10, undamaged),
+      }
+
+      (_, some(said)) =
+        report(findings, proposed, 1000).cut_text("Verdict:") else panic("no verdict")
+      is_proposed_rejected = all[0] is some(z) and z != 0.0 and undamaged[0] == z
+      for index, name in ["((A,B),(C,D))", "((A,C),(B,D))", "((A,D),(B,C))"] {
+        fits = (undamaged[index] else all[index]) == 0.0
+        expect said.contains(name) == (is_proposed_rejected and fits)
+      }
+
+      if undamaged[0] is some(z) and z != 0.0 { expect not said.contains("tree fits") }
+    }
+  }
 }
 
 test "too few blocks are never judged" {

@@ -33,7 +33,7 @@ fn Evidence.survives(self) -> Bool { fit(@all).is_rejected() and fit(@undamaged)
 
 // Damage can hide mixing as well as mimic it, so a fit that needs the damage-prone sites is no fit.
 pub fn Evidence.could_explain(self) -> Bool {
-  claim if result { might_be_true(self) }
+  claim result == might_be_true(self)
 
   fit(@undamaged) is :fits or (fit(@undamaged) is :unknown and fit(@all) is :fits)
 }
@@ -62,9 +62,8 @@ pub fn judge(proposed: Evidence, others: [Evidence; 2]) -> Verdict {
 
   // A tree is never said to fit if the sites that aren't damage-prone reject it.
   claim if result is :proposed_tree_fits { might_be_true(proposed) }
-  claim if result is :another_tree_fits {
-    is_firmly_rejected(proposed) and any other in others { might_be_true(other) }
-  }
+  claim (result is :another_tree_fits)
+    == (is_firmly_rejected(proposed) and any other in others { might_be_true(other) })
 
   if proposed.survives() and others[0].survives() and others[1].survives() { return :supported }
 
@@ -93,10 +92,13 @@ pub spec fn is_firmly_rejected(evidence: Evidence) -> Bool {
 spec fn is_near_zero(estimate: Estimate?) -> Bool { estimate?.z() is some(z) and z.abs() < 3.0 }
 
 // The sites that aren't damage-prone have the last word, if there are enough of them to have one.
-spec fn might_be_true(evidence: Evidence) -> Bool {
+pub spec fn might_be_true(evidence: Evidence) -> Bool {
   if evidence.undamaged is some(found) and found.effective_blocks >= 10 and found.z() is some(z) {
     not (z.abs() >= 3.0)
   } else {
-    evidence.all?.z() is some(z) and not (z.abs() >= 3.0)
+    evidence.all is some(all)
+      and all.effective_blocks >= 10
+      and all.z() is some(z)
+      and not (z.abs() >= 3.0)
   }
 }
