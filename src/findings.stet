@@ -68,6 +68,9 @@ pub data Findings { sites_read: Int, all: Trial, undamaged: Trial }
 pub fn Findings.new(genome: Genome) -> Findings {
   claim result.are_of(genome)
 
+  // So a report that supports mixing is never let off the note about damage marks.
+  claim if result.verdict() is :supported { result.all.sites > 0 }
+
   Findings {
     sites_read: genome.sites_read,
     all: Trial.new(genome, :all),

@@ -296,6 +296,41 @@ test "a tree that only fits with the damage-prone sites isn't named beside one t
   })
 }
 
+test "a table with no damage marks supports mixing with the note" with scenarios {
+  rows = """
+    10 sites in 10 blocks
+      Tree                   f4  Std. error      Z  Result
+      ((A,B),(C,D))  0.11250000  0.00559017  20.12  rejected
+      ((A,C),(B,D))  0.35000000  0.01118034  31.30  rejected
+      ((A,D),(B,C))  0.23750000  0.00559017  42.49  rejected
+      Leaving out c3:1-5000000 moves the proposed tree's f4 the most, to 0.11666667.
+    """
+
+  expected = """
+    Proposed tree: ((A,B),(C,D))
+    Read 10 sites. A block is 5,000,000 bases long.
+
+    Present in all four groups: {rows}
+
+    Without damage-prone sites: {rows}
+
+    Note: no site that was used is marked as damage-prone, so both tests are the same.
+    Verdict: mixing is supported.
+    All three trees are rejected (|Z| >= 3), with and without the damage-prone sites.
+    On the proposed tree, the extra sharing is between A and C, or B and D.
+
+    """
+
+  table_text = ten_blocks_of(["1 0 @ 0.5 0.25 0"])
+  with_tool(() => {
+    expect run_command("-t ((A,B),(C,D))", input: table_text) == CommandResult { stdout: expected }
+
+    // A mark on a site that isn't used makes no difference.
+    expect run_command("-t ((A,B),(C,D))", input: table_text + "c0 2 1 NA 0 0 0\n")
+      == CommandResult { stdout: expected.replace("Read 10", "Read 11") }
+  })
+}
+
 // One block, in which B shares with C about as often as A does, as it would without mixing.
 const one_region =
   "1 1 0 1 1 0 0\n".repeat(100) + "1 1 0 0 1 1 0\n".repeat(31) + "1 1 0 1 0 1 0\n".repeat(30)

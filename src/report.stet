@@ -7,8 +7,18 @@ import ./jackknife { Estimate }
 import ./tree { Tree }
 import ./verdict { Evidence, fit, might_be_true, min_blocks, z_cutoff }
 
+// This is the only warning for a laboratory that forgot to mark the damage.
+const no_marks_note =
+  "Note: no site that was used is marked as damage-prone, so both tests are the same."
+
 pub fn report(findings: Findings, proposed: Tree, block_size: BlockSize) -> Text {
-  claim result.ends_with("Verdict: {verdict_text(findings, proposed.and_alternatives())}\n")
+  spec ending = "Verdict: {verdict_text(findings, proposed.and_alternatives())}\n"
+  claim result.ends_with(ending)
+
+  // Whatever the verdict, it follows the note if sites were used and none of them is marked.
+  claim if findings.all.sites > 0 and findings.undamaged.sites == findings.all.sites {
+    result.ends_with("{no_marks_note}\n{ending}")
+  }
 
   Findings { sites_read, all, undamaged } = findings
   trees = proposed.and_alternatives()
@@ -18,9 +28,7 @@ pub fn report(findings: Findings, proposed: Tree, block_size: BlockSize) -> Text
   out.add("A block is {block_size.with_noun("base")} long.\n\n")
   out.add("Present in all four groups: {trial_text(all, trees, block_size)}\n")
   out.add("Without damage-prone sites: {trial_text(undamaged, trees, block_size)}\n")
-  if all.sites > 0 and undamaged.sites == all.sites {
-    out.add("Note: no site that was used is marked as damage-prone, so both tests are the same.\n")
-  }
+  if all.sites > 0 and undamaged.sites == all.sites { out.add("{no_marks_note}\n") }
 
   out.add("Verdict: {verdict_text(findings, trees)}\n")
   out

@@ -133,6 +133,20 @@ test "whatever the results, the verdict names just the other trees that could ex
   }
 }
 
+test "whatever the results, the note is there just if sites were used and none is marked" {
+  (used, marked) = each((20, 0), (1, 0), (20, 1), (20, 20), (0, 0))
+  for outcome in all_outcomes() {
+    findings = Findings {
+      sites_read: 30,
+      all: trial_with(used, outcome),
+      undamaged: trial_with(used - marked, outcome),
+    }
+
+    text = report(findings, Tree { a: "A", b: "B", c: "C", d: "D" }, 1000)
+    expect text.contains("no site that was used is marked") == (used > 0 and marked == 0)
+  }
+}
+
 test "too few blocks are never judged" {
   mixed = Means { ab_cd: 20, ac_bd: 50 }
   text = report_on(mixed, mixed, each(0, 1, 2, 9))
