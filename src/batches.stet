@@ -119,7 +119,6 @@ pub fn Adder.add(edit self, batch: Batch, size: Size) {
   proved require @is_up_to_date()
   claim @is_up_to_date() and @text == old @text + lines_given and @setup() == (old self).setup()
 
-  proof plain.nothing_to_read()
   var at: Size = 0
   while at < size and @problem is none {
     invariant at <= size
@@ -129,7 +128,6 @@ pub fn Adder.add(edit self, batch: Batch, size: Size) {
     text = batch.text()[at..size]
     last = text.first_items(max_tile_bytes).find_last('\n') else text.find_or_end('\n')
     if last == text.size {
-      proof plain.unfinished_line(text)
       (@lines, @problem) = (@lines + 1, :no_newline)
       break
     }

@@ -5,14 +5,6 @@ pub spec fn is_whole_lines(text: [u8]) -> Bool { text.is_empty() or text[text.si
 
 pub spec fn newlines_in(text: [u8]) -> Int { text.count(byte => byte == '\n') }
 
-proof fn count_parts(text: [u8]) {
-  decreases text.size
-  claim text.parts('\n').size == newlines_in(text) + 1
-
-  end = text.find_or_end('\n')
-  if end < text.size { count_parts(text[end + 1..]) }
-}
-
 pub proof fn nothing_to_read() {
   claim first_bad_line([]) is none
   claim every figure: Figure {
@@ -30,11 +22,6 @@ proof fn lone_line(line: [u8]) {
   }
 
   parts_join(line, '\n', [])
-}
-
-pub proof fn unfinished_line(line: [u8]) {
-  require not line.is_empty(), not line.has('\n')
-  claim first_bad_line(line) == 0
 }
 
 pub proof fn lines_add_up(first: [u8], second: [u8]) {
@@ -63,7 +50,6 @@ pub proof fn lines_add_up(first: [u8], second: [u8]) {
   if not first.is_empty() {
     start = first[..first.size - 1]
     prove first == start + ['\n']
-    count_parts(start)
     parts_join(start, '\n', [])
     parts_join(start, '\n', second)
   }
