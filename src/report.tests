@@ -1,4 +1,3 @@
-import arrays
 import ./blocks { Genome }
 import ./jackknife { Uncertainty }
 import ./sums { Sums, Totals }
@@ -92,16 +91,16 @@ test "a tree that only fits with the damage-prone sites isn't offered as the exp
 // A Z of zero fits, the next two are rejected, and none isn't judged.
 const z_scores: [F64?; 4] = [0.0, 5.0, -5.0, none]
 
-fn trial_with(sites: Int, z: [F64?; 3]) -> Trial {
+fn with_z(z: F64?) -> Estimate? {
   uncertainty = Uncertainty { standard_error: 1.0, most_influential: 0, f4_without_it: 0.0 }
+  Estimate { effective_blocks: 10, f4: try z, uncertainty }
+}
+
+fn trial_with(sites: Int, z: [F64?; 3]) -> Trial {
   Trial {
     sites,
     blocks: [BlockId { chromosome: copy "chr1".bytes, start: 1 }],
-    estimates: arrays.map(z, each_z => each_z.map(f4 => Estimate {
-      effective_blocks: 10,
-      f4,
-      uncertainty,
-    })),
+    estimates: [with_z(z[0]), with_z(z[1]), with_z(z[2])],
   }
 }
 
