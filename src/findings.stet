@@ -86,6 +86,8 @@ pub spec fn Findings.are_of(self, genome: Genome) -> Bool {
 
 pub fn Findings.evidence(self, tree: Int) -> Evidence {
   require 0 <= tree < 3
+  claim identical(result.all, @all.estimates[tree])
+  claim identical(result.undamaged, @undamaged.estimates[tree])
 
   Evidence { all: @all.estimates[tree], undamaged: @undamaged.estimates[tree] }
 }
@@ -102,6 +104,12 @@ pub fn Findings.verdict(self) -> Verdict {
   claim if result is :supported {
     every found in @undamaged.estimates { found?.z() is some(z) and z.abs() >= 3.0 }
   }
+
+  // A tree is only said to fit if it could explain the data.
+  claim if result is :proposed_tree_fits { verdict.might_be_true(@evidence(0)) }
+  claim (result is :another_tree_fits)
+    == (verdict.is_firmly_rejected(@evidence(0))
+      and any tree in 1..3 { verdict.might_be_true(@evidence(tree)) })
 
   judge(@evidence(0), [@evidence(1), @evidence(2)])
 }
