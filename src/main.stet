@@ -47,10 +47,11 @@ fn main() -> u8 {
   }
 
   options = cli.read<Options>("herdmix") catch e { return cli.report(e) }
-  proposed = tree.parse(options.tree) catch e {
+  family = tree.parse(options.tree) catch e {
     return report_error(cannot_start, "--tree {e.message}")
   }
 
+  proposed = family.tree_of(family.quartet(0, 1, 2, 3))
   genome = input.read_genome(options.file?.path(), proposed, options.block_size) catch e {
     return match e {
       input.BadLine(bad) => report_error(bad_data, "line {bad.line}: {bad.problem.message()}")

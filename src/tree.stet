@@ -22,52 +22,100 @@ pub fn Tree.and_alternatives(self) -> [Tree; 3] {
   [self, second, third]
 }
 
+// A group's place among those of a family, in the order in which they're written.
+pub type Group = Size
+
+// The places of a tree's groups a, b, c and d.
+pub type Quartet = [Group; 4]
+
+// A bracket holds the groups in `start..end`.
+data Bracket { start: Group, end: Group }
+
+fn Bracket.holds(self, group: Group) -> Bool { @start <= group < @end }
+
+// The whole of the proposed tree.
+pub type Family { pub readonly groups: List<Text>, brackets: List<Bracket> }
+  claim @groups.size == 4 and are_different(@groups)
+
+pub spec fn are_different<T: Exact>(items: [T]) -> Bool {
+  every i in 0..items.size {
+    every j in 0..i { items[i] != items[j] }
+  }
+}
+
+// The tree that's left of four groups, which are given in the written order. The first is `a`, and
+// each pair keeps that order.
+pub fn Family.quartet(self, w: Group, x: Group, y: Group, z: Group) -> Quartet {
+  // Brackets don't overlap, so w is never paired with y.
+  is_middle_a_pair = @brackets.any(bracket => {
+    bracket.holds(x) and bracket.holds(y) and not bracket.holds(w) and not bracket.holds(z)
+  })
+
+  if is_middle_a_pair { [w, z, x, y] } else { [w, x, y, z] }
+}
+
+pub fn Family.tree_of(self, quartet: Quartet) -> Tree {
+  [a, b, c, d] = quartet
+  Tree { a: @groups[a], b: @groups[b], c: @groups[c], d: @groups[d] }
+}
+
 pub table TreeError | message: Str {
   bad_shape         | "has to be a tree of four groups, such as '((A,B),(C,D))' or '(((A,B),C),D)'"
+  bad_number        | "has a branch length or a support value that isn't a number"
   repeated_group    | "has to name four different groups"
 }
 
-const punctuation = ascii_set("(),:;")
-const ends_name = ascii_set("(),:; \t\r\n")
-
-// Reads a tree in Newick form, without branch lengths. The first group that's written is `a`, and
-// each pair keeps the order in which it's written.
-pub fn parse(newick: Str) -> Tree {
+// Reads a tree in Newick form. Its branch lengths and support numbers are checked, and dropped.
+pub fn parse(newick: Str) -> Family {
   claim terminates
-  claim if succeeds { result.has_four_groups() }
 
-  (shape, names) = shape_and_names(newick.trim().trim_suffix(";"))
-  [w, x, y, z] = names else fail TreeError.bad_shape
-  tree = match shape {
-    "((_,_),(_,_))" | "(((_,_),_),_)" | "(_,(_,(_,_)))" => Tree { a: w, b: x, c: y, d: z }
-    "((_,_),_,_)" | "(_,_,(_,_))" => Tree { a: w, b: x, c: y, d: z }
-    "((_,(_,_)),_)" | "(_,((_,_),_))" | "(_,(_,_),_)" => Tree { a: w, b: z, c: x, d: y }
-    else => fail TreeError.bad_shape
-  }
+  var parser = Parser { rest: newick.trim().trim_suffix(";") }
+  parser.read_part(0)
+  if not parser.rest.is_blank() or parser.groups.size != 4 { fail TreeError.bad_shape }
+  if Set.of(parser.groups).size < parser.groups.size { fail TreeError.repeated_group }
 
-  if Set.of(names).size < 4 { fail TreeError.repeated_group }
-  tree
+  Family { groups: parser.groups, brackets: parser.brackets }
 }
 
-// Splits "(A, B)" into "(_,_)" and its names.
-fn shape_and_names(newick: Str) -> (Text, List<Text>) {
-  var shape = "", names = List<Text>(), rest = newick.trim_start()
-  while not rest.is_empty() {
-    // No name can be empty, so each pass takes at least a byte.
-    invariant rest.is_empty() or not rest[0].is_space()
-    decreases rest.size
+type Parser { rest: Str, groups: List<Text> = [], brackets: List<Bracket> = [] }
 
-    var size: Size = 1
-    if punctuation.has(rest[0]) {
-      shape.add(rest[..size])
-    } else {
-      size = rest.find_in(ends_name) else rest.size
-      shape.add("_")
-      names.push(rest[..size])
-    }
+// Reads a group or a bracket that's inside `depth` brackets.
+fn Parser.read_part(edit self, depth: Size) {
+  // Each of those brackets has another part, so a part that's this deep makes too many groups.
+  if depth >= 4 { fail TreeError.bad_shape }
 
-    rest = rest[size..].trim_start()
+  if @skip("(") {
+    start = @groups.size
+    @read_part(depth + 1)
+    if not @skip(",") { fail TreeError.bad_shape }
+    @read_part(depth + 1)
+    if depth == 0 and @skip(",") { @read_part(depth + 1) }
+    if not @skip(")") { fail TreeError.bad_shape }
+
+    @brackets.push(Bracket { start, end: @groups.size })
+    support = @read_word()
+    if not support.is_empty() and support.to_float() is none { fail TreeError.bad_number }
+  } else {
+    name = @read_word()
+    if name.is_empty() { fail TreeError.bad_shape }
+    @groups.push(name)
   }
 
-  (shape, names)
+  if @skip(":") and @read_word().to_float() is none { fail TreeError.bad_number }
+}
+
+// Returns whether the mark came next.
+fn Parser.skip(edit self, mark: Str) -> Bool {
+  @rest = @rest.trim_start().strip_prefix(mark) else return false
+  true
+}
+
+const ends_word = ascii_set("(),:; \t\r\n")
+
+// Reads a name or a number, which is empty if there's none.
+fn Parser.read_word(edit self) -> Text {
+  text = @rest.trim_start()
+  size = text.find_in(ends_word) else text.size
+  @rest = text[size..]
+  text[..size]
 }
