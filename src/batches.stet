@@ -65,7 +65,7 @@ pub type Part {
   pub readonly text: ProofOnly<List<u8>>,
   pub readonly setup: Setup,
 }
-  claim match first_bad_line(@text) {
+  claim match first_bad_line(@text, 4) {
     some(bad) => @problem is not none and @lines == bad + 1
     none =>
       @problem is none and @lines == newlines_in(@text) and @genome.has_figures_of(@text, @setup)
@@ -81,7 +81,7 @@ pub type Adder {
 
 // It holds the plain version's figures for its text, or has stopped at the first bad line.
 pub spec fn Adder.is_up_to_date(self) -> Bool {
-  match first_bad_line(@text) {
+  match first_bad_line(@text, 4) {
     some(bad) => @problem is not none and @lines == bad + 1
     none => @problem is none
       and @lines == newlines_in(@text)
@@ -93,14 +93,14 @@ pub spec fn Adder.setup(self) -> Setup { @tally.setup() }
 
 pub inline fn Adder.new(block_size: BlockSize, tree_columns: [Column; 4]) -> Adder {
   claim result.is_up_to_date() and result.text.is_empty() and result.problem is none
-  claim result.setup() == Setup { block_size, tree_columns }
+  claim result.setup() == Setup { block_size, width: 4, tree_columns }
 
   Adder { tally: Tally.new(block_size, tree_columns) }
 }
 
 // It has added these lines since it was `before`, or has stopped at the first bad one.
 spec fn Adder.has_added(self, before: Adder, text: [u8]) -> Bool {
-  @tally.setup() == before.tally.setup() and match first_bad_line(text) {
+  @tally.setup() == before.tally.setup() and match first_bad_line(text, 4) {
     some(bad) => @problem is not none and @lines == before.lines + bad + 1
     none => @problem is none
       and @lines == before.lines + newlines_in(text)
@@ -115,7 +115,7 @@ spec fn Adder.has_added(self, before: Adder, text: [u8]) -> Bool {
 pub fn Adder.add(edit self, batch: Batch, size: Size) {
   spec lines_given = batch.text()[..size]
   proved require size <= batch.size
-  proved require @problem is none, plain.has_every_column(@tally.setup().tree_columns)
+  proved require @problem is none, plain.is_for_tiles(@tally.setup())
   proved require @is_up_to_date()
   claim @is_up_to_date() and @text == old @text + lines_given and @setup() == (old self).setup()
 
@@ -139,14 +139,14 @@ pub fn Adder.add(edit self, batch: Batch, size: Size) {
       @add_each_line(batch.bytes[margin + at..], last + 1)
     }
 
-    proof plain.lines_add_up(lines_given[..at], text[..last + 1])
+    proof plain.lines_add_up(lines_given[..at], text[..last + 1], 4)
     at += last + 1
   }
 
   prove lines_given == lines_given[..at] + lines_given[at..]
-  proof plain.lines_add_up(lines_given[..at], lines_given[at..])
+  proof plain.lines_add_up(lines_given[..at], lines_given[at..], 4)
   prove @has_added(old self, lines_given)
-  proof plain.lines_add_up(@text, lines_given)
+  proof plain.lines_add_up(@text, lines_given, 4)
   @text = proof_only(@text + lines_given)
 }
 
@@ -159,7 +159,7 @@ simd fn Adder.add_each_line(edit self, text: [u8], size: Size) {
     invariant @problem is none and @has_added(old self, text[..at])
 
     spec next = Line { text, start: at }.end() + 1
-    proof plain.one_more_line(text, at, next, size)
+    proof plain.one_more_line(text, at, next, size, 4)
     @lines += 1
     if fast_rows.read_site(text, at, edit edges) is some((site, next_line)) {
       @tally.add(site)

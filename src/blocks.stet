@@ -1,13 +1,13 @@
 // Gathers sites into chromosome blocks, and adds each block up.
 import ./plain { Figure, Record, block_start, is_block_of }
-import ./rows { Column, Position, Site }
+import ./rows { Column, Position, Site, Width }
 import ./sums { Frequency, Selection, Sums, Term, Totals, masked_sums, max_run }
 
 // The length of a block, in bases.
 pub type BlockSize = Int where it >= 1
 
 // How sites are added up. `tree_columns` has the columns of the tree's groups a, b, c and d.
-pub data Setup { block_size: BlockSize, tree_columns: [Column; 4] }
+pub data Setup { block_size: BlockSize, width: Width, tree_columns: [Column; 4] }
 
 pub data BlockId { chromosome: List<u8>, start: Position }
 
@@ -113,10 +113,10 @@ pub spec fn SiteColumns.term_at(
   require 0 <= site < max_run
 
   plain.term_of(
-    @frequencies[tree_columns[0]][site],
-    @frequencies[tree_columns[1]][site],
-    @frequencies[tree_columns[2]][site],
-    @frequencies[tree_columns[3]][site],
+    @frequencies.get(tree_columns[0])?.get(site) else -1,
+    @frequencies.get(tree_columns[1])?.get(site) else -1,
+    @frequencies.get(tree_columns[2])?.get(site) else -1,
+    @frequencies.get(tree_columns[3])?.get(site) else -1,
     @is_damage_prone[site],
     selection,
     term,
@@ -170,7 +170,8 @@ fn SiteColumns.add_up(self, size: RunSize, tree_columns: [Column; 4]) -> Totals 
   )
 }
 
-// Holds a run of sites from one block as columns, until there are enough for the vector sums.
+// Adds up a table of four groups. It holds a run of sites from one block as columns, until there
+// are enough for the vector sums.
 pub type Tally {
   block_size: BlockSize,
   tree_columns: [Column; 4],
@@ -183,7 +184,7 @@ pub type Tally {
   claim every method { @setup() == (old self).setup() }
 
 pub fn Tally.setup(self) -> Setup {
-  Setup { block_size: @block_size, tree_columns: @tree_columns }
+  Setup { block_size: @block_size, width: 4, tree_columns: @tree_columns }
 }
 
 // This includes the run that hasn't been added up yet.
@@ -194,7 +195,7 @@ pub spec fn Tally.figure(self, figure: Figure) -> Int {
 
 // `tree_columns` has the columns of the tree's groups a, b, c and d.
 pub inline fn Tally.new(block_size: BlockSize, tree_columns: [Column; 4]) -> Tally {
-  claim result.setup() == Setup { block_size, tree_columns }
+  claim result.setup() == Setup { block_size, width: 4, tree_columns }
   claim every figure: Figure { result.figure(figure) == 0 }
 
   Tally { block_size, tree_columns }

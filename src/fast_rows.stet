@@ -1,14 +1,15 @@
-// A fast reader for the usual shape of a site's line. It returns none for any other line, valid or
-// not, and leaves that one to `rows.parse_site`.
+// A fast reader for the usual shape of a site's line in a table of four groups. It returns none for
+// any other line, valid or not, and leaves that one to `rows.parse_site`.
 part proofs/fast_rows
 
 import masks
 import ./frequency
 import ./plain
 import ./proofs/edges as fields { Line }
-import ./rows { Position, Site, field_count }
+import ./rows { Position, Site }
 import ./sums { Frequency, missing, scale }
 
+const field_count = 7
 const window_bytes = 64
 const word_bytes = 8
 
@@ -28,7 +29,7 @@ pub inline fn read_site(text: [u8], start: Size, edit edges: Edges) -> (Site, Si
     next_line == line.end() + 1
       and next_line <= text.size
       and not plain.is_ignored(line.bytes())
-      and plain.site_of(line.bytes()) == site.record()
+      and plain.site_of(line.bytes(), 4) == site.record()
   }
 
   next_line = try find_edges(text, start, edit edges)

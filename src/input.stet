@@ -32,7 +32,7 @@ pub fn read_genome(
   var reader = if file is some(opened) { opened.reader() } else { io.stdin() }
   (tree_columns, header_line) = read_header(edit reader, tree)
   job = Job { block_size, tree_columns, sizes }
-  start = Total.new(header_line, Setup { block_size, tree_columns })
+  start = Total.new(header_line, Setup { block_size, width: 4, tree_columns })
   total = if file is some(opened) and reader.size() is some(end) {
     job.add_file(opened, Span { at: reader.position(), end }, start)
   } else {
@@ -54,7 +54,7 @@ type Total {
   text: ProofOnly<List<u8>> = proof_only([]),
   setup: Setup,
 }
-  claim is_whole_lines(@text) and first_bad_line(@text) is none and @lines == newlines_in(@text)
+  claim is_whole_lines(@text) and first_bad_line(@text, 4) is none and @lines == newlines_in(@text)
   claim @genome.has_figures_of(@text, @setup)
 
 fn Total.new(header_line: Int, setup: Setup) -> Total { Total { header_line, setup } }
@@ -63,12 +63,12 @@ fn Total.new(header_line: Int, setup: Setup) -> Total { Total { header_line, set
 fn Total.add(edit self, take part: Part) {
   require part.setup == @setup
   spec text = old @text + old part.text
-  claim match first_bad_line(text) {
+  claim match first_bad_line(text, 4) {
     some(bad) => fails BadLine(found) and found.line == @header_line + bad + 1
     none => succeeds and @text == text
   }
 
-  proof plain.lines_add_up(@text, part.text)
+  proof plain.lines_add_up(@text, part.text, 4)
   lines = @lines + part.lines
   if part.problem is some(problem) { fail BadLine { line: @header_line + lines, problem } }
   @genome.add(part.genome)
@@ -104,7 +104,7 @@ fn Job.add_piece(self, file: io.File, piece: Span) -> Part {
   room_bytes = min(@sizes.file_batch_bytes, piece.end - piece.at)
   var adder = Adder.new(@block_size, @tree_columns), batch = Batch.new([], room_bytes), rest = piece
   while adder.problem is none {
-    invariant adder.is_up_to_date() and plain.has_every_column(adder.setup().tree_columns)
+    invariant adder.is_up_to_date() and plain.is_for_tiles(adder.setup())
     invariant has_copied(file, piece, rest, adder.text, batch.text())
     invariant is_whole_lines(adder.text) or (rest.at == rest.end and batch.size == 0)
 

@@ -41,7 +41,7 @@ test "the first bad line is the one that's named, whichever batch it's in" {
   batch_bytes = each(1, 50, 1 << 20)
   simulate(only: [], () => {
     _ = read_lines(lines, batch_bytes) catch BadLine(found) {
-      expect found == BadLine { line: bad, problem: :wrong_field_count(3) }
+      expect found == BadLine { line: bad, problem: :wrong_field_count(3, 7) }
       return
     }
 
@@ -67,7 +67,7 @@ test "a pipe's first bad line is the one that's named, in whichever order the co
     with Stdin = FakeStdin.new(text) {
       expect read_genome(none, tree, 100, sizes_for(100)) fails BadLine {
         line: 54,
-        problem: :wrong_field_count(3),
+        problem: :wrong_field_count(3, 7),
       }
     }
   })

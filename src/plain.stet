@@ -11,8 +11,12 @@ import ./sums { Selection, Term }
 
 pub type Figure = sites_read | sites_used(Selection) | in_block(BlockId, Selection, Term)
 
-// The tiles drop a site that's missing in any column, which is only right if the tree uses them
-// all.
+// The tiles only read four columns, and drop a site that's missing in any of them, which is only
+// right if the tree uses them all.
+pub spec fn is_for_tiles(setup: Setup) -> Bool {
+  setup.width == 4 and has_every_column(setup.tree_columns)
+}
+
 pub spec fn has_every_column(tree_columns: [Column; 4]) -> Bool {
   every column in 0..4 {
     any group in 0..4 { tree_columns[group] == column }
@@ -24,7 +28,7 @@ pub spec data Record {
   chromosome: List<u8>,
   position: Int,
   is_damage_prone: Bool,
-  frequencies: [i32; 4],
+  frequencies: List<i32>,
 }
 
 // A figure of the lines that follow a table's header.
@@ -34,43 +38,45 @@ pub spec fn figure_of(text: [u8], figure: Figure, setup: Setup) -> Int {
 }
 
 // The lines are counted from 0. A last line that has no newline is bad, whatever it holds.
-pub spec fn first_bad_line(text: [u8]) -> Int? {
+pub spec fn first_bad_line(text: [u8], width: Int) -> Int? {
   opaque
-  if text.parts('\n').find_where(is_bad) is some(bad) { return bad }
+  if text.parts('\n').find_where(line => is_bad(line, width)) is some(bad) { return bad }
 
   if is_whole_lines(text) { none } else { newlines_in(text) }
 }
 
 pub spec fn line_share(line: [u8], figure: Figure, setup: Setup) -> Int {
-  if not is_ignored(line) and site_of(line) is some(site) { site.share(figure, setup) } else { 0 }
+  if not is_ignored(line) and site_of(line, setup.width) is some(site) {
+    site.share(figure, setup)
+  } else {
+    0
+  }
 }
 
-pub spec fn is_bad(line: [u8]) -> Bool { not is_ignored(line) and site_of(line) is none }
+pub spec fn is_bad(line: [u8], width: Int) -> Bool {
+  not is_ignored(line) and site_of(line, width) is none
+}
 
 pub spec fn is_ignored(line: [u8]) -> Bool {
   fields = line.word_list()
   fields.is_empty() or fields[0].first() == '#'
 }
 
-// The site on a line, or none if the line can't be read.
-pub spec fn site_of(line: [u8]) -> Record? {
+// The site on a line of a table that has `width` groups, or none if the line can't be read.
+pub spec fn site_of(line: [u8], width: Int) -> Record? {
   opaque
   fields = line.word_list()
-  if fields.size != 7 { return none }
+  if width < 4 or fields.size != 3 + width { return none }
 
   position = try fields[1].parse_digits(10)
   if position < 1 or (fields[2] != "0" and fields[2] != "1") { return none }
+  if any column in 0..width { frequency_of(fields[3 + column]) is none } { return none }
 
   Record {
     chromosome: fields[0],
     position,
     is_damage_prone: fields[2] == "1",
-    frequencies: [
-      try frequency_of(fields[3]),
-      try frequency_of(fields[4]),
-      try frequency_of(fields[5]),
-      try frequency_of(fields[6]),
-    ],
+    frequencies: fields[3..].map(field => frequency_of(field) else -1),
   }
 }
 
@@ -91,12 +97,14 @@ pub spec fn Record.share(self, figure: Figure, setup: Setup) -> Int {
   }
 }
 
+pub spec fn Record.frequency(self, column: Int) -> Int { @frequencies.get(column) else -1 }
+
 pub spec fn Record.term(self, setup: Setup, selection: Selection, term: Term) -> Int {
   term_of(
-    @frequencies[setup.tree_columns[0]],
-    @frequencies[setup.tree_columns[1]],
-    @frequencies[setup.tree_columns[2]],
-    @frequencies[setup.tree_columns[3]],
+    @frequency(setup.tree_columns[0]),
+    @frequency(setup.tree_columns[1]),
+    @frequency(setup.tree_columns[2]),
+    @frequency(setup.tree_columns[3]),
     @is_damage_prone,
     selection,
     term,

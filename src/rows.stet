@@ -4,14 +4,16 @@ import ./plain { Record }
 import ./sums { Frequency }
 import ./tree { Tree }
 
-pub const field_count = 7
-
 // A position along a chromosome, in bases.
 pub type Position = Int where it >= 1
 
-// One of the four columns of frequencies.
-pub type Column = Int where 0 <= it < 4
+// One of the columns of frequencies, counted from 0.
+pub type Column = Size
 
+// How many of those columns a table has.
+pub type Width = Size where it >= 4
+
+// A site in a table of four groups.
 pub data Site {
   chromosome: [u8],
   position: Position,
@@ -28,10 +30,27 @@ pub spec fn Site.record(self) -> Record {
   }
 }
 
+// A site in a table of any width.
+pub data WideSite {
+  chromosome: [u8],
+  position: Position,
+  is_damage_prone: Bool,
+  frequencies: List<Frequency>,
+}
+
+pub spec fn WideSite.record(self) -> Record {
+  Record {
+    chromosome: @chromosome,
+    position: @position,
+    is_damage_prone: @is_damage_prone,
+    frequencies: @frequencies,
+  }
+}
+
 pub type Problem =
   | bad_header
   | group_not_in_header(Text)
-  | wrong_field_count(Int)
+  | wrong_field_count(found: Int, expected: Int)
   | bad_position
   | bad_damage_mark
   | bad_frequency(Column)
@@ -41,7 +60,7 @@ pub fn Problem.message(self) -> Text {
   match self {
     :bad_header => "expected a header with chrom, pos, damage and the names of four groups"
     :group_not_in_header(name) => "the tree's group {name} isn't in the header"
-    :wrong_field_count(count) => "expected {field_count} fields, but found {count}"
+    :wrong_field_count(found, expected) => "expected {expected} fields, but found {found}"
     :bad_position => "pos has to be a whole number, from 1 up"
     :bad_damage_mark => "damage has to be 0 or 1"
     :bad_frequency(column) => "field {column + 4} has to be a frequency from 0 to 1, or NA"
@@ -65,10 +84,7 @@ pub fn parse_header(line: [u8], tree: Tree) -> [Column; 4] {
   claim if succeeds and tree.has_four_groups() { plain.has_every_column(result) }
 
   fields = line.words().list()
-  if fields.size != field_count
-      or fields[0] != "chrom"
-      or fields[1] != "pos"
-      or fields[2] != "damage" {
+  if fields.size != 7 or fields[0] != "chrom" or fields[1] != "pos" or fields[2] != "damage" {
     fail Problem.bad_header
   }
 
@@ -82,21 +98,39 @@ pub fn parse_header(line: [u8], tree: Tree) -> [Column; 4] {
 }
 
 pub fn parse_site(line: [u8]) -> Site {
-  claim fails == (plain.site_of(line) is none)
-  claim if succeeds { plain.site_of(line) == result.record() }
+  claim fails == (plain.site_of(line, 4) is none)
+  claim if succeeds { plain.site_of(line, 4) == result.record() }
+
+  site = parse_wide_site(line, 4)
+  Site {
+    chromosome: site.chromosome,
+    position: site.position,
+    is_damage_prone: site.is_damage_prone,
+    frequencies: [
+      site.frequencies[0],
+      site.frequencies[1],
+      site.frequencies[2],
+      site.frequencies[3],
+    ],
+  }
+}
+
+pub fn parse_wide_site(line: [u8], width: Width) -> WideSite {
+  claim fails == (plain.site_of(line, width) is none)
+  claim if succeeds { plain.site_of(line, width) == result.record() }
 
   fields = line.words().list()
-  if fields.size != field_count { fail Problem.wrong_field_count(fields.size) }
+  if fields.size != 3 + width { fail Problem.wrong_field_count(fields.size, 3 + width) }
 
   number = fields[1].parse_digits(10) else fail Problem.bad_position
   position = Position.of(number) else fail Problem.bad_position
   if fields[2] != "0" and fields[2] != "1" { fail Problem.bad_damage_mark }
 
-  var frequencies: [Frequency; 4] = [0; 4]
-  for column in 0..4 {
+  var frequencies = List<Frequency>.filled(width, 0)
+  for column in 0..width {
     frequencies[column] =
       frequency.parse(fields[3 + column]) else fail Problem.bad_frequency(column)
   }
 
-  Site { chromosome: fields[0], position, is_damage_prone: fields[2] == "1", frequencies }
+  WideSite { chromosome: fields[0], position, is_damage_prone: fields[2] == "1", frequencies }
 }

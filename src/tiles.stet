@@ -53,10 +53,10 @@ pub inline fn TileReader.new() -> TileReader { TileReader {} }
 pub fn TileReader.add(edit self, text: [u8], size: TileSize, edit tally: Tally) -> Int? {
   require text.size >= padded_tile_bytes, text[margin + size - 1] == '\n'
   spec tile = text[margin..margin + size]
-  proved require text[margin - 1] == '\n', plain.has_every_column(tally.setup().tree_columns)
+  proved require text[margin - 1] == '\n', plain.is_for_tiles(tally.setup())
   claim tally.setup() == (old tally).setup()
   claim if result is some(lines) {
-    plain.first_bad_line(tile) is none and lines == plain.newlines_in(tile)
+    plain.first_bad_line(tile, 4) is none and lines == plain.newlines_in(tile)
   }
 
   claim every figure: Figure {

@@ -172,6 +172,7 @@ pub spec fn Line.spells(self, site: plain.Record) -> Bool {
     and @field(1).parse_digits(10) == site.position
     and site.position >= 1
     and @field(2) == (if site.is_damage_prone { "1" } else { "0" })
+    and site.frequencies.size == 4
     and every column in 0..4 {
       plain.frequency_of(@field(3 + column)) == site.frequencies[column]
     }
@@ -179,7 +180,7 @@ pub spec fn Line.spells(self, site: plain.Record) -> Bool {
 
 pub proof fn spelled_site_is_read(line: Line, site: plain.Record) {
   require line.spells(site)
-  claim not plain.is_ignored(line.bytes()) and plain.site_of(line.bytes()) == site
+  claim not plain.is_ignored(line.bytes()) and plain.site_of(line.bytes(), 4) == site
 
   fields_are_words(line)
 }

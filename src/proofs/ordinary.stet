@@ -155,6 +155,9 @@ proof fn position_is_ordinary(line: Line) {
 
 pub spec fn site_on(line: Line) -> Record {
   opaque
+
+  claim result.frequencies.size == 4
+
   Record {
     chromosome: line.field(0),
     position: value_of_digits(line.field(1), 10),
@@ -305,8 +308,8 @@ pub proof fn complete_end_ends_a_line(tile: [u8], end: Int) {
 }
 
 proof fn incomplete_site_is_only_counted(site: Record, figure: Figure, setup: Setup) {
-  require any column in 0..4 { site.frequencies[column] == -1 }
-  require plain.has_every_column(setup.tree_columns)
+  require any column in 0..4 { site.frequency(column) == -1 }
+  require plain.is_for_tiles(setup)
   claim site.share(figure, setup) == Int(figure is :sites_read)
 }
 
@@ -315,9 +318,9 @@ pub proof fn complete_sites_give_the_figures(tile: [u8], size: Int, setup: Setup
   require is_ordinary(tile),
     0 <= size <= tile.size <= 1 << 48,
     plain.is_whole_lines(tile[..size]),
-    plain.has_every_column(setup.tree_columns)
+    plain.is_for_tiles(setup)
   decreases size
-  claim first_bad_line(tile[..size]) is none
+  claim first_bad_line(tile[..size], 4) is none
   claim every figure: Figure {
     figure_of(tile[..size], figure, setup)
       == ends_before(tile, size).sum(end => site_on(line_at(tile, end)).share(figure, setup))
@@ -329,12 +332,12 @@ pub proof fn complete_sites_give_the_figures(tile: [u8], size: Int, setup: Setup
   }
 
   if size == 0 {
-    plain.nothing_to_read()
+    plain.nothing_to_read(4)
   } else {
     line = line_at(tile, size - 1)
     complete_sites_give_the_figures(tile, line.start, setup)
     prove line.end() == size - 1
-    plain.one_more_line(tile, line.start, size, size)
+    plain.one_more_line(tile, line.start, size, size, 4)
     line_has_seven_fields(line)
     ordinary_line_is_a_site(line)
     edges.spelled_site_is_read(line, site_on(line))

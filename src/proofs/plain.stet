@@ -5,16 +5,16 @@ pub spec fn is_whole_lines(text: [u8]) -> Bool { text.is_empty() or text[text.si
 
 pub spec fn newlines_in(text: [u8]) -> Int { text.count(byte => byte == '\n') }
 
-pub proof fn nothing_to_read() {
-  claim first_bad_line([]) is none
+pub proof fn nothing_to_read(width: Int) {
+  claim first_bad_line([], width) is none
   claim every figure: Figure {
     every setup: Setup { figure_of([], figure, setup) == 0 }
   }
 }
 
-proof fn lone_line(line: [u8]) {
+proof fn lone_line(line: [u8], width: Int) {
   require not line.has('\n')
-  claim first_bad_line(line + ['\n']) == if is_bad(line) { some(0) } else { none }
+  claim first_bad_line(line + ['\n'], width) == if is_bad(line, width) { some(0) } else { none }
   claim every figure: Figure {
     every setup: Setup {
       figure_of(line + ['\n'], figure, setup) == line_share(line, figure, setup)
@@ -24,16 +24,16 @@ proof fn lone_line(line: [u8]) {
   parts_join(line, '\n', [])
 }
 
-pub proof fn lines_add_up(first: [u8], second: [u8]) {
+pub proof fn lines_add_up(first: [u8], second: [u8], width: Int) {
   spec whole = first + second
 
   require is_whole_lines(first)
 
   claim newlines_in(whole) == newlines_in(first) + newlines_in(second)
-  claim first_bad_line(whole)
-    == if first_bad_line(first) is some(bad) {
+  claim first_bad_line(whole, width)
+    == if first_bad_line(first, width) is some(bad) {
       some(bad)
-    } else if first_bad_line(second) is some(later) {
+    } else if first_bad_line(second, width) is some(later) {
       some(newlines_in(first) + later)
     } else {
       none
@@ -46,7 +46,7 @@ pub proof fn lines_add_up(first: [u8], second: [u8]) {
     }
   }
 
-  nothing_to_read()
+  nothing_to_read(width)
   if not first.is_empty() {
     start = first[..first.size - 1]
     prove first == start + ['\n']
@@ -57,18 +57,18 @@ pub proof fn lines_add_up(first: [u8], second: [u8]) {
 
 // The line in `start..next` follows some readable ones, and is among those in the first `size`
 // bytes.
-pub proof fn one_more_line(text: [u8], start: Int, next: Int, size: Int) {
+pub proof fn one_more_line(text: [u8], start: Int, next: Int, size: Int, width: Int) {
   spec line = text[start..next - 1]
 
   require 0 <= start < next <= size <= text.size
   require text[next - 1] == '\n', every at in start..next - 1 { text[at] != '\n' }
-  require is_whole_lines(text[..start]), first_bad_line(text[..start]) is none
+  require is_whole_lines(text[..start]), first_bad_line(text[..start], width) is none
 
   claim newlines_in(text[..next]) == newlines_in(text[..start]) + 1
-  claim if is_bad(line) {
-    first_bad_line(text[..size]) == newlines_in(text[..start])
+  claim if is_bad(line, width) {
+    first_bad_line(text[..size], width) == newlines_in(text[..start])
   } else {
-    first_bad_line(text[..next]) is none
+    first_bad_line(text[..next], width) is none
   }
 
   claim every figure: Figure {
@@ -78,7 +78,7 @@ pub proof fn one_more_line(text: [u8], start: Int, next: Int, size: Int) {
     }
   }
 
-  lone_line(line)
-  lines_add_up(text[..start], line + ['\n'])
-  lines_add_up(text[..next], text[next..size])
+  lone_line(line, width)
+  lines_add_up(text[..start], line + ['\n'], width)
+  lines_add_up(text[..next], text[next..size], width)
 }

@@ -312,12 +312,10 @@ proof fn stretch_is_in_one_block(
 proof fn listed_sites_give_the_figures(reader: TileReader, count: RunSize, setup: Setup) {
   spec tile = reader.tile
 
-  require scanning.is_ordinary(tile),
-    tile.size <= max_tile_bytes,
-    plain.has_every_column(setup.tree_columns)
+  require scanning.is_ordinary(tile), tile.size <= max_tile_bytes, plain.is_for_tiles(setup)
   require count == ends_before(tile, tile.size).size, lists_ends(reader.ends, count, tile)
 
-  claim plain.first_bad_line(tile) is none
+  claim plain.first_bad_line(tile, 4) is none
   claim every figure: Figure {
     plain.figure_of(tile, figure, setup)
       == reader.shares(count, figure, setup)
