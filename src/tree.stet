@@ -22,14 +22,16 @@ pub fn Tree.and_alternatives(self) -> [Tree; 3] {
   [self, second, third]
 }
 
+pub const max_groups = 12
+
 // A group's place among those of a family, in the order in which they're written.
-pub type Group = Size
+pub type Group = Int where 0 <= it < max_groups
 
 // The places of a tree's groups a, b, c and d.
 pub type Quartet = [Group; 4]
 
 // A bracket holds the groups in `start..end`.
-data Bracket { start: Group, end: Group }
+data Bracket { start: Size, end: Size }
 
 fn Bracket.holds(self, group: Group) -> Bool { @start <= group < @end }
 
