@@ -1,10 +1,11 @@
 // Holds text as it's read, and adds up its lines with the fastest reader that can take them.
-import ./blocks { BlockSize, Genome, Setup, Tally }
 import ./fast_rows
+import ./genomes { Counter, Genomes }
 import ./layout { max_tile_bytes }
 import ./plain { Figure, figure_of, first_bad_line, is_whole_lines, newlines_in }
+import ./plan { Plan }
 import ./proofs/edges { Line }
-import ./rows { Column, Problem }
+import ./rows { Problem }
 import ./tiles { TileReader, margin, padded_tile_bytes }
 
 // Text that's read straight into place, with the padding around it that tiles need.
@@ -59,20 +60,21 @@ pub fn Batch.drop_front(edit self, count: Size) {
 
 // What a stretch of the input adds up to. If it has a problem, that's in the last of its lines.
 pub type Part {
-  pub readonly genome: Genome,
+  pub readonly genomes: Genomes,
   pub readonly lines: Int,
   pub readonly problem: Problem?,
   pub readonly text: ProofOnly<List<u8>>,
-  pub readonly setup: Setup,
+  pub readonly plan: Plan,
 }
-  claim match first_bad_line(@text, 4) {
+  claim match first_bad_line(@text, @plan.width) {
     some(bad) => @problem is not none and @lines == bad + 1
     none =>
-      @problem is none and @lines == newlines_in(@text) and @genome.has_figures_of(@text, @setup)
+      @problem is none and @lines == newlines_in(@text) and @genomes.have_figures_of(@text, @plan)
   }
 
 pub type Adder {
-  tally: Tally,
+  pub readonly plan: Plan,
+  counter: Counter,
   tiles: TileReader = TileReader.new(),
   lines: Int = 0,
   pub readonly problem: Problem? = none,
@@ -81,32 +83,34 @@ pub type Adder {
 
 // It holds the plain version's figures for its text, or has stopped at the first bad line.
 pub spec fn Adder.is_up_to_date(self) -> Bool {
-  match first_bad_line(@text, 4) {
+  @counter.is_for(@plan) and match first_bad_line(@text, @plan.width) {
     some(bad) => @problem is not none and @lines == bad + 1
-    none => @problem is none
-      and @lines == newlines_in(@text)
-      and every figure: Figure { @tally.figure(figure) == figure_of(@text, figure, @setup()) }
+    none => @problem is none and @lines == newlines_in(@text) and every set in 0..@plan.sets.size {
+      every figure: Figure {
+        @counter.figure(set, figure, @plan) == figure_of(@text, figure, @plan.setup(set))
+      }
+    }
   }
 }
 
-pub spec fn Adder.setup(self) -> Setup { @tally.setup() }
-
-pub inline fn Adder.new(block_size: BlockSize, tree_columns: [Column; 4]) -> Adder {
+pub inline fn Adder.new(plan: Plan) -> Adder {
   claim result.is_up_to_date() and result.text.is_empty() and result.problem is none
-  claim result.setup() == Setup { block_size, width: 4, tree_columns }
+  claim result.plan == plan
 
-  Adder { tally: Tally.new(block_size, tree_columns) }
+  Adder { plan, counter: Counter.new(plan) }
 }
 
 // It has added these lines since it was `before`, or has stopped at the first bad one.
 spec fn Adder.has_added(self, before: Adder, text: [u8]) -> Bool {
-  @tally.setup() == before.tally.setup() and match first_bad_line(text, 4) {
+  @plan == before.plan and @counter.is_for(@plan) and match first_bad_line(text, @plan.width) {
     some(bad) => @problem is not none and @lines == before.lines + bad + 1
     none => @problem is none
       and @lines == before.lines + newlines_in(text)
-      and every figure: Figure {
-        @tally.figure(figure)
-          == before.tally.figure(figure) + figure_of(text, figure, @tally.setup())
+      and every set in 0..@plan.sets.size {
+        every figure: Figure {
+          @counter.figure(set, figure, @plan)
+            == before.counter.figure(set, figure, @plan) + figure_of(text, figure, @plan.setup(set))
+        }
       }
   }
 }
@@ -115,9 +119,8 @@ spec fn Adder.has_added(self, before: Adder, text: [u8]) -> Bool {
 pub fn Adder.add(edit self, batch: Batch, size: Size) {
   spec lines_given = batch.text()[..size]
   proved require size <= batch.size
-  proved require @problem is none, plain.is_for_tiles(@tally.setup())
-  proved require @is_up_to_date()
-  claim @is_up_to_date() and @text == old @text + lines_given and @setup() == (old self).setup()
+  proved require @problem is none, @is_up_to_date()
+  claim @is_up_to_date() and @text == old @text + lines_given and @plan == old @plan
 
   var at: Size = 0
   while at < size and @problem is none {
@@ -133,25 +136,29 @@ pub fn Adder.add(edit self, batch: Batch, size: Size) {
     }
 
     if last < max_tile_bytes
-        and @tiles.add(batch.bytes[at..], last + 1, edit @tally) is some(lines) {
+        and edit @counter is :four_columns(tally)
+        and @tiles.add(batch.bytes[at..], last + 1, edit tally) is some(lines) {
       @lines += lines
     } else {
       @add_each_line(batch.bytes[margin + at..], last + 1)
     }
 
-    proof plain.lines_add_up(lines_given[..at], text[..last + 1], 4)
+    proof plain.lines_add_up(lines_given[..at], text[..last + 1], @plan.width)
     at += last + 1
   }
 
   prove lines_given == lines_given[..at] + lines_given[at..]
-  proof plain.lines_add_up(lines_given[..at], lines_given[at..], 4)
+  proof plain.lines_add_up(lines_given[..at], lines_given[at..], @plan.width)
   prove @has_added(old self, lines_given)
-  proof plain.lines_add_up(@text, lines_given, 4)
+  proof plain.lines_add_up(@text, lines_given, @plan.width)
   @text = proof_only(@text + lines_given)
 }
 
 simd fn Adder.add_each_line(edit self, text: [u8], size: Size) {
-  proved require @problem is none, size <= text.size, is_whole_lines(text[..size])
+  proved require @problem is none,
+    @counter.is_for(@plan),
+    size <= text.size,
+    is_whole_lines(text[..size])
   claim @has_added(old self, text[..size])
 
   var at: Size = 0, edges = fast_rows.new_edges()
@@ -159,18 +166,17 @@ simd fn Adder.add_each_line(edit self, text: [u8], size: Size) {
     invariant @problem is none and @has_added(old self, text[..at])
 
     spec next = Line { text, start: at }.end() + 1
-    proof plain.one_more_line(text, at, next, size, 4)
+    proof plain.one_more_line(text, at, next, size, @plan.width)
     @lines += 1
-    if fast_rows.read_site(text, at, edit edges) is some((site, next_line)) {
-      @tally.add(site)
+    if edit @counter is :four_columns(tally)
+        and fast_rows.read_site(text, at, edit edges) is some((site, next_line)) {
+      tally.add(site)
       at = next_line
     } else {
       line = text[at..].cut('\n').0
-      if not rows.is_blank_or_comment(line) {
-        @tally.add(rows.parse_site(line) catch problem {
-          @problem = problem
-          return
-        })
+      @counter.add_line(line, @plan) catch problem {
+        @problem = problem
+        return
       }
 
       at += line.size + 1
@@ -180,13 +186,7 @@ simd fn Adder.add_each_line(edit self, text: [u8], size: Size) {
 
 pub fn Adder.finish(edit self) -> Part {
   proved require @is_up_to_date()
-  claim result.text == old @text and result.setup == (old self).setup()
+  claim result.text == old @text and result.plan == old @plan
 
-  Part {
-    genome: @tally.finish(),
-    lines: @lines,
-    problem: @problem,
-    text: @text,
-    setup: @tally.setup(),
-  }
+  Part { genomes: @counter.finish(), lines: @lines, problem: @problem, text: @text, plan: @plan }
 }

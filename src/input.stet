@@ -2,10 +2,12 @@
 import cores
 import io
 import ./batches { Adder, Batch, Part }
-import ./blocks { BlockSize, Genome, Setup }
+import ./blocks { BlockSize }
+import ./genomes { Genomes }
 import ./plain { first_bad_line, is_whole_lines, newlines_in }
-import ./rows { Column, Problem }
-import ./tree { Tree }
+import ./plan { Plan }
+import ./rows { Header, Problem }
+import ./tree { Family }
 
 // Lines are counted from 1.
 pub data BadLine { line: Int, problem: Problem }
@@ -20,19 +22,18 @@ pub data Sizes {
 
 // Reads the file, or else standard input, and adds up its lines on all cores. The sums are exact,
 // so it doesn't matter how the lines are divided among them.
-pub fn read_genome(
+pub fn read_genomes(
   path: Path?,
-  tree: Tree,
+  family: Family,
   block_size: BlockSize,
   sizes: Sizes = Sizes {},
-) -> Genome {
-  proved require tree.has_four_groups()
-
+) -> (Genomes, Plan) {
   file = if path is some(name) { io.open(name) } else { io.open_stdin() }
   var reader = if file is some(opened) { opened.reader() } else { io.stdin() }
-  (tree_columns, header_line) = read_header(edit reader, tree)
-  job = Job { block_size, tree_columns, sizes }
-  start = Total.new(header_line, Setup { block_size, width: 4, tree_columns })
+  (header, header_line) = read_header(edit reader, family.groups)
+  plan = Plan { block_size, width: header.width, columns: header.columns, sets: family.sets() }
+  job = Job { plan, sizes }
+  start = Total.new(header_line, plan)
   total = if file is some(opened) and reader.size() is some(end) {
     job.add_file(opened, Span { at: reader.position(), end }, start)
   } else {
@@ -40,38 +41,41 @@ pub fn read_genome(
     job.add_stream(file, Stream { at: reader.position() + unused.size, unused }, start)
   }
 
-  total.genome
+  (total.genomes, plan)
 }
 
-type Job { block_size: BlockSize, tree_columns: [Column; 4], sizes: Sizes }
-  claim plain.has_every_column(@tree_columns)
+type Job { plan: Plan, sizes: Sizes }
 
 // What the parts add up to so far. `text` is all of their lines.
 type Total {
-  genome: Genome = Genome {},
+  genomes: Genomes,
   header_line: Int,
   lines: Int = 0,
   text: ProofOnly<List<u8>> = proof_only([]),
-  setup: Setup,
+  plan: Plan,
 }
-  claim is_whole_lines(@text) and first_bad_line(@text, 4) is none and @lines == newlines_in(@text)
-  claim @genome.has_figures_of(@text, @setup)
+  claim is_whole_lines(@text)
+    and first_bad_line(@text, @plan.width) is none
+    and @lines == newlines_in(@text)
+  claim @genomes.have_figures_of(@text, @plan)
 
-fn Total.new(header_line: Int, setup: Setup) -> Total { Total { header_line, setup } }
+fn Total.new(header_line: Int, plan: Plan) -> Total {
+  Total { genomes: Genomes.new(plan), header_line, plan }
+}
 
-// The setup is tested on each call, since a proof can't follow it through the fold.
+// The plan is tested on each call, since a proof can't follow it through the fold.
 fn Total.add(edit self, take part: Part) {
-  require part.setup == @setup
+  require part.plan == @plan
   spec text = old @text + old part.text
-  claim match first_bad_line(text, 4) {
+  claim match first_bad_line(text, @plan.width) {
     some(bad) => fails BadLine(found) and found.line == @header_line + bad + 1
     none => succeeds and @text == text
   }
 
-  proof plain.lines_add_up(@text, part.text, 4)
+  proof plain.lines_add_up(@text, part.text, @plan.width)
   lines = @lines + part.lines
   if part.problem is some(problem) { fail BadLine { line: @header_line + lines, problem } }
-  @genome.add(part.genome)
+  @genomes.add(part.genomes, @plan)
   (@lines, @text) = (lines, proof_only(text))
 }
 
@@ -102,9 +106,9 @@ fn Job.add_piece(self, file: io.File, piece: Span) -> Part {
   }
 
   room_bytes = min(@sizes.file_batch_bytes, piece.end - piece.at)
-  var adder = Adder.new(@block_size, @tree_columns), batch = Batch.new([], room_bytes), rest = piece
+  var adder = Adder.new(@plan), batch = Batch.new([], room_bytes), rest = piece
   while adder.problem is none {
-    invariant adder.is_up_to_date() and plain.is_for_tiles(adder.setup())
+    invariant adder.is_up_to_date()
     invariant has_copied(file, piece, rest, adder.text, batch.text())
     invariant is_whole_lines(adder.text) or (rest.at == rest.end and batch.size == 0)
 
@@ -200,7 +204,7 @@ fn Job.add_batch(self, batch: Batch, size: Size) -> Part {
   proved require size <= batch.size
   claim result.text == batch.text()[..size]
 
-  var adder = Adder.new(@block_size, @tree_columns)
+  var adder = Adder.new(@plan)
   adder.add(batch, size)
   adder.finish()
 }
@@ -257,11 +261,9 @@ fn read_stdin(edit into: [u8]) -> Size {
 
 const byte_order_mark = "\u{feff}"
 
-// Returns the columns of the tree's groups, and the header's line number. It doesn't use
+// Returns the header and its line number. It doesn't use
 // `read_line`, which hides whether a line had its newline.
-fn read_header(edit reader: io.Reader, tree: Tree) -> ([Column; 4], Int) {
-  claim if succeeds and tree.has_four_groups() { plain.has_every_column(result.0) }
-
+fn read_header(edit reader: io.Reader, groups: [Text]) -> (Header, Int) {
   var line = 1
   loop {
     start = reader.position()
@@ -270,7 +272,10 @@ fn read_header(edit reader: io.Reader, tree: Tree) -> ([Column; 4], Int) {
 
     text = if line == 1 { bytes.strip_prefix(byte_order_mark) else bytes } else { bytes[..] }
     if not rows.is_blank_or_comment(text) {
-      return (rows.parse_header(text, tree) catch problem { fail BadLine { line, problem } }, line)
+      return (
+        rows.parse_header(text, groups) catch problem { fail BadLine { line, problem } },
+        line,
+      )
     }
 
     line += 1

@@ -1,6 +1,6 @@
 import sim
 import system { FakeDisk, FakeStdin }
-import ./blocks { BlockId }
+import ./blocks { BlockId, Genome }
 import ./sample_lines { any_line, ordinary_frequency, used_blocks }
 import ./sums { Sums, Totals, missing }
 
@@ -20,9 +20,23 @@ fn sizes_for(batch_bytes: Size) -> Sizes {
   }
 }
 
+// Reads the set ((A,B),(C,D)).
+fn read_genome(path: Path?, block_size: BlockSize, sizes: Sizes) -> Genome {
+  (found, plan) = read_genomes(
+    path,
+    tree.parse("((A,B),(C,D))") catch _ { panic("it's a tree") },
+    block_size,
+    sizes,
+  )
+  match found {
+    :four_columns(genome) => genome
+    :wide(genome) => genome.genome_of(0, plan)
+  }
+}
+
 fn read_lines(lines: [Text], batch_bytes: Size) -> Genome {
   io.save("in", lines.join("\n") + "\n")
-  read_genome("in", Tree { a: "A", b: "B", c: "C", d: "D" }, 100, sizes_for(batch_bytes))
+  read_genome("in", 100, sizes_for(batch_bytes))
 }
 
 test "it doesn't matter where batches end, or in which order the cores finish them" {
@@ -62,10 +76,9 @@ test "a pipe's first bad line is the one that's named, in whichever order the co
   comment = "#" + "x".repeat(70_000)
   lines = table_lines() + [comment] + List.filled(20, "2 1 0 1 0 1 0") + ["1 1 0"]
   text = lines.join("\n") + "\n1".repeat(100)
-  tree = Tree { a: "A", b: "B", c: "C", d: "D" }
   simulate(only: [], () => {
     with Stdin = FakeStdin.new(text) {
-      expect read_genome(none, tree, 100, sizes_for(100)) fails BadLine {
+      expect read_genome(none, 100, sizes_for(100)) fails BadLine {
         line: 54,
         problem: :wrong_field_count(3, 7),
       }
@@ -112,13 +125,10 @@ fn expect_plain_outcome(body: Str, block_size: BlockSize, batch_bytes: Size) {
   expected = outcome(plain_genome(body, block_size)) catch bad { :bad(bad) }
   text = "chrom pos damage C A D B\n" + body
   io.save("in", text)
-  tree = Tree { a: "A", b: "B", c: "C", d: "D" }
   paths: [Path?; 2] = ["in", none]
   with Stdin = FakeStdin.new(text) {
     for path in paths {
-      found = outcome(
-        read_genome(path, tree, block_size, sizes_for(batch_bytes))
-      ) catch BadLine(bad) {
+      found = outcome(read_genome(path, block_size, sizes_for(batch_bytes))) catch BadLine(bad) {
         :bad(bad)
       }
 
@@ -168,4 +178,31 @@ test "a file that has become shorter is an error, and not the end of the input" 
   io.save("in", "12345")
   var span = Span { at: 0, end: 6 }, into = [u8(0); 8]
   expect span.read(io.open("in"), edit into) fails io.Error { reason: :busy, .. }
+}
+
+// Puts a field before each site's frequencies, and one after them.
+fn widened(body: Str) -> Text {
+  body.lines()
+    .map(line => {
+      fields = line.words().map(word => "{word}")
+      (fields[..3] + [ordinary_frequency()] + fields[3..] + [ordinary_frequency()]).join(" ") + "\n"
+    })
+    .join("")
+}
+
+test "a wider table has the sums of its four columns, from a file or a pipe, in any batches" {
+  body = sorted_sites(800)
+  expected = outcome(plain_genome(body, 10_000))
+  text = "chrom pos damage X C A D B Y\n# note\n\n" + widened(body)
+  io.save("in", text)
+  path: Path? = if each(true, false) { "in" } else { none }
+  sizes = sizes_for(each(1000, 15_000, 1 << 20))
+  with Stdin = FakeStdin.new(text) { expect outcome(read_genome(path, 10_000, sizes)) == expected }
+}
+
+test "a wider table's sums don't depend on the order in which the cores finish" {
+  body = sorted_sites(30)
+  expected = outcome(plain_genome(body, 100))
+  lines = ["chrom pos damage X C A D B Y", widened(body)]
+  simulate(only: [], () => { expect outcome(read_lines(lines, 200)) == expected })
 }

@@ -3,15 +3,15 @@ import cli
 import io
 import system
 import ./blocks { BlockSize }
-import ./findings { Findings }
 import ./input
 import ./report { report }
 import ./tree
 
 // Tests whether four groups interbred, from a table of their variant frequencies.
 //
-// The table has the header `chrom pos damage` and four group names, and then a line for each site.
-// damage is 1 at a damage-prone site, or else 0. A frequency is from 0 to 1, or NA if it's missing.
+// The table has the header `chrom pos damage` and four or more group names, and then a line for
+// each site. damage is 1 at a damage-prone site, or else 0. A frequency is from 0 to 1, or NA if
+// it's missing.
 data Options {
   file: cli.FileOrDash?,  // the table, which is read from standard input by default
   tree: Text,             // the proposed family tree, such as '((A,B),(C,D))'
@@ -35,14 +35,16 @@ fn report_error(exit_code: u8, message: Str) -> u8 {
 fn main() -> u8 {
   // A report is only printed, and the exit code is only 0 after reading, if the whole table was
   // read.
-  claim before io.write_stdout(_) { input.read_genome returned _ }
-  claim if input.read_genome failed _ { result != 0 }
+  claim before io.write_stdout(_) { input.read_genomes returned _ }
+  claim if input.read_genomes failed _ { result != 0 }
 
   // The report is about the table that was read, and names the tree and blocks that it was read
   // for.
   claim before report(findings, named_tree, named_size) {
-    any input.read_genome(_, used_tree, used_size, _) returned genome {
-      findings.are_of(genome) and named_tree == used_tree and named_size == used_size
+    any input.read_genomes(_, family, used_size, _) returned (genomes, plan) {
+      identical(findings, genomes.findings(0, plan))
+        and named_tree == family.tree_of(plan.sets[0])
+        and named_size == used_size
     }
   }
 
@@ -51,15 +53,15 @@ fn main() -> u8 {
     return report_error(cannot_start, "--tree {e.message}")
   }
 
-  proposed = family.tree_of(family.quartet(0, 1, 2, 3))
-  genome = input.read_genome(options.file?.path(), proposed, options.block_size) catch e {
+  (genomes, plan) = input.read_genomes(options.file?.path(), family, options.block_size) catch e {
     return match e {
       input.BadLine(bad) => report_error(bad_data, "line {bad.line}: {bad.problem.message()}")
       io.Error(reason) => report_error(cannot_start, "{reason}")
     }
   }
 
-  io.write_stdout(report(Findings.new(genome), proposed, options.block_size)) catch e {
+  text = report(genomes.findings(0, plan), family.tree_of(plan.sets[0]), options.block_size)
+  io.write_stdout(text) catch e {
     return report_error(output_lost, "the report is incomplete: {e}")
   }
 

@@ -61,7 +61,7 @@ test "a sample that can be worked out by hand" with scenarios {
 
 test "a bad line stops the run, and is named" with scenarios {
   with_tool(() => {
-    no_header = "expected a header with chrom, pos, damage and the names of four groups"
+    no_header = "expected a header with chrom, pos, damage and the names of four groups or more"
     expect run_on("") == failure(1, "line 1: {no_header}")
     expect run_on("# note\n1 1 0 0 0 0 0\n") == failure(1, "line 2: {no_header}")
     expect run_on(header, "((A,B),(C,E))")
@@ -363,5 +363,59 @@ test "stray sites don't turn a tree that fits into mixing" with scenarios {
   strays = stray_sites(each(0, 200, 2000))
   with_tool(() => {
     expect run_on(header + unmixed_blocks() + strays).stdout.contains("The proposed tree fits")
+  })
+}
+
+test "a tree of four groups gets its report from a wider table" with scenarios {
+  table_text = """
+    chrom pos damage X D A Y C B
+    1 10 0 NA 0 1 0.5 1 0.25
+    1 20 1 0.5 0.5 0.75 . 1 0
+    1 110 0 NA 1 0.5 NA 0.25 0
+    1 120 0 1 0 NA 1 1 0
+    2 10 1 0 0.25 0 NA 1 1
+    2 20 0 0 0.5 1 1 0.75 0.5
+
+    """
+
+  expected = """
+    Proposed tree: ((A,B),(C,D))
+    Read 6 sites. A block is 100 bases long.
+
+    Present in all four groups: 5 sites in 3 blocks
+      Tree                    f4  Std. error      Z  Result
+      ((A,B),(C,D))   0.02500000  0.35499087   0.07  not judged
+      ((A,C),(B,D))  -0.17500000  0.16970324  -1.03  not judged
+      ((A,D),(B,C))  -0.20000000  0.19149298  -1.04  not judged
+      Leaving out 1:1-100 moves the proposed tree's f4 the most, to -0.33333333.
+
+    Without damage-prone sites: 3 sites in 3 blocks
+      Tree                    f4  Std. error      Z  Result
+      ((A,B),(C,D))   0.16666667  0.32542707   0.51  not judged
+      ((A,C),(B,D))  -0.08333333  0.08333333  -1.00  not judged
+      ((A,D),(B,C))  -0.25000000  0.26020825  -0.96  not judged
+      Leaving out 1:1-100 moves the proposed tree's f4 the most, to -0.12500000.
+
+    Verdict: mixing is not supported, because there's too little data to tell.
+    Each test needs at least 10 blocks, and they can't all give the same f4.
+
+    """
+
+  with_tool(() => {
+    expect run_on(table_text, "((A:0.1,B:2e-3)95:0.05,(C:-0.01,D:1):0.3):0;")
+      == CommandResult { stdout: expected }
+  })
+}
+
+test "every column of a wider table is checked" with scenarios {
+  start = "chrom pos damage A B C D E\n1 10 0 1 0 1 0 NA\n"
+  with_tool(() => {
+    expect run_on(start + "1 20 0 1 0 1 0 1.5\n")
+      == failure(1, "line 3: field 8 has to be a frequency from 0 to 1, or NA")
+    expect run_on(start + "1 20 0 1 0 1 0\n".repeat(100))
+      == failure(1, "line 3: expected 8 fields, but found 7")
+    expect run_on(start + "1 20 0 1 0 1 0 0.") == cut_short_at(3)
+    expect run_on("chrom pos damage A B C D B\n1 10 0 1 0 1 0 1\n")
+      == failure(1, "line 1: the header names the group B more than once")
   })
 }

@@ -2,7 +2,6 @@
 import ./frequency
 import ./plain { Record }
 import ./sums { Frequency }
-import ./tree { Tree }
 
 // A position along a chromosome, in bases.
 pub type Position = Int where it >= 1
@@ -50,6 +49,7 @@ pub spec fn WideSite.record(self) -> Record {
 pub type Problem =
   | bad_header
   | group_not_in_header(Text)
+  | repeated_group(Text)
   | wrong_field_count(found: Int, expected: Int)
   | bad_position
   | bad_damage_mark
@@ -58,8 +58,9 @@ pub type Problem =
 
 pub fn Problem.message(self) -> Text {
   match self {
-    :bad_header => "expected a header with chrom, pos, damage and the names of four groups"
+    :bad_header => "expected a header with chrom, pos, damage and the names of four groups or more"
     :group_not_in_header(name) => "the tree's group {name} isn't in the header"
+    :repeated_group(name) => "the header names the group {name} more than once"
     :wrong_field_count(found, expected) => "expected {expected} fields, but found {found}"
     :bad_position => "pos has to be a whole number, from 1 up"
     :bad_damage_mark => "damage has to be 0 or 1"
@@ -74,27 +75,38 @@ pub fn is_blank_or_comment(line: [u8]) -> Bool {
   line.trim_start().first() is none | some('#')
 }
 
-// Returns the columns of the tree's groups a, b, c and d.
-pub fn parse_header(line: [u8], tree: Tree) -> [Column; 4] {
+// `columns` has the column of each group that was asked for.
+pub data Header { width: Width, columns: List<Column> }
+
+pub fn parse_header(line: [u8], groups: [Text]) -> Header {
   claim if succeeds {
-    line.word_list().size == 7
-      and every group in 0..4 { line.word_list()[3 + result[group]] == tree.groups()[group] }
+    line.word_list().size == 3 + result.width
+      and result.columns.size == groups.size
+      and every group, column in result.columns {
+        column < result.width and line.word_list()[3 + column] == groups[group]
+      }
   }
 
-  claim if succeeds and tree.has_four_groups() { plain.has_every_column(result) }
-
   fields = line.words().list()
-  if fields.size != 7 or fields[0] != "chrom" or fields[1] != "pos" or fields[2] != "damage" {
+  if fields.size < 7 or fields[0] != "chrom" or fields[1] != "pos" or fields[2] != "damage" {
     fail Problem.bad_header
   }
 
-  var columns: [Column; 4] = [0; 4]
-  for index, name in tree.groups() {
-    columns[index] =
-      fields[3..].find_where(field => field == name) else fail Problem.group_not_in_header(name)
+  names = fields[3..]
+  var columns = List<Column>()
+  for group in groups {
+    columns.push(
+      names.find_where(name => name == group) else fail Problem.group_not_in_header(group)
+    )
   }
 
-  columns
+  var seen = Set<List<u8>>()
+  for name in names {
+    if seen.has(name) { fail Problem.repeated_group(name.utf8_lossy()) }
+    seen.add(name)
+  }
+
+  Header { width: names.size, columns }
 }
 
 pub fn parse_site(line: [u8]) -> Site {

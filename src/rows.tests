@@ -1,14 +1,25 @@
-fn proposed() -> Tree { Tree { a: "A", b: "B", c: "C", d: "D" } }
+const groups: List<Text> = ["A", "B", "C", "D"]
 
 test "the header's groups may come in any order" {
-  expect parse_header("chrom\tpos\tdamage\tC\tA\tD\tB\r\n", proposed()) == [1, 3, 0, 2]
+  expect parse_header("chrom\tpos\tdamage\tC\tA\tD\tB\r\n", groups)
+    == Header { width: 4, columns: [1, 3, 0, 2] }
+}
+
+test "the header may have groups that the tree leaves out" {
+  expect parse_header("chrom pos damage X D A pos C B", groups)
+    == Header { width: 6, columns: [2, 5, 4, 1] }
+}
+
+test "no group may be named twice, in the tree or not" {
+  expect parse_header("chrom pos damage A B C D B", groups) fails :repeated_group("B")
+  expect parse_header("chrom pos damage X A B C D X", groups) fails :repeated_group("X")
 }
 
 test "a header has to name its columns" {
-  expect parse_header("1 100 0 0 1 0 1", proposed()) fails :bad_header
-  expect parse_header("chrom damage pos A B C D", proposed()) fails :bad_header
-  expect parse_header("chrom pos damage A B C D E", proposed()) fails :bad_header
-  expect parse_header("chrom pos damage A B C C", proposed()) fails :group_not_in_header("D")
+  expect parse_header("1 100 0 0 1 0 1", groups) fails :bad_header
+  expect parse_header("chrom damage pos A B C D", groups) fails :bad_header
+  expect parse_header("chrom pos damage A B C", groups) fails :bad_header
+  expect parse_header("chrom pos damage A B C C", groups) fails :group_not_in_header("D")
 }
 
 test "a site's fields are separated by tabs or spaces" {

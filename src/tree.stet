@@ -45,9 +45,12 @@ pub spec fn are_different<T: Exact>(items: [T]) -> Bool {
   }
 }
 
+// The sets of four groups that are tested.
+pub fn Family.sets(self) -> List<Quartet> { [@quartet(0, 1, 2, 3)] }
+
 // The tree that's left of four groups, which are given in the written order. The first is `a`, and
 // each pair keeps that order.
-pub fn Family.quartet(self, w: Group, x: Group, y: Group, z: Group) -> Quartet {
+fn Family.quartet(self, w: Group, x: Group, y: Group, z: Group) -> Quartet {
   // Brackets don't overlap, so w is never paired with y.
   is_middle_a_pair = @brackets.any(bracket => {
     bracket.holds(x) and bracket.holds(y) and not bracket.holds(w) and not bracket.holds(z)

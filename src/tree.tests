@@ -1,6 +1,6 @@
 fn parse_four(newick: Str) -> Tree {
   family = parse(newick)
-  family.tree_of(family.quartet(0, 1, 2, 3))
+  family.tree_of(family.sets()[0])
 }
 
 test "every way to root a tree gives the same pairs" {

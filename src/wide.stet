@@ -5,8 +5,9 @@
 // never has that many, such as a small scaffold, doesn't need room for the sets' totals either.
 import ./blocks { BlockId, Genome }
 import ./plan { Plan }
+import ./plain { Figure }
 import ./rows { WideSite }
-import ./sums { Frequency, Totals, masked_sums, missing }
+import ./sums { Frequency, Selection, Term, Totals, masked_sums, missing }
 import ./tree { Group, Quartet, max_groups }
 
 // This many sites take a quarter as much room as the totals of 495 sets.
@@ -15,6 +16,19 @@ const run_size = 256
 // A site's frequencies are in the order of the tree's groups.
 data Waiting { frequencies: [Frequency; max_groups], is_damage_prone: Bool }
 
+spec fn Waiting.term(self, quartet: Quartet, selection: Selection, term: Term) -> Int {
+  [a, b, c, d] = quartet
+  plain.term_of(
+    @frequencies[a],
+    @frequencies[b],
+    @frequencies[c],
+    @frequencies[d],
+    @is_damage_prone,
+    selection,
+    term,
+  )
+}
+
 fn column_of(sites: [Waiting], group: Group) -> List<Frequency> {
   sites.map(site => site.frequencies[group])
 }
@@ -22,6 +36,13 @@ fn column_of(sites: [Waiting], group: Group) -> List<Frequency> {
 type Block {
   totals: List<Totals> = [],  // Each set's, once any sites have been added up.
   waiting: List<Waiting> = [],
+}
+
+spec fn Block.term(self, set: Size, sets: [Quartet], selection: Selection, term: Term) -> Int {
+  require set < sets.size
+
+  (if set < @totals.size { @totals[set].of(selection).term(term) } else { 0 })
+    + @waiting.sum(site => site.term(sets[set], selection, term))
 }
 
 fn Block.add_site(edit self, site: Waiting, sets: [Quartet]) {
@@ -63,6 +84,17 @@ fn Block.totals_of(self, set: Size, sets: [Quartet]) -> Totals {
 
 // What has been read. Every call has to be given the same plan.
 pub type WideGenome { sites_read: Int = 0, blocks: Map<BlockId, Block> = Map() }
+
+pub spec fn WideGenome.figure(self, set: Size, figure: Figure, plan: Plan) -> Int {
+  require set < plan.sets.size
+
+  match figure {
+    :sites_read => @sites_read
+    :sites_used(selection) =>
+      @blocks.values().sum(block => block.term(set, plan.sets, selection, :sites))
+    :in_block(id, selection, term) => @blocks.get(id)?.term(set, plan.sets, selection, term) else 0
+  }
+}
 
 pub fn WideGenome.new() -> WideGenome { WideGenome {} }
 

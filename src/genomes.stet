@@ -1,0 +1,87 @@
+// What a table adds up to for each set, whether it has four groups or more.
+import ./blocks { Genome, Tally }
+import ./findings { Findings }
+import ./plain { Figure }
+import ./plan { Plan }
+import ./rows
+import ./wide { WideGenome }
+
+// A table of four groups has just one set.
+pub type Genomes = four_columns(Genome) | wide(WideGenome)
+
+pub spec fn Genomes.figure(self, set: Size, figure: Figure, plan: Plan) -> Int {
+  match self {
+    :four_columns(genome) => genome.figure(figure)
+    :wide(genome) => genome.figure(set, figure, plan)
+  }
+}
+
+pub spec fn Genomes.have_figures_of(self, text: [u8], plan: Plan) -> Bool {
+  every set in 0..plan.sets.size {
+    every figure: Figure {
+      @figure(set, figure, plan) == plain.figure_of(text, figure, plan.setup(set))
+    }
+  }
+}
+
+pub fn Genomes.new(plan: Plan) -> Genomes {
+  if plan.width == 4 { :four_columns(Genome {}) } else { :wide(WideGenome.new()) }
+}
+
+pub fn Genomes.add(edit self, more: Genomes, plan: Plan) {
+  if edit self is :four_columns(genome) and more is :four_columns(other) {
+    genome.add(other)
+  } else if edit self is :wide(genome) and more is :wide(other) {
+    genome.add(other, plan)
+  } else {
+    panic("the parts of a table are all as wide")
+  }
+}
+
+pub fn Genomes.findings(self, set: Size, plan: Plan) -> Findings {
+  match self {
+    :four_columns(genome) => Findings.new(genome)
+    :wide(genome) => Findings.new(genome.genome_of(set, plan))
+  }
+}
+
+// Genomes that are still being read. Only a table of four groups can use the fast readers.
+pub type Counter = four_columns(Tally) | wide(WideGenome)
+
+pub spec fn Counter.figure(self, set: Size, figure: Figure, plan: Plan) -> Int {
+  match self {
+    :four_columns(tally) => tally.figure(figure)
+    :wide(genome) => genome.figure(set, figure, plan)
+  }
+}
+
+pub spec fn Counter.is_for(self, plan: Plan) -> Bool {
+  if self is :four_columns(tally) {
+    plain.is_for_tiles(tally.setup())
+      and every set in 0..plan.sets.size { plan.setup(set) == tally.setup() }
+  }
+}
+
+pub inline fn Counter.new(plan: Plan) -> Counter {
+  if plan.width == 4 {
+    :four_columns(Tally.new(plan.block_size, plan.setup(0).tree_columns))
+  } else {
+    :wide(WideGenome.new())
+  }
+}
+
+pub fn Counter.add_line(edit self, line: [u8], plan: Plan) {
+  if rows.is_blank_or_comment(line) { return }
+
+  match edit self {
+    :four_columns(tally) => tally.add(rows.parse_site(line))
+    :wide(genome) => genome.add_site(rows.parse_wide_site(line, plan.width), plan)
+  }
+}
+
+pub fn Counter.finish(edit self) -> Genomes {
+  match edit self {
+    :four_columns(tally) => :four_columns(tally.finish())
+    :wide(genome) => :wide(replace(edit genome, WideGenome.new()))
+  }
+}
