@@ -5,7 +5,7 @@ import ./blocks { BlockId, Genome, Setup }
 import ./jackknife { Block, Estimate, estimate }
 import ./plain { Figure }
 import ./sums { Selection, Term }
-import ./verdict { Evidence, Verdict, judge }
+import ./verdict { Cutoff, Evidence, Verdict, judge }
 
 // The test of each tree on one set of sites.
 pub data Trial {
@@ -69,7 +69,9 @@ pub fn Findings.new(genome: Genome) -> Findings {
   claim result.are_of(genome)
 
   // So a report that supports mixing is never let off the note about damage marks.
-  claim if result.verdict() is :supported { result.all.sites > 0 }
+  claim every cutoff: Cutoff {
+    if result.verdict(cutoff) is :supported { result.all.sites > 0 }
+  }
 
   Findings {
     sites_read: genome.sites_read,
@@ -92,12 +94,12 @@ pub fn Findings.evidence(self, tree: Int) -> Evidence {
   Evidence { all: @all.estimates[tree], undamaged: @undamaged.estimates[tree] }
 }
 
-pub fn Findings.verdict(self) -> Verdict {
+pub fn Findings.verdict(self, cutoff: Cutoff) -> Verdict {
   claim (result is :supported) == every tree in 0..3 {
-    verdict.is_firmly_rejected(Evidence {
-      all: @all.estimates[tree],
-      undamaged: @undamaged.estimates[tree],
-    })
+    verdict.is_firmly_rejected(
+      Evidence { all: @all.estimates[tree], undamaged: @undamaged.estimates[tree] },
+      cutoff,
+    )
   }
 
   // Mixing is never supported if some tree fits the sites that aren't damage-prone.
@@ -106,12 +108,12 @@ pub fn Findings.verdict(self) -> Verdict {
   }
 
   // A tree is only said to fit if it could explain the data.
-  claim if result is :proposed_tree_fits { verdict.might_be_true(@evidence(0)) }
+  claim if result is :proposed_tree_fits { verdict.might_be_true(@evidence(0), cutoff) }
   claim (result is :another_tree_fits)
-    == (verdict.is_firmly_rejected(@evidence(0))
-      and any tree in 1..3 { verdict.might_be_true(@evidence(tree)) })
+    == (verdict.is_firmly_rejected(@evidence(0), cutoff)
+      and any tree in 1..3 { verdict.might_be_true(@evidence(tree), cutoff) })
 
-  judge(@evidence(0), [@evidence(1), @evidence(2)])
+  judge(@evidence(0), [@evidence(1), @evidence(2)], cutoff)
 }
 
 // Two tables with the same lines, in any order, give the same findings, bit for bit.
@@ -178,5 +180,5 @@ pub spec fn Findings.are_reverse_of(self, other: Findings) -> Bool {
   @sites_read == other.sites_read
     and @all.is_reverse_of(other.all)
     and @undamaged.is_reverse_of(other.undamaged)
-    and @verdict() == other.verdict()
+    and every cutoff: Cutoff { @verdict(cutoff) == other.verdict(cutoff) }
 }

@@ -65,7 +65,7 @@ fn table_row(tree: Tree, found: Estimate?) -> List<Text> {
     fixed(found?.f4, f4_places),
     fixed(found?.uncertainty?.standard_error, f4_places),
     fixed(found?.z(), 2),
-    match fit(found) {
+    match fit(found, z_cutoff) {
       :fits => "fits"
       :too_high | :too_low => "rejected"
       :unknown => "not judged"
@@ -81,14 +81,18 @@ fn block_name(id: BlockId, block_size: BlockSize) -> Text {
 
 fn verdict_text(findings: Findings, trees: [Tree; 3]) -> Text {
   claim result.starts_with(
-    if findings.verdict() is :supported { "mixing is supported" } else { "mixing is not supported" }
+    if findings.verdict(3.0) is :supported {
+      "mixing is supported"
+    } else {
+      "mixing is not supported"
+    }
   )
 
   // It names exactly those other trees that could explain the data.
-  claim if findings.verdict() is :another_tree_fits {
+  claim if findings.verdict(3.0) is :another_tree_fits {
     second = trees[1].newick()
     third = trees[2].newick()
-    match (might_be_true(findings.evidence(1)), might_be_true(findings.evidence(2))) {
+    match (might_be_true(findings.evidence(1), 3.0), might_be_true(findings.evidence(2), 3.0)) {
       (true, true) => offers(result, "{second} or {third}")
       (true, false) => offers(result, second)
       (false, true) => offers(result, third)
@@ -96,7 +100,7 @@ fn verdict_text(findings: Findings, trees: [Tree; 3]) -> Text {
     }
   }
 
-  match findings.verdict() {
+  match findings.verdict(z_cutoff) {
     :supported => """
       mixing is supported.
       All three trees are rejected (|Z| >= {z_cutoff}), with and without the damage-prone sites.
@@ -107,7 +111,7 @@ fn verdict_text(findings: Findings, trees: [Tree; 3]) -> Text {
       The proposed tree fits (|Z| < {z_cutoff}) without any mixing.
       """
     :another_tree_fits => {
-      fitting = [1, 2].filter(index => findings.evidence(index).could_explain())
+      fitting = [1, 2].filter(index => findings.evidence(index).could_explain(z_cutoff))
       names = fitting.map(index => trees[index].newick()).join(" or ")
       """
         mixing is not supported.
@@ -132,7 +136,7 @@ spec fn offers(text: Str, names: Str) -> Bool {
 }
 
 fn sharing_text(tree: Tree, evidence: Evidence) -> Text {
-  (with_a, with_b) = if fit(evidence.all) is :too_high {
+  (with_a, with_b) = if fit(evidence.all, z_cutoff) is :too_high {
     (tree.c, tree.d)
   } else {
     (tree.d, tree.c)

@@ -12,27 +12,44 @@ fn evidence(all: F64?, undamaged: F64?) -> Evidence {
 }
 
 test fit {
-  with_z(2.999)    => :fits
-  with_z(-2.999)   => :fits
-  with_z(3.0)      => :too_high
-  with_z(-3.0)     => :too_low
-  with_z(50.0, 10) => :too_high
-  with_z(50.0, 9)  => :unknown
-  with_z(0.0, 9)   => :unknown
-  none             => :unknown
+  with_z(2.999), z_cutoff    => :fits
+  with_z(-2.999), z_cutoff   => :fits
+  with_z(3.0), z_cutoff      => :too_high
+  with_z(-3.0), z_cutoff     => :too_low
+  with_z(50.0, 10), z_cutoff => :too_high
+  with_z(50.0, 9), z_cutoff  => :unknown
+  with_z(0.0, 9), z_cutoff   => :unknown
+  none, z_cutoff             => :unknown
+  with_z(3.499), 3.5         => :fits
+  with_z(-3.499), 3.5        => :fits
+  with_z(3.5), 3.5           => :too_high
+  with_z(-3.5), 3.5          => :too_low
+}
+
+test "a stricter cutoff applies to all six results" {
+  (firm, weak) = (evidence(20.0, 15.0), evidence(3.4, 3.4))
+  expect judge(weak, [weak, weak], z_cutoff) == :supported
+  expect judge(weak, [firm, firm], 3.5) == :proposed_tree_fits
+  expect judge(evidence(3.4, 5.0), [firm, firm], 3.5) == :depends_on_damage
+  expect judge(evidence(5.0, 3.4), [firm, firm], 3.5) == :depends_on_damage
+  for others in [[weak, firm], [firm, weak], [firm, evidence(5.0, 3.4)]] {
+    expect judge(firm, others, 3.5) == :another_tree_fits
+  }
+
+  expect judge(firm, [evidence(3.4, 5.0), firm], 3.5) == :depends_on_damage
 }
 
 test "the proposed tree's two results, when the other trees are firmly rejected" {
   others = [evidence(20.0, 15.0), evidence(-20.0, -15.0)]
-  expect judge(evidence(5.0, 4.0), others) == :supported
-  expect judge(evidence(-5.0, -4.0), others) == :supported
-  expect judge(evidence(1.0, -1.0), others) == :proposed_tree_fits
-  expect judge(evidence(1.0, none), others) == :proposed_tree_fits
-  expect judge(evidence(5.0, 2.9), others) == :depends_on_damage
-  expect judge(evidence(5.0, -5.0), others) == :depends_on_damage
-  expect judge(evidence(1.0, 5.0), others) == :depends_on_damage
-  expect judge(evidence(5.0, none), others) == :too_little_data
-  expect judge(evidence(none, none), others) == :too_little_data
+  expect judge(evidence(5.0, 4.0), others, z_cutoff) == :supported
+  expect judge(evidence(-5.0, -4.0), others, z_cutoff) == :supported
+  expect judge(evidence(1.0, -1.0), others, z_cutoff) == :proposed_tree_fits
+  expect judge(evidence(1.0, none), others, z_cutoff) == :proposed_tree_fits
+  expect judge(evidence(5.0, 2.9), others, z_cutoff) == :depends_on_damage
+  expect judge(evidence(5.0, -5.0), others, z_cutoff) == :depends_on_damage
+  expect judge(evidence(1.0, 5.0), others, z_cutoff) == :depends_on_damage
+  expect judge(evidence(5.0, none), others, z_cutoff) == :too_little_data
+  expect judge(evidence(none, none), others, z_cutoff) == :too_little_data
 }
 
 test "either other tree's two results, when the proposed tree is firmly rejected" {
@@ -46,7 +63,7 @@ test "either other tree's two results, when the proposed tree is firmly rejected
     (evidence(5.0, -5.0), Verdict.depends_on_damage),
     (evidence(5.0, none), Verdict.too_little_data),
   ] {
-    expect judge(firm, if is_first { [other, firm] } else { [firm, other] }) == verdict
+    expect judge(firm, if is_first { [other, firm] } else { [firm, other] }, z_cutoff) == verdict
   }
 }
 
@@ -63,12 +80,12 @@ fn nearly_empty_sizes() -> List<Int> { List.filled_by(Sim.below(51), _ => 1 + Si
 
 test "nearly empty blocks never make up for too few full ones" (count: u8) {
   full = List.filled_by(1 + count % 9, _ => 10_000 + Sim.below(10_000))
-  expect fit(jackknife.estimate(blocks_of(full + nearly_empty_sizes()))) == :unknown
+  expect fit(jackknife.estimate(blocks_of(full + nearly_empty_sizes())), z_cutoff) == :unknown
 }
 
 test "ten blocks of about the same size are enough, whatever smaller ones there are" (extra: u8) {
   full = List.filled_by(10 + extra % 4, _ => 10_000 + Sim.below(5000))
-  expect fit(jackknife.estimate(blocks_of(full + nearly_empty_sizes()))) != :unknown
+  expect fit(jackknife.estimate(blocks_of(full + nearly_empty_sizes())), z_cutoff) != :unknown
 }
 
 fn standard_error_of(blocks: [Block]) -> F64 {
@@ -98,7 +115,7 @@ test "the true tree is seldom rejected, however the sites are spread" {
       blocks.push(unmixed_block(edit rng, sites))
     }
 
-    found = fit(jackknife.estimate(blocks))
+    found = fit(jackknife.estimate(blocks), z_cutoff)
     expect found != :unknown
     if found.is_rejected() { rejected += 1 }
   }

@@ -177,9 +177,9 @@ proof fn swapped_figures_reverse_trial(
   )
 }
 
-proof fn fit_reverses(after: Estimate?, before: Estimate?) {
+proof fn fit_reverses(after: Estimate?, before: Estimate?, cutoff: Cutoff) {
   require is_reverse_of(after, before)
-  claim verdict.fit(after) == match verdict.fit(before) {
+  claim verdict.fit(after, cutoff) == match verdict.fit(before, cutoff) {
     :too_high => :too_low
     :too_low => :too_high
     :fits => :fits
@@ -196,8 +196,10 @@ proof fn swapped_figures_reverse_findings(after: Genome, before: Genome) {
   if Findings.new(after) returns first and Findings.new(before) returns second {
     swapped_figures_reverse_trial(first.all, second.all, after, before, :all)
     swapped_figures_reverse_trial(first.undamaged, second.undamaged, after, before, :undamaged)
-    fit_reverses(first.all.estimates[0], second.all.estimates[0])
-    fit_reverses(first.undamaged.estimates[0], second.undamaged.estimates[0])
+    prove every cutoff: Cutoff { first.verdict(cutoff) == second.verdict(cutoff) } by {
+      fit_reverses(first.all.estimates[0], second.all.estimates[0], cutoff)
+      fit_reverses(first.undamaged.estimates[0], second.undamaged.estimates[0], cutoff)
+    }
   }
 }
 
