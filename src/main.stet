@@ -53,6 +53,10 @@ fn main() -> u8 {
     return report_error(cannot_start, "--tree {e.message}")
   }
 
+  if family.groups.size > 4 {
+    return report_error(cannot_start, "--tree can't be surveyed yet")
+  }
+
   (genomes, plan) = input.read_genomes(options.file?.path(), family, options.block_size) catch e {
     return match e {
       input.BadLine(bad) => report_error(bad_data, "line {bad.line}: {bad.problem.message()}")

@@ -150,7 +150,7 @@ test "mistakes on the command line" with scenarios {
   with_tool(() => {
     expect run_command("-t ((A,B),(C,D)) x") == failure(2, "\"x\": no such file or folder")
     expect run_command("-t ((A,B),(C,A)) in")
-      == failure(2, "--tree has to name four different groups")
+      == failure(2, "--tree has to name four different groups or more, each once")
     expect run_command("in").exit_code == 2
     expect run_command("-t ((A,B),(C,D)) -b 0 in").exit_code == 2
     expect run_command("--help").stdout.contains("usage")

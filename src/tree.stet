@@ -1,4 +1,5 @@
-// The proposed family tree, and the two others that four groups allow.
+// The proposed family tree, what's left of it for each set of four groups, and the two other trees
+// that those allow.
 
 // The tree ((a,b),(c,d)). The test doesn't depend on where a tree's root is, so neither does this.
 pub data Tree { a: Text, b: Text, c: Text, d: Text }
@@ -36,8 +37,12 @@ data Bracket { start: Size, end: Size }
 fn Bracket.holds(self, group: Group) -> Bool { @start <= group < @end }
 
 // The whole of the proposed tree.
-pub type Family { pub readonly groups: List<Text>, brackets: List<Bracket> }
-  claim @groups.size == 4 and are_different(@groups)
+pub type Family {
+  pub readonly newick: Text,  // As it was written, with only its names, brackets and commas.
+  pub readonly groups: List<Text>,
+  brackets: List<Bracket>,
+}
+  claim 4 <= @groups.size <= max_groups and are_different(@groups)
 
 pub spec fn are_different<T: Exact>(items: [T]) -> Bool {
   every i in 0..items.size {
@@ -45,8 +50,19 @@ pub spec fn are_different<T: Exact>(items: [T]) -> Bool {
   }
 }
 
-// The sets of four groups that are tested.
-pub fn Family.sets(self) -> List<Quartet> { [@quartet(0, 1, 2, 3)] }
+// Every set of four groups, in the written order.
+pub fn Family.sets(self) -> List<Quartet> {
+  var sets = List<Quartet>()
+  for w in 0..@groups.size {
+    for x in w + 1..@groups.size {
+      for y in x + 1..@groups.size {
+        for z in y + 1..@groups.size { sets.push(@quartet(w, x, y, z)) }
+      }
+    }
+  }
+
+  sets
+}
 
 // The tree that's left of four groups, which are given in the written order. The first is `a`, and
 // each pair keeps that order.
@@ -65,9 +81,9 @@ pub fn Family.tree_of(self, quartet: Quartet) -> Tree {
 }
 
 pub table TreeError | message: Str {
-  bad_shape         | "has to be a tree of four groups, such as '((A,B),(C,D))' or '(((A,B),C),D)'"
+  bad_shape         | "has to be a tree of 4 to 12 groups, joined in twos, such as '((A,B),(C,D))'"
   bad_number        | "has a branch length or a support value that isn't a number"
-  repeated_group    | "has to name four different groups"
+  repeated_group    | "has to name four different groups or more, each once"
 }
 
 // Reads a tree in Newick form. Its branch lengths and support numbers are checked, and dropped.
@@ -75,38 +91,44 @@ pub fn parse(newick: Str) -> Family {
   claim terminates
 
   var parser = Parser { rest: newick.trim().trim_suffix(";") }
-  parser.read_part(0)
-  if not parser.rest.is_blank() or parser.groups.size != 4 { fail TreeError.bad_shape }
+  written = parser.read_part(0)
+  if not parser.rest.is_blank() or not (4 <= parser.groups.size <= max_groups) {
+    fail TreeError.bad_shape
+  }
+
   if Set.of(parser.groups).size < parser.groups.size { fail TreeError.repeated_group }
 
-  Family { groups: parser.groups, brackets: parser.brackets }
+  Family { newick: written, groups: parser.groups, brackets: parser.brackets }
 }
 
 type Parser { rest: Str, groups: List<Text> = [], brackets: List<Bracket> = [] }
 
-// Reads a group or a bracket that's inside `depth` brackets.
-fn Parser.read_part(edit self, depth: Size) {
+// Reads a group or a bracket that's inside `depth` brackets, and returns it without its numbers.
+fn Parser.read_part(edit self, depth: Size) -> Text {
   // Each of those brackets has another part, so a part that's this deep makes too many groups.
-  if depth >= 4 { fail TreeError.bad_shape }
+  if depth >= max_groups { fail TreeError.bad_shape }
 
+  var written = ""
   if @skip("(") {
     start = @groups.size
-    @read_part(depth + 1)
+    var parts: List<Text> = [@read_part(depth + 1)]
     if not @skip(",") { fail TreeError.bad_shape }
-    @read_part(depth + 1)
-    if depth == 0 and @skip(",") { @read_part(depth + 1) }
+    parts.push(@read_part(depth + 1))
+    if depth == 0 and @skip(",") { parts.push(@read_part(depth + 1)) }
     if not @skip(")") { fail TreeError.bad_shape }
 
+    written = "({parts.join(",")})"
     @brackets.push(Bracket { start, end: @groups.size })
     support = @read_word()
     if not support.is_empty() and support.to_float() is none { fail TreeError.bad_number }
   } else {
-    name = @read_word()
-    if name.is_empty() { fail TreeError.bad_shape }
-    @groups.push(name)
+    written = @read_word()
+    if written.is_empty() { fail TreeError.bad_shape }
+    @groups.push(written)
   }
 
   if @skip(":") and @read_word().to_float() is none { fail TreeError.bad_number }
+  written
 }
 
 // Returns whether the mark came next.
