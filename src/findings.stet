@@ -86,6 +86,9 @@ pub spec fn Findings.are_of(self, genome: Genome) -> Bool {
     and @undamaged.is_of(genome, :undamaged)
 }
 
+// Whether sites were used, and none of them is marked as damage-prone.
+pub fn Findings.has_no_marks(self) -> Bool { @all.sites > 0 and @undamaged.sites == @all.sites }
+
 pub fn Findings.evidence(self, tree: Int) -> Evidence {
   require 0 <= tree < 3
   claim identical(result.all, @all.estimates[tree])

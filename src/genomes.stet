@@ -38,6 +38,13 @@ pub fn Genomes.add(edit self, more: Genomes, plan: Plan) {
   }
 }
 
+pub fn Genomes.sites_read(self) -> Int {
+  match self {
+    :four_columns(genome) => genome.sites_read
+    :wide(genome) => genome.sites_read
+  }
+}
+
 pub fn Genomes.findings(self, set: Size, plan: Plan) -> Findings {
   match self {
     :four_columns(genome) => Findings.new(genome)

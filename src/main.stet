@@ -5,16 +5,18 @@ import system
 import ./blocks { BlockSize }
 import ./input
 import ./report { report }
+import ./survey { survey }
 import ./tree
 
-// Tests whether four groups interbred, from a table of their variant frequencies.
+// Tests whether groups interbred, from a table of their variant frequencies. If the tree has more
+// than four, every set of four is tested.
 //
 // The table has the header `chrom pos damage` and four or more group names, and then a line for
 // each site. damage is 1 at a damage-prone site, or else 0. A frequency is from 0 to 1, or NA if
 // it's missing.
 data Options {
   file: cli.FileOrDash?,  // the table, which is read from standard input by default
-  tree: Text,             // the proposed family tree, such as '((A,B),(C,D))'
+  tree: Text,             // the proposed tree of 4 to 12 groups, such as '((A,B),(C,D))'
   // the length of the chromosome blocks that are left out in turn
   block_size: BlockSize = 5_000_000,
 }
@@ -53,10 +55,6 @@ fn main() -> u8 {
     return report_error(cannot_start, "--tree {e.message}")
   }
 
-  if family.groups.size > 4 {
-    return report_error(cannot_start, "--tree can't be surveyed yet")
-  }
-
   (genomes, plan) = input.read_genomes(options.file?.path(), family, options.block_size) catch e {
     return match e {
       input.BadLine(bad) => report_error(bad_data, "line {bad.line}: {bad.problem.message()}")
@@ -64,7 +62,12 @@ fn main() -> u8 {
     }
   }
 
-  text = report(genomes.findings(0, plan), family.tree_of(plan.sets[0]), options.block_size)
+  text = if family.groups.size == 4 {
+    report(genomes.findings(0, plan), family.tree_of(plan.sets[0]), options.block_size)
+  } else {
+    survey(genomes, plan, family)
+  }
+
   io.write_stdout(text) catch e {
     return report_error(output_lost, "the report is incomplete: {e}")
   }

@@ -151,6 +151,12 @@ test "mistakes on the command line" with scenarios {
     expect run_command("-t ((A,B),(C,D)) x") == failure(2, "\"x\": no such file or folder")
     expect run_command("-t ((A,B),(C,A)) in")
       == failure(2, "--tree has to name four different groups or more, each once")
+    bad_shape = "--tree has to be a tree of 4 to 12 groups, joined in twos, such as '((A,B),(C,D))'"
+    expect run_command("-t ((A,B,C),(D,E)) in") == failure(2, bad_shape)
+    expect run_command("-t ((((((((((((A,B),C),D),E),F),G),H),I),J),K),L),M) in")
+      == failure(2, bad_shape)
+    expect run_command("-t ((A:x,B),(C,D)) in")
+      == failure(2, "--tree has a branch length or a support value that isn't a number")
     expect run_command("in").exit_code == 2
     expect run_command("-t ((A,B),(C,D)) -b 0 in").exit_code == 2
     expect run_command("--help").stdout.contains("usage")
@@ -418,4 +424,218 @@ test "every column of a wider table is checked" with scenarios {
     expect run_on("chrom pos damage A B C D B\n1 10 0 1 0 1 0 1\n")
       == failure(1, "line 1: the header names the group B more than once")
   })
+}
+
+// Surveys the table from a file and from a pipe.
+fn expect_survey(newick: Str, table_text: Str, expected: Str) {
+  write_file("t.tsv", table_text)
+  expect run_command("--tree {newick} -b 100 t.tsv") == CommandResult { stdout: expected }
+  expect run_on(table_text, newick) == CommandResult { stdout: expected }
+}
+
+test "a survey names the groups that all the mixed sets have" with scenarios {
+  table_text = """
+    chrom pos damage A B C D E
+    1 10 0 NA 0.5 0.1 0 0.2
+    1 20 1 1 0.5 0 0.2 NA
+    1 30 0 0 0.8 1 0 0
+    1 40 1 0 0.9 1 NA 0.1
+    1 110 0 0.9 0.6 0 0.1 0
+    1 120 1 0.9 0.4 0.2 0 0
+    1 130 0 0 0.9 1 0.1 0.1
+    1 140 1 0.1 0.8 0.8 0.1 0.3
+    1 210 0 1 0.5 0.2 0 0
+    1 220 1 0.9 NA 0 0 0
+    1 230 0 0 1 1 0 0.1
+    1 240 1 0 0.7 0.9 0 0.1
+    1 310 0 0.8 0.6 0 0 0
+    1 320 1 1 0.8 0 0 0
+    1 330 0 0 0.9 0.9 0 0
+    1 340 1 0 0.8 1 0 0.1
+    2 10 0 1 0.7 0 0 0
+    2 20 1 1 0.6 0 0 NA
+    2 30 0 0 0.7 1 0 0
+    2 40 1 0 0.8 1 0.1 0
+    2 110 0 0.9 0.5 0.1 0 0.1
+    2 120 1 1 0.7 0.2 0 0
+    2 130 0 0 0.8 1 0 NA
+    2 140 1 0 0.7 1 0.1 0
+    2 210 0 1 0.7 0.1 0 0.2
+    2 220 1 0.9 NA 0 0 0.2
+    2 230 0 0 0.6 0.9 0 0
+    2 240 1 0 0.9 0.9 0 0
+    2 310 0 0.9 0.6 0.3 0.2 0.1
+    2 320 1 1 0.6 0 0 0
+    2 330 0 0 0.9 0.9 0 0
+    2 340 1 0 0.7 0.8 0 0.2
+    3 10 0 0.7 0.5 0 0 0
+    3 20 1 0.9 0.6 0.1 0 0
+    3 30 0 0 0.8 1 0 0
+    3 40 1 0.1 0.6 0.9 0 0.1
+    3 110 0 0.8 0.7 0.1 0 0.2
+    3 120 1 0.9 NA 0 0.2 0
+    3 130 0 0 0.9 1 0 0.1
+    3 140 1 0 NA 1 0 0
+    3 210 0 1 0.5 0 0 0.1
+    3 220 1 1 0.5 0 0.1 0.1
+    3 230 0 0 0.9 1 0 0
+    3 240 1 0 NA 0.9 0.3 0
+    3 310 0 1 0.7 0 0.1 0
+    3 320 1 0.9 NA 0 0 0
+    3 330 0 0.1 0.9 1 0.1 0
+    3 340 1 0 0.7 1 0 0
+
+    """
+
+  expected = """
+    Proposed tree: ((A,B),(C,(D,E)))
+    Read 48 sites. A block is 100 bases long.
+    With 5 sets of four groups, a tree is rejected at |Z| >= 3.5.
+
+      Tree           Sites           f4       Z  Undamaged           f4       Z  Result
+      ((A,B),(C,D))     40  -0.37975000  -18.55         23  -0.41043478  -17.07  mixing
+      ((A,B),(C,E))     38  -0.38789474  -10.46         22  -0.39136364  -13.34  mixing
+      ((A,B),(D,E))     37   0.00972973    1.03         22   0.00136364    0.17  fits
+      ((A,C),(D,E))     43  -0.00093023   -0.05         22  -0.00636364   -0.50  fits
+      ((B,C),(D,E))     38  -0.00552632   -0.88         23  -0.01086957   -1.19  fits
+
+    Verdict: mixing is supported in 2 of 5 sets.
+    In every such set: A, B, C.
+
+    """
+
+  with_tool(() => expect_survey("((A,B),(C,(D,E)))", table_text, expected))
+}
+
+test "a survey has a stricter cutoff, and offers other trees" with scenarios {
+  table_text = """
+    chrom pos damage A B C D E
+    1 10 0 1 1 0 0.1 0.1
+    1 20 1 1 1 0.1 0.1 0.2
+    1 30 0 0.5 0.4 0 1 0.9
+    1 40 1 0.2 0.6 0.3 1 1
+    1 110 0 1 1 0 0.1 0.2
+    1 120 1 0.8 1 0.2 0 0
+    1 130 0 0.6 0.5 0 1 0.9
+    1 140 1 0.5 0.5 0 1 0.9
+    1 210 0 1 0.8 0 0.1 0.4
+    1 220 1 0.9 0.8 0 0 0
+    1 230 0 0.6 0.4 0 1 1
+    1 240 1 0.7 0.5 0 0.9 1
+    1 310 0 1 0.8 0 0.3 0.1
+    1 320 1 1 0.8 0 0.1 0.2
+    1 330 0 0.3 0.4 0 1 1
+    1 340 1 0.7 0.4 0 0.9 1
+    2 10 0 1 1 0.2 0 0.2
+    2 20 1 1 0.8 0.1 0.1 0.2
+    2 30 0 0.7 0.3 0.2 1 1
+    2 40 1 0.3 0.6 0 0.7 1
+    2 110 0 0.9 0.8 0 0 0
+    2 120 1 1 1 0.1 0.2 0.2
+    2 130 0 0.8 0.3 0 0.9 1
+    2 140 1 0.3 0.5 0 1 1
+    2 210 0 1 0.8 0 0.2 0
+    2 220 1 0.9 0.9 0 0 0
+    2 230 0 0.6 0.3 0 0.9 1
+    2 240 1 0.5 0.5 0.1 1 1
+    2 310 0 0.7 0.8 0.1 0.2 0.4
+    2 320 1 1 1 0 0.3 0.1
+    2 330 0 0.5 0.4 0 0.9 1
+    2 340 1 0.4 0.5 0.3 0.8 1
+    3 10 0 1 1 0.2 0 0
+    3 20 1 0.9 0.9 0 0 0.2
+    3 30 0 0.5 0.5 0 0.7 1
+    3 40 1 0.4 0.3 0 1 1
+    3 110 0 1 0.9 0 0.2 0.2
+    3 120 1 0.8 0.9 0 0 0.2
+    3 130 0 0.5 0.5 0.1 0.9 0.9
+    3 140 1 0.5 0.5 0 0.9 0.9
+    3 210 0 1 0.8 0 0.2 0.3
+    3 220 1 1 0.7 0.1 0 0.2
+    3 230 0 0.4 0.3 0 1 1
+    3 240 1 0.5 0.4 0.2 1 1
+    3 310 0 0.9 0.9 0.2 0.2 0.2
+    3 320 1 1 0.8 0.1 0.3 0.1
+    3 330 0 0.6 0.5 0.1 0.9 0.9
+    3 340 1 0.6 0.6 0 1 1
+
+    """
+
+  expected = """
+    Proposed tree: ((A,B),(C,E),D)
+    Read 48 sites. A block is 100 bases long.
+    With 5 sets of four groups, a tree is rejected at |Z| >= 3.5.
+
+      Tree           Sites           f4      Z  Undamaged           f4      Z  Result
+      ((A,B),(C,E))     48  -0.03687500  -2.82         24  -0.07625000  -3.19  fits
+      ((A,B),(C,D))     48  -0.03625000  -3.30         24  -0.07416667  -3.48  fits
+      ((A,B),(E,D))     48   0.00062500   0.19         24   0.00208333   0.53  fits
+      ((A,D),(C,E))     48   0.15562500  11.52         24   0.13583333   6.03  try ((A,C),(D,E))
+      ((B,D),(C,E))     48   0.19250000  11.93         24   0.21208333  10.33  try ((B,C),(D,E))
+
+    Verdict: mixing is not supported in any of the 5 sets.
+
+    """
+
+  with_tool(() => expect_survey("((A,B),(C,E),D)", table_text, expected))
+}
+
+test "a survey's sets each use their own sites, and say if none is marked" with scenarios {
+  table_text = """
+    chrom pos damage F E D C B A
+    1 10 0 NA 0 0.1 0.2 0.7 1
+    1 20 1 NA NA 1 0.5 1 1
+    1 110 0 NA 0 0 0.3 0.7 0.9
+    1 120 1 NA NA 1 0.4 1 1
+    1 210 0 NA 0 0 0.1 0.7 1
+    1 220 1 NA NA 1 0.5 1 0.9
+    1 310 0 NA 0 0.1 0.3 0.7 1
+    1 320 1 NA NA 0.8 0.4 0.8 0.9
+    2 10 0 NA 0 0 0.1 0.7 1
+    2 20 1 NA NA 1 0.5 1 1
+    2 110 0 NA 0 0 0 0.8 1
+    2 120 1 NA NA 0.9 0.6 0.9 0.9
+    2 210 0 NA 0 0 0.3 0.7 1
+    2 220 1 NA NA 1 0.6 1 1
+    2 310 0 NA 0.1 0 0.1 0.9 0.9
+    2 320 1 NA NA 1 0.5 1 1
+    3 10 0 NA 0 0 0.2 0.8 0.9
+    3 20 1 NA NA 1 0.5 1 1
+    3 110 0 NA 0 0 0.2 0.8 0.9
+    3 120 1 NA NA 1 0.6 1 1
+    3 210 0 NA 0.1 0.1 0.1 0.8 1
+    3 220 1 NA NA 0.9 0.5 0.9 0.9
+    3 310 0 NA 0 0 0.1 0.6 1
+    3 320 1 NA NA 0.8 0.5 0.8 0.9
+
+    """
+
+  expected = """
+    Proposed tree: (((A,B),C),((D,E),F))
+    Read 24 sites. A block is 100 bases long.
+    With 15 sets of four groups, a tree is rejected at |Z| >= 3.8.
+
+      Tree           Sites          f4     Z  Undamaged          f4     Z  Result
+      ((A,B),(C,D))     24  0.01500000  3.38         12  0.03166667  3.98  depends on damage
+      ((A,B),(C,E))     12  0.03666667  3.93         12  0.03666667  3.93  mixing (no damage marks)
+      ((A,B),(C,F))      0          NA    NA          0          NA    NA  too little data
+      ((A,B),(D,E))     12  0.00500000  1.48         12  0.00500000  1.48  fits (no damage marks)
+      ((A,B),(D,F))      0          NA    NA          0          NA    NA  too little data
+      ((A,B),(E,F))      0          NA    NA          0          NA    NA  too little data
+      ((A,C),(D,E))     12  0.00583333  0.51         12  0.00583333  0.51  fits (no damage marks)
+      ((A,C),(D,F))      0          NA    NA          0          NA    NA  too little data
+      ((A,C),(E,F))      0          NA    NA          0          NA    NA  too little data
+      ((A,F),(D,E))      0          NA    NA          0          NA    NA  too little data
+      ((B,C),(D,E))     12  0.00083333  0.09         12  0.00083333  0.09  fits (no damage marks)
+      ((B,C),(D,F))      0          NA    NA          0          NA    NA  too little data
+      ((B,C),(E,F))      0          NA    NA          0          NA    NA  too little data
+      ((B,F),(D,E))      0          NA    NA          0          NA    NA  too little data
+      ((C,F),(D,E))      0          NA    NA          0          NA    NA  too little data
+
+    Verdict: mixing is supported in 1 of 15 sets.
+    In every such set: A, B, C, E.
+
+    """
+
+  with_tool(() => expect_survey("(((A,B),C),((D,E),F))", table_text, expected))
 }

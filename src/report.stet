@@ -5,7 +5,7 @@ import ./blocks { BlockId, BlockSize }
 import ./findings { Findings, Trial }
 import ./jackknife { Estimate }
 import ./tree { Tree }
-import ./verdict { Evidence, fit, might_be_true, min_blocks, z_cutoff }
+import ./verdict { Cutoff, Evidence, fit, might_be_true, min_blocks, z_cutoff }
 
 // This is the only warning for a laboratory that forgot to mark the damage.
 const no_marks_note =
@@ -28,7 +28,7 @@ pub fn report(findings: Findings, proposed: Tree, block_size: BlockSize) -> Text
   out.add("A block is {block_size.with_noun("base")} long.\n\n")
   out.add("Present in all four groups: {trial_text(all, trees, block_size)}\n")
   out.add("Without damage-prone sites: {trial_text(undamaged, trees, block_size)}\n")
-  if all.sites > 0 and undamaged.sites == all.sites { out.add("{no_marks_note}\n") }
+  if findings.has_no_marks() { out.add("{no_marks_note}\n") }
 
   out.add("Verdict: {verdict_text(findings, trees)}\n")
   out
@@ -57,14 +57,15 @@ fn trial_text(trial: Trial, trees: [Tree; 3], block_size: BlockSize) -> Text {
   out
 }
 
-const f4_places = 8
+pub const f4_places = 8
+pub const z_places = 2
 
 fn table_row(tree: Tree, found: Estimate?) -> List<Text> {
   [
     tree.newick(),
     fixed(found?.f4, f4_places),
     fixed(found?.uncertainty?.standard_error, f4_places),
-    fixed(found?.z(), 2),
+    fixed(found?.z(), z_places),
     match fit(found, z_cutoff) {
       :fits => "fits"
       :too_high | :too_low => "rejected"
@@ -73,7 +74,7 @@ fn table_row(tree: Tree, found: Estimate?) -> List<Text> {
   ]
 }
 
-fn fixed(number: F64?, places: u8) -> Text { number?.to_fixed(places) else "NA" }
+pub fn fixed(number: F64?, places: u8) -> Text { number?.to_fixed(places) else "NA" }
 
 fn block_name(id: BlockId, block_size: BlockSize) -> Text {
   "{printf.replace_control_chars(id.chromosome.utf8_lossy())}:{id.start}-{i128(id.start) + block_size - 1}"
@@ -111,8 +112,7 @@ fn verdict_text(findings: Findings, trees: [Tree; 3]) -> Text {
       The proposed tree fits (|Z| < {z_cutoff}) without any mixing.
       """
     :another_tree_fits => {
-      fitting = [1, 2].filter(index => findings.evidence(index).could_explain(z_cutoff))
-      names = fitting.map(index => trees[index].newick()).join(" or ")
+      names = explanations(findings, trees, z_cutoff)
       """
         mixing is not supported.
         The proposed tree is rejected, but {names} could explain the data without mixing.
@@ -127,6 +127,12 @@ fn verdict_text(findings: Findings, trees: [Tree; 3]) -> Text {
       Each test needs at least {min_blocks} blocks, and they can't all give the same f4.
       """
   }
+}
+
+// Names the other trees that could explain the data.
+pub fn explanations(findings: Findings, trees: [Tree; 3], cutoff: Cutoff) -> Text {
+  fitting = [1, 2].filter(index => findings.evidence(index).could_explain(cutoff))
+  fitting.map(index => trees[index].newick()).join(" or ")
 }
 
 // The verdict offers these trees as the explanation, and says nothing else.

@@ -83,7 +83,7 @@ fn Block.totals_of(self, set: Size, sets: [Quartet]) -> Totals {
 }
 
 // What has been read. Every call has to be given the same plan.
-pub type WideGenome { sites_read: Int = 0, blocks: Map<BlockId, Block> = Map() }
+pub type WideGenome { pub readonly sites_read: Int = 0, blocks: Map<BlockId, Block> = Map() }
 
 pub spec fn WideGenome.figure(self, set: Size, figure: Figure, plan: Plan) -> Int {
   require set < plan.sets.size

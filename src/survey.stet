@@ -1,0 +1,100 @@
+// Reports on every set of four groups in a larger tree.
+import parallel
+import unicode
+import ./findings { Findings, Trial }
+import ./genomes { Genomes }
+import ./plan { Plan }
+import ./report { f4_places, fixed, z_places }
+import ./tree { Family, Quartet, Tree }
+import ./verdict { Cutoff }
+
+// More tests give chance more tries at rejecting a true tree.
+table cutoff_for(groups: Int) -> Cutoff {
+  5    => 3.5
+  6    => 3.8
+  7    => 4.0
+  8    => 4.2
+  9    => 4.3
+  10   => 4.4
+  11   => 4.5
+  12   => 4.6
+  else => panic("a survey has 5 to 12 groups")
+}
+
+pub fn survey(genomes: Genomes, plan: Plan, family: Family) -> Text {
+  cutoff = cutoff_for(family.groups.size)
+
+  // A set's findings list its blocks, so only its row is kept.
+  rows = parallel.filled_by(plan.sets.size, set => {
+    Row.new(genomes.findings(set, plan), family.tree_of(plan.sets[set]), cutoff)
+  })
+
+  mixed = List
+    .filled_by(rows.size, set => set)
+    .filter(set => rows[set].supports_mixing)
+    .map(set => plan.sets[set])
+
+  var out = "Proposed tree: {family.newick}\n"
+  out.add("Read {genomes.sites_read().with_noun("site")}. ")
+  out.add("A block is {plan.block_size.with_noun("base")} long.\n")
+  out.add("With {rows.size} sets of four groups, ")
+  out.add("a tree is rejected at |Z| >= {cutoff.to_fixed(1)}.\n\n")
+  out.add("{table_text(rows)}\n")
+  out.add("Verdict: {verdict_text(mixed, rows.size, family.groups)}\n")
+  out
+}
+
+data Row { tree: Text, figures: List<Text>, outcome: Text, supports_mixing: Bool }
+
+fn Row.new(findings: Findings, proposed: Tree, cutoff: Cutoff) -> Row {
+  Row {
+    tree: proposed.newick(),
+    figures: figures_of(findings.all) + figures_of(findings.undamaged),
+    outcome: outcome_text(findings, proposed, cutoff)
+      + if findings.has_no_marks() { " (no damage marks)" } else { "" },
+    supports_mixing: findings.verdict(cutoff) is :supported,
+  }
+}
+
+fn figures_of(trial: Trial) -> List<Text> {
+  found = trial.estimates[0]
+  [trial.sites.with_commas(), fixed(found?.f4, f4_places), fixed(found?.z(), z_places)]
+}
+
+fn outcome_text(findings: Findings, proposed: Tree, cutoff: Cutoff) -> Text {
+  match findings.verdict(cutoff) {
+    :supported => "mixing"
+    :proposed_tree_fits => "fits"
+    :another_tree_fits => "try {report.explanations(findings, proposed.and_alternatives(), cutoff)}"
+    :depends_on_damage => "depends on damage"
+    :too_little_data => "too little data"
+  }
+}
+
+fn table_text(rows: [Row]) -> Text {
+  var cells: List<List<Text>> = [["Tree", "Sites", "f4", "Z", "Undamaged", "f4", "Z", "Result"]]
+  for row in rows { cells.push([row.tree] + row.figures + [row.outcome]) }
+
+  lines = unicode.format_table(cells, [:left, :right, :right, :right, :right, :right, :right])
+  lines.lines().map(line => "  {line}\n").join("")
+}
+
+// `mixed` has the sets that support mixing.
+fn verdict_text(mixed: [Quartet], sets: Size, groups: [Text]) -> Text {
+  if mixed.is_empty() { return "mixing is not supported in any of the {sets} sets." }
+
+  common = common_groups(mixed, groups.size).map(group => groups[group])
+  ending = if common.is_empty() {
+    "No group is in every such set."
+  } else {
+    "In every such set: {common.join(", ")}."
+  }
+
+  "mixing is supported in {mixed.size} of {sets} sets.\n{ending}"
+}
+
+fn common_groups(sets: [Quartet], groups: Size) -> List<Int> {
+  List
+    .filled_by(groups, group => group)
+    .filter(group => sets.all(set => set.any(each => each == group)))
+}
