@@ -639,3 +639,62 @@ test "a survey's sets each use their own sites, and say if none is marked" with 
 
   with_tool(() => expect_survey("(((A,B),C),((D,E),F))", table_text, expected))
 }
+
+test "a survey's cutoff goes by the groups in the tree, and not in the table" with scenarios {
+  names = "ABCDEFGHIJKLM".chars.map(letter => "{letter}")
+  sets = [5, 15, 35, 70, 126, 210, 330, 495]
+  with_tool(() => {
+    var newick = "(((A,B),C),D)"
+    for index, cutoff in ["3.5", "3.8", "4.0", "4.2", "4.3", "4.4", "4.5", "4.6"] {
+      newick = "({newick},{names[4 + index]})"
+      text = run_on("chrom pos damage {names.join(" ")}\n", newick).stdout
+      expect text.contains(
+        "With {sets[index]} sets of four groups, a tree is rejected at |Z| >= {cutoff}.\n"
+      )
+      expect text.count("too little data\n") == sets[index]
+    }
+  })
+}
+
+// The fields of sites in 12 blocks and seven groups. Some groups lack whole chromosomes, and some
+// share variants with two others.
+fn herd_sites(seed: u64) -> List<List<Text>> {
+  var rng = random.new(seed), sites = List<List<Text>>()
+  absent = (rng.below(7), rng.below(6))
+  kinds = [rng.below(128), rng.below(128), rng.below(128), rng.below(128)]
+  for _ in 0..150 {
+    (chromosome, kind) = (rng.below(3), kinds[rng.below(4)])
+    var fields: List<Text> = ["{chromosome}", "{rng.between(1, 400)}", "{Int(rng.chance(0.2))}"]
+    for group in 0..7 {
+      is_missing = rng.chance(0.05) or (group, chromosome) == absent
+      fields.push(if is_missing { "NA" } else { "0.{8 * ((kind >> group) & 1) + rng.below(2)}" })
+    }
+
+    sites.push(fields)
+  }
+
+  sites
+}
+
+test "each set has the figures of a run on its columns alone, and no more support" (seed: u64)
+    with scenarios {
+  names: List<Text> = ["chrom", "pos", "damage", "E", "X", "A", "D", "Y", "C", "B"]
+  lines = [names] + herd_sites(seed)
+  with_tool(() => {
+    text = run_on(lines.map(line => line.join(" ") + "\n").join(""), "(A,((B,C),D),E)").stdout
+    rows = text.lines().filter(line => line.starts_with("  (("))
+    expect rows.size == 5
+    for line in rows {
+      row = line.words().map(word => "{word}")
+      kept = List
+        .filled_by(10, field => field)
+        .filter(field => field < 3 or row[0].contains(names[field]))
+      cut = lines.map(fields => kept.map(field => fields[field]).join(" ") + "\n")
+      alone = run_on(cut.join(""), row[0]).stdout
+      [all, undamaged] = figures(alone, row[0]) else panic("there are two tests")
+      expect [row[2], row[3], row[5], row[6]] == [all[0], all[2], undamaged[0], undamaged[2]]
+      expect alone.contains("four groups: {row[1]} site") and alone.contains("sites: {row[4]} site")
+      if row[7] == "mixing" { expect alone.contains("Verdict: mixing is supported.") }
+    }
+  })
+}
