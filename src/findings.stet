@@ -162,6 +162,7 @@ pub proof fn swapping_a_pair_reverses_the_findings(
 spec fn is_swap_of(after: Setup, before: Setup) -> Bool {
   [a, b, c, d] = before.tree_columns
   after.block_size == before.block_size
+    and after.width == before.width
     and (after.tree_columns == [b, a, c, d] or after.tree_columns == [a, b, d, c])
 }
 

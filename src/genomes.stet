@@ -10,6 +10,8 @@ import ./wide { WideGenome }
 pub type Genomes = four_columns(Genome) | wide(WideGenome)
 
 pub spec fn Genomes.figure(self, set: Size, figure: Figure, plan: Plan) -> Int {
+  require set < plan.sets.size
+
   match self {
     :four_columns(genome) => genome.figure(figure)
     :wide(genome) => genome.figure(set, figure, plan)
@@ -25,10 +27,21 @@ pub spec fn Genomes.have_figures_of(self, text: [u8], plan: Plan) -> Bool {
 }
 
 pub fn Genomes.new(plan: Plan) -> Genomes {
-  if plan.width == 4 { :four_columns(Genome {}) } else { :wide(WideGenome.new()) }
+  claim every set in 0..plan.sets.size {
+    every figure: Figure { result.figure(set, figure, plan) == 0 }
+  }
+
+  if plan.is_four_columns() { :four_columns(Genome {}) } else { :wide(WideGenome.new()) }
 }
 
 pub fn Genomes.add(edit self, more: Genomes, plan: Plan) {
+  claim every set in 0..plan.sets.size {
+    every figure: Figure {
+      @figure(set, figure, plan)
+        == (old self).figure(set, figure, plan) + more.figure(set, figure, plan)
+    }
+  }
+
   if edit self is :four_columns(genome) and more is :four_columns(other) {
     genome.add(other)
   } else if edit self is :wide(genome) and more is :wide(other) {
@@ -45,7 +58,20 @@ pub fn Genomes.sites_read(self) -> Int {
   }
 }
 
+// These are the findings of a genome that has just this set's figures.
+pub spec fn Genomes.give(self, found: Findings, set: Size, plan: Plan) -> Bool {
+  require set < plan.sets.size
+
+  any genome: Genome {
+    found.are_of(genome)
+      and every figure: Figure { genome.figure(figure) == @figure(set, figure, plan) }
+  }
+}
+
 pub fn Genomes.findings(self, set: Size, plan: Plan) -> Findings {
+  require set < plan.sets.size
+  claim @give(result, set, plan)
+
   match self {
     :four_columns(genome) => Findings.new(genome)
     :wide(genome) => Findings.new(genome.genome_of(set, plan))
@@ -56,6 +82,8 @@ pub fn Genomes.findings(self, set: Size, plan: Plan) -> Findings {
 pub type Counter = four_columns(Tally) | wide(WideGenome)
 
 pub spec fn Counter.figure(self, set: Size, figure: Figure, plan: Plan) -> Int {
+  require set < plan.sets.size
+
   match self {
     :four_columns(tally) => tally.figure(figure)
     :wide(genome) => genome.figure(set, figure, plan)
@@ -63,14 +91,16 @@ pub spec fn Counter.figure(self, set: Size, figure: Figure, plan: Plan) -> Int {
 }
 
 pub spec fn Counter.is_for(self, plan: Plan) -> Bool {
-  if self is :four_columns(tally) {
-    plain.is_for_tiles(tally.setup())
-      and every set in 0..plan.sets.size { plan.setup(set) == tally.setup() }
-  }
+  if self is :four_columns(tally) { plan.is_four_columns() and tally.setup() == plan.setup(0) }
 }
 
 pub inline fn Counter.new(plan: Plan) -> Counter {
-  if plan.width == 4 {
+  claim result.is_for(plan)
+  claim every set in 0..plan.sets.size {
+    every figure: Figure { result.figure(set, figure, plan) == 0 }
+  }
+
+  if plan.is_four_columns() {
     :four_columns(Tally.new(plan.block_size, plan.setup(0).tree_columns))
   } else {
     :wide(WideGenome.new())
@@ -78,6 +108,17 @@ pub inline fn Counter.new(plan: Plan) -> Counter {
 }
 
 pub fn Counter.add_line(edit self, line: [u8], plan: Plan) {
+  proved require @is_for(plan)
+  claim @is_for(plan) and fails == plain.is_bad(line, plan.width)
+  claim if succeeds {
+    every set in 0..plan.sets.size {
+      every figure: Figure {
+        @figure(set, figure, plan)
+          == (old self).figure(set, figure, plan) + plain.line_share(line, figure, plan.setup(set))
+      }
+    }
+  }
+
   if rows.is_blank_or_comment(line) { return }
 
   match edit self {

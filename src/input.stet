@@ -28,10 +28,14 @@ pub fn read_genomes(
   block_size: BlockSize,
   sizes: Sizes = Sizes {},
 ) -> (Genomes, Plan) {
+  claim if succeeds {
+    result.1.block_size == block_size and result.1.sets == family.sets()
+  }
+
   file = if path is some(name) { io.open(name) } else { io.open_stdin() }
   var reader = if file is some(opened) { opened.reader() } else { io.stdin() }
   (header, header_line) = read_header(edit reader, family.groups)
-  plan = Plan { block_size, width: header.width, columns: header.columns, sets: family.sets() }
+  plan = Plan.new(family, header, block_size)
   job = Job { plan, sizes }
   start = Total.new(header_line, plan)
   total = if file is some(opened) and reader.size() is some(end) {
@@ -264,6 +268,8 @@ const byte_order_mark = "\u{feff}"
 // Returns the header and its line number. It doesn't use
 // `read_line`, which hides whether a line had its newline.
 fn read_header(edit reader: io.Reader, groups: [Text]) -> (Header, Int) {
+  claim if succeeds { result.0.is_for(groups) }
+
   var line = 1
   loop {
     start = reader.position()

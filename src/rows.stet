@@ -2,6 +2,7 @@
 import ./frequency
 import ./plain { Record }
 import ./sums { Frequency }
+import ./tree { are_different }
 
 // A position along a chromosome, in bases.
 pub type Position = Int where it >= 1
@@ -78,13 +79,18 @@ pub fn is_blank_or_comment(line: [u8]) -> Bool {
 // `columns` has the column of each group that was asked for.
 pub data Header { width: Width, columns: List<Column> }
 
+pub spec fn Header.is_for(self, groups: [Text]) -> Bool {
+  @columns.size == groups.size
+    and (every column in @columns { column < @width })
+    and if are_different(groups) { are_different(@columns) }
+}
+
 pub fn parse_header(line: [u8], groups: [Text]) -> Header {
   claim if succeeds {
-    line.word_list().size == 3 + result.width
-      and result.columns.size == groups.size
-      and every group, column in result.columns {
-        column < result.width and line.word_list()[3 + column] == groups[group]
-      }
+    result.is_for(groups)
+      and line.word_list().size == 3 + result.width
+      and are_different(line.word_list()[3..])
+      and every group, column in result.columns { line.word_list()[3 + column] == groups[group] }
   }
 
   fields = line.words().list()

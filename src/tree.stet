@@ -6,11 +6,6 @@ pub data Tree { a: Text, b: Text, c: Text, d: Text }
 
 pub fn Tree.groups(self) -> [Text; 4] { [@a, @b, @c, @d] }
 
-// A group that's compared with itself would give an f4 that means nothing.
-pub spec fn Tree.has_four_groups(self) -> Bool {
-  @a != @b and @a != @c and @a != @d and @b != @c and @b != @d and @c != @d
-}
-
 pub fn Tree.newick(self) -> Text { "(({@a},{@b}),({@c},{@d}))" }
 
 // These pair a with c, and a with d.
@@ -30,6 +25,18 @@ pub type Group = Int where 0 <= it < max_groups
 
 // The places of a tree's groups a, b, c and d.
 pub type Quartet = [Group; 4]
+
+// A group that's compared with itself would give an f4 that means nothing.
+pub spec fn is_four_of(quartet: Quartet, groups: Int) -> Bool {
+  [a, b, c, d] = quartet
+  a != b
+    and a != c
+    and a != d
+    and b != c
+    and b != d
+    and c != d
+    and every group in quartet { group < groups }
+}
 
 // A bracket holds the groups in `start..end`.
 data Bracket { start: Size, end: Size }
@@ -52,6 +59,8 @@ pub spec fn are_different<T: Exact>(items: [T]) -> Bool {
 
 // Every set of four groups, in the written order.
 pub fn Family.sets(self) -> List<Quartet> {
+  claim every set in result { is_four_of(set, @groups.size) }
+
   var sets = List<Quartet>()
   for w in 0..@groups.size {
     for x in w + 1..@groups.size {

@@ -3,6 +3,8 @@
 // With 495 sets, adding one site to them all takes many times as long as reading it. So a block's
 // sites wait until there are enough for the vector sums, in whatever order they come. A block that
 // never has that many, such as a small scaffold, doesn't need room for the sets' totals either.
+part proofs/wide
+
 import ./blocks { BlockId, Genome }
 import ./plan { Plan }
 import ./plain { Figure }
@@ -16,19 +18,6 @@ const run_size = 256
 // A site's frequencies are in the order of the tree's groups.
 data Waiting { frequencies: [Frequency; max_groups], is_damage_prone: Bool }
 
-spec fn Waiting.term(self, quartet: Quartet, selection: Selection, term: Term) -> Int {
-  [a, b, c, d] = quartet
-  plain.term_of(
-    @frequencies[a],
-    @frequencies[b],
-    @frequencies[c],
-    @frequencies[d],
-    @is_damage_prone,
-    selection,
-    term,
-  )
-}
-
 fn column_of(sites: [Waiting], group: Group) -> List<Frequency> {
   sites.map(site => site.frequencies[group])
 }
@@ -38,46 +27,91 @@ type Block {
   waiting: List<Waiting> = [],
 }
 
-spec fn Block.term(self, set: Size, sets: [Quartet], selection: Selection, term: Term) -> Int {
-  require set < sets.size
-
-  (if set < @totals.size { @totals[set].of(selection).term(term) } else { 0 })
-    + @waiting.sum(site => site.term(sets[set], selection, term))
-}
-
 fn Block.add_site(edit self, site: Waiting, sets: [Quartet]) {
+  claim every key: Key {
+    @sum(key, sets) == (old self).sum(key, sets) + site.share(key, sets)
+  }
+
   @waiting.push(site)
   if @waiting.size < run_size { return }
 
-  columns = List.filled_by(max_groups, group => column_of(@waiting, group))
-  marks = @waiting.map(each => each.is_damage_prone)
-  @add_totals(
-    sets.map(([a, b, c, d]) => masked_sums(columns[a], columns[b], columns[c], columns[d], marks))
-  )
+  @add_totals(add_up_each(@waiting, sets))
   @waiting.clear()
 }
 
+// The sets share their groups' columns.
+fn add_up_each(sites: [Waiting], sets: [Quartet]) -> List<Totals> {
+  claim every key: Key {
+    sum_in(result, key) == sites.sum(site => site.share(key, sets))
+  }
+
+  columns = List.filled_by(max_groups, group => column_of(sites, group))
+  marks = sites.map(site => site.is_damage_prone)
+  var totals = List<Totals>()
+  for set, [a, b, c, d] in sets {
+    invariant totals.size == set
+    invariant every key: Key {
+      if key.set < set {
+        sum_in(totals, key) == sites.sum(site => site.share(key, sets))
+      }
+    }
+
+    proof columns_add_up(sites, set, sets, columns[a], columns[b], columns[c], columns[d], marks)
+    totals.push(masked_sums(columns[a], columns[b], columns[c], columns[d], marks))
+  }
+
+  totals
+}
+
 fn Block.add_totals(edit self, more: [Totals]) {
+  claim @waiting == old @waiting
+  claim every key: Key {
+    sum_in(@totals, key) == sum_in(old @totals, key) + sum_in(more, key)
+  }
+
   @totals.grow_to(more.size, Totals {})
-  for set, totals in more { @totals[set].add(totals) }
+  for set, totals in more {
+    invariant @totals.size >= more.size
+    invariant every key: Key {
+      sum_in(@totals, key) == sum_in(old @totals, key) + sum_in(more[..set], key)
+    }
+
+    @totals[set].add(totals)
+  }
 }
 
 fn Block.add(edit self, more: Block, sets: [Quartet]) {
+  claim every key: Key {
+    @sum(key, sets) == (old self).sum(key, sets) + more.sum(key, sets)
+  }
+
   @add_totals(more.totals)
-  for site in more.waiting { @add_site(site, sets) }
+  for at, site in more.waiting {
+    invariant every key: Key {
+      @sum(key, sets)
+        == (old self).sum(key, sets)
+          + sum_in(more.totals, key)
+          + more.waiting[..at].sum(each => each.share(key, sets))
+    }
+
+    @add_site(site, sets)
+  }
 }
 
 // This includes the sites that are still waiting.
 fn Block.totals_of(self, set: Size, sets: [Quartet]) -> Totals {
-  [a, b, c, d] = sets[set]
-  var totals = masked_sums(
-    column_of(@waiting, a),
-    column_of(@waiting, b),
-    column_of(@waiting, c),
-    column_of(@waiting, d),
-    @waiting.map(site => site.is_damage_prone),
-  )
+  claim every selection: Selection {
+    every term: Term {
+      result.of(selection).term(term) == @sum(Key { set, selection, term }, sets)
+    }
+  }
 
+  [first, second, third, fourth] = sets[set]
+  (a, b) = (column_of(@waiting, first), column_of(@waiting, second))
+  (c, d) = (column_of(@waiting, third), column_of(@waiting, fourth))
+  marks = @waiting.map(site => site.is_damage_prone)
+  proof columns_add_up(@waiting, set, sets, a, b, c, d, marks)
+  var totals = masked_sums(a, b, c, d, marks)
   if set < @totals.size { totals.add(@totals[set]) }
   totals
 }
@@ -86,19 +120,23 @@ fn Block.totals_of(self, set: Size, sets: [Quartet]) -> Totals {
 pub type WideGenome { pub readonly sites_read: Int = 0, blocks: Map<BlockId, Block> = Map() }
 
 pub spec fn WideGenome.figure(self, set: Size, figure: Figure, plan: Plan) -> Int {
-  require set < plan.sets.size
-
   match figure {
     :sites_read => @sites_read
-    :sites_used(selection) =>
-      @blocks.values().sum(block => block.term(set, plan.sets, selection, :sites))
-    :in_block(id, selection, term) => @blocks.get(id)?.term(set, plan.sets, selection, term) else 0
+    :sites_used(selection) => @sum(Key { set, selection, term: :sites }, plan.sets)
+    :in_block(id, selection, term) => @sum_of(id, Key { set, selection, term }, plan.sets)
   }
 }
 
 pub fn WideGenome.new() -> WideGenome { WideGenome {} }
 
 pub fn WideGenome.add_site(edit self, site: WideSite, plan: Plan) {
+  claim every set in 0..plan.sets.size {
+    every figure: Figure {
+      @figure(set, figure, plan)
+        == (old self).figure(set, figure, plan) + site.record().share(figure, plan.setup(set))
+    }
+  }
+
   var frequencies: [Frequency; max_groups] = [missing; max_groups]
   for group, column in plan.columns { frequencies[group] = site.frequencies[column] }
 
@@ -109,13 +147,59 @@ pub fn WideGenome.add_site(edit self, site: WideSite, plan: Plan) {
 }
 
 pub fn WideGenome.add(edit self, more: WideGenome, plan: Plan) {
+  claim every set in 0..plan.sets.size {
+    every figure: Figure {
+      @figure(set, figure, plan)
+        == (old self).figure(set, figure, plan) + more.figure(set, figure, plan)
+    }
+  }
+
+  spec sets = plan.sets
   @sites_read += more.sites_read
-  for id, block in more.blocks { @blocks.get_or_insert(id, Block {}).add(block, plan.sets) }
+  for id, block in more.blocks {
+    invariant every key: Key {
+      @sum(key, sets) + _rest.entry_list().sum(entry => entry.value.sum(key, sets))
+        == (old self).sum(key, sets) + more.sum(key, sets)
+    }
+
+    invariant every other: BlockId {
+      every key: Key {
+        @sum_of(other, key, sets)
+          == (old self).sum_of(other, key, sets)
+            + if _rest.has(other) { 0 } else { more.sum_of(other, key, sets) }
+      }
+    }
+
+    @blocks.get_or_insert(id, Block {}).add(block, plan.sets)
+  }
 }
 
 // What a table of just one set's four columns would add up to.
 pub fn WideGenome.genome_of(self, set: Size, plan: Plan) -> Genome {
+  claim every figure: Figure { result.figure(figure) == @figure(set, figure, plan) }
+
   var genome = Genome { sites_read: @sites_read }
-  for id, block in @blocks { genome.blocks[id] = block.totals_of(set, plan.sets) }
+  for id, block in @blocks {
+    invariant genome.sites_read == @sites_read
+    invariant every other: BlockId {
+      genome.blocks.has(other) == (@blocks.has(other) and not _rest.has(other))
+    }
+
+    invariant every selection: Selection {
+      key = Key { set, selection, term: :sites }
+      genome.figure(:sites_used(selection))
+          + _rest.entry_list().sum(entry => entry.value.sum(key, plan.sets))
+        == @sum(key, plan.sets)
+    }
+
+    invariant every figure: Figure {
+      if figure is :in_block(other, _, _) and not _rest.has(other) {
+        genome.figure(figure) == @figure(set, figure, plan)
+      }
+    }
+
+    genome.blocks[id] = block.totals_of(set, plan.sets)
+  }
+
   genome
 }

@@ -3,14 +3,10 @@ import ./blocks { Tally }
 import ./rows { Site }
 import ./sums { Sums, scale }
 
-// The tree has six of the table's eight groups.
+// The tree has five of the table's eight groups.
 fn sample_plan() -> Plan {
-  Plan {
-    block_size: 100,
-    width: 8,
-    columns: [7, 2, 0, 5, 3, 6],
-    sets: [[0, 1, 2, 3], [0, 5, 1, 4], [2, 3, 4, 5]],
-  }
+  family = tree.parse("((A,B),(C,D),E)")
+  Plan.new(family, rows.parse_header("chrom pos damage C X B E Y D Z A", family.groups), 100)
 }
 
 // Sites in four blocks, in no order.
