@@ -136,6 +136,45 @@ pub proof fn order_of_lines_is_ignored(
   same_figures_give_same_findings(one, other)
 }
 
+// Two tables that agree on four groups give the same findings for them, bit for bit, whatever other
+// groups they have. So a set in a survey has those of a table that's cut down to its four columns.
+pub proof fn other_groups_are_ignored(
+  text: [u8],
+  other_text: [u8],
+  setup: Setup,
+  other_setup: Setup,
+  one: Genome,
+  other: Genome,
+) {
+  spec (lines, other_lines) = (text.parts('\n'), other_text.parts('\n'))
+
+  require setup.block_size == other_setup.block_size, lines.size == other_lines.size
+  require every at in 0..lines.size { lines_agree(lines[at], other_lines[at], setup, other_setup) }
+  require one.has_figures_of(text, setup), other.has_figures_of(other_text, other_setup)
+
+  claim if Findings.new(one) returns first and Findings.new(other) returns second {
+    identical(first, second)
+  }
+
+  prove every figure: Figure { one.figure(figure) == other.figure(figure) } by {
+    agreeing_lines_have_same_shares(lines, other_lines, figure, setup, other_setup)
+  }
+
+  same_figures_give_same_findings(one, other)
+}
+
+// Neither line is bad, and any sites on them have the same place, mark and four frequencies.
+spec fn lines_agree(line: [u8], other: [u8], setup: Setup, other_setup: Setup) -> Bool {
+  (fields, other_fields) = (line.word_list(), other.word_list())
+  if plain.is_bad(line, setup.width) or plain.is_bad(other, other_setup.width) { return false }
+  if plain.is_ignored(line) { return plain.is_ignored(other) }
+
+  (every field in 0..3 { fields.get(field) == other_fields.get(field) }) and every group in 0..4 {
+    fields.get(3 + setup.tree_columns[group])
+      == other_fields.get(3 + other_setup.tree_columns[group])
+  }
+}
+
 // Swapping either pair reverses the proposed tree's f4 and Z, and changes nothing else.
 pub proof fn swapping_a_pair_reverses_the_findings(
   text: [u8],

@@ -50,6 +50,12 @@ fn main() -> u8 {
     }
   }
 
+  claim before survey(surveyed, its_plan, named_family) {
+    any input.read_genomes(_, family, _, _) returned (genomes, plan) {
+      identical(surveyed, genomes) and its_plan == plan and named_family == family
+    }
+  }
+
   options = cli.read<Options>("herdmix") catch e { return cli.report(e) }
   family = tree.parse(options.tree) catch e {
     return report_error(cannot_start, "--tree {e.message}")

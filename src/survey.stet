@@ -6,7 +6,7 @@ import ./genomes { Genomes }
 import ./plan { Plan }
 import ./report { f4_places, fixed, z_places }
 import ./tree { Family, Quartet, Tree }
-import ./verdict { Cutoff }
+import ./verdict { Cutoff, is_firmly_rejected, might_be_true }
 
 // More tests give chance more tries at rejecting a true tree.
 table cutoff_for(groups: Int) -> Cutoff {
@@ -23,16 +23,7 @@ table cutoff_for(groups: Int) -> Cutoff {
 
 pub fn survey(genomes: Genomes, plan: Plan, family: Family) -> Text {
   cutoff = cutoff_for(family.groups.size)
-
-  // A set's findings list its blocks, so only its row is kept.
-  rows = parallel.filled_by(plan.sets.size, set => {
-    Row.new(genomes.findings(set, plan), family.tree_of(plan.sets[set]), cutoff)
-  })
-
-  mixed = List
-    .filled_by(rows.size, set => set)
-    .filter(set => rows[set].supports_mixing)
-    .map(set => plan.sets[set])
+  rows = test_each_set(genomes, plan, family, cutoff)
 
   var out = "Proposed tree: {family.newick}\n"
   out.add("Read {genomes.sites_read().with_noun("site")}. ")
@@ -40,18 +31,43 @@ pub fn survey(genomes: Genomes, plan: Plan, family: Family) -> Text {
   out.add("With {rows.size} sets of four groups, ")
   out.add("a tree is rejected at |Z| >= {cutoff.to_fixed(1)}.\n\n")
   out.add("{table_text(rows)}\n")
-  out.add("Verdict: {verdict_text(mixed, rows.size, family.groups)}\n")
+  out.add("Verdict: {verdict_text(mixed_sets(rows, plan.sets), rows.size, family.groups)}\n")
   out
+}
+
+// A set's findings list its blocks, so only its row is kept.
+fn test_each_set(genomes: Genomes, plan: Plan, family: Family, cutoff: Cutoff) -> List<Row> {
+  claim result.size == plan.sets.size
+  claim every set, row in result {
+    row == Row.new(genomes.findings(set, plan), family.tree_of(plan.sets[set]), cutoff)
+  }
+
+  parallel.filled_by(plan.sets.size, set => {
+    Row.new(genomes.findings(set, plan), family.tree_of(plan.sets[set]), cutoff)
+  })
 }
 
 data Row { tree: Text, figures: List<Text>, outcome: Text, supports_mixing: Bool }
 
 fn Row.new(findings: Findings, proposed: Tree, cutoff: Cutoff) -> Row {
+  claim result.outcome.starts_with("mixing") == result.supports_mixing
+  claim result.supports_mixing
+    == every tree in 0..3 { is_firmly_rejected(findings.evidence(tree), cutoff) }
+
+  // A survey never supports mixing where a run on the set's four columns wouldn't.
+  claim if result.supports_mixing { findings.verdict(3.0) is :supported }
+
+  claim if findings.all.sites > 0 and findings.undamaged.sites == findings.all.sites {
+    result.outcome.ends_with(" (no damage marks)")
+  }
+
+  var outcome = outcome_text(findings, proposed, cutoff)
+  if findings.has_no_marks() { outcome.add(" (no damage marks)") }
+
   Row {
     tree: proposed.newick(),
     figures: figures_of(findings.all) + figures_of(findings.undamaged),
-    outcome: outcome_text(findings, proposed, cutoff)
-      + if findings.has_no_marks() { " (no damage marks)" } else { "" },
+    outcome,
     supports_mixing: findings.verdict(cutoff) is :supported,
   }
 }
@@ -62,6 +78,23 @@ fn figures_of(trial: Trial) -> List<Text> {
 }
 
 fn outcome_text(findings: Findings, proposed: Tree, cutoff: Cutoff) -> Text {
+  // It offers exactly those other trees that could explain the data.
+  claim if findings.verdict(cutoff) is :another_tree_fits {
+    second = proposed.and_alternatives()[1].newick()
+    third = proposed.and_alternatives()[2].newick()
+    match (
+      might_be_true(findings.evidence(1), cutoff),
+      might_be_true(findings.evidence(2), cutoff),
+    ) {
+      (true, true) => result == "try {second} or {third}"
+      (true, false) => result == "try {second}"
+      (false, true) => result == "try {third}"
+      (false, false) => false
+    }
+  } else {
+    not result.starts_with("try")
+  }
+
   match findings.verdict(cutoff) {
     :supported => "mixing"
     :proposed_tree_fits => "fits"
@@ -79,8 +112,25 @@ fn table_text(rows: [Row]) -> Text {
   lines.lines().map(line => "  {line}\n").join("")
 }
 
-// `mixed` has the sets that support mixing.
+fn mixed_sets(rows: [Row], sets: [Quartet]) -> List<Quartet> {
+  claim result.size == rows.count(row => row.supports_mixing)
+  claim every set: Quartet {
+    result.has(set) == any at in 0..rows.size { rows[at].supports_mixing and sets.get(at) == set }
+  }
+
+  var mixed = List<Quartet>()
+  for at, row in rows {
+    if row.supports_mixing { mixed.push(sets[at]) }
+  }
+
+  mixed
+}
+
 fn verdict_text(mixed: [Quartet], sets: Size, groups: [Text]) -> Text {
+  claim result.starts_with(
+    if mixed.is_empty() { "mixing is not supported" } else { "mixing is supported" }
+  )
+
   if mixed.is_empty() { return "mixing is not supported in any of the {sets} sets." }
 
   common = common_groups(mixed, groups.size).map(group => groups[group])
@@ -94,6 +144,12 @@ fn verdict_text(mixed: [Quartet], sets: Size, groups: [Text]) -> Text {
 }
 
 fn common_groups(sets: [Quartet], groups: Size) -> List<Int> {
+  claim every group in 0..groups {
+    result.has(group) == every set in sets {
+      any each in set { each == group }
+    }
+  }
+
   List
     .filled_by(groups, group => group)
     .filter(group => sets.all(set => set.any(each => each == group)))

@@ -219,3 +219,42 @@ proof fn swap_reverses_shares(lines: [[u8]], figure: Figure, after: Setup, befor
     swap_reverses_share(last, figure, after, before)
   }
 }
+
+proof fn agreeing_lines_have_same_share(
+  line: [u8],
+  other: [u8],
+  figure: Figure,
+  setup: Setup,
+  other_setup: Setup,
+) {
+  require setup.block_size == other_setup.block_size, lines_agree(line, other, setup, other_setup)
+  claim plain.line_share(line, figure, setup) == plain.line_share(other, figure, other_setup)
+
+  if not plain.is_ignored(line)
+      and plain.site_of(line, setup.width) is some(site)
+      and plain.site_of(other, other_setup.width) is some(other_site) {
+    prove every group in 0..4 {
+      site.frequency(setup.tree_columns[group])
+        == other_site.frequency(other_setup.tree_columns[group])
+    }
+  }
+}
+
+proof fn agreeing_lines_have_same_shares(
+  lines: [[u8]],
+  others: [[u8]],
+  figure: Figure,
+  setup: Setup,
+  other_setup: Setup,
+) {
+  require setup.block_size == other_setup.block_size, lines.size == others.size
+  require every at in 0..lines.size { lines_agree(lines[at], others[at], setup, other_setup) }
+  claim lines.sum(line => plain.line_share(line, figure, setup))
+    == others.sum(line => plain.line_share(line, figure, other_setup))
+
+  if lines.size > 0 {
+    last = lines.size - 1
+    agreeing_lines_have_same_shares(lines[..last], others[..last], figure, setup, other_setup)
+    agreeing_lines_have_same_share(lines[last], others[last], figure, setup, other_setup)
+  }
+}
