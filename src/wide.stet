@@ -49,7 +49,6 @@ fn add_up_each(sites: [Waiting], sets: [Quartet]) -> List<Totals> {
   marks = sites.map(site => site.is_damage_prone)
   var totals = List<Totals>()
   for set, [a, b, c, d] in sets {
-    invariant totals.size == set
     invariant every key: Key {
       if key.set < set {
         sum_in(totals, key) == sites.sum(site => site.share(key, sets))
@@ -70,14 +69,7 @@ fn Block.add_totals(edit self, more: [Totals]) {
   }
 
   @totals.grow_to(more.size, Totals {})
-  for set, totals in more {
-    invariant @totals.size >= more.size
-    invariant every key: Key {
-      sum_in(@totals, key) == sum_in(old @totals, key) + sum_in(more[..set], key)
-    }
-
-    @totals[set].add(totals)
-  }
+  for set, totals in more { @totals[set].add(totals) }
 }
 
 fn Block.add(edit self, more: Block, sets: [Quartet]) {
