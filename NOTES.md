@@ -1,7 +1,7 @@
 # Notes
 
 ## Open questions
-None.
+- Should a survey ask for more than ten blocks? The ticket's cutoffs are used as given, with today's ten. With eight unmixed groups, chance then passed for mixing in 22 of 1,000 simulated studies with 10 blocks, and in none with 100.
 
 ## Rules that must always hold
 1. A site is only used if it's present in all four groups that are being tested, and the number of sites used is exactly the plain version's. So are the sums.
