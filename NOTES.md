@@ -1,20 +1,22 @@
 # Notes
 
 ## Open questions
-- Should a survey ask for more than ten blocks? The ticket's cutoffs are used as given, with today's ten. With eight unmixed groups, chance then passed for mixing in 22 of 1,000 simulated studies with 10 blocks, and in none with 100.
+- Should `--skip` let off a bad line on a skipped chromosome? The ticket asks for the report of the table "with those lines deleted", but doesn't name rules 5 and 9. They're kept, so such a line still stops the run.
 
 ## Rules that must always hold
 1. A site is only used if it's present in all four groups that are being tested, and the number of sites used is exactly the plain version's. So are the sums.
 2. Swapping the two groups of a pair reverses the sign of the result, and changes nothing else about it.
 3. Mixing is never called supported unless it survives removing the damage-prone sites.
 4. A family tree that's merely wrong is never reported as mixing, except as often as chance rejects the true one. Nearly empty blocks don't make that much likelier.
-5. A line that can't be read stops the run, even for a bad field in a column that the tree leaves out. It's never skipped or taken as missing data.
+5. A line that can't be read stops the run, even for a bad field in a column that the tree leaves out, or on a chromosome that `--skip` names. It's never skipped or taken as missing data.
 6. The same sites give the same report, in any order and on any number of cores.
 7. The verdict never names a tree as an explanation if that tree is rejected without the damage-prone sites.
 8. If no site that was used is marked as damage-prone, a report that supports mixing always says so. A survey says so for each set.
 9. A table that stops in the middle of a line never gets a report.
 10. In a survey, a set's figures are exactly those of a run on its four columns alone, whatever the other groups hold or lack.
 11. A survey never supports mixing in a set where that run wouldn't.
+12. No site on a skipped chromosome affects any test or verdict.
+13. The sites read and the sites skipped add up to the table's sites.
 
 ## Other rules
 - Each line is a site. Two lines with the same position both count, as they should for a site with several variants.
@@ -28,3 +30,6 @@
 - A branch length or a support number is a decimal number, such as `95`, `.5` or `-1e-6`. So `nan`, `95/100` and a bracket's name are refused. The outermost bracket may have them too, and spaces around them are ignored, as they are elsewhere in a tree.
 - A header that both lacks one of the tree's groups and repeats another is refused for the one that it lacks.
 - A survey's cutoff goes by the groups in the tree, even if the table has more, or some sets have no sites. It's printed with one decimal place, as in `4.0`.
+- A bad line's number counts the lines on skipped chromosomes too.
+- A comment isn't a site, so a name in `--skip` that begins with `#` always has a count of 0.
+- A name in `--skip` is compared byte for byte, even if it isn't UTF-8. It's printed as a block's chromosome is, with control characters and invalid bytes replaced. A chromosome with a comma in its name can't be skipped.
