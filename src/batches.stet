@@ -1,4 +1,5 @@
 // Holds text as it's read, and adds up its lines with the fastest reader that can take them.
+import ./census { Census }
 import ./fast_rows
 import ./genomes { Counter, Genomes }
 import ./layout { max_tile_bytes }
@@ -61,6 +62,7 @@ pub fn Batch.drop_front(edit self, count: Size) {
 // What a stretch of the input adds up to. If it has a problem, that's in the last of its lines.
 pub type Part {
   pub readonly genomes: Genomes,
+  pub readonly census: Census,
   pub readonly lines: Int,
   pub readonly problem: Problem?,
   pub readonly text: ProofOnly<List<u8>>,
@@ -75,6 +77,7 @@ pub type Part {
 pub type Adder {
   pub readonly plan: Plan,
   counter: Counter,
+  census: Census = Census.new(),
   tiles: TileReader = TileReader.new(),
   lines: Int = 0,
   pub readonly problem: Problem? = none,
@@ -135,6 +138,8 @@ pub fn Adder.add(edit self, batch: Batch, size: Size) {
       break
     }
 
+    if @plan.takes_census { @census.add_lines(text[..last + 1]) }
+
     if last < max_tile_bytes
         and edit @counter is :four_columns(tally)
         and @tiles.add(batch.bytes[at..], last + 1, edit tally) is some(lines) {
@@ -188,5 +193,12 @@ pub fn Adder.finish(edit self) -> Part {
   proved require @is_up_to_date()
   claim result.text == old @text and result.plan == old @plan
 
-  Part { genomes: @counter.finish(), lines: @lines, problem: @problem, text: @text, plan: @plan }
+  Part {
+    genomes: @counter.finish(),
+    census: replace(edit @census, Census.new()),
+    lines: @lines,
+    problem: @problem,
+    text: @text,
+    plan: @plan,
+  }
 }

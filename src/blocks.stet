@@ -1,6 +1,7 @@
 // Gathers sites into chromosome blocks, and adds each block up.
 import ./plain { Figure, Record, block_start, is_block_of }
 import ./rows { Column, Position, Site, Width }
+import ./skips { Names }
 import ./sums { Frequency, Selection, Sums, Term, Totals, masked_sums, max_run }
 
 // The length of a block, in bases.
@@ -52,6 +53,12 @@ pub fn Genome.add(edit self, more: Genome) {
 
     @blocks.get_or_insert(id, Totals {}).add(totals)
   }
+}
+
+// Drops the chromosomes' blocks. `sites` is how many were read on them, which no block knows.
+pub fn Genome.leave_out(edit self, names: Names, sites: Int) {
+  @blocks.retain((id, _) => not names.has(id.chromosome))
+  @sites_read -= sites
 }
 
 // The blocks in a fixed order, so that the order of the input can't affect how floats are rounded.

@@ -4,6 +4,7 @@ import ./findings { Findings }
 import ./plain { Figure }
 import ./plan { Plan }
 import ./rows
+import ./skips { Names }
 import ./wide { WideGenome }
 
 // A table of four groups has just one set.
@@ -48,6 +49,14 @@ pub fn Genomes.add(edit self, more: Genomes, plan: Plan) {
     genome.add(other, plan)
   } else {
     panic("the parts of a table are all as wide")
+  }
+}
+
+// `sites` is how many were read on those chromosomes.
+pub fn Genomes.leave_out(edit self, names: Names, sites: Int) {
+  match edit self {
+    :four_columns(genome) => genome.leave_out(names, sites)
+    :wide(genome) => genome.leave_out(names, sites)
   }
 }
 

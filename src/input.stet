@@ -3,10 +3,12 @@ import cores
 import io
 import ./batches { Adder, Batch, Part }
 import ./blocks { BlockSize }
+import ./census { Census }
 import ./genomes { Genomes }
 import ./plain { first_bad_line, is_whole_lines, newlines_in }
 import ./plan { Plan }
 import ./rows { Header, Problem }
+import ./skips { Names, Skipped }
 import ./tree { Family }
 
 // Lines are counted from 1.
@@ -22,12 +24,15 @@ pub data Sizes {
 
 // Reads the file, or else standard input, and adds up its lines on all cores. The sums are exact,
 // so it doesn't matter how the lines are divided among them.
+//
+// The chromosomes in `skip` are read and checked like any others, and then taken out of the total.
 pub fn read_genomes(
   path: Path?,
   family: Family,
   block_size: BlockSize,
+  skip: Names,
   sizes: Sizes = Sizes {},
-) -> (Genomes, Plan) {
+) -> (Genomes, Plan, List<Skipped>) {
   claim if succeeds {
     result.1.block_size == block_size and result.1.sets == family.sets()
   }
@@ -35,7 +40,7 @@ pub fn read_genomes(
   file = if path is some(name) { io.open(name) } else { io.open_stdin() }
   var reader = if file is some(opened) { opened.reader() } else { io.stdin() }
   (header, header_line) = read_header(edit reader, family.groups)
-  plan = Plan.new(family, header, block_size)
+  plan = Plan.new(family, header, block_size, takes_census: not skip.is_empty())
   job = Job { plan, sizes }
   start = Total.new(header_line, plan)
   total = if file is some(opened) and reader.size() is some(end) {
@@ -45,7 +50,8 @@ pub fn read_genomes(
     job.add_stream(file, Stream { at: reader.position() + unused.size, unused }, start)
   }
 
-  (total.genomes, plan)
+  (genomes, skipped) = total.without(skip)
+  (genomes, plan, skipped)
 }
 
 type Job { plan: Plan, sizes: Sizes }
@@ -53,6 +59,7 @@ type Job { plan: Plan, sizes: Sizes }
 // What the parts add up to so far. `text` is all of their lines.
 type Total {
   genomes: Genomes,
+  census: Census = Census.new(),
   header_line: Int,
   lines: Int = 0,
   text: ProofOnly<List<u8>> = proof_only([]),
@@ -80,7 +87,18 @@ fn Total.add(edit self, take part: Part) {
   lines = @lines + part.lines
   if part.problem is some(problem) { fail BadLine { line: @header_line + lines, problem } }
   @genomes.add(part.genomes, @plan)
+  @census.add(part.census)
   (@lines, @text) = (lines, proof_only(text))
+}
+
+fn Total.without(take self, names: Names) -> (Genomes, List<Skipped>) {
+  require names.is_empty() or @plan.takes_census
+
+  skipped =
+    names.keys().map(chromosome => Skipped { chromosome, sites: @census.sites_on(chromosome) })
+  var genomes = @genomes
+  genomes.leave_out(names, skipped.sum(each => each.sites))
+  (genomes, skipped)
 }
 
 // Each core copies its own pieces out of the file, through one batch that stays in its cache.

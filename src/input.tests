@@ -21,17 +21,27 @@ fn sizes_for(batch_bytes: Size) -> Sizes {
 }
 
 // Reads the set ((A,B),(C,D)).
-fn read_genome(path: Path?, block_size: BlockSize, sizes: Sizes) -> Genome {
-  (found, plan) = read_genomes(
+fn read_without(
+  skip: Names,
+  path: Path?,
+  block_size: BlockSize,
+  sizes: Sizes,
+) -> (Genome, List<Skipped>) {
+  (found, plan, skipped) = read_genomes(
     path,
     tree.parse("((A,B),(C,D))") catch _ { panic("it's a tree") },
     block_size,
+    skip,
     sizes,
   )
   match found {
-    :four_columns(genome) => genome
-    :wide(genome) => genome.genome_of(0, plan)
+    :four_columns(genome) => (genome, skipped)
+    :wide(genome) => (genome.genome_of(0, plan), skipped)
   }
+}
+
+fn read_genome(path: Path?, block_size: BlockSize, sizes: Sizes) -> Genome {
+  read_without(Set(), path, block_size, sizes).0
 }
 
 fn read_lines(lines: [Text], batch_bytes: Size) -> Genome {
@@ -205,4 +215,50 @@ test "a wider table's sums don't depend on the order in which the cores finish" 
   expected = outcome(plain_genome(body, 100))
   lines = ["chrom pos damage X C A D B Y", widened(body)]
   simulate(only: [], () => { expect outcome(read_lines(lines, 200)) == expected })
+}
+
+test "skipped chromosomes are counted, and the rest has the sums of the other lines" (
+  is_wide: Bool,
+  is_piped: Bool,
+) {
+  names: List<Text> = ["1", "10", "chr1", "X", "x", "a_long_scaffold".repeat(5)]
+  skip = names.filter(_ => Sim.below(2) == 0)
+  var body = "", kept = "", chromosomes = List<Text>()
+  for _ in 0..Sim.below(10) {
+    name = sim.one_of(names)
+    for site in sorted_sites(sim.one_of([1, 3, 20])).lines() {
+      line = site.replace("chr0", name) + "\n"
+      body.add(line)
+      chromosomes.push(name)
+      if not skip.has(name) { kept.add(line) }
+    }
+  }
+
+  text = if is_wide {
+    "chrom pos damage X C A D B Y\n{widened(body)}"
+  } else {
+    "chrom pos damage C A D B\n{body}"
+  }
+
+  io.save("in", text)
+  path: Path? = if is_piped { none } else { "in" }
+  sizes = sizes_for(sim.one_of([64, 500, 1 << 16]))
+  with Stdin = FakeStdin.new(text) {
+    (genome, skipped) = read_without(Set.of(skip.map(name => copy name.bytes)), path, 100, sizes)
+    expect outcome(genome) == outcome(plain_genome(kept, 100))
+    expect skipped == skip.map(name => Skipped {
+      chromosome: name.bytes,
+      sites: chromosomes.count(other => other == name),
+    })
+  }
+}
+
+test "the counts of skipped sites don't depend on the order in which the cores finish" {
+  whole = read_lines(table_lines(), 1 << 20)
+  io.save("in", table_lines()[1..].join("\nX 5 0 NA 1 0 1\nX 6 0 1 0 1 0\n") + "\n")
+  chromosome = copy "X".bytes
+  simulate(only: [], () => {
+    expect read_without(Set.of([chromosome]), "in", 100, sizes_for(200))
+      == (whole, [Skipped { chromosome, sites: 60 }])
+  })
 }

@@ -43,7 +43,7 @@ fn main() -> u8 {
   // The report is about the table that was read, and names the tree and blocks that it was read
   // for.
   claim before report(findings, named_tree, named_size) {
-    any input.read_genomes(_, family, used_size, _) returned (genomes, plan) {
+    any input.read_genomes(_, family, used_size, _, _) returned (genomes, plan, _) {
       identical(findings, genomes.findings(0, plan))
         and named_tree == family.tree_of(plan.sets[0])
         and named_size == used_size
@@ -51,7 +51,7 @@ fn main() -> u8 {
   }
 
   claim before survey(surveyed, its_plan, named_family) {
-    any input.read_genomes(_, family, _, _) returned (genomes, plan) {
+    any input.read_genomes(_, family, _, _, _) returned (genomes, plan, _) {
       identical(surveyed, genomes) and its_plan == plan and named_family == family
     }
   }
@@ -61,7 +61,12 @@ fn main() -> u8 {
     return report_error(cannot_start, "--tree {e.message}")
   }
 
-  (genomes, plan) = input.read_genomes(options.file?.path(), family, options.block_size) catch e {
+  (genomes, plan, _) = input.read_genomes(
+    options.file?.path(),
+    family,
+    options.block_size,
+    Set(),
+  ) catch e {
     return match e {
       input.BadLine(bad) => report_error(bad_data, "line {bad.line}: {bad.problem.message()}")
       io.Error(reason) => report_error(cannot_start, "{reason}")

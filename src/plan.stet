@@ -9,17 +9,29 @@ pub type Plan {
   pub readonly width: Width,
   pub readonly columns: List<Column>,  // Each group in the tree has one.
   pub readonly sets: List<Quartet>,
+  pub readonly takes_census: Bool,  // Whether each chromosome's sites are counted.
 }
   claim @columns.size <= max_groups and are_different(@columns)
   claim every column in @columns { column < @width }
   claim every set in @sets { is_four_of(set, @columns.size) }
 
-pub fn Plan.new(family: Family, header: Header, block_size: BlockSize) -> Plan {
+pub fn Plan.new(
+  family: Family,
+  header: Header,
+  block_size: BlockSize,
+  takes_census: Bool = false,
+) -> Plan {
   proved require header.is_for(family.groups)
   claim result.block_size == block_size and result.sets == family.sets()
   claim result.width == header.width and result.columns == header.columns
 
-  Plan { block_size, width: header.width, columns: header.columns, sets: family.sets() }
+  Plan {
+    block_size,
+    width: header.width,
+    columns: header.columns,
+    sets: family.sets(),
+    takes_census,
+  }
 }
 
 // Whether the table is just the four groups of one set.

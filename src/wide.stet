@@ -9,6 +9,7 @@ import ./blocks { BlockId, Genome }
 import ./plan { Plan }
 import ./plain { Figure }
 import ./rows { WideSite }
+import ./skips { Names }
 import ./sums { Frequency, Selection, Term, Totals, masked_sums, missing }
 import ./tree { Group, Quartet, max_groups }
 
@@ -164,6 +165,11 @@ pub fn WideGenome.add(edit self, more: WideGenome, plan: Plan) {
 
     @blocks.get_or_insert(id, Block {}).add(block, plan.sets)
   }
+}
+
+pub fn WideGenome.leave_out(edit self, names: Names, sites: Int) {
+  @blocks.retain((id, _) => not names.has(id.chromosome))
+  @sites_read -= sites
 }
 
 // What a table of just one set's four columns would add up to.
