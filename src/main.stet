@@ -1,10 +1,11 @@
-// herdmix --tree TREE [--block-size BASES] [FILE]
+// herdmix --tree TREE [--block-size BASES] [--skip NAMES] [FILE]
 import cli
 import io
 import system
 import ./blocks { BlockSize }
 import ./input
 import ./report { report }
+import ./skips
 import ./survey { survey }
 import ./tree
 
@@ -19,10 +20,15 @@ data Options {
   tree: Text,             // the proposed tree of 4 to 12 groups, such as '((A,B),(C,D))'
   // the length of the chromosome blocks that are left out in turn
   block_size: BlockSize = 5_000_000,
+  // chromosomes whose sites are ignored, with commas between them, such as chrX,chrM
+  skip: List<Text>,
 }
 
 Options is cli.Cli {
-  file as "FILE", tree as "-t --tree TREE", block_size as "-b --block-size BASES"
+  file as "FILE",
+  tree as "-t --tree TREE",
+  block_size as "-b --block-size BASES",
+  skip as "--skip NAMES"
 }
 
 const bad_data = 1
@@ -41,18 +47,22 @@ fn main() -> u8 {
   claim if input.read_genomes failed _ { result != 0 }
 
   // The report is about the table that was read, and names the tree and blocks that it was read
-  // for.
-  claim before report(findings, named_tree, named_size) {
-    any input.read_genomes(_, family, used_size, _, _) returned (genomes, plan, _) {
+  // for, and the chromosomes that were left out.
+  claim before report(findings, named_tree, named_size, listed) {
+    any input.read_genomes(_, family, used_size, _, _) returned (genomes, plan, skipped) {
       identical(findings, genomes.findings(0, plan))
         and named_tree == family.tree_of(plan.sets[0])
         and named_size == used_size
+        and listed == skipped
     }
   }
 
-  claim before survey(surveyed, its_plan, named_family) {
-    any input.read_genomes(_, family, _, _, _) returned (genomes, plan, _) {
-      identical(surveyed, genomes) and its_plan == plan and named_family == family
+  claim before survey(surveyed, its_plan, named_family, listed) {
+    any input.read_genomes(_, family, _, _, _) returned (genomes, plan, skipped) {
+      identical(surveyed, genomes)
+        and its_plan == plan
+        and named_family == family
+        and listed == skipped
     }
   }
 
@@ -61,12 +71,14 @@ fn main() -> u8 {
     return report_error(cannot_start, "--tree {e.message}")
   }
 
-  (genomes, plan, _) = input.read_genomes(
-    options.file?.path(),
-    family,
-    options.block_size,
-    Set(),
-  ) catch e {
+  skip = skips.parse(options.skip.map(list => system.raw_name_bytes(list)))
+    else return report_error(
+      cannot_start,
+      "--skip has a name that's empty, or has a space or a tab",
+    )
+
+  path = options.file?.path()
+  (genomes, plan, skipped) = input.read_genomes(path, family, options.block_size, skip) catch e {
     return match e {
       input.BadLine(bad) => report_error(bad_data, "line {bad.line}: {bad.problem.message()}")
       io.Error(reason) => report_error(cannot_start, "{reason}")
@@ -74,9 +86,9 @@ fn main() -> u8 {
   }
 
   text = if family.groups.size == 4 {
-    report(genomes.findings(0, plan), family.tree_of(plan.sets[0]), options.block_size)
+    report(genomes.findings(0, plan), family.tree_of(plan.sets[0]), options.block_size, skipped)
   } else {
-    survey(genomes, plan, family)
+    survey(genomes, plan, family, skipped)
   }
 
   io.write_stdout(text) catch e {

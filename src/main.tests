@@ -426,11 +426,15 @@ test "every column of a wider table is checked" with scenarios {
   })
 }
 
-// Surveys the table from a file and from a pipe.
-fn expect_survey(newick: Str, table_text: Str, expected: Str) {
+// Reads the table from a file and from a pipe.
+fn expect_report(options: Str, table_text: Str, expected: Str) {
   write_file("t.tsv", table_text)
-  expect run_command("--tree {newick} -b 100 t.tsv") == CommandResult { stdout: expected }
-  expect run_on(table_text, newick) == CommandResult { stdout: expected }
+  expect run_command("{options} t.tsv") == CommandResult { stdout: expected }
+  expect run_command(options, input: table_text) == CommandResult { stdout: expected }
+}
+
+fn expect_survey(newick: Str, table_text: Str, expected: Str) {
+  expect_report("--tree {newick} -b 100", table_text, expected)
 }
 
 test "a survey names the groups that all the mixed sets have" with scenarios {
@@ -696,5 +700,354 @@ test "each set has the figures of a run on its columns alone, and no more suppor
       expect alone.contains("four groups: {row[1]} site") and alone.contains("sites: {row[4]} site")
       if row[7] == "mixing" { expect alone.contains("Verdict: mixing is supported.") }
     }
+  })
+}
+
+test "a skipped chromosome has no part in the verdict" with scenarios {
+  table_text = """
+    chrom pos damage A B C D
+    chr1 10 0 1 0.9 0 0.1
+    chr1 20 1 0.8 0.9 0 0
+    chr1 30 0 0.7 0.5 0.5 0.2
+    chr1 40 1 0.6 0.6 0.6 0.5
+    chr1 110 0 1 NA 0 0.1
+    chr1 120 1 NA 0.8 0 0.1
+    chr1 130 0 0.4 0.5 0.5 0.5
+    chr1 140 1 0.6 0.5 0.3 0.4
+    chr1 210 0 0.9 0.9 0 0.1
+    chr1 220 1 1 1 0.2 0.1
+    chr1 230 0 0.6 0.3 0.4 0.6
+    chr1 240 1 0.6 0.3 0.4 0.4
+    chr1 310 0 1 0.9 0 0
+    chr1 320 1 1 0.9 0 0.2
+    chr1 330 0 0.5 0.5 0.3 0.5
+    chr1 340 1 0.4 0.4 0.5 0.5
+    chr1 410 0 1 1 0 0
+    chr1 420 1 1 1 0.1 0.1
+    chr1 430 0 0.6 0.5 0.6 0.3
+    chr1 440 1 0.5 0.5 0.5 0.6
+    chr1 510 0 1 1 0 0
+    chr1 520 1 1 NA 0.2 0.1
+    chr1 530 0 0.5 0.4 0.6 0.4
+    chr1 540 1 0.4 0.4 NA 0.6
+    chr2 10 0 1 1 0 0
+    chr2 20 1 0.8 1 0 0.1
+    chr2 30 0 0.3 0.4 0.4 0.6
+    chr2 40 1 0.5 0.4 0.7 0.6
+    chr2 110 0 1 0.9 0.2 0
+    chr2 120 1 1 1 0.1 0
+    chr2 130 0 0.6 0.5 0.5 0.5
+    chr2 140 1 0.4 0.7 NA 0.4
+    chr2 210 0 0.9 1 0 0
+    chr2 220 1 0.8 0.9 0.1 0.1
+    chr2 230 0 0.5 0.5 0.4 0.7
+    chr2 240 1 0.8 0.4 0.5 0.6
+    chr2 310 0 1 0.9 0.1 0.1
+    chr2 320 1 0.9 0.9 0.1 0
+    chr2 330 0 0.7 0.4 0.4 0.5
+    chr2 340 1 0.5 0.6 0.5 0.3
+    chr2 410 0 1 0.8 0.3 0
+    chr2 420 1 1 0.9 0 0.1
+    chr2 430 0 0.6 0.6 0.5 0.4
+    chr2 440 1 0.6 0.6 0.5 0.6
+    chr2 510 0 0.9 0.9 0 0
+    chr2 520 1 0.9 1 0 0
+    chr2 530 0 0.7 0.5 0.3 0.5
+    chr2 540 1 0.5 0.7 0.5 0.6
+    chrX 10 0 1 1 0 0.1
+    chrX 20 1 0.8 1 0 0.1
+    chrX 30 0 0 0.8 0.9 0.1
+    chrX 40 1 0 1 1 0
+    chrX 110 0 1 1 0.1 0.1
+    chrX 120 1 1 1 0 0
+    chrX 130 0 0.1 0.9 1 0
+    chrX 140 1 0 0.8 1 0
+    chrX 210 0 0.9 1 0.1 0.2
+    chrX 220 1 1 1 0 0
+    chrX 230 0 0 1 0.9 0.3
+    chrX 240 1 0.1 1 0.9 0.2
+    chrX 310 0 1 1 0 0
+    chrX 320 1 1 1 0 0.1
+    chrX 330 0 0 1 0.9 0.1
+    chrX 340 1 0 1 1 0.1
+    chrX 410 0 0.9 1 NA 0
+    chrX 420 1 0.8 0.9 0 0.3
+    chrX 430 0 0 1 1 0
+    chrX 440 1 0.1 1 1 0
+    chrX 510 0 1 0.9 0 0
+    chrX 520 1 0.9 1 0 0.1
+    chrX 530 0 0 1 0.8 0.1
+    chrX 540 1 0 1 1 0.2
+    chrX 610 0 0.9 1 0 0.1
+    chrX 620 1 0.8 1 0.2 0
+    chrX 630 0 NA 1 0.8 0
+    chrX 640 1 0 1 1 0.2
+    chrX 710 0 1 0.8 0 0
+    chrX 720 1 1 1 0 0
+    chrX 730 0 0.1 1 1 0
+    chrX 740 1 0 0.9 0.9 0
+
+    """
+
+  expected = """
+    Proposed tree: ((A,B),(C,D))
+    Read 48 sites. A block is 100 bases long.
+    Skipped: chrX (32 sites).
+
+    Present in all four groups: 43 sites in 12 blocks
+      Tree                   f4  Std. error      Z  Result
+      ((A,B),(C,D))  0.00046512  0.00326927   0.14  fits
+      ((A,C),(B,D))  0.38767442  0.02468230  15.71  rejected
+      ((A,D),(B,C))  0.38720930  0.02359751  16.41  rejected
+      Leaving out chr1:201-300 moves the proposed tree's f4 the most, to 0.00205128.
+
+    Without damage-prone sites: 23 sites in 12 blocks
+      Tree                   f4  Std. error      Z  Result
+      ((A,B),(C,D))  0.00304348  0.00536819   0.57  fits
+      ((A,C),(B,D))  0.39652174  0.02822441  14.05  rejected
+      ((A,D),(B,C))  0.39347826  0.02776846  14.17  rejected
+      Leaving out chr1:201-300 moves the proposed tree's f4 the most, to 0.00619048.
+
+    Verdict: mixing is not supported.
+    The proposed tree fits (|Z| < 3) without any mixing.
+
+    """
+
+  with_tool(() => expect_report("--tree ((A,B),(C,D)) -b 100 --skip chrX", table_text, expected))
+}
+
+const five_chromosomes = """
+  chrom pos damage A B C D
+  1 10 0 1 0 1 0
+  10 10 0 1 0.25 1 0
+  1 20 1 NA 0 1 0
+  2 10 1 0 1 0.75 0.5
+  # 1 30 0 1 0 1 0
+  MT 5 0 1 0 1 0
+  11 10 0 1 0.5 0 0.25
+  1 110 0 . NA NA NA
+  2 20 0 0.75 0 0.5 0
+
+  """
+
+test "skipped names are whole, and their counts include incomplete sites" with scenarios {
+  expected = """
+    Proposed tree: ((A,B),(C,D))
+    Read 4 sites. A block is 100 bases long.
+    Skipped: MT (1 site), 1 (3 sites), chr2 (0 sites).
+
+    Present in all four groups: 4 sites in 3 blocks
+      Tree                    f4  Std. error      Z  Result
+      ((A,B),(C,D))   0.18750000  0.20270166   0.93  not judged
+      ((A,C),(B,D))  -0.03125000  0.14902266  -0.21  not judged
+      ((A,D),(B,C))  -0.21875000  0.21833625  -1.00  not judged
+      Leaving out 10:1-100 moves the proposed tree's f4 the most, to 0.00000000.
+
+    Without damage-prone sites: 3 sites in 3 blocks
+      Tree                    f4  Std. error      Z  Result
+      ((A,B),(C,D))   0.33333333  0.25344844   1.32  not judged
+      ((A,C),(B,D))   0.08333333  0.08333333   1.00  not judged
+      ((A,D),(B,C))  -0.25000000  0.33071891  -0.76  not judged
+      Leaving out 11:1-100 moves the proposed tree's f4 the most, to 0.56250000.
+
+    Verdict: mixing is not supported, because there's too little data to tell.
+    Each test needs at least 10 blocks, and they can't all give the same f4.
+
+    """
+
+  with_tool(
+    () => expect_report("--tree ((A,B),(C,D)) -b 100 --skip MT,1,chr2", five_chromosomes, expected)
+  )
+}
+
+test "if every site is skipped, the report is that of an empty table" with scenarios {
+  expected = """
+    Proposed tree: ((A,B),(C,D))
+    Read 0 sites. A block is 100 bases long.
+    Skipped: 1 (3 sites), 2 (2 sites), 10 (1 site), 11 (1 site), MT (1 site).
+
+    Present in all four groups: 0 sites in 0 blocks
+      Tree           f4  Std. error   Z  Result
+      ((A,B),(C,D))  NA          NA  NA  not judged
+      ((A,C),(B,D))  NA          NA  NA  not judged
+      ((A,D),(B,C))  NA          NA  NA  not judged
+
+    Without damage-prone sites: 0 sites in 0 blocks
+      Tree           f4  Std. error   Z  Result
+      ((A,B),(C,D))  NA          NA  NA  not judged
+      ((A,C),(B,D))  NA          NA  NA  not judged
+      ((A,D),(B,C))  NA          NA  NA  not judged
+
+    Verdict: mixing is not supported, because there's too little data to tell.
+    Each test needs at least 10 blocks, and they can't all give the same f4.
+
+    """
+
+  with_tool(
+    () => expect_report(
+      "--tree ((A,B),(C,D)) -b 100 --skip 1,2,10,11,MT",
+      five_chromosomes,
+      expected,
+    )
+  )
+}
+
+test "lists of chromosomes are joined, and each name is listed once" with scenarios {
+  table_text = """
+    chrom pos damage D A E C B
+    Y 10 0 0 1 NA 1 0
+    1 10 0 0 1 NA 1 0.25
+    1 20 1 0.5 0.75 1 1 0
+    X 10 0 0 1 0 1 0
+    X 20 1 0 NA 0 1 0
+    x 10 0 0.5 1 1 0.75 0.5
+    2 10 0 1 0.5 0 0.25 0
+
+    """
+
+  expected = """
+    Proposed tree: ((A,B),(C,D))
+    Read 4 sites. A block is 100 bases long.
+    Skipped: X (2 sites), Y (1 site), chrom (0 sites).
+
+    Present in all four groups: 4 sites in 3 blocks
+      Tree                    f4  Std. error      Z  Result
+      ((A,B),(C,D))   0.21875000  0.32487088   0.67  not judged
+      ((A,C),(B,D))  -0.03125000  0.09734615  -0.32  not judged
+      ((A,D),(B,C))  -0.25000000  0.23073955  -1.08  not judged
+      Leaving out 1:1-100 moves the proposed tree's f4 the most, to -0.12500000.
+
+    Without damage-prone sites: 3 sites in 3 blocks
+      Tree                    f4  Std. error      Z  Result
+      ((A,B),(C,D))   0.16666667  0.32542707   0.51  not judged
+      ((A,C),(B,D))  -0.08333333  0.08333333  -1.00  not judged
+      ((A,D),(B,C))  -0.25000000  0.26020825  -0.96  not judged
+      Leaving out 1:1-100 moves the proposed tree's f4 the most, to -0.12500000.
+
+    Verdict: mixing is not supported, because there's too little data to tell.
+    Each test needs at least 10 blocks, and they can't all give the same f4.
+
+    """
+
+  with_tool(
+    () => expect_report(
+      "--tree ((A,B),(C,D)) -b 100 --skip X,Y --skip chrom,X",
+      table_text,
+      expected,
+    )
+  )
+}
+
+test "a survey skips chromosomes too" with scenarios {
+  table_text = """
+    chrom pos damage A B C D E F
+    1 10 0 1 0.9 0.7 0.1 0.2 0.1
+    1 20 1 0.9 0.9 0.7 0 0 0.1
+    1 30 0 0.3 0.3 0.4 0.7 0.9 0.4
+    1 40 1 NA 0.3 0.4 0.8 0.9 0.4
+    1 110 0 0.9 0.7 0.5 0.2 0.1 0.1
+    1 120 1 0.8 0.8 0.5 0 0.1 0.2
+    1 130 0 0 0.4 0.3 0.7 0.8 0.6
+    1 140 1 0.3 0.2 0 0.8 0.8 0.3
+    1 210 0 1 0.8 0.4 0.3 NA 0
+    1 220 1 0.8 0.9 0.6 0.1 0.1 0.2
+    1 230 0 0.2 0.2 0.2 0.7 0.7 0.6
+    1 240 1 0.1 0.4 0.3 0.7 NA 0.5
+    1 310 0 1 0.7 0.4 0.1 0.3 0
+    1 320 1 0.9 0.9 0.4 0 0 0
+    1 330 0 0.6 0.1 0 0.9 1 0.2
+    1 340 1 0.1 0.2 0.2 0.9 0.7 0.3
+    1 410 0 0.9 0.7 0.6 0.1 NA 0.4
+    1 420 1 1 1 0.5 0.1 0.1 0
+    1 430 0 0.1 0 0.1 0.8 0.7 0.4
+    1 440 1 0 0.2 0.1 1 1 0.2
+    1 510 0 0.9 0.8 0.6 0.2 0.5 0
+    1 520 1 0.8 0.9 0.5 0 0.2 0
+    1 530 0 0 0.4 0.3 0.8 0.8 0.6
+    1 540 1 0.2 0.1 0.1 0.8 0.9 0.4
+    X 10 0 0.1 1 1 0 0.2 1
+    X 20 1 0 1 1 0.1 0 1
+    X 30 0 0.1 0.9 1 0 0.1 1
+    X 40 1 0 1 1 0 0.2 0.8
+    X 110 0 0.1 1 0.9 0 0 1
+    X 120 1 0.2 0.9 1 0.1 0.1 0.9
+    X 130 0 0 0.9 1 0 0 1
+    X 140 1 0.2 0.9 0.9 0 0.1 1
+    2 10 0 0.8 0.8 0.5 0 0.3 0
+    2 20 1 1 0.9 0.4 0.2 0.3 0.1
+    2 30 0 0.2 0.4 0.3 0.7 0.9 0.4
+    2 40 1 0.2 0.2 0.3 0.9 0.8 0.3
+    2 110 0 NA 0.7 0.3 0.2 0.1 0.1
+    2 120 1 0.8 0.8 0.4 0.2 0.1 0
+    2 130 0 0.4 0.3 0.2 0.7 0.8 0.5
+    2 140 1 0.2 0.3 0.1 1 0.8 0.5
+    2 210 0 0.9 0.9 NA 0 0.2 0.1
+    2 220 1 1 0.7 0.8 0.3 0.2 0.2
+    2 230 0 0 NA 0 0.9 0.7 0.3
+    2 240 1 0.2 0.4 0.2 0.8 0.8 0.6
+    2 310 0 1 0.9 0.7 0.2 0.1 0.1
+    2 320 1 1 0.9 0.5 0.3 0.2 0
+    2 330 0 0.4 0.3 0.3 0.8 0.9 0.5
+    2 340 1 0.3 0.2 0.1 0.7 0.9 0.4
+    2 410 0 0.8 0.8 0.5 0 0.2 0
+    2 420 1 0.8 0.7 0.6 0.2 0 0
+    2 430 0 0.1 0.3 0.1 0.8 0.6 0.3
+    2 440 1 0.1 0.4 0.3 1 NA 0.3
+    2 510 0 0.9 1 0.6 0 0.2 0.1
+    2 520 1 0.9 0.8 0.6 0.1 0.1 0.1
+    2 530 0 0.1 0.2 0.1 1 0.8 0.4
+    2 540 1 0.2 0.2 0.4 NA 0.7 0.4
+
+    """
+
+  expected = """
+    Proposed tree: (((A,B),C),((D,E),F))
+    Read 48 sites. A block is 100 bases long.
+    Skipped: X (8 sites).
+    With 15 sets of four groups, a tree is rejected at |Z| >= 3.8.
+
+      Tree           Sites           f4      Z  Undamaged           f4      Z  Result
+      ((A,B),(C,D))     43   0.02720930   1.97         21   0.01952381   0.78  fits
+      ((A,B),(C,E))     40   0.01575000   0.99         19   0.01052632   0.31  fits
+      ((A,B),(C,F))     44   0.02272727   3.72         21   0.02857143   2.53  fits
+      ((A,B),(D,E))     40  -0.00225000  -0.55         20  -0.00450000  -0.61  fits
+      ((A,B),(D,F))     44  -0.00386364  -0.33         22   0.00863636   0.44  fits
+      ((A,B),(E,F))     41   0.00463415   0.37         20   0.01400000   0.52  fits
+      ((A,C),(D,E))     40  -0.01150000  -1.64         20  -0.02000000  -1.85  fits
+      ((A,C),(D,F))     44   0.01840909   1.47         22   0.02681818   1.13  fits
+      ((A,C),(E,F))     41   0.03170732   2.10         20   0.04500000   1.38  fits
+      ((A,F),(D,E))     41  -0.02829268  -1.88         21  -0.05714286  -2.55  fits
+      ((B,C),(D,E))     41  -0.00780488  -1.21         20  -0.01350000  -1.86  fits
+      ((B,C),(D,F))     45   0.02177778   3.27         22   0.02000000   2.33  fits
+      ((B,C),(E,F))     42   0.02523810   3.55         20   0.03100000   2.79  fits
+      ((B,F),(D,E))     42  -0.02238095  -1.52         21  -0.04714286  -2.22  fits
+      ((C,F),(D,E))     42  -0.01238095  -1.32         21  -0.02952381  -2.00  fits
+
+    Verdict: mixing is not supported in any of the 15 sets.
+
+    """
+
+  with_tool(
+    () => expect_report("--tree (((A,B),C),((D,E),F)) -b 100 --skip X", table_text, expected)
+  )
+}
+
+test "a name to skip can't be empty, or have a space or a tab" with scenarios {
+  names = each("1,,MT", "1, MT", "", "1,", ",1", "a\tb")
+  with_tool(() => {
+    expect run_command("--tree ((A,B),(C,D)) -b 100 --skip '{names}'", input: five_chromosomes)
+      == failure(2, "--skip has a name that's empty, or has a space or a tab")
+  })
+}
+
+test "a line that can't be read stops the run, even on a skipped chromosome" with scenarios {
+  (groups, newick) = each(("A B C D", "((A,B),(C,D))"), ("A B C D E", "((A,B),(C,D),E)"))
+  frequencies = " 1".repeat(groups.words().count())
+  start = "chrom pos damage {groups}\nX 10 0{frequencies}\n"
+  with_tool(() => {
+    command = "--tree {newick} --skip X"
+    expect run_command(command, input: "{start}X 20 2{frequencies}\n")
+      == failure(1, "line 3: damage has to be 0 or 1")
+    expect run_command(command, input: "{start}X 20 0{frequencies}") == cut_short_at(3)
   })
 }

@@ -4,6 +4,7 @@ import unicode
 import ./blocks { BlockId, BlockSize }
 import ./findings { Findings, Trial }
 import ./jackknife { Estimate }
+import ./skips { Skipped }
 import ./tree { Tree }
 import ./verdict { Cutoff, Evidence, fit, might_be_true, min_blocks, z_cutoff }
 
@@ -11,7 +12,12 @@ import ./verdict { Cutoff, Evidence, fit, might_be_true, min_blocks, z_cutoff }
 const no_marks_note =
   "Note: no site that was used is marked as damage-prone, so both tests are the same."
 
-pub fn report(findings: Findings, proposed: Tree, block_size: BlockSize) -> Text {
+pub fn report(
+  findings: Findings,
+  proposed: Tree,
+  block_size: BlockSize,
+  skipped: [Skipped],
+) -> Text {
   spec ending = "Verdict: {verdict_text(findings, proposed.and_alternatives())}\n"
   claim result.ends_with(ending)
 
@@ -24,8 +30,7 @@ pub fn report(findings: Findings, proposed: Tree, block_size: BlockSize) -> Text
   trees = proposed.and_alternatives()
 
   var out = "Proposed tree: {proposed.newick()}\n"
-  out.add("Read {sites_read.with_noun("site")}. ")
-  out.add("A block is {block_size.with_noun("base")} long.\n\n")
+  out.add("{reading_text(sites_read, block_size, skipped)}\n")
   out.add("Present in all four groups: {trial_text(all, trees, block_size)}\n")
   out.add("Without damage-prone sites: {trial_text(undamaged, trees, block_size)}\n")
   if findings.has_no_marks() { out.add("{no_marks_note}\n") }
@@ -33,6 +38,19 @@ pub fn report(findings: Findings, proposed: Tree, block_size: BlockSize) -> Text
   out.add("Verdict: {verdict_text(findings, trees)}\n")
   out
 }
+
+pub fn reading_text(sites_read: Int, block_size: BlockSize, skipped: [Skipped]) -> Text {
+  var out = "Read {sites_read.with_noun("site")}. "
+  out.add("A block is {block_size.with_noun("base")} long.\n")
+  if not skipped.is_empty() {
+    counts = skipped.map(each => "{printable(each.chromosome)} ({each.sites.with_noun("site")})")
+    out.add("Skipped: {counts.join(", ")}.\n")
+  }
+
+  out
+}
+
+fn printable(chromosome: [u8]) -> Text { printf.replace_control_chars(chromosome.utf8_lossy()) }
 
 fn trial_text(trial: Trial, trees: [Tree; 3], block_size: BlockSize) -> Text {
   var rows: List<List<Text>> = [["Tree", "f4", "Std. error", "Z", "Result"]]
@@ -77,7 +95,7 @@ fn table_row(tree: Tree, found: Estimate?) -> List<Text> {
 pub fn fixed(number: F64?, places: u8) -> Text { number?.to_fixed(places) else "NA" }
 
 fn block_name(id: BlockId, block_size: BlockSize) -> Text {
-  "{printf.replace_control_chars(id.chromosome.utf8_lossy())}:{id.start}-{i128(id.start) + block_size - 1}"
+  "{printable(id.chromosome)}:{id.start}-{i128(id.start) + block_size - 1}"
 }
 
 fn verdict_text(findings: Findings, trees: [Tree; 3]) -> Text {

@@ -28,7 +28,7 @@ fn report_on(undamaged: Means, damaged: Means, blocks: Int = 10) -> Text {
     genome.blocks[BlockId { chromosome: copy "chr1".bytes, start: 1 + 1000 * block }] = totals
   }
 
-  report(Findings.new(genome), Tree { a: "A", b: "B", c: "C", d: "D" }, 1000)
+  report(Findings.new(genome), Tree { a: "A", b: "B", c: "C", d: "D" }, 1000, [])
 }
 
 fn reason(undamaged: Means, damaged: Means) -> Text {
@@ -120,7 +120,7 @@ test "whatever the results, the verdict names just the other trees that could ex
       }
 
       (_, some(said)) =
-        report(findings, proposed, 1000).cut_text("Verdict:") else panic("no verdict")
+        report(findings, proposed, 1000, []).cut_text("Verdict:") else panic("no verdict")
       is_proposed_rejected = all[0] is some(z) and z != 0.0 and undamaged[0] == z
       for index, name in ["((A,B),(C,D))", "((A,C),(B,D))", "((A,D),(B,C))"] {
         fits = (undamaged[index] else all[index]) == 0.0
@@ -141,7 +141,7 @@ test "whatever the results, the note is there just if sites were used and none i
       undamaged: trial_with(used - marked, outcome),
     }
 
-    text = report(findings, Tree { a: "A", b: "B", c: "C", d: "D" }, 1000)
+    text = report(findings, Tree { a: "A", b: "B", c: "C", d: "D" }, 1000, [])
     expect text.contains("no site that was used is marked") == (used > 0 and marked == 0)
   }
 }

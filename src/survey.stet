@@ -4,7 +4,8 @@ import unicode
 import ./findings { Findings, Trial }
 import ./genomes { Genomes }
 import ./plan { Plan }
-import ./report { f4_places, fixed, z_places }
+import ./report { f4_places, fixed, reading_text, z_places }
+import ./skips { Skipped }
 import ./tree { Family, Quartet, Tree }
 import ./verdict { Cutoff, is_firmly_rejected, might_be_true }
 
@@ -21,13 +22,12 @@ table cutoff_for(groups: Int) -> Cutoff {
   else => panic("a survey has 5 to 12 groups")
 }
 
-pub fn survey(genomes: Genomes, plan: Plan, family: Family) -> Text {
+pub fn survey(genomes: Genomes, plan: Plan, family: Family, skipped: [Skipped]) -> Text {
   cutoff = cutoff_for(family.groups.size)
   rows = test_each_set(genomes, plan, family, cutoff)
 
   var out = "Proposed tree: {family.newick}\n"
-  out.add("Read {genomes.sites_read().with_noun("site")}. ")
-  out.add("A block is {plan.block_size.with_noun("base")} long.\n")
+  out.add(reading_text(genomes.sites_read(), plan.block_size, skipped))
   out.add("With {rows.size} sets of four groups, ")
   out.add("a tree is rejected at |Z| >= {cutoff.to_fixed(1)}.\n\n")
   out.add("{table_text(rows)}\n")

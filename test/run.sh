@@ -25,6 +25,12 @@ expect_text out 'Present in all four groups: 1 site in 1 block'
 expect_text out '((A,B),(C,D))   0.25000000'
 expect_text out 'Note: no site that was used is marked as damage-prone'
 
+# A name is compared byte for byte, even if it isn't UTF-8.
+printf 'chrom pos damage A B C D\n\376 1 0 1 0 1 0\n\377 1 0 1 0 1 0\n' > latin
+expect_exit 0 "$PROGRAM" --tree "$tree" --skip "$(printf '\377')" latin
+expect_text out 'Read 1 site.'
+expect_text out 'Skipped: � (1 site).'
+
 echo '1 30 0 2 0 0 0' >> in
 expect_exit 1 "$PROGRAM" --tree "$tree" in
 expect_text err 'line 4: field 4'
@@ -34,3 +40,4 @@ expect_text err 'no such file or folder'
 
 expect_exit 0 "$PROGRAM" --help
 expect_text out usage
+expect_text out '--skip NAMES'
