@@ -138,7 +138,7 @@ pub fn Adder.add(edit self, batch: Batch, size: Size) {
       break
     }
 
-    if @plan.takes_census { @census.add_lines(text[..last + 1]) }
+    if @plan.takes_census { @census.add_lines(batch.bytes[margin + at..], last + 1) }
 
     if last < max_tile_bytes
         and edit @counter is :four_columns(tally)

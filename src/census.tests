@@ -1,6 +1,9 @@
+// What follows the lines looks like more sites, and mustn't be counted.
+fn padded(text: Str) -> Text { text + "1 5 0 0 1 0 1\n".repeat(10).first_bytes(padding) }
+
 fn census_of(text: Str) -> Census {
   var census = Census.new()
-  census.add_lines(text)
+  census.add_lines(padded(text), text.size)
   census
 }
 
@@ -25,4 +28,23 @@ test "two counts add up" {
   census.add(census_of("3 5 0 0 1 0 1\n2 5 0 0 1 0 1\n2 5 0 0 1 0 1\n"))
   expect census.counts() == ["1=1", "2=3", "3=1"]
   expect census.sites_on("2") == 3 and census.sites_on("4") == 0
+}
+
+test "lines that begin alike are counted together, wherever they end" {
+  prefix = each("1 ", "chr1\t", "  NC_009144.3 ", "x".repeat(window_bytes - 1) + " ")
+  for digits in 1..=window_bytes {
+    text = "{prefix}5 0 0 1 0 1\n".repeat(9) + "{prefix}5 0 0 1 0 0.{"3".repeat(digits)}\n"
+    expect prefix_of(text.cut('\n').0) == prefix.bytes
+    expect count_alike(padded(text), text.size, prefix) == 10
+    expect census_of(text).counts() == ["{prefix.trim()}=10"]
+  }
+}
+
+test "one line that differs is noticed, wherever it is" {
+  name = each("1", "chr1", "1".repeat(window_bytes - 1), "1".repeat(window_bytes))
+  other = each("{name}0", "x{name[1..]}", "{name[..name.size - 1]}2")
+  for place in 0..70 {
+    lines = List.filled_by(70, at => "{if at == place { other } else { name }} 50 0 0 1 0 1\n")
+    expect census_of(lines.join("")).counts() == ["{name}=69", "{other}=1"].sorted()
+  }
 }
