@@ -73,6 +73,7 @@ pub type Part {
     none =>
       @problem is none and @lines == newlines_in(@text) and @genomes.have_figures_of(@text, @plan)
   }
+  claim if @plan.takes_census and @problem is none { @census.is_of(@text) }
 
 pub type Adder {
   pub readonly plan: Plan,
@@ -86,14 +87,18 @@ pub type Adder {
 
 // It holds the plain version's figures for its text, or has stopped at the first bad line.
 pub spec fn Adder.is_up_to_date(self) -> Bool {
-  @counter.is_for(@plan) and match first_bad_line(@text, @plan.width) {
-    some(bad) => @problem is not none and @lines == bad + 1
-    none => @problem is none and @lines == newlines_in(@text) and every set in 0..@plan.sets.size {
-      every figure: Figure {
-        @counter.figure(set, figure, @plan) == figure_of(@text, figure, @plan.setup(set))
-      }
+  (if @plan.takes_census and @problem is none { @census.is_of(@text) })
+    and @counter.is_for(@plan)
+    and match first_bad_line(@text, @plan.width) {
+      some(bad) => @problem is not none and @lines == bad + 1
+      none => @problem is none
+        and @lines == newlines_in(@text)
+        and every set in 0..@plan.sets.size {
+          every figure: Figure {
+            @counter.figure(set, figure, @plan) == figure_of(@text, figure, @plan.setup(set))
+          }
+        }
     }
-  }
 }
 
 pub inline fn Adder.new(plan: Plan) -> Adder {
@@ -130,6 +135,7 @@ pub fn Adder.add(edit self, batch: Batch, size: Size) {
     invariant at <= size
       and is_whole_lines(lines_given[..at])
       and @has_added(old self, lines_given[..at])
+    invariant if @plan.takes_census { @census.has_added(old @census, lines_given[..at]) }
 
     text = batch.text()[at..size]
     last = text.first_items(max_tile_bytes).find_last('\n') else text.find_or_end('\n')
@@ -149,6 +155,7 @@ pub fn Adder.add(edit self, batch: Batch, size: Size) {
     }
 
     proof plain.lines_add_up(lines_given[..at], text[..last + 1], @plan.width)
+    proof census.sites_add_up(lines_given[..at], text[..last + 1])
     at += last + 1
   }
 
@@ -156,6 +163,7 @@ pub fn Adder.add(edit self, batch: Batch, size: Size) {
   proof plain.lines_add_up(lines_given[..at], lines_given[at..], @plan.width)
   prove @has_added(old self, lines_given)
   proof plain.lines_add_up(@text, lines_given, @plan.width)
+  proof census.sites_add_up(@text, lines_given)
   @text = proof_only(@text + lines_given)
 }
 

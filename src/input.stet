@@ -69,6 +69,7 @@ type Total {
     and first_bad_line(@text, @plan.width) is none
     and @lines == newlines_in(@text)
   claim @genomes.have_figures_of(@text, @plan)
+  claim if @plan.takes_census { @census.is_of(@text) }
 
 fn Total.new(header_line: Int, plan: Plan) -> Total {
   Total { genomes: Genomes.new(plan), header_line, plan }
@@ -84,6 +85,7 @@ fn Total.add(edit self, take part: Part) {
   }
 
   proof plain.lines_add_up(@text, part.text, @plan.width)
+  proof census.sites_add_up(@text, part.text)
   lines = @lines + part.lines
   if part.problem is some(problem) { fail BadLine { line: @header_line + lines, problem } }
   @genomes.add(part.genomes, @plan)

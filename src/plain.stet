@@ -62,6 +62,18 @@ pub spec fn is_ignored(line: [u8]) -> Bool {
   fields.is_empty() or fields[0].first() == '#'
 }
 
+pub spec fn chromosome_of(line: [u8]) -> List<u8>? {
+  if is_ignored(line) { none } else { line.word_list()[0] }
+}
+
+pub spec fn sites_on(text: [u8], chromosome: [u8]) -> Int {
+  opaque
+
+  claim if text.is_empty() { result == 0 }
+
+  text.parts('\n').count(line => chromosome_of(line) == chromosome)
+}
+
 // The site on a line of a table that has `width` groups, or none if the line can't be read.
 pub spec fn site_of(line: [u8], width: Int) -> Record? {
   opaque
