@@ -1,10 +1,13 @@
 // What a table adds up to for each set, whether it has four groups or more.
-import ./blocks { Genome, Tally }
+part proofs/genomes
+
+import ./blocks { BlockId, Genome, Tally }
 import ./findings { Findings }
 import ./plain { Figure }
 import ./plan { Plan }
 import ./rows
 import ./skips { Names }
+import ./sums { Selection }
 import ./wide { WideGenome }
 
 // A table of four groups has just one set.
@@ -54,6 +57,10 @@ pub fn Genomes.add(edit self, more: Genomes, plan: Plan) {
 
 // `sites` is how many were read on those chromosomes.
 pub fn Genomes.leave_out(edit self, names: Names, sites: Int) {
+  claim every plan: Plan {
+    every set in 0..plan.sets.size { @have_lost(old self, names, sites, set, plan) }
+  }
+
   match edit self {
     :four_columns(genome) => genome.leave_out(names, sites)
     :wide(genome) => genome.leave_out(names, sites)

@@ -4,8 +4,8 @@ import io
 import ./batches { Adder, Batch, Part }
 import ./blocks { BlockSize }
 import ./census { Census }
-import ./genomes { Genomes }
-import ./plain { first_bad_line, is_whole_lines, newlines_in }
+import ./genomes { Genomes, losing_blocks_is_deleting_lines }
+import ./plain { Figure, first_bad_line, is_whole_lines, newlines_in }
 import ./plan { Plan }
 import ./rows { Header, Problem }
 import ./skips { Names, Skipped }
@@ -95,11 +95,40 @@ fn Total.add(edit self, take part: Part) {
 
 fn Total.without(take self, names: Names) -> (Genomes, List<Skipped>) {
   require names.is_empty() or @plan.takes_census
+  spec text = old @text
+  spec plan = old @plan
+  spec before = old @genomes
+
+  // What's left is what the table would add up to with those chromosomes' lines deleted.
+  claim every rest: List<u8> {
+    if skips.is_without(rest, text, names) { result.0.have_figures_of(rest, plan) }
+  }
+
+  claim result.1.map(each => each.chromosome) == names.keys()
+  claim every each in result.1 { each.sites == plain.sites_on(text, each.chromosome) }
+
+  // No site is lost, or counted twice.
+  claim every set in 0..plan.sets.size {
+    result.0.sites_read() + result.1.sum(each => each.sites)
+      == plain.figure_of(text, :sites_read, plan.setup(set))
+  }
 
   skipped =
     names.keys().map(chromosome => Skipped { chromosome, sites: @census.sites_on(chromosome) })
   var genomes = @genomes
   genomes.leave_out(names, skipped.sum(each => each.sites))
+  prove every rest: List<u8> {
+    every set in 0..plan.sets.size {
+      if skips.is_without(rest, text, names) {
+        every figure: Figure {
+          genomes.figure(set, figure, plan) == plain.figure_of(rest, figure, plan.setup(set))
+        }
+      }
+    }
+  } by {
+    losing_blocks_is_deleting_lines(genomes, before, rest, text, names, set, plan)
+  }
+
   (genomes, skipped)
 }
 

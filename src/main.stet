@@ -66,6 +66,10 @@ fn main() -> u8 {
     }
   }
 
+  claim before input.read_genomes(_, _, _, names, _) {
+    any skips.parse(_) returned parsed { parsed is some(given) and identical(names, given) }
+  }
+
   options = cli.read<Options>("herdmix") catch e { return cli.report(e) }
   family = tree.parse(options.tree) catch e {
     return report_error(cannot_start, "--tree {e.message}")

@@ -1,4 +1,9 @@
 // The chromosomes that are left out of a run.
+part proofs/skips
+
+import ./blocks { BlockId, Setup }
+import ./plain { Figure, chromosome_of, figure_of, line_share }
+import ./sums { Selection }
 
 // These are in the order in which they were first given.
 pub type Names = Set<List<u8>>
@@ -9,9 +14,31 @@ pub data Skipped { chromosome: List<u8>, sites: Int }
 // Joins lists that have commas between their names. It returns none if a name is empty, or has a
 // space or a tab.
 pub fn parse(lists: [List<u8>]) -> Names? {
+  claim (result is none) == any list in lists {
+    any name in list.parts(',') {
+      name.size == 0 or any byte in name { byte is ' ' | '\t' }
+    }
+  }
+
+  claim if result is some(found) {
+    every name: List<u8> {
+      found.has(name) == any list in lists { list.parts(',').has(name) }
+    }
+  }
+
   var names = Set<List<u8>>()
-  for list in lists {
+  for at, list in lists {
+    invariant every done in lists[..at] {
+      every name in done.parts(',') { names.has(name) }
+    }
+
     for name in list.split(',') {
+      invariant every done in lists[..at] {
+        every each in done.parts(',') { names.has(each) }
+      }
+
+      invariant every each in list.parts(',') { names.has(each) or _rest.remaining().has(each) }
+
       if name.is_empty() or name.has(' ') or name.has('\t') { return none }
       names.add(name)
     }

@@ -120,6 +120,8 @@ pub spec fn WideGenome.figure(self, set: Size, figure: Figure, plan: Plan) -> In
   }
 }
 
+pub spec fn WideGenome.block_ids(self) -> List<BlockId> { @blocks.keys() }
+
 pub fn WideGenome.new() -> WideGenome { WideGenome {} }
 
 pub fn WideGenome.add_site(edit self, site: WideSite, plan: Plan) {

@@ -1,0 +1,108 @@
+// Leaving chromosomes out of the genomes gives the figures of the table without their lines.
+part of genomes
+
+spec fn Genomes.block_ids(self) -> List<BlockId> {
+  match self {
+    :four_columns(genome) => genome.blocks.keys()
+    :wide(genome) => genome.block_ids()
+  }
+}
+
+// The sites that are used are those of these blocks.
+spec fn Genomes.are_within(self, ids: [BlockId], set: Size, plan: Plan) -> Bool {
+  require set < plan.sets.size
+
+  every selection: Selection {
+    @figure(set, :sites_used(selection), plan)
+      == ids.sum(id => @figure(set, :in_block(id, selection, :sites), plan))
+  }
+}
+
+proof fn used_sites_are_in_blocks(genomes: Genomes, set: Size, plan: Plan) {
+  require set < plan.sets.size
+  claim genomes.are_within(genomes.block_ids(), set, plan)
+}
+
+proof fn same_blocks_give_same_count(
+  genomes: Genomes,
+  text: [u8],
+  ids: [BlockId],
+  selection: Selection,
+  set: Size,
+  plan: Plan,
+) {
+  require set < plan.sets.size, genomes.are_within(ids, set, plan)
+  require every id in ids {
+    figure: Figure = :in_block(id, selection, :sites)
+    genomes.figure(set, figure, plan) == plain.figure_of(text, figure, plan.setup(set))
+  }
+
+  claim genomes.figure(set, :sites_used(selection), plan)
+    == skips.used_in(text, ids, selection, plan.setup(set))
+}
+
+// They've lost those chromosomes' blocks, and this many sites, since they were `before`.
+pub spec fn Genomes.have_lost(
+  self,
+  before: Genomes,
+  names: Names,
+  sites: Int,
+  set: Size,
+  plan: Plan,
+) -> Bool {
+  require set < plan.sets.size
+
+  @sites_read() == before.sites_read() - sites
+    and @are_within(before.block_ids(), set, plan)
+    and every figure: Figure {
+      if figure is :in_block(id, _, _) {
+        @figure(set, figure, plan)
+          == if names.has(id.chromosome) { 0 } else { before.figure(set, figure, plan) }
+      }
+    }
+}
+
+pub proof fn losing_blocks_is_deleting_lines(
+  after: Genomes,
+  before: Genomes,
+  rest: [u8],
+  text: [u8],
+  names: Names,
+  set: Size,
+  plan: Plan,
+) {
+  require set < plan.sets.size, before.have_figures_of(text, plan)
+  require skips.is_without(rest, text, names), plain.first_bad_line(text, plan.width) is none
+  require after.have_lost(
+    before,
+    names,
+    names.keys().sum(name => plain.sites_on(text, name)),
+    set,
+    plan,
+  )
+  claim every figure: Figure {
+    after.figure(set, figure, plan) == plain.figure_of(rest, figure, plan.setup(set))
+  }
+
+  setup = plan.setup(set)
+  skips.sites_are_kept_or_skipped(rest, text, names, setup)
+  prove every figure: Figure {
+    if figure is :in_block(_, _, _) {
+      after.figure(set, figure, plan) == plain.figure_of(rest, figure, setup)
+    }
+  } by {
+    skips.blocks_are_kept_or_skipped(rest, text, names, figure, setup)
+  }
+
+  ids = before.block_ids()
+  prove skips.are_distinct(ids)
+  used_sites_are_in_blocks(before, set, plan)
+  prove every selection: Selection {
+    after.figure(set, :sites_used(selection), plan)
+      == plain.figure_of(rest, :sites_used(selection), setup)
+  } by {
+    same_blocks_give_same_count(before, text, ids, selection, set, plan)
+    same_blocks_give_same_count(after, rest, ids, selection, set, plan)
+    skips.kept_sites_stay_in_their_blocks(rest, text, names, ids, selection, setup)
+  }
+}
