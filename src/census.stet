@@ -5,7 +5,6 @@
 part proofs/census
 
 import masks
-import ./layout
 import ./plain { chromosome_of, is_whole_lines, newlines_in }
 
 const window_bytes = 64
@@ -35,14 +34,7 @@ pub fn Census.add(edit self, more: Census) {
     @sites_on(name) == (old self).sites_on(name) + more.sites_on(name)
   }
 
-  for chromosome, sites in more.sites {
-    invariant every name: List<u8> {
-      @sites_on(name)
-        == (old self).sites_on(name) + if _rest.has(name) { 0 } else { more.sites_on(name) }
-    }
-
-    @sites.get_or_insert(chromosome, 0) += sites
-  }
+  for chromosome, sites in more.sites { @sites.get_or_insert(chromosome, 0) += sites }
 }
 
 // Counts the whole lines in `text[..size]`. In a sorted table, they nearly always begin just as the
@@ -103,10 +95,6 @@ simd fn count_alike(text: [u8], size: Size, prefix: [u8]) -> Int? {
 
     var newlines = places_of('\n', text, at)
     if last - at < window_bytes { newlines &= (u64(1) << (last - at)) - 1 }
-
-    prove every k in 0..64 {
-      has_bit(newlines, k) == (at + k < last and text[at + k] == '\n')
-    }
 
     var alike = newlines
     for offset, byte in prefix {

@@ -28,10 +28,6 @@ pub fn parse(lists: [List<u8>]) -> Names? {
 
   var names = Set<List<u8>>()
   for at, list in lists {
-    invariant every done in lists[..at] {
-      every name in done.parts(',') { names.has(name) }
-    }
-
     for name in list.split(',') {
       invariant every done in lists[..at] {
         every each in done.parts(',') { names.has(each) }

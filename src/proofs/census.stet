@@ -32,11 +32,6 @@ spec fn follows(text: [u8], at: Int, prefix: [u8]) -> Bool {
 proof fn prefix_gives_chromosome(line: [u8], prefix: [u8]) {
   require is_prefix(prefix), prefix.is_prefix_of(line)
   claim chromosome_of(line) == chromosome_of(prefix)
-
-  start = prefix.word_start(0)
-  prove line.word_start(0) == start
-  prove line.word_end(start) == prefix.word_end(start)
-  prove line.word_list().first() == prefix.word_list().first()
 }
 
 proof fn alike_lines_share_a_chromosome(text: [u8], size: Int, prefix: [u8]) {
@@ -73,6 +68,5 @@ proof fn ones_count_newlines(text: [u8], at: Int, newlines: u64, bit: Int) {
   claim newlines_in(text[..min(at + 64, text.size)])
     == newlines_in(text[..min(at + bit, text.size)]) + (newlines >> bit).count_ones()
 
-  layout.ones_are_counted(newlines, bit)
   if bit < 63 { ones_count_newlines(text, at, newlines, bit + 1) }
 }

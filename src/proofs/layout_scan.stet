@@ -413,7 +413,7 @@ proof fn tile_byte_is_scanned(class_bits: ClassBits, tile: [u8], words: Int, at:
   }
 }
 
-pub proof fn ones_are_counted(word: u64, bit: Int) {
+proof fn ones_are_counted(word: u64, bit: Int) {
   require 0 <= bit < 64
   claim (word >> bit).count_ones()
     == (if bit < 63 { (word >> (bit + 1)).count_ones() } else { 0 }) + Int(has_bit(word, bit))

@@ -17,25 +17,12 @@ pub spec fn are_distinct<T: Exact + Equal>(items: [T]) -> Bool {
   }
 }
 
-proof fn line_has_one_chromosome(line: [u8], names: [List<u8>]) {
-  require are_distinct(names)
-  claim names.sum(name => Int(chromosome_of(line) == name))
-    == Int(any name in names { chromosome_of(line) == name })
-
-  if names.size > 0 { line_has_one_chromosome(line, names[..names.size - 1]) }
-}
-
 pub proof fn sites_are_kept_or_skipped(rest: [u8], text: [u8], names: Names, setup: Setup) {
   require is_without(rest, text, names), plain.first_bad_line(text, setup.width) is none
   claim figure_of(rest, :sites_read, setup) + names.keys().sum(name => plain.sites_on(text, name))
     == figure_of(text, :sites_read, setup)
 
   lines = text.parts('\n')
-  prove every line in lines {
-    names.keys().sum(name => Int(chromosome_of(line) == name)) == Int(is_on(line, names))
-  } by {
-    line_has_one_chromosome(line, names.keys())
-  }
 
   sum_by_rows_or_columns(
     lines,
@@ -67,8 +54,6 @@ pub proof fn blocks_are_kept_or_skipped(
     prove every line in lines {
       if is_on(line, names) != names.has(id.chromosome) { line_share(line, figure, setup) == 0 }
     }
-
-    filter_sum(lines, line => not is_on(line, names), line => line_share(line, figure, setup))
   }
 }
 
