@@ -1,0 +1,43 @@
+# Reviews
+
+## 2027-01-07, after `--skip` (917a2d0)
+
+One small bug was found. None was found in `--skip`.
+
+### Bug: a Z that's exactly on the cutoff can be said to fit
+
+```text
+chrom pos damage A B C D
+1 1 0 1 0.75 0.25 0
+2 1 0 1 0.75 0.25 0
+3 1 0 1 0.75 0.25 0
+4 1 0 1 0.75 0.25 0
+5 1 0 1 0.75 0.25 0
+6 1 0 1 1 0 0
+7 1 0 1 1 0 0
+8 1 0 1 1 0 0
+9 1 0 1 1 0 0
+10 1 0 1 1 0 0
+```
+
+- **Input:** that table, with `--tree '((A,B),(C,D))'`.
+- **The right answer:** "mixing is supported". Five blocks give 1/16 and five give 0, so f4 is 1/32. Leaving out any block moves it by 1/288, so the standard error is √(9/10 × 10) / 288 = 1/96, and Z is exactly 3. README.md rejects a tree "if |Z| is at least 3", and the other two have a Z of 10.71 and 9. No frequency is rounded, and this isn't NOTES.md's case of a Z just under 3.
+- **What it did:** printed `3.00  fits`, "mixing is not supported" and "The proposed tree fits (|Z| < 3) without any mixing." With `0.8 0.2` in place of `0.75 0.25`, Z is exactly 3 again, and mixing is supported.
+
+Of 19 tables of 0s and 1s that were built to have a Z of exactly 3, in 10 to 100 blocks, 12 said `fits`. A survey does it too. With seven groups, and eight blocks like the first line above and seven like the last, Z is exactly the cutoff of 4.0, and the row says `fits`. It takes an exact tie, so a small table that's checked by hand is far likelier to meet it than a genome.
+
+### For the owner to decide
+
+These follow the written rules, so they aren't counted as bugs. Each was seen, and could hurt a user.
+
+1. **Stray sites can make up the ten blocks,** though README.md's "The verdict" says that they can't. Its formula allows it. Nine blocks of 100 sites got "too little data". With 30 more scaffolds, each of one site where all four frequencies are 0, mixing was supported. Four blocks of 200 sites are judged beside 220 such scaffolds of two sites. Chance then passed for mixing in 85 of 3,000 simulated studies, against 53 with ten equal blocks. Should the formula change, or the sentence?
+2. **"The proposed tree fits" can rest on the damage-prone sites.** A table with a Z of 0.46 over 20 blocks, and of 15.34 over the 9 that have undamaged sites, gets that verdict and not "too little data". Only the second test's `not judged` warns of it.
+3. **A bad line on a skipped chromosome stops the run.** `chrM 1 0 nan 0 1 0` exits with 1 under `--skip chrM`, so that table still has to be filtered first. This is the open question in NOTES.md.
+4. **A name in `--skip` may have a line end in it,** though no chromosome can. `--skip "$(cat names)"`, with a name on each line, skips nothing and exits with 0. The only sign is `Skipped: chr1�chr2 (0 sites).`
+5. **Three limits that an earlier ticket accepted** still give a wrong answer and exit with 0. The `mixed` sample cut after 8,000 whole lines no longer supports mixing. The `damaged` sample with its marks cleared supports it, with the note. A file that's overwritten in place during a run gets a report that matches neither version.
+
+### What was tried
+
+- 5,705 generated tables, each from a file and a pipe, against a separate Python version of the whole report or survey. They had trees of 4 to 12 groups, spare columns, lists to skip, every verdict, names that resemble each other or the data, names of up to 131 bytes, comments, CR LF, and positions past 2^62. The only differences were six in how a half is printed, such as a Z of 0.125 as 0.13 and not 0.12.
+- Mistaken options, links, FIFOs, pipes that stall for 40 s, a partly read standard input, a full disk and a comment of 300 MB. A table given twice, compressed, in UTF-16 or cut short, and a report piped back in. A file that's replaced, removed, extended or cut during a run.
+- Size: 31 million sites in four groups took under a second, and ten million in twelve groups 3 to 6 s, sorted or shuffled. A survey of twelve groups slows down with many scaffolds: 8 s for 30,000, 21 s for 100,000 and 53 s for 500,000.
