@@ -1051,3 +1051,50 @@ test "a line that can't be read stops the run, even on a skipped chromosome" wit
     expect run_command(command, input: "{start}X 20 0{frequencies}") == cut_short_at(3)
   })
 }
+
+test "a survey says which of the trees that it offers are rejected with all sites" with scenarios {
+  table_text = """
+    chrom pos damage A B C D E
+    1 1 0 1 1 0.5 1 0
+    1 2 1 0 0.5 0.5 1 0.5
+    2 1 0 0 0.5 1 0.5 0.5
+    2 2 1 0.5 0 0.5 1 1
+    3 1 0 1 1 0.5 1 0
+    3 2 1 0.5 0 0.5 1 1
+    4 1 0 0 0.5 1 0.5 0.5
+    4 2 1 0.5 0 0.5 1 1
+    5 1 0 0 0.5 1 0 0.5
+    5 2 1 0 0.5 0.5 1 0.5
+    6 1 0 0 0.5 1 0.5 0.5
+    6 2 1 0 0.5 0.5 1 0.5
+    7 1 0 1 1 0.5 1 0
+    7 2 1 0.5 1 1 0 0
+    8 1 0 0 0.5 1 0 0.5
+    8 2 1 0.5 0 0.5 1 1
+    9 1 0 0 0.5 1 0 0.5
+    9 2 1 0 0.5 0.5 1 0.5
+    10 1 0 0 0.5 1 0 0.5
+    10 2 1 0.5 0 0.5 1 1
+    11 1 0 0 0.5 1 0.5 0.5
+    11 2 1 0.5 1 1 0 0
+
+    """
+
+  expected = """
+    Proposed tree: ((A,B),(C,(D,E)))
+    Read 22 sites. A block is 5,000,000 bases long.
+    With 5 sets of four groups, a tree is rejected at |Z| >= 3.5.
+
+      Tree           Sites           f4      Z  Undamaged           f4      Z  Result
+      ((A,B),(C,D))     22  -0.19318182  -3.96         11  -0.27272727  -4.35  try ((A,C),(B,D)) or ((A,D),(B,C)) (rejected with all sites)
+      ((A,B),(C,E))     22  -0.19318182  -6.25         11  -0.18181818  -5.16  try ((A,C),(B,E))
+      ((A,B),(D,E))     22   0.00000000   0.00         11   0.09090909   2.39  fits
+      ((A,C),(D,E))     22   0.11363636   2.89         11   0.31818182   4.18  depends on damage
+      ((B,C),(D,E))     22   0.11363636   3.63         11   0.22727273   3.63  try ((B,D),(C,E)) (rejected with all sites) or ((B,E),(C,D))
+
+    Verdict: mixing is not supported in any of the 5 sets.
+
+    """
+
+  with_tool(() => expect_report("--tree ((A,B),(C,(D,E)))", table_text, expected))
+}

@@ -58,3 +58,10 @@ check(apart, "((Lena,Iberia),(Yana,Botai))", f"not supported.\nThe proposed tree
 check(damaged, TRUE_TREE, "not supported.\nThe result changes when the damage-prone sites are removed")
 check(mixed, TRUE_TREE, "Verdict: mixing is supported.")
 check(mixed, "((Yana,Lena),(Iberia,Botai))", "between Yana and Iberia, or Lena and Botai")
+
+# With an outgroup, one tree only fits without the damage-prone sites because the rest are so few.
+with_outgroup = [line[:-1] + ("\t0\n" if number else "\tOut\n") for number, line in enumerate(mixed)]
+survey = subprocess.check_output(
+    [os.environ["PROGRAM"], "--tree", "((Lena,Yana),(Iberia,Botai),Out)"], input="".join(with_outgroup), text=True
+)
+assert "  try ((Lena,Iberia),(Yana,Out)) (rejected with all sites)\n" in survey, survey
