@@ -3,6 +3,7 @@ import parallel
 import unicode
 import ./findings { Findings, Trial }
 import ./genomes { Genomes }
+import ./jackknife { Estimate }
 import ./plan { Plan }
 import ./report { f4_places, fixed, reading_text, z_places }
 import ./skips { Skipped }
@@ -78,10 +79,11 @@ fn figures_of(trial: Trial) -> List<Text> {
 }
 
 fn outcome_text(findings: Findings, proposed: Tree, cutoff: Cutoff) -> Text {
-  // It offers exactly those other trees that could explain the data.
+  // It offers exactly those other trees that could explain the data, each with its own warning.
   claim if findings.verdict(cutoff) is :another_tree_fits {
-    second = proposed.and_alternatives()[1].newick()
-    third = proposed.and_alternatives()[2].newick()
+    trees = proposed.and_alternatives()
+    second = "{trees[1].newick()}{warning_for(findings.all.estimates[1], cutoff)}"
+    third = "{trees[2].newick()}{warning_for(findings.all.estimates[2], cutoff)}"
     match (
       might_be_true(findings.evidence(1), cutoff),
       might_be_true(findings.evidence(2), cutoff),
@@ -102,6 +104,11 @@ fn outcome_text(findings: Findings, proposed: Tree, cutoff: Cutoff) -> Text {
     :depends_on_damage => "depends on damage"
     :too_little_data => "too little data"
   }
+}
+
+// What has to follow a tree that's offered, given its estimate from all the sites.
+spec fn warning_for(all: Estimate?, cutoff: F64) -> Str {
+  if verdict.rejects(all, cutoff) { " (rejected with all sites)" } else { "" }
 }
 
 fn table_text(rows: [Row]) -> Text {

@@ -1,4 +1,4 @@
-import ./jackknife { Estimate, Uncertainty }
+import ./jackknife { Uncertainty }
 
 fn with_z(z: F64?) -> Estimate? {
   uncertainty = Uncertainty { standard_error: 1.0, most_influential: 0, f4_without_it: 0.0 }

@@ -117,6 +117,13 @@ pub spec fn is_firmly_rejected(evidence: Evidence, cutoff: F64) -> Bool {
     and ((z >= cutoff and undamaged_z >= cutoff) or (z <= -cutoff and undamaged_z <= -cutoff))
 }
 
+pub spec fn rejects(estimate: Estimate?, cutoff: F64) -> Bool {
+  estimate is some(found)
+    and found.effective_blocks >= 10
+    and found.z() is some(z)
+    and z.abs() >= cutoff
+}
+
 spec fn is_near_zero(estimate: Estimate?, cutoff: F64) -> Bool {
   estimate?.z() is some(z) and z.abs() < cutoff
 }
