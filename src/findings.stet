@@ -97,6 +97,11 @@ pub fn Findings.evidence(self, tree: Int) -> Evidence {
   Evidence { all: @all.estimates[tree], undamaged: @undamaged.estimates[tree] }
 }
 
+// Which of the other two trees could explain the data.
+pub fn Findings.explanations(self, cutoff: Cutoff) -> List<Int> {
+  [1, 2].filter(tree => @evidence(tree).could_explain(cutoff))
+}
+
 pub fn Findings.verdict(self, cutoff: Cutoff) -> Verdict {
   claim (result is :supported) == every tree in 0..3 {
     verdict.is_firmly_rejected(

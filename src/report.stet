@@ -6,7 +6,7 @@ import ./findings { Findings, Trial }
 import ./jackknife { Estimate }
 import ./skips { Skipped }
 import ./tree { Tree }
-import ./verdict { Cutoff, Evidence, fit, might_be_true, min_blocks, z_cutoff }
+import ./verdict { Evidence, fit, might_be_true, min_blocks, z_cutoff }
 
 // This is the only warning for a laboratory that forgot to mark the damage.
 const no_marks_note =
@@ -130,7 +130,7 @@ fn verdict_text(findings: Findings, trees: [Tree; 3]) -> Text {
       The proposed tree fits (|Z| < {z_cutoff}) without any mixing.
       """
     :another_tree_fits => {
-      names = explanations(findings, trees, z_cutoff)
+      names = findings.explanations(z_cutoff).map(index => trees[index].newick()).join(" or ")
       """
         mixing is not supported.
         The proposed tree is rejected, but {names} could explain the data without mixing.
@@ -145,12 +145,6 @@ fn verdict_text(findings: Findings, trees: [Tree; 3]) -> Text {
       Each test needs at least {min_blocks} blocks, and they can't all give the same f4.
       """
   }
-}
-
-// Names the other trees that could explain the data.
-pub fn explanations(findings: Findings, trees: [Tree; 3], cutoff: Cutoff) -> Text {
-  fitting = [1, 2].filter(index => findings.evidence(index).could_explain(cutoff))
-  fitting.map(index => trees[index].newick()).join(" or ")
 }
 
 // The verdict offers these trees as the explanation, and says nothing else.

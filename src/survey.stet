@@ -8,7 +8,7 @@ import ./plan { Plan }
 import ./report { f4_places, fixed, reading_text, z_places }
 import ./skips { Skipped }
 import ./tree { Family, Quartet, Tree }
-import ./verdict { Cutoff, is_firmly_rejected, might_be_true }
+import ./verdict { Cutoff, fit, is_firmly_rejected, might_be_true }
 
 // More tests give chance more tries at rejecting a true tree.
 table cutoff_for(groups: Int) -> Cutoff {
@@ -100,10 +100,21 @@ fn outcome_text(findings: Findings, proposed: Tree, cutoff: Cutoff) -> Text {
   match findings.verdict(cutoff) {
     :supported => "mixing"
     :proposed_tree_fits => "fits"
-    :another_tree_fits => "try {report.explanations(findings, proposed.and_alternatives(), cutoff)}"
+    :another_tree_fits => {
+      offers =
+        findings.explanations(cutoff).map(index => offer_text(findings, proposed, index, cutoff))
+      "try {offers.join(" or ")}"
+    }
     :depends_on_damage => "depends on damage"
     :too_little_data => "too little data"
   }
+}
+
+// A survey doesn't show this tree's Z, so it has to say if the first test rejects it.
+fn offer_text(findings: Findings, proposed: Tree, index: Int, cutoff: Cutoff) -> Text {
+  name = proposed.and_alternatives()[index].newick()
+  is_rejected = fit(findings.all.estimates[index], cutoff).is_rejected()
+  if is_rejected { "{name} (rejected with all sites)" } else { name }
 }
 
 // What has to follow a tree that's offered, given its estimate from all the sites.

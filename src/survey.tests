@@ -31,10 +31,22 @@ test "each result, where a Z of 3.4 isn't enough" {
   expect row_with([3.4, 9.0, 9.0], [3.4, 9.0, 9.0]).outcome == "fits"
   expect row_with(firm, [3.4, -9.0, 9.0]).outcome == "depends on damage"
   expect row_with(firm, [none, none, none]).outcome == "too little data"
-  expect row_with(firm, [9.0, -3.4, 9.0]).outcome == "try ((A,C),(B,D))"
-  expect row_with(firm, [9.0, -9.0, 3.4]).outcome == "try ((A,D),(B,C))"
-  expect row_with(firm, [9.0, -3.4, 3.4]).outcome == "try ((A,C),(B,D)) or ((A,D),(B,C))"
-  expect row_with([9.0, 0.0, 9.0], [9.0, 9.0, 0.0]).outcome == "try ((A,D),(B,C))"
+
+  weak: [F64?; 3] = [3.5, -3.4, 3.4]
+  expect row_with(weak, [9.0, -3.4, 9.0]).outcome == "try ((A,C),(B,D))"
+  expect row_with(weak, [9.0, -9.0, 3.4]).outcome == "try ((A,D),(B,C))"
+  expect row_with(weak, [9.0, -3.4, 3.4]).outcome == "try ((A,C),(B,D)) or ((A,D),(B,C))"
+}
+
+test "an offered tree has a warning if all the sites reject it" {
+  firm: [F64?; 3] = [3.5, -3.5, 9.0]
+  warning = "(rejected with all sites)"
+  expect row_with(firm, [9.0, -3.4, 9.0]).outcome == "try ((A,C),(B,D)) {warning}"
+  expect row_with(firm, [9.0, -9.0, 3.4]).outcome == "try ((A,D),(B,C)) {warning}"
+  expect row_with(firm, [9.0, -3.4, 3.4]).outcome
+    == "try ((A,C),(B,D)) {warning} or ((A,D),(B,C)) {warning}"
+  expect row_with([9.0, 0.0, 9.0], [9.0, 9.0, 0.0]).outcome == "try ((A,D),(B,C)) {warning}"
+  expect row_with([9.0, none, 9.0], [9.0, 0.0, 9.0]).outcome == "try ((A,C),(B,D))"
 }
 
 test "whatever the results, a row says that no site is marked just if some were used and none is" {
