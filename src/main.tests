@@ -1098,3 +1098,96 @@ test "a survey says which of the trees that it offers are rejected with all site
 
   with_tool(() => expect_report("--tree ((A,B),(C,(D,E)))", table_text, expected))
 }
+
+test "a tree that's only judged with the damage-prone sites isn't said to fit" with scenarios {
+  table_text = """
+    chrom pos damage A B C D
+    1 1 0 1 0 1 0
+    2 1 0 1 0 0.5 0
+    3 1 0 1 0 1 0
+    4 1 0 1 0 0.5 0
+    5 1 0 1 0 1 0
+    6 1 0 1 0 0.5 0
+    7 1 0 1 0 1 0
+    8 1 0 1 0 0.5 0
+    9 1 0 1 0 1 0
+    10 1 1 1 0 0 1
+    11 1 1 1 0 0 1
+    12 1 1 1 0 0 1
+    13 1 1 1 0 0 1
+    14 1 1 1 0 0 1
+    15 1 1 1 0 0 1
+    16 1 1 1 0 0 1
+
+    """
+
+  expected = """
+    Proposed tree: ((A,B),(C,D))
+    Read 16 sites. A block is 5,000,000 bases long.
+
+    Present in all four groups: 16 sites in 16 blocks
+      Tree                    f4  Std. error      Z  Result
+      ((A,B),(C,D))   0.00000000  0.23273733   0.00  fits
+      ((A,C),(B,D))  -0.43750000  0.12808688  -3.42  rejected
+      ((A,D),(B,C))  -0.43750000  0.11063265  -3.95  rejected
+      Leaving out 1:1-5000000 moves the proposed tree's f4 the most, to -0.06666667.
+
+    Without damage-prone sites: 9 sites in 9 blocks
+      Tree                    f4  Std. error      Z  Result
+      ((A,B),(C,D))   0.77777778  0.08784105   8.85  not judged
+      ((A,C),(B,D))   0.00000000  0.00000000   0.00  not judged
+      ((A,D),(B,C))  -0.77777778  0.08784105  -8.85  not judged
+      Leaving out 2:1-5000000 moves the proposed tree's f4 the most, to 0.81250000.
+
+    Verdict: mixing is not supported, because there's too little data to tell.
+    Each test needs at least 10 blocks, and they can't all give the same f4.
+
+    """
+
+  with_tool(() => expect_report("--tree ((A,B),(C,D))", table_text, expected))
+}
+
+test "a survey doesn't count such a fit either, whatever its Z without those sites" with scenarios {
+  table_text = """
+    chrom pos damage A B C D E
+    1 1 0 1 0.5 0 0.25 0.5
+    1 2 1 1 0.5 0.5 0.25 0
+    2 1 0 1 0.5 0.5 0.25 0
+    2 2 1 1 0.5 0.25 0 0.25
+    3 1 0 1 1 0.5 0.25 0
+    3 2 1 1 1 0.25 0 0.25
+    4 1 0 1 0.5 0.25 0 0.25
+    4 2 1 1 0.5 0 0.25 0.5
+    5 1 0 1 0.5 0.25 0 0.25
+    5 2 1 1 0.5 0 0.25 0.5
+    6 1 0 1 1 0 0.25 0.5
+    6 2 1 1 1 0.5 0.25 0
+    7 1 0 1 0.5 0 0.25 0.5
+    7 2 1 1 0.5 0.5 0.25 0
+    8 1 0 1 0.5 0.5 0.25 0
+    8 2 1 1 0.5 0.25 0 0.25
+    9 1 0 1 1 0.5 0.25 0
+    9 2 1 1 1 0.25 0 0.25
+    10 1 0 1 0.5 0 0.25 NA
+    10 2 1 1 0.5 0 0.25 0.5
+
+    """
+
+  expected = """
+    Proposed tree: ((A,B),(C,(D,E)))
+    Read 20 sites. A block is 5,000,000 bases long.
+    With 5 sets of four groups, a tree is rejected at |Z| >= 3.5.
+
+      Tree           Sites           f4      Z  Undamaged           f4      Z  Result
+      ((A,B),(C,D))     20   0.01250000   0.56         10   0.01250000   0.36  fits
+      ((A,B),(C,E))     19  -0.01315789  -0.43          9   0.00000000   0.00  too little data
+      ((A,B),(D,E))     19  -0.03289474  -1.81          9  -0.02777778  -0.80  too little data
+      ((A,C),(D,E))     19  -0.09210526  -3.52          9  -0.06944444  -1.12  too little data
+      ((B,C),(D,E))     19  -0.05921053  -6.57          9  -0.04166667  -1.03  too little data
+
+    Verdict: mixing is not supported in any of the 5 sets.
+
+    """
+
+  with_tool(() => expect_report("--tree ((A,B),(C,(D,E)))", table_text, expected))
+}
