@@ -107,6 +107,11 @@ fn verdict_text(findings: Findings, trees: [Tree; 3]) -> Text {
     }
   )
 
+  // It only says that the proposed tree fits if it does so without the damage-prone sites.
+  claim if result.starts_with("mixing is not supported.\nThe proposed tree fits") {
+    might_be_true(findings.evidence(0), 3.0)
+  }
+
   // It names exactly those other trees that could explain the data.
   claim if findings.verdict(3.0) is :another_tree_fits {
     second = trees[1].newick()

@@ -79,6 +79,8 @@ fn figures_of(trial: Trial) -> List<Text> {
 }
 
 fn outcome_text(findings: Findings, proposed: Tree, cutoff: Cutoff) -> Text {
+  claim if result.starts_with("fits") { might_be_true(findings.evidence(0), cutoff) }
+
   // It offers exactly those other trees that could explain the data, each with its own warning.
   claim if findings.verdict(cutoff) is :another_tree_fits {
     trees = proposed.and_alternatives()

@@ -72,11 +72,18 @@ pub fn judge(proposed: Evidence, others: [Evidence; 2], cutoff: Cutoff) -> Verdi
     result is not :supported
   }
 
-  // A tree is never said to fit if the sites that aren't damage-prone reject it.
+  // A tree is only said to fit if it's judged to fit without the damage-prone sites.
   claim if result is :proposed_tree_fits { might_be_true(proposed, cutoff) }
   claim (result is :another_tree_fits)
     == (is_firmly_rejected(proposed, cutoff)
       and any other in others { might_be_true(other, cutoff) })
+
+  // If a tree isn't judged without them, and that leaves none to name, there's too little data.
+  claim if fit(proposed.undamaged, cutoff) is :unknown { result is :too_little_data }
+  claim if is_firmly_rejected(proposed, cutoff)
+      and others.any(other => fit(other.undamaged, cutoff) is :unknown) {
+    result is :too_little_data | :another_tree_fits
+  }
 
   // A stricter cutoff can only take support away.
   claim if result is :supported {
@@ -128,14 +135,10 @@ spec fn is_near_zero(estimate: Estimate?, cutoff: F64) -> Bool {
   estimate?.z() is some(z) and z.abs() < cutoff
 }
 
-// The sites that aren't damage-prone have the last word, if there are enough of them to have one.
+// Only the sites that aren't damage-prone can vouch for a tree, if there are enough of them.
 pub spec fn might_be_true(evidence: Evidence, cutoff: F64) -> Bool {
-  if evidence.undamaged is some(found) and found.effective_blocks >= 10 and found.z() is some(z) {
-    not (z.abs() >= cutoff)
-  } else {
-    evidence.all is some(all)
-      and all.effective_blocks >= 10
-      and all.z() is some(z)
-      and not (z.abs() >= cutoff)
-  }
+  evidence.undamaged is some(found)
+    and found.effective_blocks >= 10
+    and found.z() is some(z)
+    and not (z.abs() >= cutoff)
 }
