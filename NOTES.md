@@ -10,7 +10,7 @@
 4. A family tree that's merely wrong is never reported as mixing, except as often as chance rejects the true one. Nearly empty blocks don't make that much likelier.
 5. A line that can't be read stops the run, even for a bad field in a column that the tree leaves out, or on a chromosome that `--skip` names. It's never skipped or taken as missing data.
 6. The same sites give the same report, in any order and on any number of cores.
-7. The verdict never names a tree as an explanation if that tree is rejected without the damage-prone sites.
+7. No verdict or survey row says that a tree fits, or offers it, unless it's judged to fit without the damage-prone sites.
 8. If no site that was used is marked as damage-prone, a report that supports mixing always says so. A survey says so for each set.
 9. A table that stops in the middle of a line never gets a report.
 10. In a survey, a set's figures are exactly those of a run on its four columns alone, whatever the other groups hold or lack.
@@ -26,7 +26,7 @@
 - A block only counts in a test if it has a site that the test uses.
 - If every block gives exactly the same f4, there's no spread to judge it by. Z is then NA and the tree isn't judged, unless f4 is zero, which has a Z of 0.
 - Z is judged before it's rounded for printing, so a Z of 2.996 is shown as 3.00 and still fits.
-- When the proposed tree is rejected and another fits, the verdict names exactly those others that could explain the data. One could if it fits without the damage-prone sites, or if it isn't judged without them and fits with them.
+- When the proposed tree is rejected and another fits, the verdict names exactly those others that fit without the damage-prone sites.
 - If several lines are bad, the first one is named. A last line with no newline is refused for that, whatever it holds, and a carriage return alone doesn't end a line. Empty input is refused for having no header.
 - A branch length or a support number is a decimal number, such as `95`, `.5` or `-1e-6`. So `nan`, `95/100` and a bracket's name are refused. The outermost bracket may have them too, and spaces around them are ignored, as they are elsewhere in a tree.
 - A header that both lacks one of the tree's groups and repeats another is refused for the one that it lacks.

@@ -99,6 +99,16 @@ pub fn Findings.evidence(self, tree: Int) -> Evidence {
 
 // Which of the other two trees could explain the data.
 pub fn Findings.explanations(self, cutoff: Cutoff) -> List<Int> {
+  claim match (
+    verdict.might_be_true(@evidence(1), cutoff),
+    verdict.might_be_true(@evidence(2), cutoff),
+  ) {
+    (true, true) => result == [1, 2]
+    (true, false) => result == [1]
+    (false, true) => result == [2]
+    (false, false) => result.is_empty()
+  }
+
   [1, 2].filter(tree => @evidence(tree).could_explain(cutoff))
 }
 

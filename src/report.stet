@@ -108,7 +108,8 @@ fn verdict_text(findings: Findings, trees: [Tree; 3]) -> Text {
   )
 
   // It only says that the proposed tree fits if it does so without the damage-prone sites.
-  claim if result.starts_with("mixing is not supported.\nThe proposed tree fits") {
+  claim if result.strip_prefix("mixing is not supported.\nThe proposed tree ") is some(rest)
+      and rest.starts_with("fits") {
     might_be_true(findings.evidence(0), 3.0)
   }
 

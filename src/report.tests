@@ -123,7 +123,7 @@ test "whatever the results, the verdict names just the other trees that could ex
         report(findings, proposed, 1000, []).cut_text("Verdict:") else panic("no verdict")
       is_proposed_rejected = all[0] is some(z) and z != 0.0 and undamaged[0] == z
       for index, name in ["((A,B),(C,D))", "((A,C),(B,D))", "((A,D),(B,C))"] {
-        fits = (undamaged[index] else all[index]) == 0.0
+        fits = undamaged[index] == 0.0
         expect said.contains(name) == (is_proposed_rejected and fits)
       }
 

@@ -55,6 +55,9 @@ fn Row.new(findings: Findings, proposed: Tree, cutoff: Cutoff) -> Row {
   claim result.supports_mixing
     == every tree in 0..3 { is_firmly_rejected(findings.evidence(tree), cutoff) }
 
+  claim result.outcome.starts_with(outcome_text(findings, proposed, cutoff))
+  claim if result.outcome.starts_with("fits") { might_be_true(findings.evidence(0), cutoff) }
+
   // A survey never supports mixing where a run on the set's four columns wouldn't.
   claim if result.supports_mixing { findings.verdict(3.0) is :supported }
 
@@ -79,8 +82,6 @@ fn figures_of(trial: Trial) -> List<Text> {
 }
 
 fn outcome_text(findings: Findings, proposed: Tree, cutoff: Cutoff) -> Text {
-  claim if result.starts_with("fits") { might_be_true(findings.evidence(0), cutoff) }
-
   // It offers exactly those other trees that could explain the data, each with its own warning.
   claim if findings.verdict(cutoff) is :another_tree_fits {
     trees = proposed.and_alternatives()

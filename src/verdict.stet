@@ -42,7 +42,6 @@ pub fn Evidence.could_explain(self, cutoff: Cutoff) -> Bool {
   claim result == might_be_true(self, cutoff)
 
   fit(@undamaged, cutoff) is :fits
-    or (fit(@undamaged, cutoff) is :unknown and fit(@all, cutoff) is :fits)
 }
 
 fn Evidence.is_partly_unknown(self, cutoff: Cutoff) -> Bool {

@@ -44,7 +44,7 @@ test "the proposed tree's two results, when the other trees are firmly rejected"
   expect judge(evidence(5.0, 4.0), others, z_cutoff) == :supported
   expect judge(evidence(-5.0, -4.0), others, z_cutoff) == :supported
   expect judge(evidence(1.0, -1.0), others, z_cutoff) == :proposed_tree_fits
-  expect judge(evidence(1.0, none), others, z_cutoff) == :proposed_tree_fits
+  expect judge(evidence(1.0, none), others, z_cutoff) == :too_little_data
   expect judge(evidence(5.0, 2.9), others, z_cutoff) == :depends_on_damage
   expect judge(evidence(5.0, -5.0), others, z_cutoff) == :depends_on_damage
   expect judge(evidence(1.0, 5.0), others, z_cutoff) == :depends_on_damage
@@ -58,7 +58,7 @@ test "either other tree's two results, when the proposed tree is firmly rejected
   for (other, verdict) in [
     (evidence(1.0, 1.0), Verdict.another_tree_fits),
     (evidence(5.0, 1.0), Verdict.another_tree_fits),
-    (evidence(1.0, none), Verdict.another_tree_fits),
+    (evidence(1.0, none), Verdict.too_little_data),
     (evidence(1.0, 5.0), Verdict.depends_on_damage),
     (evidence(5.0, -5.0), Verdict.depends_on_damage),
     (evidence(5.0, none), Verdict.too_little_data),
