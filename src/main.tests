@@ -1040,6 +1040,15 @@ test "a name to skip can't be empty, or have a space or a tab" with scenarios {
   })
 }
 
+test "a list to skip that has line ends in it is refused" with scenarios {
+  names = each("chrX\nchrM", "chrX,chrM\r")
+  table_text = "chrom pos damage A B C D\n1 1 0 1 0 1 0\nchrX 1 0 1 0 1 0\nchrM 1 0 1 0 1 0\n"
+  with_tool(() => {
+    refused = run_command("--tree ((A,B),(C,D)) --skip '{names}'", input: table_text)
+    expect refused.exit_code == 2 and refused.stdout == "" and refused.stderr.contains("--skip")
+  })
+}
+
 test "a line that can't be read stops the run, even on a skipped chromosome" with scenarios {
   (groups, newick) = each(("A B C D", "((A,B),(C,D))"), ("A B C D E", "((A,B),(C,D),E)"))
   frequencies = " 1".repeat(groups.words().count())
