@@ -70,6 +70,13 @@ fn main() -> u8 {
     any skips.parse(_) returned parsed { parsed is some(given) and identical(names, given) }
   }
 
+  // Several names, or a name and its line end, are never looked for as one chromosome.
+  claim before input.read_genomes(_, _, _, names, _) {
+    every name in names {
+      every byte in name { byte is not ',' | ' ' | '\t' | '\n' | '\r' }
+    }
+  }
+
   options = cli.read<Options>("herdmix") catch e { return cli.report(e) }
   family = tree.parse(options.tree) catch e {
     return report_error(cannot_start, "--tree {e.message}")

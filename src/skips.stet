@@ -16,7 +16,7 @@ pub data Skipped { chromosome: List<u8>, sites: Int }
 pub fn parse(lists: [List<u8>]) -> Names? {
   claim (result is none) == any list in lists {
     any name in list.parts(',') {
-      name.size == 0 or any byte in name { byte is ' ' | '\t' }
+      name.size == 0 or any byte in name { byte is ' ' | '\t' | '\n' | '\r' }
     }
   }
 
