@@ -1,7 +1,7 @@
 # Notes
 
 ## Open questions
-- Should `--skip` let off a bad line on a skipped chromosome? The ticket asks for the report of the table "with those lines deleted", but doesn't name rules 5 and 9. They're kept, so such a line still stops the run.
+- Should a name in `--skip` be refused for a form feed too? That also separates a table's fields, so no chromosome has one. The owner only named the other whitespace, so such a name is accepted, with a count of 0.
 
 ## Rules that must always hold
 1. A site is only used if it's present in all four groups that are being tested, and the number of sites used is exactly the plain version's. So are the sums.

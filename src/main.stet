@@ -85,7 +85,7 @@ fn main() -> u8 {
   skip = skips.parse(options.skip.map(list => system.raw_name_bytes(list)))
     else return report_error(
       cannot_start,
-      "--skip has a name that's empty, or has a space or a tab",
+      "--skip has a name that's empty, or has a space, a tab or a line end",
     )
 
   path = options.file?.path()

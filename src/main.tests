@@ -1036,7 +1036,7 @@ test "a name to skip can't be empty, or have a space or a tab" with scenarios {
   names = each("1,,MT", "1, MT", "", "1,", ",1", "a\tb")
   with_tool(() => {
     expect run_command("--tree ((A,B),(C,D)) -b 100 --skip '{names}'", input: five_chromosomes)
-      == failure(2, "--skip has a name that's empty, or has a space or a tab")
+      == failure(2, "--skip has a name that's empty, or has a space, a tab or a line end")
   })
 }
 

@@ -12,7 +12,7 @@ pub type Names = Set<List<u8>>
 pub data Skipped { chromosome: List<u8>, sites: Int }
 
 // Joins lists that have commas between their names. It returns none if a name is empty, or has a
-// space or a tab.
+// space, a tab or a line end.
 pub fn parse(lists: [List<u8>]) -> Names? {
   claim (result is none) == any list in lists {
     any name in list.parts(',') {
@@ -36,6 +36,7 @@ pub fn parse(lists: [List<u8>]) -> Names? {
       invariant every each in list.parts(',') { names.has(each) or _rest.remaining().has(each) }
 
       if name.is_empty() or name.has(' ') or name.has('\t') { return none }
+      if name.has('\n') or name.has('\r') { return none }
       names.add(name)
     }
   }
