@@ -123,3 +123,41 @@ test "the true tree is seldom rejected, however the sites are spread" {
   // Chance alone rejects one or two of the 300.
   expect rejected <= 6
 }
+
+const billion = 1_000_000_000
+
+// Equal blocks whose Z is exactly `billionths`. If one block's sum is `count` steps above the
+// others', the standard error is exactly one step, which here is `unit` billions.
+fn blocks_with_z(billionths: Int, count: Size, sites: Int, unit: Int) -> List<Block> {
+  List.filled_by(count, i => {
+    steps = if i == 0 { count - 1 } else { -1 }
+    Block { sites, sum: i128(billionths + steps * billion) * unit }
+  })
+}
+
+test "a Z on the cutoff is rejected, and one that's a billionth short of it fits" (
+  extra_blocks: u8,
+  extra_sites: u16,
+  extra_unit: u8,
+) {
+  (count, sites, unit) = (10 + Int(extra_blocks), 100 + Int(extra_sites), 1 + Int(extra_unit))
+  for tenths in [30, 35, 38, 40, 42, 43, 44, 45, 46] {
+    cutoff = F64(tenths) / 10.0
+    exact = tenths * billion / 10
+    for (billionths, expected) in [
+      (exact, Fit.too_high),
+      (-exact, Fit.too_low),
+      (exact - 1, Fit.fits),
+      (1 - exact, Fit.fits),
+    ] {
+      blocks = blocks_with_z(billionths, count, sites, unit)
+      expect fit(jackknife.estimate(blocks), cutoff) == expected
+    }
+  }
+}
+
+// With these numbers of sites, one running sum of the squares puts Z about a billionth out.
+test "millions of blocks don't round Z across the cutoff" {
+  expect fit(jackknife.estimate(blocks_with_z(4_600_000_000, 4_000_000, 5900, 1)), 4.6) == :too_high
+  expect fit(jackknife.estimate(blocks_with_z(4_599_999_999, 4_000_000, 11_821, 1)), 4.6) == :fits
+}
