@@ -18,6 +18,7 @@
 12. No site on a skipped chromosome affects any test or verdict.
 13. The sites read and the sites skipped add up to the table's sites.
 14. A survey never offers a tree that all the sites reject without saying so.
+15. A Z that's exactly on the cutoff is rejected, and one that falls short by a billionth or more fits.
 
 ## Other rules
 - Each line is a site. Two lines with the same position both count, as they should for a site with several variants.

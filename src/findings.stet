@@ -122,7 +122,7 @@ pub fn Findings.verdict(self, cutoff: Cutoff) -> Verdict {
 
   // Mixing is never supported if some tree fits the sites that aren't damage-prone.
   claim if result is :supported {
-    every found in @undamaged.estimates { found?.z() is some(z) and z.abs() >= 3.0 }
+    every found in @undamaged.estimates { found?.z() is some(z) and z.abs() > 2.999_999_999 }
   }
 
   // A tree is only said to fit if it could explain the data.

@@ -52,16 +52,22 @@ fn count_effective(blocks: [Block], whole: Block) -> Int {
   Int((i128(whole.sites) * whole.sites + squares / 2) / squares)
 }
 
+// A running sum's rounding error grows with its length. Adding up subtotals keeps the error in a Z
+// that's near a cutoff under 1e-10, even with billions of blocks. The verdict relies on that.
+const blocks_per_subtotal = 65_536
+
 fn leave_each_out(blocks: [Block], whole: Block) -> Uncertainty {
   require blocks.size > 1
 
-  var squares = 0.0, largest_shift = 0.0, most_influential: Size = 0
+  var total = 0.0, subtotal = 0.0, largest_shift = 0.0, most_influential: Size = 0
   for index, block in blocks {
     shift = shift_without(block, whole)
-    squares += shift * shift
+    if index % blocks_per_subtotal == 0 { (total, subtotal) = (total + subtotal, 0.0) }
+    subtotal += shift * shift
     if shift > largest_shift { (largest_shift, most_influential) = (shift, index) }
   }
 
+  squares = total + subtotal
   left_out = blocks[most_influential]
   Uncertainty {
     standard_error: (squares * F64(blocks.size - 1) / F64(blocks.size)).sqrt(),

@@ -7,6 +7,10 @@ pub type Cutoff = F64 where it >= 3.0
 // For a tree of four groups, which is just one test.
 pub const z_cutoff: Cutoff = 3.0
 
+// Rounding can leave a Z that's exactly on the cutoff just short of it, so this much short counts
+// as on it. A Z that's really short by a billionth has to fit, and this is halfway between the two.
+const z_margin = 0.5e-9
+
 // With fewer effective blocks, the standard error is itself too uncertain to judge a tree by.
 pub const min_blocks = 10
 
@@ -18,7 +22,8 @@ pub fn fit(estimate: Estimate?, cutoff: Cutoff) -> Fit {
   z = found.z() else return :unknown
   if found.effective_blocks < min_blocks { return :unknown }
 
-  if z >= cutoff { :too_high } else if z <= -cutoff { :too_low } else { :fits }
+  limit = cutoff - z_margin
+  if z >= limit { :too_high } else if z <= -limit { :too_low } else { :fits }
 }
 
 // However the blocks are counted, no tree is judged if one of them has a third of the sites.
@@ -111,27 +116,30 @@ pub fn judge(proposed: Evidence, others: [Evidence; 2], cutoff: Cutoff) -> Verdi
   :depends_on_damage
 }
 
-// The claims' terms repeat the number of blocks, so that a slip in the constant above is caught
-// too.
+// The claims' terms repeat the margin and the number of blocks, so that a slip in the constants
+// above is caught too.
+pub spec fn least_rejected(cutoff: F64) -> F64 { cutoff - 0.5e-9 }
+
 pub spec fn is_firmly_rejected(evidence: Evidence, cutoff: F64) -> Bool {
+  limit = least_rejected(cutoff)
   evidence.all is some(all)
     and evidence.undamaged is some(undamaged)
     and all.effective_blocks >= 10
     and undamaged.effective_blocks >= 10
     and all.z() is some(z)
     and undamaged.z() is some(undamaged_z)
-    and ((z >= cutoff and undamaged_z >= cutoff) or (z <= -cutoff and undamaged_z <= -cutoff))
+    and ((z >= limit and undamaged_z >= limit) or (z <= -limit and undamaged_z <= -limit))
 }
 
 pub spec fn rejects(estimate: Estimate?, cutoff: F64) -> Bool {
   estimate is some(found)
     and found.effective_blocks >= 10
     and found.z() is some(z)
-    and z.abs() >= cutoff
+    and z.abs() >= least_rejected(cutoff)
 }
 
 spec fn is_near_zero(estimate: Estimate?, cutoff: F64) -> Bool {
-  estimate?.z() is some(z) and z.abs() < cutoff
+  estimate?.z() is some(z) and z.abs() < least_rejected(cutoff)
 }
 
 // Only the sites that aren't damage-prone can vouch for a tree, if there are enough of them.
@@ -139,5 +147,5 @@ pub spec fn might_be_true(evidence: Evidence, cutoff: F64) -> Bool {
   evidence.undamaged is some(found)
     and found.effective_blocks >= 10
     and found.z() is some(z)
-    and not (z.abs() >= cutoff)
+    and not (z.abs() >= least_rejected(cutoff))
 }

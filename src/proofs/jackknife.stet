@@ -53,9 +53,13 @@ proof fn spread_stays(after: [Block], before: [Block], whole_after: Block, whole
     if leave_each_out.given(after, whole_after).reaches(n)
         and leave_each_out.given(before, whole_before).reaches(n) {
       identical(
-        leave_each_out.given(after, whole_after).after(n).squares,
-        leave_each_out.given(before, whole_before).after(n).squares,
+        leave_each_out.given(after, whole_after).after(n).total,
+        leave_each_out.given(before, whole_before).after(n).total,
       )
+        and identical(
+          leave_each_out.given(after, whole_after).after(n).subtotal,
+          leave_each_out.given(before, whole_before).after(n).subtotal,
+        )
         and identical(
           leave_each_out.given(after, whole_after).after(n).largest_shift,
           leave_each_out.given(before, whole_before).after(n).largest_shift,
