@@ -31,6 +31,14 @@ expect_exit 0 "$PROGRAM" --tree "$tree" --skip "$(printf '\377')" latin
 expect_text out 'Read 1 site.'
 expect_text out 'Skipped: � (1 site).'
 
+# So is a group's. This is Solutré in Latin-1.
+printf 'chrom pos damage Lena Yana Botai Solutr\351\n1 1 0 1 0 1 0\n' > latin
+expect_exit 0 "$PROGRAM" --tree "$(printf '((Lena,Yana),(Botai,Solutr\351))')" latin
+expect_text out 'Proposed tree: ((Lena,Yana),(Botai,Solutr�))'
+expect_text out 'Present in all four groups: 1 site in 1 block'
+expect_exit 1 "$PROGRAM" --tree "$(printf '((Lena,Yana),(Botai,Solutr\350))')" latin
+expect_text err "the tree's group Solutr\\x{e8} isn't in the header"
+
 echo '1 30 0 2 0 0 0' >> in
 expect_exit 1 "$PROGRAM" --tree "$tree" in
 expect_text err 'line 4: field 4'
