@@ -23,7 +23,7 @@
 ## Other rules
 - Each line is a site. Two lines with the same position both count, as they should for a site with several variants.
 - A position is written in digits alone, so one such as R's `1e+05` is refused.
-- Chromosome and group names are compared exactly, so `chr1` and `1` are different chromosomes.
+- Chromosome and group names are compared byte for byte, even if they aren't UTF-8, so `chr1` and `1` are different chromosomes. A report or survey prints them with control characters and invalid bytes replaced, so two different names may look alike there.
 - A block only counts in a test if it has a site that the test uses.
 - If every block gives exactly the same f4, there's no spread to judge it by. Z is then NA and the tree isn't judged, unless f4 is zero, which has a Z of 0.
 - Z is judged before it's rounded for printing, so a Z of 2.996 is shown as 3.00 and still fits.
@@ -34,4 +34,4 @@
 - A survey's cutoff goes by the groups in the tree, even if the table has more, or some sets have no sites. It's printed with one decimal place, as in `4.0`.
 - A bad line's number counts the lines on skipped chromosomes too.
 - A comment isn't a site, so a name in `--skip` that begins with `#` always has a count of 0.
-- A name in `--skip` is compared byte for byte, even if it isn't UTF-8. It's printed as a block's chromosome is, with control characters and invalid bytes replaced. A chromosome with a comma in its name can't be skipped.
+- A chromosome with a comma in its name can't be skipped.

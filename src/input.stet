@@ -316,7 +316,7 @@ const byte_order_mark = "\u{feff}"
 
 // Returns the header and its line number. It doesn't use
 // `read_line`, which hides whether a line had its newline.
-fn read_header(edit reader: io.Reader, groups: [Text]) -> (Header, Int) {
+fn read_header(edit reader: io.Reader, groups: [List<u8>]) -> (Header, Int) {
   claim if succeeds { result.0.is_for(groups) }
 
   var line = 1

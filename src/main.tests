@@ -1401,7 +1401,7 @@ test "renaming the groups, with any bytes, only changes the names that are print
       ("((%0,%2),(%1,(%3,%4)))", "1 0 @ @ 0 0 0", "try ((%0,%1),(%2,%3))"),
     ] {
       table_text = ten_blocks_of([site]).replace(header, "chrom pos damage %0 %1 %2 %4 %3\n")
-      var expected = run_on(table_text, newick).stdout
+      var expected = run_command("--tree {newick}", input: table_text).stdout
       expect expected.contains(line)
 
       var renamed_table = copy table_text.bytes, renamed_tree = copy newick.bytes

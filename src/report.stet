@@ -1,9 +1,9 @@
 // Puts the findings in words.
-import printf
 import unicode
 import ./blocks { BlockId, BlockSize }
 import ./findings { Findings, Trial }
 import ./jackknife { Estimate }
+import ./printing { printable }
 import ./skips { Skipped }
 import ./tree { Tree }
 import ./verdict { Evidence, fit, might_be_true, min_blocks, z_cutoff }
@@ -49,8 +49,6 @@ pub fn reading_text(sites_read: Int, block_size: BlockSize, skipped: [Skipped]) 
 
   out
 }
-
-fn printable(chromosome: [u8]) -> Text { printf.replace_control_chars(chromosome.utf8_lossy()) }
 
 fn trial_text(trial: Trial, trees: [Tree; 3], block_size: BlockSize) -> Text {
   var rows: List<List<Text>> = [["Tree", "f4", "Std. error", "Z", "Result"]]

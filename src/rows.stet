@@ -1,4 +1,5 @@
 // The lines of the input: a header, and then one site on each line.
+import system
 import ./frequency
 import ./plain { Record }
 import ./sums { Frequency }
@@ -79,13 +80,13 @@ pub fn is_blank_or_comment(line: [u8]) -> Bool {
 // `columns` has the column of each group that was asked for.
 pub data Header { width: Width, columns: List<Column> }
 
-pub spec fn Header.is_for(self, groups: [Text]) -> Bool {
+pub spec fn Header.is_for(self, groups: [List<u8>]) -> Bool {
   @columns.size == groups.size
     and (every column in @columns { column < @width })
     and if are_different(groups) { are_different(@columns) }
 }
 
-pub fn parse_header(line: [u8], groups: [Text]) -> Header {
+pub fn parse_header(line: [u8], groups: [List<u8>]) -> Header {
   claim if succeeds {
     result.is_for(groups)
       and line.word_list().size == 3 + result.width
@@ -102,7 +103,8 @@ pub fn parse_header(line: [u8], groups: [Text]) -> Header {
   var columns = List<Column>()
   for group in groups {
     columns.push(
-      names.find_where(name => name == group) else fail Problem.group_not_in_header(group)
+      names.find_where(name => name == group)
+        else fail Problem.group_not_in_header(system.decode_file_name(group))
     )
   }
 

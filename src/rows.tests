@@ -1,4 +1,4 @@
-const groups: List<Text> = ["A", "B", "C", "D"]
+const groups: List<List<u8>> = [['A'], ['B'], ['C'], ['D']]
 
 test "the header's groups may come in any order" {
   expect parse_header("chrom\tpos\tdamage\tC\tA\tD\tB\r\n", groups)

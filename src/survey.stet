@@ -26,13 +26,14 @@ table cutoff_for(groups: Int) -> Cutoff {
 pub fn survey(genomes: Genomes, plan: Plan, family: Family, skipped: [Skipped]) -> Text {
   cutoff = cutoff_for(family.groups.size)
   rows = test_each_set(genomes, plan, family, cutoff)
+  mixed = mixed_sets(rows, plan.sets)
 
   var out = "Proposed tree: {family.newick}\n"
   out.add(reading_text(genomes.sites_read(), plan.block_size, skipped))
   out.add("With {rows.size} sets of four groups, ")
   out.add("a tree is rejected at |Z| >= {cutoff.to_fixed(1)}.\n\n")
   out.add("{table_text(rows)}\n")
-  out.add("Verdict: {verdict_text(mixed_sets(rows, plan.sets), rows.size, family.groups)}\n")
+  out.add("Verdict: {verdict_text(mixed, rows.size, family.printed_names())}\n")
   out
 }
 

@@ -1,7 +1,10 @@
 // The proposed family tree, what's left of it for each set of four groups, and the two other trees
 // that those allow.
+import system
+import ./printing { printable }
 
 // The tree ((a,b),(c,d)). The test doesn't depend on where a tree's root is, so neither does this.
+// It has the names as they're printed.
 pub data Tree { a: Text, b: Text, c: Text, d: Text }
 
 pub fn Tree.groups(self) -> [Text; 4] { [@a, @b, @c, @d] }
@@ -45,8 +48,8 @@ fn Bracket.holds(self, group: Group) -> Bool { @start <= group < @end }
 
 // The whole of the proposed tree.
 pub type Family {
-  pub readonly newick: Text,  // As it was written, with only its names, brackets and commas.
-  pub readonly groups: List<Text>,
+  pub readonly newick: Text,  // As it's printed, with only its names, brackets and commas.
+  pub readonly groups: List<List<u8>>,  // Their names' own bytes, as a header has them.
   brackets: List<Bracket>,
 }
   claim 4 <= @groups.size <= max_groups and are_different(@groups)
@@ -84,9 +87,12 @@ fn Family.quartet(self, w: Group, x: Group, y: Group, z: Group) -> Quartet {
   if is_middle_a_pair { [w, z, x, y] } else { [w, x, y, z] }
 }
 
+pub fn Family.printed_names(self) -> List<Text> { @groups.map(group => printable(group)) }
+
 pub fn Family.tree_of(self, quartet: Quartet) -> Tree {
   [a, b, c, d] = quartet
-  Tree { a: @groups[a], b: @groups[b], c: @groups[c], d: @groups[d] }
+  names = @printed_names()
+  Tree { a: names[a], b: names[b], c: names[c], d: names[d] }
 }
 
 pub table TreeError | message: Str {
@@ -110,7 +116,7 @@ pub fn parse(newick: Str) -> Family {
   Family { newick: written, groups: parser.groups, brackets: parser.brackets }
 }
 
-type Parser { rest: Str, groups: List<Text> = [], brackets: List<Bracket> = [] }
+type Parser { rest: Str, groups: List<List<u8>> = [], brackets: List<Bracket> = [] }
 
 // Reads a group or a bracket that's inside `depth` brackets, and returns it without its numbers.
 fn Parser.read_part(edit self, depth: Size) -> Text {
@@ -131,9 +137,11 @@ fn Parser.read_part(edit self, depth: Size) -> Text {
     support = @read_word()
     if not support.is_empty() and support.to_float() is none { fail TreeError.bad_number }
   } else {
-    written = @read_word()
-    if written.is_empty() { fail TreeError.bad_shape }
-    @groups.push(written)
+    // An argument has an escape in place of each byte that isn't UTF-8.
+    name = system.raw_name_bytes(@read_word())
+    if name.is_empty() { fail TreeError.bad_shape }
+    written = printable(name)
+    @groups.push(name)
   }
 
   if @skip(":") and @read_word().to_float() is none { fail TreeError.bad_number }
