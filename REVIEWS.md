@@ -1,5 +1,7 @@
 # Reviews
 
+Both bugs below have since been fixed, and so have points 2 and 4 of the first review and point 1 of the second. The owner kept the rule in point 3 of the first. The other points are still open.
+
 ## 2027-01-07, after `--skip` (917a2d0)
 
 One small bug was found. None was found in `--skip`.
