@@ -20,12 +20,24 @@ fn with_tool(scene: fn()) {
   scenarios.run(main, autostart: false, files: [("in", sample)], scene)
 }
 
-fn run_on(table_text: Str, newick: Str = "((A,B),(C,D))") -> CommandResult {
-  run_command("--tree {newick} --block-size 100", input: table_text)
+// Runs the command on a table, from a file and from a pipe, which have to give the same result.
+fn run_on(table_text: [u8], newick: Str = "((A,B),(C,D))", options: Str = "") -> CommandResult {
+  arguments = "--tree '{newick}' {options}"
+  write_file("t.tsv", table_text)
+  from_file = run_command("{arguments} t.tsv")
+  expect run_command(arguments, input: table_text) == from_file
+  from_file
 }
+
+fn success(stdout: Str) -> CommandResult { CommandResult { stdout } }
 
 fn failure(exit_code: u8, message: Str) -> CommandResult {
   CommandResult { exit_code, stderr: "herdmix: {message}\n" }
+}
+
+fn cut_short_at(line: Int) -> CommandResult {
+  message = "no newline at the end, so the table may be cut short (if it's whole, add one)"
+  failure(1, "line {line}: {message}")
 }
 
 test "a sample that can be worked out by hand" with scenarios {
@@ -52,11 +64,10 @@ test "a sample that can be worked out by hand" with scenarios {
     """
 
   with_tool(() => {
-    expect run_command("--tree ((A,B),(C,D)) in") == CommandResult { stdout: expected }
-    expect run_command("-t (((A,B),C),D) -", input: sample) == CommandResult { stdout: expected }
+    expect run_command("--tree ((A,B),(C,D)) in") == success(expected)
+    expect run_command("-t (((A,B),C),D) -", input: sample) == success(expected)
     from_windows = "\u{feff}" + sample.replace("\n", "\r\n")
-    expect run_command("-t ((A,B),(C,D))", input: from_windows)
-      == CommandResult { stdout: expected }
+    expect run_on(from_windows) == success(expected)
   })
 }
 
@@ -76,11 +87,6 @@ test "a bad line stops the run, and is named" with scenarios {
   })
 }
 
-fn cut_short_at(line: Int) -> CommandResult {
-  message = "no newline at the end, so the table may be cut short (if it's whole, add one)"
-  failure(1, "line {line}: {message}")
-}
-
 test "a table that's cut short is refused, from a file or a pipe" with scenarios {
   start = "chrom pos damage A B C D\n1 10 0 1 0 1 0\n"
   with_tool(() => {
@@ -96,9 +102,7 @@ test "a table that's cut short is refused, from a file or a pipe" with scenarios
         failure(1, "line 2: damage has to be 0 or 1"),
       ),
     ] {
-      write_file("cut", table_text)
-      expect run_command("--tree ((A,B),(C,D)) cut") == expected
-      expect run_command("--tree ((A,B),(C,D))", input: table_text) == expected
+      expect run_on(table_text) == expected
     }
   })
 }
@@ -110,15 +114,12 @@ test "every cut inside a line is refused, before the header too" with scenarios 
       cut = whole.bytes[..size]
       if cut.ends_with("\n") { continue }
 
-      expected = cut_short_at(1 + cut.count(byte => byte == '\n'))
-      write_file("cut", cut)
-      expect run_command("--tree ((A,B),(C,D)) cut") == expected
-      expect run_command("--tree ((A,B),(C,D))", input: cut) == expected
+      expect run_on(cut) == cut_short_at(1 + cut.count(byte => byte == '\n'))
     }
   })
 }
 
-test "the same table gets its report if it's whole" with scenarios {
+test "a table that ends with its newline is whole, and gets its report" with scenarios {
   rows = """
     2 sites in 1 block
       Tree                    f4  Std. error   Z  Result
@@ -142,8 +143,8 @@ test "the same table gets its report if it's whole" with scenarios {
     """
 
   with_tool(() => {
-    write_file("whole", "chrom pos damage A B C D\n1 10 0 1 0 1 0\n1 20 0 1 0 1 0.75\n")
-    expect run_command("--tree ((A,B),(C,D)) whole") == CommandResult { stdout: expected }
+    expect run_on("chrom pos damage A B C D\n1 10 0 1 0 1 0\n1 20 0 1 0 1 0.75\n")
+      == success(expected)
   })
 }
 
@@ -192,7 +193,7 @@ test "the counts are those of the complete lines" (seed: u64, count: u8) with sc
   complete = lines.filter(line => not line.contains("NA"))
   undamaged = complete.filter(line => line.words().get(2) == "0")
   with_tool(() => {
-    text = run_on(header + lines.join("")).stdout
+    text = run_on(header + lines.join(""), options: "--block-size 100").stdout
     expect text.contains("Read {lines.size} site")
     expect text.contains("Present in all four groups: {complete.size} site")
     expect text.contains("Without damage-prone sites: {undamaged.size} site")
@@ -202,8 +203,9 @@ test "the counts are those of the complete lines" (seed: u64, count: u8) with sc
 test "the order of the lines doesn't matter" (seed: u64) with scenarios {
   lines = patchy_lines(seed, 100)
   with_tool(() => {
-    unsorted = run_on(header + lines.join(""))
-    expect unsorted.exit_code == 0 and unsorted == run_on(header + lines.sorted().join(""))
+    unsorted = run_on(header + lines.join(""), options: "--block-size 100")
+    sorted = run_on(header + lines.sorted().join(""), options: "--block-size 100")
+    expect unsorted.exit_code == 0 and unsorted == sorted
   })
 }
 
@@ -222,8 +224,8 @@ test "swapping a pair reverses f4 and Z, and leaves the rest" (seed: u64) with s
   table_text = header + patchy_lines(seed, 150).join("")
   swapped = each("((B,A),(C,D))", "((A,B),(D,C))")
   with_tool(() => {
-    before = run_on(table_text).stdout
-    after = run_on(table_text, swapped).stdout
+    before = run_on(table_text, options: "-b 100").stdout
+    after = run_on(table_text, swapped, "-b 100").stdout
     expected = figures(before, "((A,B),(C,D))")
       .map(row => { [negated(row[0]), row[1], negated(row[2])] + row[3..] })
 
@@ -256,9 +258,9 @@ test "whichever tree is proposed, only real mixing is called mixing" with scenar
   with_tool(() => {
     supported = "Verdict: mixing is supported."
     not_supported = "Verdict: mixing is not supported."
-    expect run_on(table_with(["AB"], 0), newick).stdout.contains(not_supported)
-    expect run_on(table_with(["AB", "BC"], 1), newick).stdout.contains(not_supported)
-    expect run_on(table_with(["AB", "BC"], 0), newick).stdout.contains(supported)
+    expect run_on(table_with(["AB"], 0), newick, "-b 100").stdout.contains(not_supported)
+    expect run_on(table_with(["AB", "BC"], 1), newick, "-b 100").stdout.contains(not_supported)
+    expect run_on(table_with(["AB", "BC"], 0), newick, "-b 100").stdout.contains(supported)
   })
 }
 
@@ -298,9 +300,7 @@ test "a tree that only fits with the damage-prone sites isn't named beside one t
     """
 
   table_text = ten_blocks_of(["1 0 @ 0 0 @", "2 1 @ @ 0 0"])
-  with_tool(() => {
-    expect run_command("-t ((A,B),(C,D))", input: table_text) == CommandResult { stdout: expected }
-  })
+  with_tool(() => { expect run_on(table_text) == success(expected) })
 }
 
 test "a table with no damage marks supports mixing with the note" with scenarios {
@@ -330,11 +330,11 @@ test "a table with no damage marks supports mixing with the note" with scenarios
 
   table_text = ten_blocks_of(["1 0 @ 0.5 0.25 0"])
   with_tool(() => {
-    expect run_command("-t ((A,B),(C,D))", input: table_text) == CommandResult { stdout: expected }
+    expect run_on(table_text) == success(expected)
 
     // A mark on a site that isn't used makes no difference.
-    expect run_command("-t ((A,B),(C,D))", input: table_text + "c0 2 1 NA 0 0 0\n")
-      == CommandResult { stdout: expected.replace("Read 10", "Read 11") }
+    expect run_on(table_text + "c0 2 1 NA 0 0 0\n")
+      == success(expected.replace("Read 10", "Read 11"))
   })
 }
 
@@ -409,8 +409,8 @@ test "a tree of four groups gets its report from a wider table" with scenarios {
     """
 
   with_tool(() => {
-    expect run_on(table_text, "((A:0.1,B:2e-3)95:0.05,(C:-0.01,D:1):0.3):0;")
-      == CommandResult { stdout: expected }
+    expect run_on(table_text, "((A:0.1,B:2e-3)95:0.05,(C:-0.01,D:1):0.3):0;", "-b 100")
+      == success(expected)
   })
 }
 
@@ -425,17 +425,6 @@ test "every column of a wider table is checked" with scenarios {
     expect run_on("chrom pos damage A B C D B\n1 10 0 1 0 1 0 1\n")
       == failure(1, "line 1: the header names the group B more than once")
   })
-}
-
-// Reads the table from a file and from a pipe.
-fn expect_report(options: Str, table_text: Str, expected: Str) {
-  write_file("t.tsv", table_text)
-  expect run_command("{options} t.tsv") == CommandResult { stdout: expected }
-  expect run_command(options, input: table_text) == CommandResult { stdout: expected }
-}
-
-fn expect_survey(newick: Str, table_text: Str, expected: Str) {
-  expect_report("--tree {newick} -b 100", table_text, expected)
 }
 
 test "a survey names the groups that all the mixed sets have" with scenarios {
@@ -509,7 +498,9 @@ test "a survey names the groups that all the mixed sets have" with scenarios {
 
     """
 
-  with_tool(() => expect_survey("((A,B),(C,(D,E)))", table_text, expected))
+  with_tool(() => {
+    expect run_on(table_text, "((A,B),(C,(D,E)))", "-b 100") == success(expected)
+  })
 }
 
 test "a survey has a stricter cutoff, and offers other trees" with scenarios {
@@ -582,7 +573,9 @@ test "a survey has a stricter cutoff, and offers other trees" with scenarios {
 
     """
 
-  with_tool(() => expect_survey("((A,B),(C,E),D)", table_text, expected))
+  with_tool(() => {
+    expect run_on(table_text, "((A,B),(C,E),D)", "-b 100") == success(expected)
+  })
 }
 
 test "a survey's sets each use their own sites, and say if none is marked" with scenarios {
@@ -642,7 +635,9 @@ test "a survey's sets each use their own sites, and say if none is marked" with 
 
     """
 
-  with_tool(() => expect_survey("(((A,B),C),((D,E),F))", table_text, expected))
+  with_tool(() => {
+    expect run_on(table_text, "(((A,B),C),((D,E),F))", "-b 100") == success(expected)
+  })
 }
 
 test "a survey's cutoff goes by the groups in the tree, and not in the table" with scenarios {
@@ -686,7 +681,8 @@ test "each set has the figures of a run on its columns alone, and no more suppor
   names: List<Text> = ["chrom", "pos", "damage", "E", "X", "A", "D", "Y", "C", "B"]
   lines = [names] + herd_sites(seed)
   with_tool(() => {
-    text = run_on(lines.map(line => line.join(" ") + "\n").join(""), "(A,((B,C),D),E)").stdout
+    text =
+      run_on(lines.map(line => line.join(" ") + "\n").join(""), "(A,((B,C),D),E)", "-b 100").stdout
     rows = text.lines().filter(line => line.starts_with("  (("))
     expect rows.size == 5
     for line in rows {
@@ -695,7 +691,7 @@ test "each set has the figures of a run on its columns alone, and no more suppor
         .filled_by(10, field => field)
         .filter(field => field < 3 or row[0].contains(names[field]))
       cut = lines.map(fields => kept.map(field => fields[field]).join(" ") + "\n")
-      alone = run_on(cut.join(""), row[0]).stdout
+      alone = run_on(cut.join(""), row[0], "-b 100").stdout
       [all, undamaged] = figures(alone, row[0]) else panic("there are two tests")
       expect [row[2], row[3], row[5], row[6]] == [all[0], all[2], undamaged[0], undamaged[2]]
       expect alone.contains("four groups: {row[1]} site") and alone.contains("sites: {row[4]} site")
@@ -814,7 +810,9 @@ test "a skipped chromosome has no part in the verdict" with scenarios {
 
     """
 
-  with_tool(() => expect_report("--tree ((A,B),(C,D)) -b 100 --skip chrX", table_text, expected))
+  with_tool(() => {
+    expect run_on(table_text, options: "-b 100 --skip chrX") == success(expected)
+  })
 }
 
 const five_chromosomes = """
@@ -856,9 +854,9 @@ test "skipped names are whole, and their counts include incomplete sites" with s
 
     """
 
-  with_tool(
-    () => expect_report("--tree ((A,B),(C,D)) -b 100 --skip MT,1,chr2", five_chromosomes, expected)
-  )
+  with_tool(() => {
+    expect run_on(five_chromosomes, options: "-b 100 --skip MT,1,chr2") == success(expected)
+  })
 }
 
 test "if every site is skipped, the report is that of an empty table" with scenarios {
@@ -884,13 +882,9 @@ test "if every site is skipped, the report is that of an empty table" with scena
 
     """
 
-  with_tool(
-    () => expect_report(
-      "--tree ((A,B),(C,D)) -b 100 --skip 1,2,10,11,MT",
-      five_chromosomes,
-      expected,
-    )
-  )
+  with_tool(() => {
+    expect run_on(five_chromosomes, options: "-b 100 --skip 1,2,10,11,MT") == success(expected)
+  })
 }
 
 test "lists of chromosomes are joined, and each name is listed once" with scenarios {
@@ -930,13 +924,9 @@ test "lists of chromosomes are joined, and each name is listed once" with scenar
 
     """
 
-  with_tool(
-    () => expect_report(
-      "--tree ((A,B),(C,D)) -b 100 --skip X,Y --skip chrom,X",
-      table_text,
-      expected,
-    )
-  )
+  with_tool(() => {
+    expect run_on(table_text, options: "-b 100 --skip X,Y --skip chrom,X") == success(expected)
+  })
 }
 
 test "a survey skips chromosomes too" with scenarios {
@@ -1028,25 +1018,16 @@ test "a survey skips chromosomes too" with scenarios {
 
     """
 
-  with_tool(
-    () => expect_report("--tree (((A,B),C),((D,E),F)) -b 100 --skip X", table_text, expected)
-  )
-}
-
-test "a name to skip can't be empty, or have a space or a tab" with scenarios {
-  names = each("1,,MT", "1, MT", "", "1,", ",1", "a\tb")
   with_tool(() => {
-    expect run_command("--tree ((A,B),(C,D)) -b 100 --skip '{names}'", input: five_chromosomes)
-      == failure(2, "--skip has a name that's empty, or has a space, a tab or a line end")
+    expect run_on(table_text, "(((A,B),C),((D,E),F))", "-b 100 --skip X") == success(expected)
   })
 }
 
-test "a list to skip that has line ends in it is refused" with scenarios {
-  names = each("chrX\nchrM", "chrX,chrM\r")
-  table_text = "chrom pos damage A B C D\n1 1 0 1 0 1 0\nchrX 1 0 1 0 1 0\nchrM 1 0 1 0 1 0\n"
+test "a name to skip can't be empty, or have a space, a tab or a line end" with scenarios {
+  names = each("1,,MT", "1, MT", "", "1,", ",1", "a\tb", "chrX\nchrM", "chrX,chrM\r")
   with_tool(() => {
-    refused = run_command("--tree ((A,B),(C,D)) --skip '{names}'", input: table_text)
-    expect refused.exit_code == 2 and refused.stdout == "" and refused.stderr.contains("--skip")
+    expect run_on(five_chromosomes, options: "--skip '{names}'")
+      == failure(2, "--skip has a name that's empty, or has a space, a tab or a line end")
   })
 }
 
@@ -1055,10 +1036,9 @@ test "a line that can't be read stops the run, even on a skipped chromosome" wit
   frequencies = " 1".repeat(groups.words().count())
   start = "chrom pos damage {groups}\nX 10 0{frequencies}\n"
   with_tool(() => {
-    command = "--tree {newick} --skip X"
-    expect run_command(command, input: "{start}X 20 2{frequencies}\n")
+    expect run_on("{start}X 20 2{frequencies}\n", newick, "--skip X")
       == failure(1, "line 3: damage has to be 0 or 1")
-    expect run_command(command, input: "{start}X 20 0{frequencies}") == cut_short_at(3)
+    expect run_on("{start}X 20 0{frequencies}", newick, "--skip X") == cut_short_at(3)
   })
 }
 
@@ -1106,7 +1086,9 @@ test "a survey says which of the trees that it offers are rejected with all site
 
     """
 
-  with_tool(() => expect_report("--tree ((A,B),(C,(D,E)))", table_text, expected))
+  with_tool(() => {
+    expect run_on(table_text, "((A,B),(C,(D,E)))") == success(expected)
+  })
 }
 
 test "a tree that's only judged with the damage-prone sites isn't said to fit" with scenarios {
@@ -1154,10 +1136,11 @@ test "a tree that's only judged with the damage-prone sites isn't said to fit" w
 
     """
 
-  with_tool(() => expect_report("--tree ((A,B),(C,D))", table_text, expected))
+  with_tool(() => { expect run_on(table_text) == success(expected) })
 }
 
-test "a survey doesn't count such a fit either, whatever its Z without those sites" with scenarios {
+test "a set that's only judged with the damage-prone sites has too little data, whatever its Z"
+    with scenarios {
   table_text = """
     chrom pos damage A B C D E
     1 1 0 1 0.5 0 0.25 0.5
@@ -1199,7 +1182,9 @@ test "a survey doesn't count such a fit either, whatever its Z without those sit
 
     """
 
-  with_tool(() => expect_report("--tree ((A,B),(C,(D,E)))", table_text, expected))
+  with_tool(() => {
+    expect run_on(table_text, "((A,B),(C,(D,E)))") == success(expected)
+  })
 }
 
 test "a Z of exactly 3 is rejected" with scenarios {
@@ -1243,7 +1228,7 @@ test "a Z of exactly 3 is rejected" with scenarios {
 
     """
 
-  with_tool(() => expect_report("--tree ((A,B),(C,D))", table_text, expected))
+  with_tool(() => { expect run_on(table_text) == success(expected) })
 }
 
 test "a Z that's exactly on a survey's cutoff is rejected" with scenarios {
@@ -1314,7 +1299,9 @@ test "a Z that's exactly on a survey's cutoff is rejected" with scenarios {
 
     """
 
-  with_tool(() => expect_report("--tree ((B,A),(C,(D,(E,(F,G)))))", table_text, expected))
+  with_tool(() => {
+    expect run_on(table_text, "((B,A),(C,(D,(E,(F,G)))))") == success(expected)
+  })
 }
 
 test "a Z of 2.999992 still fits" with scenarios {
@@ -1357,7 +1344,7 @@ test "a Z of 2.999992 still fits" with scenarios {
 
     """
 
-  with_tool(() => expect_report("--tree ((A,B),(C,D))", table_text, expected))
+  with_tool(() => { expect run_on(table_text) == success(expected) })
 }
 
 // Parts of names, and how each is printed. None of them combines with the next.
@@ -1401,7 +1388,7 @@ test "renaming the groups, with any bytes, only changes the names that are print
       ("((%0,%2),(%1,(%3,%4)))", "1 0 @ @ 0 0 0", "try ((%0,%1),(%2,%3))"),
     ] {
       table_text = ten_blocks_of([site]).replace(header, "chrom pos damage %0 %1 %2 %4 %3\n")
-      var expected = run_command("--tree {newick}", input: table_text).stdout
+      var expected = run_on(table_text, newick).stdout
       expect expected.contains(line)
 
       var renamed_table = copy table_text.bytes, renamed_tree = copy newick.bytes
@@ -1411,8 +1398,7 @@ test "renaming the groups, with any bytes, only changes the names that are print
         expected = expected.replace("%{group}", printed)
       }
 
-      renamed =
-        run_command("--tree '{system.decode_file_name(renamed_tree)}'", input: renamed_table)
+      renamed = run_on(renamed_table, system.decode_file_name(renamed_tree))
       expect renamed.stderr == "" and renamed.exit_code == 0
       expect words_of(renamed.stdout) == words_of(expected)
     }
