@@ -16,6 +16,21 @@ const sample = """
 
   """
 
+// README.md shows this table's survey.
+const five_groups = embed "../demo/five_groups.txt"
+
+const wrong_tree = embed "scenes/tables/wrong_tree.txt"
+
+const patchy_groups = embed "scenes/tables/patchy_groups.txt"
+
+const mixed_on_x = embed "scenes/tables/mixed_on_x.txt"
+
+const six_groups_with_x = embed "scenes/tables/six_groups_with_x.txt"
+
+const offered_trees = embed "scenes/tables/offered_trees.txt"
+
+const nine_undamaged_blocks = embed "scenes/tables/nine_undamaged_blocks.txt"
+
 fn with_tool(scene: fn()) {
   scenarios.run(main, autostart: false, files: [("in", sample)], scene)
 }
@@ -428,59 +443,6 @@ test "every column of a wider table is checked" with scenarios {
 }
 
 test "a survey names the groups that all the mixed sets have" with scenarios {
-  table_text = """
-    chrom pos damage A B C D E
-    1 10 0 NA 0.5 0.1 0 0.2
-    1 20 1 1 0.5 0 0.2 NA
-    1 30 0 0 0.8 1 0 0
-    1 40 1 0 0.9 1 NA 0.1
-    1 110 0 0.9 0.6 0 0.1 0
-    1 120 1 0.9 0.4 0.2 0 0
-    1 130 0 0 0.9 1 0.1 0.1
-    1 140 1 0.1 0.8 0.8 0.1 0.3
-    1 210 0 1 0.5 0.2 0 0
-    1 220 1 0.9 NA 0 0 0
-    1 230 0 0 1 1 0 0.1
-    1 240 1 0 0.7 0.9 0 0.1
-    1 310 0 0.8 0.6 0 0 0
-    1 320 1 1 0.8 0 0 0
-    1 330 0 0 0.9 0.9 0 0
-    1 340 1 0 0.8 1 0 0.1
-    2 10 0 1 0.7 0 0 0
-    2 20 1 1 0.6 0 0 NA
-    2 30 0 0 0.7 1 0 0
-    2 40 1 0 0.8 1 0.1 0
-    2 110 0 0.9 0.5 0.1 0 0.1
-    2 120 1 1 0.7 0.2 0 0
-    2 130 0 0 0.8 1 0 NA
-    2 140 1 0 0.7 1 0.1 0
-    2 210 0 1 0.7 0.1 0 0.2
-    2 220 1 0.9 NA 0 0 0.2
-    2 230 0 0 0.6 0.9 0 0
-    2 240 1 0 0.9 0.9 0 0
-    2 310 0 0.9 0.6 0.3 0.2 0.1
-    2 320 1 1 0.6 0 0 0
-    2 330 0 0 0.9 0.9 0 0
-    2 340 1 0 0.7 0.8 0 0.2
-    3 10 0 0.7 0.5 0 0 0
-    3 20 1 0.9 0.6 0.1 0 0
-    3 30 0 0 0.8 1 0 0
-    3 40 1 0.1 0.6 0.9 0 0.1
-    3 110 0 0.8 0.7 0.1 0 0.2
-    3 120 1 0.9 NA 0 0.2 0
-    3 130 0 0 0.9 1 0 0.1
-    3 140 1 0 NA 1 0 0
-    3 210 0 1 0.5 0 0 0.1
-    3 220 1 1 0.5 0 0.1 0.1
-    3 230 0 0 0.9 1 0 0
-    3 240 1 0 NA 0.9 0.3 0
-    3 310 0 1 0.7 0 0.1 0
-    3 320 1 0.9 NA 0 0 0
-    3 330 0 0.1 0.9 1 0.1 0
-    3 340 1 0 0.7 1 0 0
-
-    """
-
   expected = """
     Proposed tree: ((A,B),(C,(D,E)))
     Read 48 sites. A block is 100 bases long.
@@ -499,64 +461,11 @@ test "a survey names the groups that all the mixed sets have" with scenarios {
     """
 
   with_tool(() => {
-    expect run_on(table_text, "((A,B),(C,(D,E)))", "-b 100") == success(expected)
+    expect run_on(five_groups, "((A,B),(C,(D,E)))", "-b 100") == success(expected)
   })
 }
 
 test "a survey has a stricter cutoff, and offers other trees" with scenarios {
-  table_text = """
-    chrom pos damage A B C D E
-    1 10 0 1 1 0 0.1 0.1
-    1 20 1 1 1 0.1 0.1 0.2
-    1 30 0 0.5 0.4 0 1 0.9
-    1 40 1 0.2 0.6 0.3 1 1
-    1 110 0 1 1 0 0.1 0.2
-    1 120 1 0.8 1 0.2 0 0
-    1 130 0 0.6 0.5 0 1 0.9
-    1 140 1 0.5 0.5 0 1 0.9
-    1 210 0 1 0.8 0 0.1 0.4
-    1 220 1 0.9 0.8 0 0 0
-    1 230 0 0.6 0.4 0 1 1
-    1 240 1 0.7 0.5 0 0.9 1
-    1 310 0 1 0.8 0 0.3 0.1
-    1 320 1 1 0.8 0 0.1 0.2
-    1 330 0 0.3 0.4 0 1 1
-    1 340 1 0.7 0.4 0 0.9 1
-    2 10 0 1 1 0.2 0 0.2
-    2 20 1 1 0.8 0.1 0.1 0.2
-    2 30 0 0.7 0.3 0.2 1 1
-    2 40 1 0.3 0.6 0 0.7 1
-    2 110 0 0.9 0.8 0 0 0
-    2 120 1 1 1 0.1 0.2 0.2
-    2 130 0 0.8 0.3 0 0.9 1
-    2 140 1 0.3 0.5 0 1 1
-    2 210 0 1 0.8 0 0.2 0
-    2 220 1 0.9 0.9 0 0 0
-    2 230 0 0.6 0.3 0 0.9 1
-    2 240 1 0.5 0.5 0.1 1 1
-    2 310 0 0.7 0.8 0.1 0.2 0.4
-    2 320 1 1 1 0 0.3 0.1
-    2 330 0 0.5 0.4 0 0.9 1
-    2 340 1 0.4 0.5 0.3 0.8 1
-    3 10 0 1 1 0.2 0 0
-    3 20 1 0.9 0.9 0 0 0.2
-    3 30 0 0.5 0.5 0 0.7 1
-    3 40 1 0.4 0.3 0 1 1
-    3 110 0 1 0.9 0 0.2 0.2
-    3 120 1 0.8 0.9 0 0 0.2
-    3 130 0 0.5 0.5 0.1 0.9 0.9
-    3 140 1 0.5 0.5 0 0.9 0.9
-    3 210 0 1 0.8 0 0.2 0.3
-    3 220 1 1 0.7 0.1 0 0.2
-    3 230 0 0.4 0.3 0 1 1
-    3 240 1 0.5 0.4 0.2 1 1
-    3 310 0 0.9 0.9 0.2 0.2 0.2
-    3 320 1 1 0.8 0.1 0.3 0.1
-    3 330 0 0.6 0.5 0.1 0.9 0.9
-    3 340 1 0.6 0.6 0 1 1
-
-    """
-
   expected = """
     Proposed tree: ((A,B),(C,E),D)
     Read 48 sites. A block is 100 bases long.
@@ -574,40 +483,11 @@ test "a survey has a stricter cutoff, and offers other trees" with scenarios {
     """
 
   with_tool(() => {
-    expect run_on(table_text, "((A,B),(C,E),D)", "-b 100") == success(expected)
+    expect run_on(wrong_tree, "((A,B),(C,E),D)", "-b 100") == success(expected)
   })
 }
 
 test "a survey's sets each use their own sites, and say if none is marked" with scenarios {
-  table_text = """
-    chrom pos damage F E D C B A
-    1 10 0 NA 0 0.1 0.2 0.7 1
-    1 20 1 NA NA 1 0.5 1 1
-    1 110 0 NA 0 0 0.3 0.7 0.9
-    1 120 1 NA NA 1 0.4 1 1
-    1 210 0 NA 0 0 0.1 0.7 1
-    1 220 1 NA NA 1 0.5 1 0.9
-    1 310 0 NA 0 0.1 0.3 0.7 1
-    1 320 1 NA NA 0.8 0.4 0.8 0.9
-    2 10 0 NA 0 0 0.1 0.7 1
-    2 20 1 NA NA 1 0.5 1 1
-    2 110 0 NA 0 0 0 0.8 1
-    2 120 1 NA NA 0.9 0.6 0.9 0.9
-    2 210 0 NA 0 0 0.3 0.7 1
-    2 220 1 NA NA 1 0.6 1 1
-    2 310 0 NA 0.1 0 0.1 0.9 0.9
-    2 320 1 NA NA 1 0.5 1 1
-    3 10 0 NA 0 0 0.2 0.8 0.9
-    3 20 1 NA NA 1 0.5 1 1
-    3 110 0 NA 0 0 0.2 0.8 0.9
-    3 120 1 NA NA 1 0.6 1 1
-    3 210 0 NA 0.1 0.1 0.1 0.8 1
-    3 220 1 NA NA 0.9 0.5 0.9 0.9
-    3 310 0 NA 0 0 0.1 0.6 1
-    3 320 1 NA NA 0.8 0.5 0.8 0.9
-
-    """
-
   expected = """
     Proposed tree: (((A,B),C),((D,E),F))
     Read 24 sites. A block is 100 bases long.
@@ -636,7 +516,7 @@ test "a survey's sets each use their own sites, and say if none is marked" with 
     """
 
   with_tool(() => {
-    expect run_on(table_text, "(((A,B),C),((D,E),F))", "-b 100") == success(expected)
+    expect run_on(patchy_groups, "(((A,B),C),((D,E),F))", "-b 100") == success(expected)
   })
 }
 
@@ -701,91 +581,6 @@ test "each set has the figures of a run on its columns alone, and no more suppor
 }
 
 test "a skipped chromosome has no part in the verdict" with scenarios {
-  table_text = """
-    chrom pos damage A B C D
-    chr1 10 0 1 0.9 0 0.1
-    chr1 20 1 0.8 0.9 0 0
-    chr1 30 0 0.7 0.5 0.5 0.2
-    chr1 40 1 0.6 0.6 0.6 0.5
-    chr1 110 0 1 NA 0 0.1
-    chr1 120 1 NA 0.8 0 0.1
-    chr1 130 0 0.4 0.5 0.5 0.5
-    chr1 140 1 0.6 0.5 0.3 0.4
-    chr1 210 0 0.9 0.9 0 0.1
-    chr1 220 1 1 1 0.2 0.1
-    chr1 230 0 0.6 0.3 0.4 0.6
-    chr1 240 1 0.6 0.3 0.4 0.4
-    chr1 310 0 1 0.9 0 0
-    chr1 320 1 1 0.9 0 0.2
-    chr1 330 0 0.5 0.5 0.3 0.5
-    chr1 340 1 0.4 0.4 0.5 0.5
-    chr1 410 0 1 1 0 0
-    chr1 420 1 1 1 0.1 0.1
-    chr1 430 0 0.6 0.5 0.6 0.3
-    chr1 440 1 0.5 0.5 0.5 0.6
-    chr1 510 0 1 1 0 0
-    chr1 520 1 1 NA 0.2 0.1
-    chr1 530 0 0.5 0.4 0.6 0.4
-    chr1 540 1 0.4 0.4 NA 0.6
-    chr2 10 0 1 1 0 0
-    chr2 20 1 0.8 1 0 0.1
-    chr2 30 0 0.3 0.4 0.4 0.6
-    chr2 40 1 0.5 0.4 0.7 0.6
-    chr2 110 0 1 0.9 0.2 0
-    chr2 120 1 1 1 0.1 0
-    chr2 130 0 0.6 0.5 0.5 0.5
-    chr2 140 1 0.4 0.7 NA 0.4
-    chr2 210 0 0.9 1 0 0
-    chr2 220 1 0.8 0.9 0.1 0.1
-    chr2 230 0 0.5 0.5 0.4 0.7
-    chr2 240 1 0.8 0.4 0.5 0.6
-    chr2 310 0 1 0.9 0.1 0.1
-    chr2 320 1 0.9 0.9 0.1 0
-    chr2 330 0 0.7 0.4 0.4 0.5
-    chr2 340 1 0.5 0.6 0.5 0.3
-    chr2 410 0 1 0.8 0.3 0
-    chr2 420 1 1 0.9 0 0.1
-    chr2 430 0 0.6 0.6 0.5 0.4
-    chr2 440 1 0.6 0.6 0.5 0.6
-    chr2 510 0 0.9 0.9 0 0
-    chr2 520 1 0.9 1 0 0
-    chr2 530 0 0.7 0.5 0.3 0.5
-    chr2 540 1 0.5 0.7 0.5 0.6
-    chrX 10 0 1 1 0 0.1
-    chrX 20 1 0.8 1 0 0.1
-    chrX 30 0 0 0.8 0.9 0.1
-    chrX 40 1 0 1 1 0
-    chrX 110 0 1 1 0.1 0.1
-    chrX 120 1 1 1 0 0
-    chrX 130 0 0.1 0.9 1 0
-    chrX 140 1 0 0.8 1 0
-    chrX 210 0 0.9 1 0.1 0.2
-    chrX 220 1 1 1 0 0
-    chrX 230 0 0 1 0.9 0.3
-    chrX 240 1 0.1 1 0.9 0.2
-    chrX 310 0 1 1 0 0
-    chrX 320 1 1 1 0 0.1
-    chrX 330 0 0 1 0.9 0.1
-    chrX 340 1 0 1 1 0.1
-    chrX 410 0 0.9 1 NA 0
-    chrX 420 1 0.8 0.9 0 0.3
-    chrX 430 0 0 1 1 0
-    chrX 440 1 0.1 1 1 0
-    chrX 510 0 1 0.9 0 0
-    chrX 520 1 0.9 1 0 0.1
-    chrX 530 0 0 1 0.8 0.1
-    chrX 540 1 0 1 1 0.2
-    chrX 610 0 0.9 1 0 0.1
-    chrX 620 1 0.8 1 0.2 0
-    chrX 630 0 NA 1 0.8 0
-    chrX 640 1 0 1 1 0.2
-    chrX 710 0 1 0.8 0 0
-    chrX 720 1 1 1 0 0
-    chrX 730 0 0.1 1 1 0
-    chrX 740 1 0 0.9 0.9 0
-
-    """
-
   expected = """
     Proposed tree: ((A,B),(C,D))
     Read 48 sites. A block is 100 bases long.
@@ -811,7 +606,7 @@ test "a skipped chromosome has no part in the verdict" with scenarios {
     """
 
   with_tool(() => {
-    expect run_on(table_text, options: "-b 100 --skip chrX") == success(expected)
+    expect run_on(mixed_on_x, options: "-b 100 --skip chrX") == success(expected)
   })
 }
 
@@ -930,67 +725,6 @@ test "lists of chromosomes are joined, and each name is listed once" with scenar
 }
 
 test "a survey skips chromosomes too" with scenarios {
-  table_text = """
-    chrom pos damage A B C D E F
-    1 10 0 1 0.9 0.7 0.1 0.2 0.1
-    1 20 1 0.9 0.9 0.7 0 0 0.1
-    1 30 0 0.3 0.3 0.4 0.7 0.9 0.4
-    1 40 1 NA 0.3 0.4 0.8 0.9 0.4
-    1 110 0 0.9 0.7 0.5 0.2 0.1 0.1
-    1 120 1 0.8 0.8 0.5 0 0.1 0.2
-    1 130 0 0 0.4 0.3 0.7 0.8 0.6
-    1 140 1 0.3 0.2 0 0.8 0.8 0.3
-    1 210 0 1 0.8 0.4 0.3 NA 0
-    1 220 1 0.8 0.9 0.6 0.1 0.1 0.2
-    1 230 0 0.2 0.2 0.2 0.7 0.7 0.6
-    1 240 1 0.1 0.4 0.3 0.7 NA 0.5
-    1 310 0 1 0.7 0.4 0.1 0.3 0
-    1 320 1 0.9 0.9 0.4 0 0 0
-    1 330 0 0.6 0.1 0 0.9 1 0.2
-    1 340 1 0.1 0.2 0.2 0.9 0.7 0.3
-    1 410 0 0.9 0.7 0.6 0.1 NA 0.4
-    1 420 1 1 1 0.5 0.1 0.1 0
-    1 430 0 0.1 0 0.1 0.8 0.7 0.4
-    1 440 1 0 0.2 0.1 1 1 0.2
-    1 510 0 0.9 0.8 0.6 0.2 0.5 0
-    1 520 1 0.8 0.9 0.5 0 0.2 0
-    1 530 0 0 0.4 0.3 0.8 0.8 0.6
-    1 540 1 0.2 0.1 0.1 0.8 0.9 0.4
-    X 10 0 0.1 1 1 0 0.2 1
-    X 20 1 0 1 1 0.1 0 1
-    X 30 0 0.1 0.9 1 0 0.1 1
-    X 40 1 0 1 1 0 0.2 0.8
-    X 110 0 0.1 1 0.9 0 0 1
-    X 120 1 0.2 0.9 1 0.1 0.1 0.9
-    X 130 0 0 0.9 1 0 0 1
-    X 140 1 0.2 0.9 0.9 0 0.1 1
-    2 10 0 0.8 0.8 0.5 0 0.3 0
-    2 20 1 1 0.9 0.4 0.2 0.3 0.1
-    2 30 0 0.2 0.4 0.3 0.7 0.9 0.4
-    2 40 1 0.2 0.2 0.3 0.9 0.8 0.3
-    2 110 0 NA 0.7 0.3 0.2 0.1 0.1
-    2 120 1 0.8 0.8 0.4 0.2 0.1 0
-    2 130 0 0.4 0.3 0.2 0.7 0.8 0.5
-    2 140 1 0.2 0.3 0.1 1 0.8 0.5
-    2 210 0 0.9 0.9 NA 0 0.2 0.1
-    2 220 1 1 0.7 0.8 0.3 0.2 0.2
-    2 230 0 0 NA 0 0.9 0.7 0.3
-    2 240 1 0.2 0.4 0.2 0.8 0.8 0.6
-    2 310 0 1 0.9 0.7 0.2 0.1 0.1
-    2 320 1 1 0.9 0.5 0.3 0.2 0
-    2 330 0 0.4 0.3 0.3 0.8 0.9 0.5
-    2 340 1 0.3 0.2 0.1 0.7 0.9 0.4
-    2 410 0 0.8 0.8 0.5 0 0.2 0
-    2 420 1 0.8 0.7 0.6 0.2 0 0
-    2 430 0 0.1 0.3 0.1 0.8 0.6 0.3
-    2 440 1 0.1 0.4 0.3 1 NA 0.3
-    2 510 0 0.9 1 0.6 0 0.2 0.1
-    2 520 1 0.9 0.8 0.6 0.1 0.1 0.1
-    2 530 0 0.1 0.2 0.1 1 0.8 0.4
-    2 540 1 0.2 0.2 0.4 NA 0.7 0.4
-
-    """
-
   expected = """
     Proposed tree: (((A,B),C),((D,E),F))
     Read 48 sites. A block is 100 bases long.
@@ -1019,7 +753,8 @@ test "a survey skips chromosomes too" with scenarios {
     """
 
   with_tool(() => {
-    expect run_on(table_text, "(((A,B),C),((D,E),F))", "-b 100 --skip X") == success(expected)
+    expect run_on(six_groups_with_x, "(((A,B),C),((D,E),F))", "-b 100 --skip X")
+      == success(expected)
   })
 }
 
@@ -1043,33 +778,6 @@ test "a line that can't be read stops the run, even on a skipped chromosome" wit
 }
 
 test "a survey says which of the trees that it offers are rejected with all sites" with scenarios {
-  table_text = """
-    chrom pos damage A B C D E
-    1 1 0 1 1 0.5 1 0
-    1 2 1 0 0.5 0.5 1 0.5
-    2 1 0 0 0.5 1 0.5 0.5
-    2 2 1 0.5 0 0.5 1 1
-    3 1 0 1 1 0.5 1 0
-    3 2 1 0.5 0 0.5 1 1
-    4 1 0 0 0.5 1 0.5 0.5
-    4 2 1 0.5 0 0.5 1 1
-    5 1 0 0 0.5 1 0 0.5
-    5 2 1 0 0.5 0.5 1 0.5
-    6 1 0 0 0.5 1 0.5 0.5
-    6 2 1 0 0.5 0.5 1 0.5
-    7 1 0 1 1 0.5 1 0
-    7 2 1 0.5 1 1 0 0
-    8 1 0 0 0.5 1 0 0.5
-    8 2 1 0.5 0 0.5 1 1
-    9 1 0 0 0.5 1 0 0.5
-    9 2 1 0 0.5 0.5 1 0.5
-    10 1 0 0 0.5 1 0 0.5
-    10 2 1 0.5 0 0.5 1 1
-    11 1 0 0 0.5 1 0.5 0.5
-    11 2 1 0.5 1 1 0 0
-
-    """
-
   expected = """
     Proposed tree: ((A,B),(C,(D,E)))
     Read 22 sites. A block is 5,000,000 bases long.
@@ -1087,7 +795,7 @@ test "a survey says which of the trees that it offers are rejected with all site
     """
 
   with_tool(() => {
-    expect run_on(table_text, "((A,B),(C,(D,E)))") == success(expected)
+    expect run_on(offered_trees, "((A,B),(C,(D,E)))") == success(expected)
   })
 }
 
@@ -1141,31 +849,6 @@ test "a tree that's only judged with the damage-prone sites isn't said to fit" w
 
 test "a set that's only judged with the damage-prone sites has too little data, whatever its Z"
     with scenarios {
-  table_text = """
-    chrom pos damage A B C D E
-    1 1 0 1 0.5 0 0.25 0.5
-    1 2 1 1 0.5 0.5 0.25 0
-    2 1 0 1 0.5 0.5 0.25 0
-    2 2 1 1 0.5 0.25 0 0.25
-    3 1 0 1 1 0.5 0.25 0
-    3 2 1 1 1 0.25 0 0.25
-    4 1 0 1 0.5 0.25 0 0.25
-    4 2 1 1 0.5 0 0.25 0.5
-    5 1 0 1 0.5 0.25 0 0.25
-    5 2 1 1 0.5 0 0.25 0.5
-    6 1 0 1 1 0 0.25 0.5
-    6 2 1 1 1 0.5 0.25 0
-    7 1 0 1 0.5 0 0.25 0.5
-    7 2 1 1 0.5 0.5 0.25 0
-    8 1 0 1 0.5 0.5 0.25 0
-    8 2 1 1 0.5 0.25 0 0.25
-    9 1 0 1 1 0.5 0.25 0
-    9 2 1 1 1 0.25 0 0.25
-    10 1 0 1 0.5 0 0.25 NA
-    10 2 1 1 0.5 0 0.25 0.5
-
-    """
-
   expected = """
     Proposed tree: ((A,B),(C,(D,E)))
     Read 20 sites. A block is 5,000,000 bases long.
@@ -1183,7 +866,7 @@ test "a set that's only judged with the damage-prone sites has too little data, 
     """
 
   with_tool(() => {
-    expect run_on(table_text, "((A,B),(C,(D,E)))") == success(expected)
+    expect run_on(nine_undamaged_blocks, "((A,B),(C,(D,E)))") == success(expected)
   })
 }
 
