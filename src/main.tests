@@ -1,6 +1,4 @@
 // These tests run the real main on a simulated machine.
-import random
-import sim
 import server/scenarios { CommandResult, run_command, start_command, write_file }
 
 pub const header = "chrom\tpos\tdamage\tA\tB\tC\tD\n"
@@ -15,15 +13,6 @@ pub const sample = """
   2 10 0 1 0 1 .
 
   """
-
-// README.md shows this table's survey.
-const five_groups = embed "../demo/five_groups.txt"
-
-const wrong_tree = embed "scenes/tables/wrong_tree.txt"
-
-const patchy_groups = embed "scenes/tables/patchy_groups.txt"
-
-const offered_trees = embed "scenes/tables/offered_trees.txt"
 
 const nine_undamaged_blocks = embed "scenes/tables/nine_undamaged_blocks.txt"
 
@@ -49,6 +38,26 @@ pub fn failure(exit_code: u8, message: Str) -> CommandResult {
 pub fn cut_short_at(line: Int) -> CommandResult {
   message = "no newline at the end, so the table may be cut short (if it's whole, add one)"
   failure(1, "line {line}: {message}")
+}
+
+// Ten blocks. In each, `@` in the sites stands for a frequency that's near 1.
+pub fn ten_blocks_of(sites: [Str]) -> Text {
+  var text = copy header
+  for block, frequency in ["1", "0.9", "1", "0.8", "1", "0.9", "1", "1", "0.9", "1"] {
+    for site in sites { text.add("c{block} {site.replace("@", frequency)}\n") }
+  }
+
+  text
+}
+
+// Leaves out the padding, which depends on the names' widths.
+pub fn words_of(text: Str) -> List<Text> { text.words().map(word => "{word}") }
+
+// The f4, standard error, Z and result in each of a tree's two rows.
+pub fn figures(report_text: Str, newick: Str) -> List<List<Text>> {
+  report_text.lines()
+    .filter(line => line.starts_with("  {newick}"))
+    .map(line => copy words_of(line)[1..])
 }
 
 test "a sample that can be worked out by hand" with scenarios {
@@ -107,68 +116,6 @@ test "a report that can't be written is an error" with scenarios {
   })
 }
 
-// Lines for sites in about 12 blocks, in no order.
-fn patchy_lines(seed: u64, count: Int) -> List<Text> {
-  var rng = random.new(seed), lines = List<Text>()
-  for _ in 0..count {
-    var line = "chr{rng.below(3)}\t{rng.between(1, 400)}\t{rng.below(2)}"
-    for _ in 0..4 {
-      line.add(if rng.chance(0.15) { "\tNA" } else { "\t{rng.float().to_fixed(rng.below(9))}" })
-    }
-
-    lines.push(line + "\n")
-  }
-
-  lines
-}
-
-test "the counts are those of the complete lines" (seed: u64, count: u8) with scenarios {
-  lines = patchy_lines(seed, count)
-  complete = lines.filter(line => not line.contains("NA"))
-  undamaged = complete.filter(line => line.words().get(2) == "0")
-  with_tool(() => {
-    text = run_on(header + lines.join(""), options: "--block-size 100").stdout
-    expect text.contains("Read {lines.size} site")
-    expect text.contains("Present in all four groups: {complete.size} site")
-    expect text.contains("Without damage-prone sites: {undamaged.size} site")
-  })
-}
-
-test "the order of the lines doesn't matter" (seed: u64) with scenarios {
-  lines = patchy_lines(seed, 100)
-  with_tool(() => {
-    unsorted = run_on(header + lines.join(""), options: "--block-size 100")
-    sorted = run_on(header + lines.sorted().join(""), options: "--block-size 100")
-    expect unsorted.exit_code == 0 and unsorted == sorted
-  })
-}
-
-// The f4, standard error, Z and result in each of a tree's two rows.
-fn figures(report_text: Str, newick: Str) -> List<List<Text>> {
-  report_text.lines()
-    .filter(line => line.starts_with("  {newick}"))
-    .map(line => { line.words().map(word => "{word}")[1..].map(word => word) })
-}
-
-fn negated(number: Str) -> Text {
-  if number.strip_prefix("-") is some(digits) { digits } else { "-{number}" }
-}
-
-test "swapping a pair reverses f4 and Z, and leaves the rest" (seed: u64) with scenarios {
-  table_text = header + patchy_lines(seed, 150).join("")
-  swapped = each("((B,A),(C,D))", "((A,B),(D,C))")
-  with_tool(() => {
-    before = run_on(table_text, options: "-b 100").stdout
-    after = run_on(table_text, swapped, "-b 100").stdout
-    expected = figures(before, "((A,B),(C,D))")
-      .map(row => { [negated(row[0]), row[1], negated(row[2])] + row[3..] })
-
-    expect expected.size == 2 and figures(after, swapped) == expected
-    expect after.lines().first_where(line => line.starts_with("Verdict"))
-      == before.lines().first_where(line => line.starts_with("Verdict"))
-  })
-}
-
 // Twelve blocks, each with some sites at which the two groups in `sharing` have a variant alone.
 // The last of those kinds of site has the damage mark `last_mark`, and the others have none.
 fn table_with(sharing: [Str], last_mark: Int) -> Text {
@@ -196,16 +143,6 @@ test "whichever tree is proposed, only real mixing is called mixing" with scenar
     expect run_on(table_with(["AB", "BC"], 1), newick, "-b 100").stdout.contains(not_supported)
     expect run_on(table_with(["AB", "BC"], 0), newick, "-b 100").stdout.contains(supported)
   })
-}
-
-// Ten blocks. In each, `@` in the sites stands for a frequency that's near 1.
-fn ten_blocks_of(sites: [Str]) -> Text {
-  var text = copy header
-  for block, frequency in ["1", "0.9", "1", "0.8", "1", "0.9", "1", "1", "0.9", "1"] {
-    for site in sites { text.add("c{block} {site.replace("@", frequency)}\n") }
-  }
-
-  text
 }
 
 test "a tree that only fits with the damage-prone sites isn't named beside one that fits without"
@@ -307,125 +244,6 @@ test "stray sites don't turn a tree that fits into mixing" with scenarios {
   })
 }
 
-test "a tree of four groups gets its report from a wider table" with scenarios {
-  table_text = """
-    chrom pos damage X D A Y C B
-    1 10 0 NA 0 1 0.5 1 0.25
-    1 20 1 0.5 0.5 0.75 . 1 0
-    1 110 0 NA 1 0.5 NA 0.25 0
-    1 120 0 1 0 NA 1 1 0
-    2 10 1 0 0.25 0 NA 1 1
-    2 20 0 0 0.5 1 1 0.75 0.5
-
-    """
-
-  expected = """
-    Proposed tree: ((A,B),(C,D))
-    Read 6 sites. A block is 100 bases long.
-
-    Present in all four groups: 5 sites in 3 blocks
-      Tree                    f4  Std. error      Z  Result
-      ((A,B),(C,D))   0.02500000  0.35499087   0.07  not judged
-      ((A,C),(B,D))  -0.17500000  0.16970324  -1.03  not judged
-      ((A,D),(B,C))  -0.20000000  0.19149298  -1.04  not judged
-      Leaving out 1:1-100 moves the proposed tree's f4 the most, to -0.33333333.
-
-    Without damage-prone sites: 3 sites in 3 blocks
-      Tree                    f4  Std. error      Z  Result
-      ((A,B),(C,D))   0.16666667  0.32542707   0.51  not judged
-      ((A,C),(B,D))  -0.08333333  0.08333333  -1.00  not judged
-      ((A,D),(B,C))  -0.25000000  0.26020825  -0.96  not judged
-      Leaving out 1:1-100 moves the proposed tree's f4 the most, to -0.12500000.
-
-    Verdict: mixing is not supported, because there's too little data to tell.
-    Each test needs at least 10 blocks, and they can't all give the same f4.
-
-    """
-
-  with_tool(() => {
-    expect run_on(table_text, "((A:0.1,B:2e-3)95:0.05,(C:-0.01,D:1):0.3):0;", "-b 100")
-      == success(expected)
-  })
-}
-
-test "a survey names the groups that all the mixed sets have" with scenarios {
-  expected = """
-    Proposed tree: ((A,B),(C,(D,E)))
-    Read 48 sites. A block is 100 bases long.
-    With 5 sets of four groups, a tree is rejected at |Z| >= 3.5.
-
-      Tree           Sites           f4       Z  Undamaged           f4       Z  Result
-      ((A,B),(C,D))     40  -0.37975000  -18.55         23  -0.41043478  -17.07  mixing
-      ((A,B),(C,E))     38  -0.38789474  -10.46         22  -0.39136364  -13.34  mixing
-      ((A,B),(D,E))     37   0.00972973    1.03         22   0.00136364    0.17  fits
-      ((A,C),(D,E))     43  -0.00093023   -0.05         22  -0.00636364   -0.50  fits
-      ((B,C),(D,E))     38  -0.00552632   -0.88         23  -0.01086957   -1.19  fits
-
-    Verdict: mixing is supported in 2 of 5 sets.
-    In every such set: A, B, C.
-
-    """
-
-  with_tool(() => {
-    expect run_on(five_groups, "((A,B),(C,(D,E)))", "-b 100") == success(expected)
-  })
-}
-
-test "a survey has a stricter cutoff, and offers other trees" with scenarios {
-  expected = """
-    Proposed tree: ((A,B),(C,E),D)
-    Read 48 sites. A block is 100 bases long.
-    With 5 sets of four groups, a tree is rejected at |Z| >= 3.5.
-
-      Tree           Sites           f4      Z  Undamaged           f4      Z  Result
-      ((A,B),(C,E))     48  -0.03687500  -2.82         24  -0.07625000  -3.19  fits
-      ((A,B),(C,D))     48  -0.03625000  -3.30         24  -0.07416667  -3.48  fits
-      ((A,B),(E,D))     48   0.00062500   0.19         24   0.00208333   0.53  fits
-      ((A,D),(C,E))     48   0.15562500  11.52         24   0.13583333   6.03  try ((A,C),(D,E))
-      ((B,D),(C,E))     48   0.19250000  11.93         24   0.21208333  10.33  try ((B,C),(D,E))
-
-    Verdict: mixing is not supported in any of the 5 sets.
-
-    """
-
-  with_tool(() => {
-    expect run_on(wrong_tree, "((A,B),(C,E),D)", "-b 100") == success(expected)
-  })
-}
-
-test "a survey's sets each use their own sites, and say if none is marked" with scenarios {
-  expected = """
-    Proposed tree: (((A,B),C),((D,E),F))
-    Read 24 sites. A block is 100 bases long.
-    With 15 sets of four groups, a tree is rejected at |Z| >= 3.8.
-
-      Tree           Sites          f4     Z  Undamaged          f4     Z  Result
-      ((A,B),(C,D))     24  0.01500000  3.38         12  0.03166667  3.98  depends on damage
-      ((A,B),(C,E))     12  0.03666667  3.93         12  0.03666667  3.93  mixing (no damage marks)
-      ((A,B),(C,F))      0          NA    NA          0          NA    NA  too little data
-      ((A,B),(D,E))     12  0.00500000  1.48         12  0.00500000  1.48  fits (no damage marks)
-      ((A,B),(D,F))      0          NA    NA          0          NA    NA  too little data
-      ((A,B),(E,F))      0          NA    NA          0          NA    NA  too little data
-      ((A,C),(D,E))     12  0.00583333  0.51         12  0.00583333  0.51  fits (no damage marks)
-      ((A,C),(D,F))      0          NA    NA          0          NA    NA  too little data
-      ((A,C),(E,F))      0          NA    NA          0          NA    NA  too little data
-      ((A,F),(D,E))      0          NA    NA          0          NA    NA  too little data
-      ((B,C),(D,E))     12  0.00083333  0.09         12  0.00083333  0.09  fits (no damage marks)
-      ((B,C),(D,F))      0          NA    NA          0          NA    NA  too little data
-      ((B,C),(E,F))      0          NA    NA          0          NA    NA  too little data
-      ((B,F),(D,E))      0          NA    NA          0          NA    NA  too little data
-      ((C,F),(D,E))      0          NA    NA          0          NA    NA  too little data
-
-    Verdict: mixing is supported in 1 of 15 sets.
-    In every such set: A, B, C, E.
-
-    """
-
-  with_tool(() => {
-    expect run_on(patchy_groups, "(((A,B),C),((D,E),F))", "-b 100") == success(expected)
-  })
-}
-
 test "a survey's cutoff goes by the groups in the tree, and not in the table" with scenarios {
   names = "ABCDEFGHIJKLM".chars.map(letter => "{letter}")
   sets = [5, 15, 35, 70, 126, 210, 330, 495]
@@ -439,72 +257,6 @@ test "a survey's cutoff goes by the groups in the tree, and not in the table" wi
       )
       expect text.count("too little data\n") == sets[index]
     }
-  })
-}
-
-// The fields of sites in 12 blocks and seven groups. Some groups lack whole chromosomes, and some
-// share variants with two others.
-fn herd_sites(seed: u64) -> List<List<Text>> {
-  var rng = random.new(seed), sites = List<List<Text>>()
-  absent = (rng.below(7), rng.below(6))
-  kinds = [rng.below(128), rng.below(128), rng.below(128), rng.below(128)]
-  for _ in 0..150 {
-    (chromosome, kind) = (rng.below(3), kinds[rng.below(4)])
-    var fields: List<Text> = ["{chromosome}", "{rng.between(1, 400)}", "{Int(rng.chance(0.2))}"]
-    for group in 0..7 {
-      is_missing = rng.chance(0.05) or (group, chromosome) == absent
-      fields.push(if is_missing { "NA" } else { "0.{8 * ((kind >> group) & 1) + rng.below(2)}" })
-    }
-
-    sites.push(fields)
-  }
-
-  sites
-}
-
-test "each set has the figures of a run on its columns alone, and no more support" (seed: u64)
-    with scenarios {
-  names: List<Text> = ["chrom", "pos", "damage", "E", "X", "A", "D", "Y", "C", "B"]
-  lines = [names] + herd_sites(seed)
-  with_tool(() => {
-    text =
-      run_on(lines.map(line => line.join(" ") + "\n").join(""), "(A,((B,C),D),E)", "-b 100").stdout
-    rows = text.lines().filter(line => line.starts_with("  (("))
-    expect rows.size == 5
-    for line in rows {
-      row = line.words().map(word => "{word}")
-      kept = List
-        .filled_by(10, field => field)
-        .filter(field => field < 3 or row[0].contains(names[field]))
-      cut = lines.map(fields => kept.map(field => fields[field]).join(" ") + "\n")
-      alone = run_on(cut.join(""), row[0], "-b 100").stdout
-      [all, undamaged] = figures(alone, row[0]) else panic("there are two tests")
-      expect [row[2], row[3], row[5], row[6]] == [all[0], all[2], undamaged[0], undamaged[2]]
-      expect alone.contains("four groups: {row[1]} site") and alone.contains("sites: {row[4]} site")
-      if row[7] == "mixing" { expect alone.contains("Verdict: mixing is supported.") }
-    }
-  })
-}
-
-test "a survey says which of the trees that it offers are rejected with all sites" with scenarios {
-  expected = """
-    Proposed tree: ((A,B),(C,(D,E)))
-    Read 22 sites. A block is 5,000,000 bases long.
-    With 5 sets of four groups, a tree is rejected at |Z| >= 3.5.
-
-      Tree           Sites           f4      Z  Undamaged           f4      Z  Result
-      ((A,B),(C,D))     22  -0.19318182  -3.96         11  -0.27272727  -4.35  try ((A,C),(B,D)) or ((A,D),(B,C)) (rejected with all sites)
-      ((A,B),(C,E))     22  -0.19318182  -6.25         11  -0.18181818  -5.16  try ((A,C),(B,E))
-      ((A,B),(D,E))     22   0.00000000   0.00         11   0.09090909   2.39  fits
-      ((A,C),(D,E))     22   0.11363636   2.89         11   0.31818182   4.18  depends on damage
-      ((B,C),(D,E))     22   0.11363636   3.63         11   0.22727273   3.63  try ((B,D),(C,E)) (rejected with all sites) or ((B,E),(C,D))
-
-    Verdict: mixing is not supported in any of the 5 sets.
-
-    """
-
-  with_tool(() => {
-    expect run_on(offered_trees, "((A,B),(C,(D,E)))") == success(expected)
   })
 }
 
@@ -737,62 +489,4 @@ test "a Z of 2.999992 still fits" with scenarios {
     """
 
   with_tool(() => { expect run_on(table_text) == success(expected) })
-}
-
-// Parts of names, and how each is printed. None of them combines with the next.
-const name_parts: List<(List<u8>, Text)> = [
-  ([0xc3, 0xa9], "é"),
-  ([0xe8], "\u{fffd}"),
-  ([0xe9], "\u{fffd}"),
-  ([0xff], "\u{fffd}"),
-  ([0xe2, 0x82], "\u{fffd}"),  // A character that's cut short.
-  ([0x1b], "\u{fffd}"),
-  ([0x7f], "\u{fffd}"),
-  ([0xc2, 0x9b], "\u{fffd}"),
-  ([0xe2, 0x80, 0x8e], "\u{fffd}"),  // A direction mark, which format_table would drop.
-  ([0xef, 0xbf, 0xbd], "\u{fffd}"),
-  // The character that stands for the byte E9 in an argument.
-  ([0xf4, 0x8f, 0xbb, 0xa9], "\u{fffd}"),
-]
-
-// Returns five different names, which often look alike, and how each is printed.
-fn any_five_names() -> List<(List<u8>, Text)> {
-  (start, printed_start) = sim.one_of(name_parts)
-  var endings = copy name_parts
-  List.filled_by(5, _ => {
-    (end, printed_end) = endings.remove(Sim.below(endings.size))
-    (start + end, printed_start + printed_end)
-  })
-}
-
-// Leaves out the padding, which depends on the names' widths.
-fn words_of(text: Str) -> List<Text> { text.words().map(word => "{word}") }
-
-test "renaming the groups, with any bytes, only changes the names that are printed" (_draw: u64)
-    with scenarios {
-  names = any_five_names()
-  with_tool(() => {
-    // Between them, these print every line that names a group.
-    for (newick, site, line) in [
-      ("((%0,%1),(%2,%3))", "1 0 @ 0.5 0.25 0 0", "the extra sharing is between %0"),
-      ("((%0,%2),(%1,%3))", "1 0 @ @ 0 0 0", "but ((%0,%1),(%2,%3)) could explain"),
-      ("((%0,%1),(%2,(%3,%4)))", "1 0 @ 0.5 0.25 0 0", "In every such set: %0"),
-      ("((%0,%2),(%1,(%3,%4)))", "1 0 @ @ 0 0 0", "try ((%0,%1),(%2,%3))"),
-    ] {
-      table_text = ten_blocks_of([site]).replace(header, "chrom pos damage %0 %1 %2 %4 %3\n")
-      var expected = run_on(table_text, newick).stdout
-      expect expected.contains(line)
-
-      var renamed_table = copy table_text.bytes, renamed_tree = copy newick.bytes
-      for group, (name, printed) in names {
-        renamed_table = renamed_table.replace("%{group}", name)
-        renamed_tree = renamed_tree.replace("%{group}", name)
-        expected = expected.replace("%{group}", printed)
-      }
-
-      renamed = run_on(renamed_table, system.decode_file_name(renamed_tree))
-      expect renamed.stderr == "" and renamed.exit_code == 0
-      expect words_of(renamed.stdout) == words_of(expected)
-    }
-  })
 }
