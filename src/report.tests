@@ -1,5 +1,5 @@
 import ./blocks { Genome }
-import ./jackknife { Uncertainty }
+import ./sample_findings { all_outcomes, findings_with, sample_tree }
 import ./sums { Sums, Totals }
 
 // The mean products of a set of sites, in hundredths.
@@ -28,7 +28,7 @@ fn report_on(undamaged: Means, damaged: Means, blocks: Int = 10) -> Text {
     genome.blocks[BlockId { chromosome: copy "chr1".bytes, start: 1 + 1000 * block }] = totals
   }
 
-  report(Findings.new(genome), Tree { a: "A", b: "B", c: "C", d: "D" }, 1000, [])
+  report(Findings.new(genome), sample_tree, 1000, [])
 }
 
 fn reason(undamaged: Means, damaged: Means) -> Text {
@@ -88,39 +88,11 @@ test "a tree that only fits with the damage-prone sites isn't offered as the exp
     == "Verdict: mixing is not supported. The result changes when the damage-prone sites are removed."
 }
 
-// A Z of zero fits, the next two are rejected, and none isn't judged.
-const z_scores: [F64?; 4] = [0.0, 5.0, -5.0, none]
-
-fn with_z(z: F64?) -> Estimate? {
-  uncertainty = Uncertainty { standard_error: 1.0, most_influential: 0, f4_without_it: 0.0 }
-  Estimate { effective_blocks: 10, f4: try z, uncertainty }
-}
-
-fn trial_with(sites: Int, z: [F64?; 3]) -> Trial {
-  Trial {
-    sites,
-    blocks: [BlockId { chromosome: copy "chr1".bytes, start: 1 }],
-    estimates: [with_z(z[0]), with_z(z[1]), with_z(z[2])],
-  }
-}
-
-// Every way that the three trees can come out in one test.
-fn all_outcomes() -> List<[F64?; 3]> {
-  List.filled_by(64, i => [z_scores[i % 4], z_scores[i / 4 % 4], z_scores[i / 16]])
-}
-
 test "whatever the results, the verdict names just the other trees that could explain them" {
-  proposed = Tree { a: "A", b: "B", c: "C", d: "D" }
   for all in all_outcomes() {
     for undamaged in all_outcomes() {
-      findings = Findings {
-        sites_read: 20,
-        all: trial_with(20, all),
-        undamaged: trial_with(10, undamaged),
-      }
-
-      (_, some(said)) =
-        report(findings, proposed, 1000, []).cut_text("Verdict:") else panic("no verdict")
+      text = report(findings_with(all, undamaged, 20, 10), sample_tree, 1000, [])
+      (_, some(said)) = text.cut_text("Verdict:") else panic("no verdict")
       is_proposed_rejected = all[0] is some(z) and z != 0.0 and undamaged[0] == z
       for index, name in ["((A,B),(C,D))", "((A,C),(B,D))", "((A,D),(B,C))"] {
         fits = undamaged[index] == 0.0
@@ -135,13 +107,7 @@ test "whatever the results, the verdict names just the other trees that could ex
 test "whatever the results, the note is there just if sites were used and none is marked" {
   (used, marked) = each((20, 0), (1, 0), (20, 1), (20, 20), (0, 0))
   for outcome in all_outcomes() {
-    findings = Findings {
-      sites_read: 30,
-      all: trial_with(used, outcome),
-      undamaged: trial_with(used - marked, outcome),
-    }
-
-    text = report(findings, Tree { a: "A", b: "B", c: "C", d: "D" }, 1000, [])
+    text = report(findings_with(outcome, outcome, used, marked), sample_tree, 1000, [])
     expect text.contains("no site that was used is marked") == (used > 0 and marked == 0)
   }
 }

@@ -1,23 +1,8 @@
-import ./jackknife { Uncertainty }
-
-fn with_z(z: F64?) -> Estimate? {
-  uncertainty = Uncertainty { standard_error: 1.0, most_influential: 0, f4_without_it: 0.0 }
-  Estimate { effective_blocks: 10, f4: try z, uncertainty }
-}
-
-fn trial_with(sites: Int, z: [F64?; 3]) -> Trial {
-  Trial { sites, blocks: [], estimates: [with_z(z[0]), with_z(z[1]), with_z(z[2])] }
-}
+import ./sample_findings { Outcome, all_outcomes, findings_with, sample_tree }
 
 // The row of a set in a tree of five groups.
-fn row_with(all: [F64?; 3], undamaged: [F64?; 3], used: Int = 2000, marked: Int = 500) -> Row {
-  findings = Findings {
-    sites_read: 3000,
-    all: trial_with(used, all),
-    undamaged: trial_with(used - marked, undamaged),
-  }
-
-  Row.new(findings, Tree { a: "A", b: "B", c: "C", d: "D" }, cutoff_for(5))
+fn row_with(all: Outcome, undamaged: Outcome, used: Int = 2000, marked: Int = 500) -> Row {
+  Row.new(findings_with(all, undamaged, used, marked), sample_tree, cutoff_for(5))
 }
 
 test "a row has the proposed tree's figures from both tests" {
@@ -26,20 +11,20 @@ test "a row has the proposed tree's figures from both tests" {
 }
 
 test "each result, where a Z of 3.4 isn't enough" {
-  firm: [F64?; 3] = [3.5, -3.5, 9.0]
+  firm: Outcome = [3.5, -3.5, 9.0]
   expect row_with(firm, firm).outcome == "mixing"
   expect row_with([3.4, 9.0, 9.0], [3.4, 9.0, 9.0]).outcome == "fits"
   expect row_with(firm, [3.4, -9.0, 9.0]).outcome == "depends on damage"
   expect row_with(firm, [none, none, none]).outcome == "too little data"
 
-  weak: [F64?; 3] = [3.5, -3.4, 3.4]
+  weak: Outcome = [3.5, -3.4, 3.4]
   expect row_with(weak, [9.0, -3.4, 9.0]).outcome == "try ((A,C),(B,D))"
   expect row_with(weak, [9.0, -9.0, 3.4]).outcome == "try ((A,D),(B,C))"
   expect row_with(weak, [9.0, -3.4, 3.4]).outcome == "try ((A,C),(B,D)) or ((A,D),(B,C))"
 }
 
 test "an offered tree has a warning if all the sites reject it" {
-  firm: [F64?; 3] = [3.5, -3.5, 9.0]
+  firm: Outcome = [3.5, -3.5, 9.0]
   warning = "(rejected with all sites)"
   expect row_with(firm, [9.0, -3.4, 9.0]).outcome == "try ((A,C),(B,D)) {warning}"
   expect row_with(firm, [9.0, -9.0, 3.4]).outcome == "try ((A,D),(B,C)) {warning}"
@@ -51,10 +36,8 @@ test "an offered tree has a warning if all the sites reject it" {
 
 test "whatever the results, a row says that no site is marked just if some were used and none is" {
   (used, marked) = each((20, 0), (1, 0), (20, 1), (20, 20), (0, 0))
-  z_scores: [F64?; 4] = [0.0, 5.0, -5.0, none]
-  for i in 0..64 {
-    z = [z_scores[i % 4], z_scores[i / 4 % 4], z_scores[i / 16]]
-    row = row_with(z, z, used, marked)
+  for outcome in all_outcomes() {
+    row = row_with(outcome, outcome, used, marked)
     expect row.outcome.ends_with(" (no damage marks)") == (used > 0 and marked == 0)
     expect row.outcome.starts_with("mixing") == row.supports_mixing
   }

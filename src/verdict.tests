@@ -1,11 +1,6 @@
 import random
 import sim
-import ./jackknife { Uncertainty }
-
-fn with_z(z: F64?, blocks: Size = 100) -> Estimate? {
-  uncertainty = Uncertainty { standard_error: 1.0, most_influential: 0, f4_without_it: 0.0 }
-  Estimate { effective_blocks: blocks, f4: try z, uncertainty }
-}
+import ./sample_findings { with_z }
 
 fn evidence(all: F64?, undamaged: F64?) -> Evidence {
   Evidence { all: with_z(all), undamaged: with_z(undamaged) }
