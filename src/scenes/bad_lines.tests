@@ -91,3 +91,10 @@ test "a table that ends with its newline is whole, and gets its report" with sce
       == success(expected)
   })
 }
+
+test "a position can't have an exponent" with scenarios {
+  with_tool(() => {
+    expect run_on("chrom pos damage A B C D\n1 99999 0 1 0 1 0\n1 1e+05 0 1 0 1 0\n")
+      == failure(1, "line 3: pos has to be a whole number, from 1 up")
+  })
+}

@@ -3,6 +3,7 @@ import server/scenarios
 import ../main { header, run_on, success, ten_blocks_of, with_tool }
 
 const nine_undamaged_blocks = embed "tables/nine_undamaged_blocks.txt"
+const damage_mimics_mixing = embed "tables/damage_mimics_mixing.txt"
 
 // Twelve blocks, each with some sites at which the two groups in `sharing` have a variant alone.
 // The last of those kinds of site has the damage mark `last_mark`, and the others have none.
@@ -31,6 +32,33 @@ test "whichever tree is proposed, only real mixing is called mixing" with scenar
     expect run_on(table_with(["AB", "BC"], 1), newick, "-b 100").stdout.contains(not_supported)
     expect run_on(table_with(["AB", "BC"], 0), newick, "-b 100").stdout.contains(supported)
   })
+}
+
+test "a rejection that needs the damage-prone sites isn't mixing" with scenarios {
+  expected = """
+    Proposed tree: ((A,B),(C,D))
+    Read 20 sites. A block is 5,000,000 bases long.
+
+    Present in all four groups: 20 sites in 10 blocks
+      Tree                   f4  Std. error      Z  Result
+      ((A,B),(C,D))  0.05575000  0.00238776  23.35  rejected
+      ((A,C),(B,D))  0.51900000  0.01904746  27.25  rejected
+      ((A,D),(B,C))  0.46325000  0.01768179  26.20  rejected
+      Leaving out 4:1-5000000 moves the proposed tree's f4 the most, to 0.05722222.
+
+    Without damage-prone sites: 10 sites in 10 blocks
+      Tree                    f4  Std. error      Z  Result
+      ((A,B),(C,D))  -0.00100000  0.00233333  -0.43  fits
+      ((A,C),(B,D))   0.68800000  0.02969474  23.17  rejected
+      ((A,D),(B,C))   0.68900000  0.03135637  21.97  rejected
+      Leaving out 3:1-5000000 moves the proposed tree's f4 the most, to -0.00222222.
+
+    Verdict: mixing is not supported.
+    The result changes when the damage-prone sites are removed.
+
+    """
+
+  with_tool(() => { expect run_on(damage_mimics_mixing) == success(expected) })
 }
 
 test "a table with no damage marks supports mixing with the note" with scenarios {

@@ -98,3 +98,43 @@ test "a tree of four groups gets its report from a wider table" with scenarios {
       == success(expected)
   })
 }
+
+test "numbers may be in unusual forms, and are rounded to millionths" with scenarios {
+  lines = [
+    "# saved on Windows",
+    "chrom\tpos\tdamage\tA\tB\tC\tD",
+    "",
+    "1\t100\t0\t1.\t.5\t7.5e-1\t0",
+    "1\t0101\t0\t0.0000005\t0\t1\t0",
+    "1\t100\t1\t0.9999995\t0\t1E-1\t0.0000004",
+    "2\t7\t0\t.\t1\t0\t1",
+  ]
+
+  table_text = "\u{feff}" + lines.join("\r\n") + "\r\n"
+  expected = """
+    Proposed tree: ((A,B),(C,D))
+    Read 4 sites. A block is 100 bases long.
+
+    Present in all four groups: 3 sites in 2 blocks
+      Tree                    f4  Std. error      Z  Result
+      ((A,B),(C,D))   0.15833367  0.12517296   1.26  not judged
+      ((A,C),(B,D))   0.04166667  0.03294039   1.26  not judged
+      ((A,D),(B,C))  -0.11666700  0.09223257  -1.26  not judged
+      Leaving out 1:1-100 moves the proposed tree's f4 the most, to 0.00000100.
+
+    Without damage-prone sites: 2 sites in 2 blocks
+      Tree                    f4  Std. error      Z  Result
+      ((A,B),(C,D))   0.18750050  0.18749950   1.00  not judged
+      ((A,C),(B,D))   0.06250000  0.06250000   1.00  not judged
+      ((A,D),(B,C))  -0.12500050  0.12499950  -1.00  not judged
+      Leaving out 1:1-100 moves the proposed tree's f4 the most, to 0.00000100.
+
+    Verdict: mixing is not supported, because there's too little data to tell.
+    Each test needs at least 10 blocks, and they can't all give the same f4.
+
+    """
+
+  with_tool(() => {
+    expect run_on(table_text, options: "-b 100") == success(expected)
+  })
+}

@@ -191,6 +191,43 @@ test "a name to skip can't be empty, or have a space, a tab or a line end" with 
   })
 }
 
+test "a name that begins with # or has a form feed is accepted, and has no sites" with scenarios {
+  table_text = """
+    chrom pos damage A B C D
+    1 1 0 1 0 1 0
+    #1 1 0 1 0 1 0
+    X 1 1 0 1 0.5 0
+
+    """
+
+  expected = """
+    Proposed tree: ((A,B),(C,D))
+    Read 2 sites. A block is 5,000,000 bases long.
+    Skipped: #1 (0 sites), X\u{fffd} (0 sites).
+
+    Present in all four groups: 2 sites in 2 blocks
+      Tree                    f4  Std. error      Z  Result
+      ((A,B),(C,D))   0.25000000  0.75000000   0.33  not judged
+      ((A,C),(B,D))  -0.25000000  0.25000000  -1.00  not judged
+      ((A,D),(B,C))  -0.50000000  0.50000000  -1.00  not judged
+      Leaving out 1:1-5000000 moves the proposed tree's f4 the most, to -0.50000000.
+
+    Without damage-prone sites: 1 site in 1 block
+      Tree                    f4  Std. error   Z  Result
+      ((A,B),(C,D))   1.00000000          NA  NA  not judged
+      ((A,C),(B,D))   0.00000000          NA  NA  not judged
+      ((A,D),(B,C))  -1.00000000          NA  NA  not judged
+
+    Verdict: mixing is not supported, because there's too little data to tell.
+    Each test needs at least 10 blocks, and they can't all give the same f4.
+
+    """
+
+  with_tool(() => {
+    expect run_on(table_text, options: "--skip '#1,X\u{c}'") == success(expected)
+  })
+}
+
 test "a line that can't be read stops the run, even on a skipped chromosome" with scenarios {
   (groups, newick) = each(("A B C D", "((A,B),(C,D))"), ("A B C D E", "((A,B),(C,D),E)"))
   frequencies = " 1".repeat(groups.words().count())

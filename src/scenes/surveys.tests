@@ -6,6 +6,7 @@ import ../main { figures, run_on, success, with_tool, words_of }
 const wrong_tree = embed "tables/wrong_tree.txt"
 const offered_trees = embed "tables/offered_trees.txt"
 const patchy_groups = embed "tables/patchy_groups.txt"
+const all_sets_mixed = embed "tables/all_sets_mixed.txt"
 
 // README.md shows this table's survey.
 const five_groups = embed "../../demo/five_groups.txt"
@@ -50,6 +51,29 @@ test "a survey names the groups that all the mixed sets have" with scenarios {
 
   with_tool(() => {
     expect run_on(five_groups, "((A,B),(C,(D,E)))", "-b 100") == success(expected)
+  })
+}
+
+test "a survey says so if no group is in all the mixed sets" with scenarios {
+  expected = """
+    Proposed tree: ((A,B),(C,(D,E)))
+    Read 20 sites. A block is 5,000,000 bases long.
+    With 5 sets of four groups, a tree is rejected at |Z| >= 3.5.
+
+      Tree           Sites          f4      Z  Undamaged          f4      Z  Result
+      ((A,B),(C,D))     20  0.06000000   9.00         10  0.06000000   9.00  mixing
+      ((A,B),(C,E))     20  0.10500000   9.00         10  0.10500000   9.00  mixing
+      ((A,B),(D,E))     20  0.04500000   9.00         10  0.04500000   9.00  mixing
+      ((A,C),(D,E))     20  0.09000000  26.83         10  0.09000000  26.83  mixing
+      ((B,C),(D,E))     20  0.04500000  18.00         10  0.04500000  18.00  mixing
+
+    Verdict: mixing is supported in 5 of 5 sets.
+    No group is in every such set.
+
+    """
+
+  with_tool(() => {
+    expect run_on(all_sets_mixed, "((A,B),(C,(D,E)))") == success(expected)
   })
 }
 
