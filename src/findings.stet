@@ -113,23 +113,14 @@ pub fn Findings.explanations(self, cutoff: Cutoff) -> List<Int> {
 }
 
 pub fn Findings.verdict(self, cutoff: Cutoff) -> Verdict {
-  claim (result is :supported) == every tree in 0..3 {
-    verdict.is_firmly_rejected(
-      Evidence { all: @all.estimates[tree], undamaged: @undamaged.estimates[tree] },
-      cutoff,
-    )
-  }
+  // So the rule that `judge` claims holds here, with each tree in its own place.
+  claim result == judge(@evidence(0), [@evidence(1), @evidence(2)], cutoff)
 
-  // Mixing is never supported if some tree fits the sites that aren't damage-prone.
+  // A second guard, which uses none of the rule's terms. Whatever the cutoff, mixing needs every
+  // tree to have a |Z| of 3 without the damage-prone sites, less a billionth for rounding.
   claim if result is :supported {
-    every found in @undamaged.estimates { found?.z() is some(z) and z.abs() > 2.999_999_999 }
+    every found in @undamaged.estimates { found?.z() is some(z) and z.abs() > 3.0 - 1e-9 }
   }
-
-  // A tree is only said to fit if it could explain the data.
-  claim if result is :proposed_tree_fits { verdict.might_be_true(@evidence(0), cutoff) }
-  claim (result is :another_tree_fits)
-    == (verdict.is_firmly_rejected(@evidence(0), cutoff)
-      and any tree in 1..3 { verdict.might_be_true(@evidence(tree), cutoff) })
 
   judge(@evidence(0), [@evidence(1), @evidence(2)], cutoff)
 }

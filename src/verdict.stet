@@ -18,6 +18,8 @@ pub const min_blocks = 10
 pub type Fit = fits | too_high | too_low | unknown
 
 pub fn fit(estimate: Estimate?, cutoff: Cutoff) -> Fit {
+  claim (result is :unknown) == (judged_z(estimate) is none)
+
   found = estimate else return :unknown
   z = found.z() else return :unknown
   if found.effective_blocks < min_blocks { return :unknown }
@@ -62,37 +64,23 @@ pub type Verdict =
 
 // A wrong tree is rejected just as a mixed one is, so it's only mixing if the others are too.
 pub fn judge(proposed: Evidence, others: [Evidence; 2], cutoff: Cutoff) -> Verdict {
-  // Mixing is supported if and only if every tree is rejected, and stays so without the damage.
+  // These four claims are the whole rule. Whatever they leave depends on the damage.
   claim (result is :supported)
     == (is_firmly_rejected(proposed, cutoff)
       and every other in others { is_firmly_rejected(other, cutoff) })
 
-  // Whatever the rule is, damage alone or a wrong tree must never pass for mixing.
-  claim if result is :supported { proposed.undamaged is some(found) and found.f4 != 0.0 }
-  claim if is_near_zero(proposed.undamaged, cutoff) { result is not :supported }
-  claim if others.any(
-    other => is_near_zero(other.all, cutoff) or is_near_zero(other.undamaged, cutoff)
-  ) {
-    result is not :supported
-  }
+  claim (result is :proposed_tree_fits)
+    == (accepts(proposed.all, cutoff) and might_be_true(proposed, cutoff))
 
-  // A tree is only said to fit if it's judged to fit without the damage-prone sites.
-  claim if result is :proposed_tree_fits { might_be_true(proposed, cutoff) }
   claim (result is :another_tree_fits)
     == (is_firmly_rejected(proposed, cutoff)
       and any other in others { might_be_true(other, cutoff) })
 
-  // If a tree isn't judged without them, and that leaves none to name, there's too little data.
-  claim if fit(proposed.undamaged, cutoff) is :unknown { result is :too_little_data }
-  claim if is_firmly_rejected(proposed, cutoff)
-      and others.any(other => fit(other.undamaged, cutoff) is :unknown) {
-    result is :too_little_data | :another_tree_fits
-  }
-
-  // A stricter cutoff can only take support away.
-  claim if result is :supported {
-    is_firmly_rejected(proposed, 3.0) and every other in others { is_firmly_rejected(other, 3.0) }
-  }
+  claim (result is :too_little_data)
+    == (not is_judged_twice(proposed)
+      or (is_firmly_rejected(proposed, cutoff)
+        and (every other in others { not might_be_true(other, cutoff) })
+        and any other in others { not is_judged_twice(other) }))
 
   if proposed.survives(cutoff) and others[0].survives(cutoff) and others[1].survives(cutoff) {
     return :supported
@@ -116,36 +104,59 @@ pub fn judge(proposed: Evidence, others: [Evidence; 2], cutoff: Cutoff) -> Verdi
   :depends_on_damage
 }
 
-// The claims' terms repeat the margin and the number of blocks, so that a slip in the constants
-// above is caught too.
-pub spec fn least_rejected(cutoff: F64) -> F64 { cutoff - 0.5e-9 }
-
-pub spec fn is_firmly_rejected(evidence: Evidence, cutoff: F64) -> Bool {
-  limit = least_rejected(cutoff)
-  evidence.all is some(all)
-    and evidence.undamaged is some(undamaged)
-    and all.effective_blocks >= 10
-    and undamaged.effective_blocks >= 10
-    and all.z() is some(z)
-    and undamaged.z() is some(undamaged_z)
-    and ((z >= limit and undamaged_z >= limit) or (z <= -limit and undamaged_z <= -limit))
+// This is a deliberate second guard. It follows from the rule as that stands, and has to go on
+// holding if the rule is changed.
+pub proof fn damage_or_a_wrong_tree_never_passes_for_mixing(
+  proposed: Evidence,
+  others: [Evidence; 2],
+  cutoff: Cutoff,
+) {
+  claim if judge(proposed, others, cutoff) is :supported {
+    proposed.undamaged is some(found)
+      and found.f4 != 0.0
+      and not is_near_zero(proposed.undamaged, cutoff)
+      and every other in others {
+        not is_near_zero(other.all, cutoff) and not is_near_zero(other.undamaged, cutoff)
+      }
+  }
 }
 
-pub spec fn rejects(estimate: Estimate?, cutoff: F64) -> Bool {
-  estimate is some(found)
-    and found.effective_blocks >= 10
-    and found.z() is some(z)
-    and z.abs() >= least_rejected(cutoff)
-}
-
+// The guard's own term. It ignores the number of blocks on purpose: such a Z has to stop mixing
+// from being supported, even if it has too few blocks to show that a tree fits.
 spec fn is_near_zero(estimate: Estimate?, cutoff: F64) -> Bool {
   estimate?.z() is some(z) and z.abs() < least_rejected(cutoff)
 }
 
-// Only the sites that aren't damage-prone can vouch for a tree, if there are enough of them.
+// The rest are the rule's terms. They repeat the margin and the number of blocks, so that a slip in
+// the constants above is caught too.
+spec fn least_rejected(cutoff: F64) -> F64 { cutoff - 0.5e-9 }
+
+// A test only judges a tree that has a Z, over enough blocks.
+spec fn judged_z(estimate: Estimate?) -> F64? {
+  if estimate is some(found) and found.effective_blocks >= 10 { found.z() } else { none }
+}
+
+spec fn is_judged_twice(evidence: Evidence) -> Bool {
+  judged_z(evidence.all) is not none and judged_z(evidence.undamaged) is not none
+}
+
+pub spec fn rejects(estimate: Estimate?, cutoff: F64) -> Bool {
+  judged_z(estimate) is some(z) and z.abs() >= least_rejected(cutoff)
+}
+
+spec fn accepts(estimate: Estimate?, cutoff: F64) -> Bool {
+  judged_z(estimate) is not none and not rejects(estimate, cutoff)
+}
+
+// Both tests reject the tree, in the same direction.
+pub spec fn is_firmly_rejected(evidence: Evidence, cutoff: F64) -> Bool {
+  limit = least_rejected(cutoff)
+  judged_z(evidence.all) is some(z)
+    and judged_z(evidence.undamaged) is some(undamaged_z)
+    and ((z >= limit and undamaged_z >= limit) or (z <= -limit and undamaged_z <= -limit))
+}
+
+// Only the sites that aren't damage-prone can vouch for a tree.
 pub spec fn might_be_true(evidence: Evidence, cutoff: F64) -> Bool {
-  evidence.undamaged is some(found)
-    and found.effective_blocks >= 10
-    and found.z() is some(z)
-    and not (z.abs() >= least_rejected(cutoff))
+  accepts(evidence.undamaged, cutoff)
 }
