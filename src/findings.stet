@@ -5,7 +5,7 @@ import ./blocks { BlockId, Genome, Setup }
 import ./jackknife { Block, Estimate, estimate }
 import ./plain { Figure }
 import ./sums { Selection, Term }
-import ./verdict { Cutoff, Evidence, Verdict, judge }
+import ./verdict { Cutoff, Evidence, Verdict, judge, might_be_true }
 
 // The test of each tree on one set of sites.
 pub data Trial {
@@ -99,17 +99,19 @@ pub fn Findings.evidence(self, tree: Int) -> Evidence {
 
 // Which of the other two trees could explain the data.
 pub fn Findings.explanations(self, cutoff: Cutoff) -> List<Int> {
-  claim match (
-    verdict.might_be_true(@evidence(1), cutoff),
-    verdict.might_be_true(@evidence(2), cutoff),
-  ) {
-    (true, true) => result == [1, 2]
-    (true, false) => result == [1]
-    (false, true) => result == [2]
-    (false, false) => result.is_empty()
-  }
+  claim result == [1, 2].filter(tree => might_be_true(@evidence(tree), cutoff))
 
   [1, 2].filter(tree => @evidence(tree).could_explain(cutoff))
+}
+
+// How a report or a survey has to name those trees, given its words for each of the two.
+pub spec fn Findings.names_to_offer(self, second: Str, third: Str, cutoff: F64) -> Text? {
+  match (might_be_true(@evidence(1), cutoff), might_be_true(@evidence(2), cutoff)) {
+    (true, true) => "{second} or {third}"
+    (true, false) => second
+    (false, true) => third
+    (false, false) => none
+  }
 }
 
 pub fn Findings.verdict(self, cutoff: Cutoff) -> Verdict {

@@ -113,14 +113,8 @@ fn verdict_text(findings: Findings, trees: [Tree; 3]) -> Text {
 
   // It names exactly those other trees that could explain the data.
   claim if findings.verdict(3.0) is :another_tree_fits {
-    second = trees[1].newick()
-    third = trees[2].newick()
-    match (might_be_true(findings.evidence(1), 3.0), might_be_true(findings.evidence(2), 3.0)) {
-      (true, true) => offers(result, "{second} or {third}")
-      (true, false) => offers(result, second)
-      (false, true) => offers(result, third)
-      (false, false) => false
-    }
+    findings.names_to_offer(trees[1].newick(), trees[2].newick(), 3.0) is some(names)
+      and offers(result, names)
   }
 
   match findings.verdict(z_cutoff) {

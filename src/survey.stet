@@ -88,15 +88,7 @@ fn outcome_text(findings: Findings, proposed: Tree, cutoff: Cutoff) -> Text {
     trees = proposed.and_alternatives()
     second = "{trees[1].newick()}{warning_for(findings.all.estimates[1], cutoff)}"
     third = "{trees[2].newick()}{warning_for(findings.all.estimates[2], cutoff)}"
-    match (
-      might_be_true(findings.evidence(1), cutoff),
-      might_be_true(findings.evidence(2), cutoff),
-    ) {
-      (true, true) => result == "try {second} or {third}"
-      (true, false) => result == "try {second}"
-      (false, true) => result == "try {third}"
-      (false, false) => false
-    }
+    findings.names_to_offer(second, third, cutoff) is some(names) and result == "try {names}"
   } else {
     not result.starts_with("try")
   }
