@@ -1,9 +1,8 @@
 // Puts the findings in words.
-import unicode
 import ./blocks { BlockId, BlockSize }
 import ./findings { Findings, Trial }
 import ./jackknife { Estimate }
-import ./printing { printable }
+import ./printing { f4_text, printable, reading_text, table_text, z_text }
 import ./skips { Skipped }
 import ./tree { Tree }
 import ./verdict { Evidence, fit, might_be_true, min_blocks, z_cutoff }
@@ -39,26 +38,11 @@ pub fn report(
   out
 }
 
-pub fn reading_text(sites_read: Int, block_size: BlockSize, skipped: [Skipped]) -> Text {
-  var out = "Read {sites_read.with_noun("site")}. "
-  out.add("A block is {block_size.with_noun("base")} long.\n")
-  if not skipped.is_empty() {
-    counts = skipped.map(each => "{printable(each.chromosome)} ({each.sites.with_noun("site")})")
-    out.add("Skipped: {counts.join(", ")}.\n")
-  }
-
-  out
-}
-
 fn trial_text(trial: Trial, trees: [Tree; 3], block_size: BlockSize) -> Text {
-  var rows: List<List<Text>> = [["Tree", "f4", "Std. error", "Z", "Result"]]
-  for index, tree in trees { rows.push(table_row(tree, trial.estimates[index])) }
+  rows = List.filled_by(trees.size, index => table_row(trees[index], trial.estimates[index]))
 
   var out = "{trial.sites.with_noun("site")} in {trial.blocks.size.with_noun("block")}\n"
-  for line in unicode.format_table(rows, [:left, :right, :right, :right]).lines() {
-    out.add("  {line}\n")
-  }
-
+  out.add(table_text(["Tree", "f4", "Std. error", "Z", "Result"], rows))
   if trial.estimates[0]?.effective_blocks is some(count)
       and count < min_blocks <= trial.blocks.size {
     out.add("  The blocks have such uneven numbers of sites that they only count as {count}.\n")
@@ -66,22 +50,19 @@ fn trial_text(trial: Trial, trees: [Tree; 3], block_size: BlockSize) -> Text {
 
   if trial.estimates[0]?.uncertainty is some(uncertainty) {
     block = block_name(trial.blocks[uncertainty.most_influential], block_size)
-    f4 = fixed(uncertainty.f4_without_it, f4_places)
+    f4 = f4_text(uncertainty.f4_without_it)
     out.add("  Leaving out {block} moves the proposed tree's f4 the most, to {f4}.\n")
   }
 
   out
 }
 
-pub const f4_places = 8
-pub const z_places = 2
-
 fn table_row(tree: Tree, found: Estimate?) -> List<Text> {
   [
     tree.newick(),
-    fixed(found?.f4, f4_places),
-    fixed(found?.uncertainty?.standard_error, f4_places),
-    fixed(found?.z(), z_places),
+    f4_text(found?.f4),
+    f4_text(found?.uncertainty?.standard_error),
+    z_text(found?.z()),
     match fit(found, z_cutoff) {
       :fits => "fits"
       :too_high | :too_low => "rejected"
@@ -89,8 +70,6 @@ fn table_row(tree: Tree, found: Estimate?) -> List<Text> {
     },
   ]
 }
-
-pub fn fixed(number: F64?, places: u8) -> Text { number?.to_fixed(places) else "NA" }
 
 fn block_name(id: BlockId, block_size: BlockSize) -> Text {
   "{printable(id.chromosome)}:{id.start}-{i128(id.start) + block_size - 1}"

@@ -1,11 +1,10 @@
 // Reports on every set of four groups in a larger tree.
 import parallel
-import unicode
 import ./findings { Findings, Trial }
 import ./genomes { Genomes }
 import ./jackknife { Estimate }
 import ./plan { Plan }
-import ./report { f4_places, fixed, reading_text, z_places }
+import ./printing { f4_text, reading_text, table_text, z_text }
 import ./skips { Skipped }
 import ./tree { Family, Quartet, Tree }
 import ./verdict { Cutoff, fit, is_firmly_rejected, might_be_true }
@@ -32,7 +31,7 @@ pub fn survey(genomes: Genomes, plan: Plan, family: Family, skipped: [Skipped]) 
   out.add(reading_text(genomes.sites_read(), plan.block_size, skipped))
   out.add("With {rows.size} sets of four groups, ")
   out.add("a tree is rejected at |Z| >= {cutoff.to_fixed(1)}.\n\n")
-  out.add("{table_text(rows)}\n")
+  out.add("{rows_text(rows)}\n")
   out.add("Verdict: {verdict_text(mixed, rows.size, family.printed_names())}\n")
   out
 }
@@ -79,7 +78,7 @@ fn Row.new(findings: Findings, proposed: Tree, cutoff: Cutoff) -> Row {
 
 fn figures_of(trial: Trial) -> List<Text> {
   found = trial.estimates[0]
-  [trial.sites.with_commas(), fixed(found?.f4, f4_places), fixed(found?.z(), z_places)]
+  [trial.sites.with_commas(), f4_text(found?.f4), z_text(found?.z())]
 }
 
 fn outcome_text(findings: Findings, proposed: Tree, cutoff: Cutoff) -> Text {
@@ -118,12 +117,11 @@ spec fn warning_for(all: Estimate?, cutoff: F64) -> Str {
   if verdict.rejects(all, cutoff) { " (rejected with all sites)" } else { "" }
 }
 
-fn table_text(rows: [Row]) -> Text {
-  var cells: List<List<Text>> = [["Tree", "Sites", "f4", "Z", "Undamaged", "f4", "Z", "Result"]]
-  for row in rows { cells.push([row.tree] + row.figures + [row.outcome]) }
-
-  lines = unicode.format_table(cells, [:left, :right, :right, :right, :right, :right, :right])
-  lines.lines().map(line => "  {line}\n").join("")
+fn rows_text(rows: [Row]) -> Text {
+  table_text(
+    ["Tree", "Sites", "f4", "Z", "Undamaged", "f4", "Z", "Result"],
+    rows.map(row => [row.tree] + row.figures + [row.outcome]),
+  )
 }
 
 fn mixed_sets(rows: [Row], sets: [Quartet]) -> List<Quartet> {
