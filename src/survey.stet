@@ -7,20 +7,7 @@ import ./plan { Plan }
 import ./printing { f4_text, reading_text, table_text, z_text }
 import ./skips { Skipped }
 import ./tree { Family, Quartet, Tree }
-import ./verdict { Cutoff, fit, is_firmly_rejected, might_be_true }
-
-// More tests give chance more tries at rejecting a true tree.
-table cutoff_for(groups: Int) -> Cutoff {
-  5    => 3.5
-  6    => 3.8
-  7    => 4.0
-  8    => 4.2
-  9    => 4.3
-  10   => 4.4
-  11   => 4.5
-  12   => 4.6
-  else => panic("a survey has 5 to 12 groups")
-}
+import ./verdict { Cutoff, cutoff_for, fit, is_firmly_rejected, might_be_true }
 
 pub fn survey(genomes: Genomes, plan: Plan, family: Family, skipped: [Skipped]) -> Text {
   cutoff = cutoff_for(family.groups.size)

@@ -7,6 +7,20 @@ pub type Cutoff = F64 where it >= 3.0
 // For a tree of four groups, which is just one test.
 pub const z_cutoff: Cutoff = 3.0
 
+// More groups make more tests, which give chance more tries at rejecting a true tree.
+pub table cutoff_for(groups: Int) -> Cutoff {
+  4    => z_cutoff
+  5    => 3.5
+  6    => 3.8
+  7    => 4.0
+  8    => 4.2
+  9    => 4.3
+  10   => 4.4
+  11   => 4.5
+  12   => 4.6
+  else => panic("a tree has 4 to 12 groups")
+}
+
 // Rounding can leave a Z that's exactly on the cutoff just short of it, so this much short counts
 // as on it. A Z that's really short by a billionth has to fit, and this is halfway between the two.
 const z_margin = 0.5e-9
