@@ -8,6 +8,7 @@ import ./plan { Plan }
 import ./rows
 import ./skips { Names }
 import ./sums { Selection }
+import ./tree { are_different }
 import ./wide { WideGenome }
 
 // A table of four groups has just one set.

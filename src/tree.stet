@@ -7,8 +7,6 @@ import ./printing { printable }
 // It has the names as they're printed.
 pub data Tree { a: Text, b: Text, c: Text, d: Text }
 
-pub fn Tree.groups(self) -> [Text; 4] { [@a, @b, @c, @d] }
-
 pub fn Tree.newick(self) -> Text { "(({@a},{@b}),({@c},{@d}))" }
 
 // These pair a with c, and a with d.

@@ -21,7 +21,8 @@ test "every way to root a tree gives the same pairs" {
   expect parse_four(newick) == Tree { a: "A", b: "B", c: "C", d: "D" }
 }
 
-expect parse_four("((Lena_1,Taïmyr),(E.c-2,_))").groups() == ["Lena_1", "Taïmyr", "E.c-2", "_"]
+expect parse_four("((Lena_1,Taïmyr),(E.c-2,_))")
+  == Tree { a: "Lena_1", b: "Taïmyr", c: "E.c-2", d: "_" }
 
 test "branch lengths and support numbers are ignored" {
   newick = each(
@@ -34,7 +35,7 @@ test "branch lengths and support numbers are ignored" {
   expect parse_four(newick) == Tree { a: "A", b: "B", c: "C", d: "D" }
 }
 
-expect parse_four("((1:2,3)4,(5,6))").groups() == ["1", "3", "5", "6"]
+expect parse_four("((1:2,3)4,(5,6))") == Tree { a: "1", b: "3", c: "5", d: "6" }
 
 test "they have to be numbers" {
   word = each("x", "nan", "inf", "-", ".", "1e", "1.2.3", "95/100", "0x1", "1_0", "1[&x]")

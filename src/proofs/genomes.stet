@@ -95,7 +95,7 @@ pub proof fn losing_blocks_is_deleting_lines(
   }
 
   ids = before.block_ids()
-  prove skips.are_distinct(ids)
+  prove are_different(ids)
   used_sites_are_in_blocks(before, set, plan)
   prove every selection: Selection {
     after.figure(set, :sites_used(selection), plan)

@@ -10,13 +10,6 @@ spec fn is_on(line: [u8], names: Names) -> Bool {
   any name in names { chromosome_of(line) == name }
 }
 
-// No item is listed twice.
-pub spec fn are_distinct<T: Exact + Equal>(items: [T]) -> Bool {
-  every later in 0..items.size {
-    every earlier in 0..later { items[earlier] != items[later] }
-  }
-}
-
 pub proof fn sites_are_kept_or_skipped(rest: [u8], text: [u8], names: Names, setup: Setup) {
   require is_without(rest, text, names), plain.first_bad_line(text, setup.width) is none
   claim figure_of(rest, :sites_read, setup) + names.keys().sum(name => plain.sites_on(text, name))
@@ -63,7 +56,7 @@ spec fn uses_in(line: [u8], ids: [BlockId], selection: Selection, setup: Setup) 
 }
 
 proof fn line_has_one_block(line: [u8], ids: [BlockId], selection: Selection, setup: Setup) {
-  require are_distinct(ids)
+  require are_different(ids)
   claim uses_in(line, ids, selection, setup) <= line_share(line, :sites_used(selection), setup)
 
   if ids.size > 0 {
@@ -97,7 +90,7 @@ pub proof fn kept_sites_stay_in_their_blocks(
   selection: Selection,
   setup: Setup,
 ) {
-  require is_without(rest, text, names), are_distinct(ids)
+  require is_without(rest, text, names), are_different(ids)
   require figure_of(text, :sites_used(selection), setup) == used_in(text, ids, selection, setup)
   claim figure_of(rest, :sites_used(selection), setup) == used_in(rest, ids, selection, setup)
 

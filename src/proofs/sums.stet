@@ -52,14 +52,6 @@ spec fn Sums.are_of(self, columns: Columns, selection: Selection) -> Bool {
     and @ad_bc() == columns.a_with_d().plain_sum(columns.a.size, selection)
 }
 
-proof fn plain_sum_reverses(columns: Columns, n: Int, selection: Selection) {
-  spec sum = columns.plain_sum(n, selection)
-  claim Columns { ..columns, a: columns.b, b: columns.a }.plain_sum(n, selection) == -sum
-  claim Columns { ..columns, c: columns.d, d: columns.c }.plain_sum(n, selection) == -sum
-
-  if n > 0 { plain_sum_reverses(columns, n - 1, selection) }
-}
-
 // This is why `Sums.ad_bc` needs no sum of its own.
 proof fn third_sum_follows(columns: Columns, n: Int, selection: Selection) {
   claim columns.a_with_d().plain_sum(n, selection)
@@ -87,29 +79,4 @@ proof fn terms_add_up(columns: Columns, n: Int, selection: Selection) {
   }
 
   if n > 0 { terms_add_up(columns, n - 1, selection) }
-}
-
-spec fn Totals.is_reverse_of(self, other: Totals) -> Bool {
-  @all.sites == other.all.sites
-    and @all.ab_cd == -other.all.ab_cd
-    and @undamaged.sites == other.undamaged.sites
-    and @undamaged.ab_cd == -other.undamaged.ab_cd
-}
-
-pub proof fn swapping_a_pair_reverses_the_sign(
-  a: [Frequency],
-  b: [Frequency],
-  c: [Frequency],
-  d: [Frequency],
-  is_damage_prone: [Bool],
-) {
-  require a.size <= max_run
-  require b.size == a.size, c.size == a.size, d.size == a.size, is_damage_prone.size == a.size
-
-  spec unswapped = masked_sums(a, b, c, d, is_damage_prone)
-  claim masked_sums(b, a, c, d, is_damage_prone).is_reverse_of(unswapped)
-  claim masked_sums(a, b, d, c, is_damage_prone).is_reverse_of(unswapped)
-
-  plain_sum_reverses(Columns { a, b, c, d, is_damage_prone }, a.size, :all)
-  plain_sum_reverses(Columns { a, b, c, d, is_damage_prone }, a.size, :undamaged)
 }
