@@ -12,6 +12,13 @@ pub data Setup { block_size: BlockSize, width: Width, tree_columns: [Column; 4] 
 
 pub data BlockId { chromosome: List<u8>, start: Position }
 
+// The first position of the block that has this one.
+pub inline fn start_of_block(position: Position, block_size: BlockSize) -> Position {
+  claim result == block_start(position, block_size)
+
+  position - (position - 1) % block_size
+}
+
 // What has been read. A block may be listed even if none of its sites is complete.
 pub data Genome { sites_read: Int = 0, blocks: Map<BlockId, Totals> = Map() }
 
@@ -282,7 +289,7 @@ fn Tally.start_run(edit self, chromosome: [u8], position: Position) {
   @end_run()
   @run_block.chromosome.clear()
   @run_block.chromosome.extend(chromosome)
-  @run_block.start = position - (position - 1) % @block_size
+  @run_block.start = start_of_block(position, @block_size)
 }
 
 fn Tally.end_run(edit self) {

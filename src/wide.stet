@@ -5,7 +5,7 @@
 // never has that many, such as a small scaffold, doesn't need room for the sets' totals either.
 part proofs/wide
 
-import ./blocks { BlockId, Genome }
+import ./blocks { BlockId, Genome, start_of_block }
 import ./plan { Plan }
 import ./plain { Figure }
 import ./rows { WideSite }
@@ -135,7 +135,7 @@ pub fn WideGenome.add_site(edit self, site: WideSite, plan: Plan) {
   var frequencies: [Frequency; max_groups] = [missing; max_groups]
   for group, column in plan.columns { frequencies[group] = site.frequencies[column] }
 
-  start = site.position - (site.position - 1) % plan.block_size
+  start = start_of_block(site.position, plan.block_size)
   edit block = @blocks.get_or_insert(BlockId { chromosome: site.chromosome, start }, Block {})
   block.add_site(Waiting { frequencies, is_damage_prone: site.is_damage_prone }, plan.sets)
   @sites_read += 1
