@@ -7,6 +7,7 @@ import ./plain { Figure, figure_of, first_bad_line, is_whole_lines, newlines_in 
 import ./plan { Plan }
 import ./proofs/edges { Line }
 import ./rows { Problem }
+import ./sums { Frequency }
 import ./tiles { TileReader, margin, padded_tile_bytes }
 
 // Text that's read straight into place, with the padding around it that tiles need.
@@ -174,7 +175,7 @@ simd fn Adder.add_each_line(edit self, text: [u8], size: Size) {
     is_whole_lines(text[..size])
   claim @has_added(old self, text[..size])
 
-  var at: Size = 0, edges = fast_rows.new_edges()
+  var at: Size = 0, edges = fast_rows.new_edges(), frequencies: [Frequency; 4] = [0; 4]
   while at < size {
     invariant @problem is none and @has_added(old self, text[..at])
 
@@ -182,8 +183,8 @@ simd fn Adder.add_each_line(edit self, text: [u8], size: Size) {
     proof plain.one_more_line(text, at, next, size, @plan.width)
     @lines += 1
     if edit @counter is :four_columns(tally)
-        and fast_rows.read_site(text, at, edit edges) is some((site, next_line)) {
-      tally.add(site)
+        and fast_rows.read_site(text, at, edit edges, edit frequencies) is some((site, next_line)) {
+      tally.add(site, frequencies)
       at = next_line
     } else {
       line = text[at..].cut('\n').0

@@ -215,9 +215,10 @@ pub inline fn Tally.new(block_size: BlockSize, tree_columns: [Column; 4]) -> Tal
   Tally { block_size, tree_columns }
 }
 
-pub fn Tally.add(edit self, site: Site) {
+pub fn Tally.add(edit self, site: Site, frequencies: [Frequency]) {
+  proved require frequencies.size == 4
   claim every figure: Figure {
-    @figure(figure) == (old self).figure(figure) + site.record().share(figure, @setup())
+    @figure(figure) == (old self).figure(figure) + site.record(frequencies).share(figure, @setup())
   }
 
   if not @is_in_block(site.chromosome, site.position) or @run_size == max_run {
@@ -225,7 +226,7 @@ pub fn Tally.add(edit self, site: Site) {
   }
 
   at = @run_size
-  for column in 0..4 { @run.frequencies[column][at] = site.frequencies[column] }
+  for column in 0..4 { @run.frequencies[column][at] = frequencies[column] }
   @run.is_damage_prone[at] = site.is_damage_prone
   @run_size = at + 1
 }

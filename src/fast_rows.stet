@@ -21,15 +21,22 @@ pub type Edges = [Size; 2 * edge_count]
 
 pub fn new_edges() -> Edges { [0; 2 * edge_count] }
 
-// Reads the line that begins at `start`, and also returns where the next one begins.
-pub inline fn read_site(text: [u8], start: Size, edit edges: Edges) -> (Site, Size)? {
+// Reads the line that begins at `start`, fills in `frequencies`, and also returns where the next
+// line begins.
+pub inline fn read_site(
+  text: [u8],
+  start: Size,
+  edit edges: Edges,
+  edit frequencies: [Frequency; 4],
+) -> (Site, Size)? {
+  from text
   proved require start <= text.size
   spec line = Line { text, start }
   claim if result is some((site, next_line)) {
     next_line == line.end() + 1
       and next_line <= text.size
       and not plain.is_ignored(line.bytes())
-      and plain.site_of(line.bytes(), 4) == site.record()
+      and plain.site_of(line.bytes(), 4) == site.record(frequencies)
   }
 
   next_line = try find_edges(text, start, edit edges)
@@ -40,14 +47,9 @@ pub inline fn read_site(text: [u8], start: Size, edit edges: Edges) -> (Site, Si
   mark = text[edges[4]]
   if edges[5] - edges[4] != 1 or (mark | 1) != '1' { return none }
 
-  site = Site {
-    chromosome: text[edges[0]..edges[1]],
-    position,
-    is_damage_prone: mark == '1',
-    frequencies: try read_frequencies(text, edges),
-  }
-
-  proof fields.spelled_site_is_read(line, site.record())
+  frequencies = try read_frequencies(text, edges)
+  site = Site { chromosome: text[edges[0]..edges[1]], position, is_damage_prone: mark == '1' }
+  proof fields.spelled_site_is_read(line, site.record(frequencies))
   (site, next_line)
 }
 

@@ -6,12 +6,12 @@ import ./rows
 fn is_read_fast(line: [u8]) -> Bool {
   before = "0 1 0 1 1 1 1\n"
   text = concat([before, line, "\n", before.repeat(10)])
-  var edges = new_edges()
-  (site, next_line) = read_site(text, before.size, edit edges) else return false
+  var edges = new_edges(), fast: [Frequency; 4] = [0; 4], slow: [Frequency; 4] = [0; 4]
+  (site, next_line) = read_site(text, before.size, edit edges, edit fast) else return false
 
   first_line = line.cut('\n').0
   expect not rows.is_blank_or_comment(first_line)
-  expect site == rows.parse_site(first_line)
+  expect site == rows.parse_site(first_line, edit slow) and fast == slow
   expect next_line == before.size + first_line.size + 1
   true
 }
@@ -69,10 +69,10 @@ test "unusual lines are left to the plain reader" {
 test "it doesn't read past the end of the text" {
   for sample in samples {
     text = sample + "\n".repeat(80)
-    var edges = new_edges()
+    var edges = new_edges(), fast: [Frequency; 4] = [0; 4], slow: [Frequency; 4] = [0; 4]
     for size in 0..=text.size {
-      if read_site(text.bytes[..size], 0, edit edges) is some((site, _)) {
-        expect site == rows.parse_site(sample)
+      if read_site(text.bytes[..size], 0, edit edges, edit fast) is some((site, _)) {
+        expect site == rows.parse_site(sample, edit slow) and fast == slow
       }
     }
   }

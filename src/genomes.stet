@@ -7,7 +7,7 @@ import ./plain { Figure }
 import ./plan { Plan }
 import ./rows
 import ./skips { Names }
-import ./sums { Selection }
+import ./sums { Frequency, Selection }
 import ./tree { are_different }
 import ./wide { WideGenome }
 
@@ -138,9 +138,11 @@ pub fn Counter.add_line(edit self, line: [u8], plan: Plan) {
 
   if rows.is_blank_or_comment(line) { return }
 
+  var frequencies = List<Frequency>.filled(plan.width, 0)
+  site = rows.parse_site(line, edit frequencies)
   match edit self {
-    :four_columns(tally) => tally.add(rows.parse_site(line))
-    :wide(genome) => genome.add_site(rows.parse_wide_site(line, plan.width), plan)
+    :four_columns(tally) => tally.add(site, frequencies)
+    :wide(genome) => genome.add_site(site, frequencies, plan)
   }
 }
 

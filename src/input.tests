@@ -2,7 +2,7 @@ import sim
 import system { FakeDisk, FakeStdin }
 import ./blocks { BlockId, Genome }
 import ./sample_lines { any_line, ordinary_frequency, used_blocks }
-import ./sums { Sums, Totals, missing }
+import ./sums { Frequency, Sums, Totals, missing }
 
 with Fs, Disk, FileInfo, FileControl = FakeDisk.new()
 
@@ -104,7 +104,7 @@ test "a pipe that breaks is an error, and not the end of the input" {
 
 // The plain version reads one line at a time, and adds up one site at a time.
 fn plain_genome(body: Str, block_size: BlockSize) -> Genome {
-  var genome = Genome {}
+  var genome = Genome {}, frequencies: [Frequency; 4] = [0; 4]
   lines = body.split('\n').list()
   for index, line in lines {
     if index == lines.size - 1 and not line.is_empty() {
@@ -112,11 +112,14 @@ fn plain_genome(body: Str, block_size: BlockSize) -> Genome {
     }
 
     if rows.is_blank_or_comment(line) { continue }
-    site = rows.parse_site(line) catch problem { fail BadLine { line: index + 2, problem } }
-    genome.sites_read += 1
-    if site.frequencies.has(missing) { continue }
+    site = rows.parse_site(line, edit frequencies) catch problem {
+      fail BadLine { line: index + 2, problem }
+    }
 
-    [c, a, d, b] = site.frequencies
+    genome.sites_read += 1
+    if frequencies.has(missing) { continue }
+
+    [c, a, d, b] = frequencies
     all = Sums { sites: 1, ab_cd: i128(a - b) * (c - d), ac_bd: i128(a - c) * (b - d) }
     start = (site.position - 1) / block_size * block_size + 1
     genome.blocks.get_or_insert(BlockId { chromosome: site.chromosome, start }, Totals {})

@@ -1,6 +1,6 @@
 import ./rows
 import ./sample_lines { any_line, samples }
-import ./sums { missing }
+import ./sums { Frequency, missing }
 
 fn places_of(word: fn(Int) -> u64, size: Size) -> List<Int> {
   List.filled_by(size, at => at).filter(at => ((word(at / 64) >> (at % 64)) & 1) == 1)
@@ -15,7 +15,9 @@ fn Layout.accepts(edit self, tile: [u8]) -> Bool {
   var lines = 0, at = 0, complete_ends = List<Int>()
   for line in tile[..tile.size - 1].split('\n') {
     expect not rows.is_blank_or_comment(line)
-    if not rows.parse_site(line).frequencies.has(missing) { complete_ends.push(at + line.size) }
+    var frequencies: [Frequency; 4] = [0; 4]
+    _ = rows.parse_site(line, edit frequencies)
+    if not frequencies.has(missing) { complete_ends.push(at + line.size) }
     (lines, at) = (lines + 1, at + line.size + 1)
   }
 

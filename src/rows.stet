@@ -14,37 +14,16 @@ pub type Column = Size
 // How many of those columns a table has.
 pub type Width = Size where it >= 4
 
-// A site in a table of four groups.
-pub data Site {
-  chromosome: [u8],
-  position: Position,
-  is_damage_prone: Bool,
-  frequencies: [Frequency; 4],  // These are in the order of the file's columns.
-}
+// A site's frequencies are passed beside it, in the order of the file's columns. That way a table
+// may have any number of them, and the fast readers needn't allocate for their four.
+pub data Site { chromosome: [u8], position: Position, is_damage_prone: Bool }
 
-pub spec fn Site.record(self) -> Record {
+pub spec fn Site.record(self, frequencies: [Frequency]) -> Record {
   Record {
     chromosome: @chromosome,
     position: @position,
     is_damage_prone: @is_damage_prone,
-    frequencies: @frequencies,
-  }
-}
-
-// A site in a table of any width.
-pub data WideSite {
-  chromosome: [u8],
-  position: Position,
-  is_damage_prone: Bool,
-  frequencies: List<Frequency>,
-}
-
-pub spec fn WideSite.record(self) -> Record {
-  Record {
-    chromosome: @chromosome,
-    position: @position,
-    is_damage_prone: @is_damage_prone,
-    frequencies: @frequencies,
+    frequencies,
   }
 }
 
@@ -117,28 +96,16 @@ pub fn parse_header(line: [u8], groups: [List<u8>]) -> Header {
   Header { width: names.size, columns }
 }
 
-pub fn parse_site(line: [u8]) -> Site {
-  claim fails == (plain.site_of(line, 4) is none)
-  claim if succeeds { plain.site_of(line, 4) == result.record() }
-
-  site = parse_wide_site(line, 4)
-  Site {
-    chromosome: site.chromosome,
-    position: site.position,
-    is_damage_prone: site.is_damage_prone,
-    frequencies: [
-      site.frequencies[0],
-      site.frequencies[1],
-      site.frequencies[2],
-      site.frequencies[3],
-    ],
+// It fills in `frequencies`, which has an item for each of the table's groups.
+pub fn parse_site(line: [u8], edit frequencies: [Frequency]) -> Site {
+  from line
+  proved require frequencies.size >= 4
+  claim fails == (plain.site_of(line, frequencies.size) is none)
+  claim if succeeds {
+    plain.site_of(line, frequencies.size) == result.record(frequencies)
   }
-}
 
-pub fn parse_wide_site(line: [u8], width: Width) -> WideSite {
-  claim fails == (plain.site_of(line, width) is none)
-  claim if succeeds { plain.site_of(line, width) == result.record() }
-
+  width = frequencies.size
   fields = line.words().list()
   if fields.size != 3 + width { fail Problem.wrong_field_count(fields.size, 3 + width) }
 
@@ -146,11 +113,10 @@ pub fn parse_wide_site(line: [u8], width: Width) -> WideSite {
   position = Position.of(number) else fail Problem.bad_position
   if fields[2] != "0" and fields[2] != "1" { fail Problem.bad_damage_mark }
 
-  var frequencies = List<Frequency>.filled(width, 0)
   for column in 0..width {
     frequencies[column] =
       frequency.parse(fields[3 + column]) else fail Problem.bad_frequency(column)
   }
 
-  WideSite { chromosome: fields[0], position, is_damage_prone: fields[2] == "1", frequencies }
+  Site { chromosome: fields[0], position, is_damage_prone: fields[2] == "1" }
 }

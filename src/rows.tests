@@ -23,33 +23,33 @@ test "a header has to name its columns" {
 }
 
 test "a site's fields are separated by tabs or spaces" {
-  expect parse_site(" chrX\t1200  1\t0.25 NA 1 .\r\n") == Site {
-    chromosome: "chrX",
-    position: 1200,
-    is_damage_prone: true,
-    frequencies: [250_000, -1, 1_000_000, -1],
-  }
+  var four: [Frequency; 4] = [0; 4]
+  expect parse_site(" chrX\t1200  1\t0.25 NA 1 .\r\n", edit four)
+    == Site { chromosome: "chrX", position: 1200, is_damage_prone: true }
+  expect four == [250_000, -1, 1_000_000, -1]
 }
 
 test "each field is checked, even at a site that won't be used" {
-  expect parse_site("1\t5\t0\t0\t\t0\t0") fails :wrong_field_count(6, 7)
-  expect parse_site("1 5 0 0 0 0 0 0") fails :wrong_field_count(8, 7)
-  expect parse_site("1 0 0 NA 0 0 0") fails :bad_position
-  expect parse_site("1 -5 0 NA 0 0 0") fails :bad_position
-  expect parse_site("1 9223372036854775808 0 NA 0 0 0") fails :bad_position
-  expect parse_site("1 5 2 NA 0 0 0") fails :bad_damage_mark
-  expect parse_site("1 5 0 NA 0 1.5 0") fails :bad_frequency(2)
+  var four: [Frequency; 4] = [0; 4]
+  expect parse_site("1\t5\t0\t0\t\t0\t0", edit four) fails :wrong_field_count(6, 7)
+  expect parse_site("1 5 0 0 0 0 0 0", edit four) fails :wrong_field_count(8, 7)
+  expect parse_site("1 0 0 NA 0 0 0", edit four) fails :bad_position
+  expect parse_site("1 -5 0 NA 0 0 0", edit four) fails :bad_position
+  expect parse_site("1 9223372036854775808 0 NA 0 0 0", edit four) fails :bad_position
+  expect parse_site("1 5 2 NA 0 0 0", edit four) fails :bad_damage_mark
+  expect parse_site("1 5 0 NA 0 1.5 0", edit four) fails :bad_frequency(2)
 }
 
 test "a wider table has a field for each of its groups, and each is checked" {
-  expect parse_wide_site("1 5 0 0 NA 1 .5 . 1e-6", 6).frequencies
-    == [0, -1, 1_000_000, 500_000, -1, 1]
-  expect parse_wide_site("1 5 0 0 0 0 0", 5) fails :wrong_field_count(7, 8)
-  expect parse_wide_site("1 5 0 0 0 0 0 0 0", 5) fails :wrong_field_count(9, 8)
+  var room: [Frequency; 20] = [0; 20]
+  _ = parse_site("1 5 0 0 NA 1 .5 . 1e-6", edit room[..6])
+  expect room[..6] == [0, -1, 1_000_000, 500_000, -1, 1]
+  expect parse_site("1 5 0 0 0 0 0", edit room[..5]) fails :wrong_field_count(7, 8)
+  expect parse_site("1 5 0 0 0 0 0 0 0", edit room[..5]) fails :wrong_field_count(9, 8)
 
   bad = each(0..20)
   frequencies = List.filled_by(20, column => if column == bad { "1.5" } else { "NA" })
-  expect parse_wide_site("1 5 0 {frequencies.join(" ")}", 20) fails Problem(problem)
+  expect parse_site("1 5 0 {frequencies.join(" ")}", edit room[..20]) fails Problem(problem)
     and problem == :bad_frequency(bad)
 }
 

@@ -497,12 +497,9 @@ fn TileReader.add_singly(self, text: [u8], count: RunSize, edit tally: Tally) {
     }
 
     (chromosome, position) = @place_of(text, site)
-    tally.add(Site {
-      chromosome,
-      position,
-      is_damage_prone: @sites.is_damage_prone[site],
-      frequencies: [columns[0][site], columns[1][site], columns[2][site], columns[3][site]],
-    })
+    frequencies = [columns[0][site], columns[1][site], columns[2][site], columns[3][site]]
+    is_damage_prone = @sites.is_damage_prone[site]
+    tally.add(Site { chromosome, position, is_damage_prone }, frequencies)
   }
 }
 

@@ -3,10 +3,15 @@ import ./blocks { BlockSize, Genome }
 import ./frequency
 import ./rows
 import ./sample_lines { any_line, ordinary_frequency, samples, used_blocks }
+import ./sums { Frequency }
 
 fn plain_genome(tile: [u8], block_size: BlockSize) -> Genome {
-  var tally = Tally.new(block_size, [2, 0, 3, 1])
-  for line in tile[..tile.size - 1].split('\n') { tally.add(rows.parse_site(line)) }
+  var tally = Tally.new(block_size, [2, 0, 3, 1]), frequencies: [Frequency; 4] = [0; 4]
+  for line in tile[..tile.size - 1].split('\n') {
+    site = rows.parse_site(line, edit frequencies)
+    tally.add(site, frequencies)
+  }
+
   tally.finish()
 }
 

@@ -8,7 +8,7 @@ part proofs/wide
 import ./blocks { BlockId, Genome, start_of_block }
 import ./plan { Plan }
 import ./plain { Figure }
-import ./rows { WideSite }
+import ./rows { Site }
 import ./skips { Names }
 import ./sums { Frequency, Selection, Term, Totals, masked_sums, missing }
 import ./tree { Group, Quartet, max_groups }
@@ -124,20 +124,21 @@ pub spec fn WideGenome.block_ids(self) -> List<BlockId> { @blocks.keys() }
 
 pub fn WideGenome.new() -> WideGenome { WideGenome {} }
 
-pub fn WideGenome.add_site(edit self, site: WideSite, plan: Plan) {
+pub fn WideGenome.add_site(edit self, site: Site, frequencies: [Frequency], plan: Plan) {
   claim every set in 0..plan.sets.size {
     every figure: Figure {
       @figure(set, figure, plan)
-        == (old self).figure(set, figure, plan) + site.record().share(figure, plan.setup(set))
+        == (old self).figure(set, figure, plan)
+          + site.record(frequencies).share(figure, plan.setup(set))
     }
   }
 
-  var frequencies: [Frequency; max_groups] = [missing; max_groups]
-  for group, column in plan.columns { frequencies[group] = site.frequencies[column] }
+  var in_tree: [Frequency; max_groups] = [missing; max_groups]
+  for group, column in plan.columns { in_tree[group] = frequencies[column] }
 
   start = start_of_block(site.position, plan.block_size)
   edit block = @blocks.get_or_insert(BlockId { chromosome: site.chromosome, start }, Block {})
-  block.add_site(Waiting { frequencies, is_damage_prone: site.is_damage_prone }, plan.sets)
+  block.add_site(Waiting { frequencies: in_tree, is_damage_prone: site.is_damage_prone }, plan.sets)
   @sites_read += 1
 }
 
