@@ -1,7 +1,7 @@
 // Holds text as it's read, and adds up its lines with the fastest reader that can take them.
 import ./census { Census }
 import ./fast_rows
-import ./genomes { Counter, Genomes }
+import ./table_sums { TableTally, TableSums }
 import ./layout { max_tile_bytes }
 import ./plain { Figure, figure_of, first_bad_line, is_whole_lines, newlines_in }
 import ./plan { Plan }
@@ -62,7 +62,7 @@ pub fn Batch.drop_front(edit self, count: Size) {
 
 // What a stretch of the input adds up to. If it has a problem, that's in the last of its lines.
 pub type Part {
-  pub readonly genomes: Genomes,
+  pub readonly sums: TableSums,
   pub readonly census: Census,
   pub readonly lines: Int,
   pub readonly problem: Problem?,
@@ -72,13 +72,13 @@ pub type Part {
   claim match first_bad_line(@text, @plan.width) {
     some(bad) => @problem is not none and @lines == bad + 1
     none =>
-      @problem is none and @lines == newlines_in(@text) and @genomes.have_figures_of(@text, @plan)
+      @problem is none and @lines == newlines_in(@text) and @sums.have_figures_of(@text, @plan)
   }
   claim if @plan.takes_census and @problem is none { @census.is_of(@text) }
 
 pub type Adder {
   pub readonly plan: Plan,
-  counter: Counter,
+  tally: TableTally,
   census: Census = Census.new(),
   tiles: TileReader = TileReader.new(),
   lines: Int = 0,
@@ -89,14 +89,14 @@ pub type Adder {
 // It holds the plain version's figures for its text, or has stopped at the first bad line.
 pub spec fn Adder.is_up_to_date(self) -> Bool {
   (if @plan.takes_census and @problem is none { @census.is_of(@text) })
-    and @counter.is_for(@plan)
+    and @tally.is_for(@plan)
     and match first_bad_line(@text, @plan.width) {
       some(bad) => @problem is not none and @lines == bad + 1
       none => @problem is none
         and @lines == newlines_in(@text)
         and every set in 0..@plan.sets.size {
           every figure: Figure {
-            @counter.figure(set, figure, @plan) == figure_of(@text, figure, @plan.setup(set))
+            @tally.figure(set, figure, @plan) == figure_of(@text, figure, @plan.setup(set))
           }
         }
     }
@@ -106,19 +106,19 @@ pub inline fn Adder.new(plan: Plan) -> Adder {
   claim result.is_up_to_date() and result.text.is_empty() and result.problem is none
   claim result.plan == plan
 
-  Adder { plan, counter: Counter.new(plan) }
+  Adder { plan, tally: TableTally.new(plan) }
 }
 
 // It has added these lines since it was `before`, or has stopped at the first bad one.
 spec fn Adder.has_added(self, before: Adder, text: [u8]) -> Bool {
-  @plan == before.plan and @counter.is_for(@plan) and match first_bad_line(text, @plan.width) {
+  @plan == before.plan and @tally.is_for(@plan) and match first_bad_line(text, @plan.width) {
     some(bad) => @problem is not none and @lines == before.lines + bad + 1
     none => @problem is none
       and @lines == before.lines + newlines_in(text)
       and every set in 0..@plan.sets.size {
         every figure: Figure {
-          @counter.figure(set, figure, @plan)
-            == before.counter.figure(set, figure, @plan) + figure_of(text, figure, @plan.setup(set))
+          @tally.figure(set, figure, @plan)
+            == before.tally.figure(set, figure, @plan) + figure_of(text, figure, @plan.setup(set))
         }
       }
   }
@@ -148,8 +148,8 @@ pub fn Adder.add(edit self, batch: Batch, size: Size) {
     if @plan.takes_census { @census.add_lines(batch.bytes[margin + at..], last + 1) }
 
     if last < max_tile_bytes
-        and edit @counter is :four_columns(tally)
-        and @tiles.add(batch.bytes[at..], last + 1, edit tally) is some(lines) {
+        and edit @tally is :four_columns(four)
+        and @tiles.add(batch.bytes[at..], last + 1, edit four) is some(lines) {
       @lines += lines
     } else {
       @add_each_line(batch.bytes[margin + at..], last + 1)
@@ -170,7 +170,7 @@ pub fn Adder.add(edit self, batch: Batch, size: Size) {
 
 simd fn Adder.add_each_line(edit self, text: [u8], size: Size) {
   proved require @problem is none,
-    @counter.is_for(@plan),
+    @tally.is_for(@plan),
     size <= text.size,
     is_whole_lines(text[..size])
   claim @has_added(old self, text[..size])
@@ -182,13 +182,13 @@ simd fn Adder.add_each_line(edit self, text: [u8], size: Size) {
     spec next = Line { text, start: at }.end() + 1
     proof plain.one_more_line(text, at, next, size, @plan.width)
     @lines += 1
-    if edit @counter is :four_columns(tally)
+    if edit @tally is :four_columns(four)
         and fast_rows.read_site(text, at, edit edges, edit frequencies) is some((site, next_line)) {
-      tally.add(site, frequencies)
+      four.add(site, frequencies)
       at = next_line
     } else {
       line = text[at..].cut('\n').0
-      @counter.add_line(line, @plan) catch problem {
+      @tally.add_line(line, @plan) catch problem {
         @problem = problem
         return
       }
@@ -203,7 +203,7 @@ pub fn Adder.finish(edit self) -> Part {
   claim result.text == old @text and result.plan == old @plan
 
   Part {
-    genomes: @counter.finish(),
+    sums: @tally.finish(),
     census: replace(edit @census, Census.new()),
     lines: @lines,
     problem: @problem,

@@ -2,7 +2,7 @@
 part proofs/findings
 
 import ./blocks { BlockId, Genome, Setup }
-import ./jackknife { Block, Estimate, estimate }
+import ./jackknife { BlockSum, Estimate, estimate }
 import ./plain { Figure }
 import ./sums { Selection, Term }
 import ./verdict { Cutoff, Evidence, Verdict, judge, might_be_true }
@@ -22,9 +22,9 @@ fn Trial.new(genome: Genome, selection: Selection) -> Trial {
     sites: used.sum(((_, sums)) => sums.sites),
     blocks: used.map(((id, _)) => id),
     estimates: [
-      estimate(used.map(((_, sums)) => Block { sites: sums.sites, sum: sums.ab_cd })),
-      estimate(used.map(((_, sums)) => Block { sites: sums.sites, sum: sums.ac_bd })),
-      estimate(used.map(((_, sums)) => Block { sites: sums.sites, sum: sums.ad_bc() })),
+      estimate(used.map(((_, sums)) => BlockSum { sites: sums.sites, sum: sums.ab_cd })),
+      estimate(used.map(((_, sums)) => BlockSum { sites: sums.sites, sum: sums.ac_bd })),
+      estimate(used.map(((_, sums)) => BlockSum { sites: sums.sites, sum: sums.ad_bc() })),
     ],
   }
 }
@@ -44,13 +44,13 @@ spec fn is_estimate_of(
   selection: Selection,
   term: Term,
 ) -> Bool {
-  (found is none) == ids.is_empty() and any blocks: List<Block> {
+  (found is none) == ids.is_empty() and any blocks: List<BlockSum> {
     are_sums_of(blocks, genome, ids, selection, term) and identical(found, estimate(blocks))
   }
 }
 
 spec fn are_sums_of(
-  blocks: [Block],
+  blocks: [BlockSum],
   genome: Genome,
   ids: [BlockId],
   selection: Selection,

@@ -4,7 +4,7 @@ import io
 import ./batches { Adder, Batch, Part }
 import ./blocks { BlockSize }
 import ./census { Census }
-import ./genomes { Genomes, losing_blocks_is_deleting_lines }
+import ./table_sums { TableSums, losing_blocks_is_deleting_lines }
 import ./plain { Figure, first_bad_line, is_whole_lines, newlines_in }
 import ./plan { Plan }
 import ./rows { Header, Problem }
@@ -26,13 +26,13 @@ pub data Sizes {
 // so it doesn't matter how the lines are divided among them.
 //
 // The chromosomes in `skip` are read and checked like any others, and then taken out of the total.
-pub fn read_genomes(
+pub fn read_table(
   path: Path?,
   family: Family,
   block_size: BlockSize,
   skip: Names,
   sizes: Sizes = Sizes {},
-) -> (Genomes, Plan, List<Skipped>) {
+) -> (TableSums, Plan, List<Skipped>) {
   claim if succeeds {
     result.1.block_size == block_size and result.1.sets == family.sets()
   }
@@ -50,15 +50,15 @@ pub fn read_genomes(
     job.add_stream(file, Stream { at: reader.position() + unused.size, unused }, start)
   }
 
-  (genomes, skipped) = total.without(skip)
-  (genomes, plan, skipped)
+  (sums, skipped) = total.without(skip)
+  (sums, plan, skipped)
 }
 
 type Job { plan: Plan, sizes: Sizes }
 
 // What the parts add up to so far. `text` is all of their lines.
 type Total {
-  genomes: Genomes,
+  sums: TableSums,
   census: Census = Census.new(),
   header_line: Int,
   lines: Int = 0,
@@ -68,11 +68,11 @@ type Total {
   claim is_whole_lines(@text)
     and first_bad_line(@text, @plan.width) is none
     and @lines == newlines_in(@text)
-  claim @genomes.have_figures_of(@text, @plan)
+  claim @sums.have_figures_of(@text, @plan)
   claim if @plan.takes_census { @census.is_of(@text) }
 
 fn Total.new(header_line: Int, plan: Plan) -> Total {
-  Total { genomes: Genomes.new(plan), header_line, plan }
+  Total { sums: TableSums.new(plan), header_line, plan }
 }
 
 // The plan is tested on each call, since a proof can't follow it through the fold.
@@ -88,16 +88,16 @@ fn Total.add(edit self, take part: Part) {
   proof census.sites_add_up(@text, part.text)
   lines = @lines + part.lines
   if part.problem is some(problem) { fail BadLine { line: @header_line + lines, problem } }
-  @genomes.add(part.genomes, @plan)
+  @sums.add(part.sums, @plan)
   @census.add(part.census)
   (@lines, @text) = (lines, proof_only(text))
 }
 
-fn Total.without(take self, names: Names) -> (Genomes, List<Skipped>) {
+fn Total.without(take self, names: Names) -> (TableSums, List<Skipped>) {
   require names.is_empty() or @plan.takes_census
   spec text = old @text
   spec plan = old @plan
-  spec before = old @genomes
+  spec before = old @sums
 
   // What's left is what the table would add up to with those chromosomes' lines deleted.
   claim every rest: List<u8> {
@@ -115,21 +115,21 @@ fn Total.without(take self, names: Names) -> (Genomes, List<Skipped>) {
 
   skipped =
     names.keys().map(chromosome => Skipped { chromosome, sites: @census.sites_on(chromosome) })
-  var genomes = @genomes
-  genomes.leave_out(names, skipped.sum(each => each.sites))
+  var sums = @sums
+  sums.leave_out(names, skipped.sum(each => each.sites))
   prove every rest: List<u8> {
     every set in 0..plan.sets.size {
       if skips.is_without(rest, text, names) {
         every figure: Figure {
-          genomes.figure(set, figure, plan) == plain.figure_of(rest, figure, plan.setup(set))
+          sums.figure(set, figure, plan) == plain.figure_of(rest, figure, plan.setup(set))
         }
       }
     }
   } by {
-    losing_blocks_is_deleting_lines(genomes, before, rest, text, names, set, plan)
+    losing_blocks_is_deleting_lines(sums, before, rest, text, names, set, plan)
   }
 
-  (genomes, skipped)
+  (sums, skipped)
 }
 
 // Each core copies its own pieces out of the file, through one batch that stays in its cache.

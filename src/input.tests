@@ -27,7 +27,7 @@ fn read_without(
   block_size: BlockSize,
   sizes: Sizes,
 ) -> (Genome, List<Skipped>) {
-  (found, plan, skipped) = read_genomes(
+  (found, plan, skipped) = read_table(
     path,
     tree.parse("((A,B),(C,D))") catch _ { panic("it's a tree") },
     block_size,

@@ -8,7 +8,7 @@ part proofs/jackknife
 import ./sums { scale }
 
 // A block's number of sites, and the sum of their products, in units of 1 / scale².
-pub data Block { sites: Int, sum: i128 } where sites > 0
+pub data BlockSum { sites: Int, sum: i128 } where sites > 0
 
 pub data Estimate {
   effective_blocks: Int,
@@ -30,10 +30,10 @@ pub fn Estimate.z(self) -> F64? {
 }
 
 // Returns none if there are no blocks.
-pub fn estimate(blocks: [Block]) -> Estimate? {
+pub fn estimate(blocks: [BlockSum]) -> Estimate? {
   if blocks.is_empty() { return none }
 
-  whole = Block { sites: blocks.sum(block => block.sites), sum: blocks.sum(block => block.sum) }
+  whole = BlockSum { sites: blocks.sum(block => block.sites), sum: blocks.sum(block => block.sum) }
   Estimate {
     effective_blocks: count_effective(blocks, whole),
     f4: mean(whole.sum, whole.sites),
@@ -43,7 +43,7 @@ pub fn estimate(blocks: [Block]) -> Estimate? {
 
 // How many blocks of equal size these are worth (Kish's effective number), to the nearest whole
 // one. A block that has hardly any of the sites adds hardly anything.
-fn count_effective(blocks: [Block], whole: Block) -> Int {
+fn count_effective(blocks: [BlockSum], whole: BlockSum) -> Int {
   claim if result >= 10 {
     every block in blocks { 3 * block.sites < whole.sites }
   }
@@ -56,7 +56,7 @@ fn count_effective(blocks: [Block], whole: Block) -> Int {
 // that's near a cutoff under 1e-10, even with billions of blocks. The verdict relies on that.
 const blocks_per_subtotal = 65_536
 
-fn leave_each_out(blocks: [Block], whole: Block) -> Uncertainty {
+fn leave_each_out(blocks: [BlockSum], whole: BlockSum) -> Uncertainty {
   require blocks.size > 1
 
   var total = 0.0, subtotal = 0.0, largest_shift = 0.0, most_influential: Size = 0
@@ -78,7 +78,7 @@ fn leave_each_out(blocks: [Block], whole: Block) -> Uncertainty {
 
 // How far f4 moves when a block is left out. The two means are nearly equal, so they're subtracted
 // as exact fractions. Subtracting floats would leave rounding noise that looks like a tiny spread.
-fn shift_without(block: Block, whole: Block) -> F64 {
+fn shift_without(block: BlockSum, whole: BlockSum) -> F64 {
   mean(
     (whole.sum * block.sites - block.sum * whole.sites).abs(),
     i128(whole.sites) * (whole.sites - block.sites),

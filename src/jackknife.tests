@@ -3,15 +3,15 @@ const one = 1_000_000_000_000
 // A block of 1 to 65,536 sites, whose mean product is from -1 to 1.
 data AnyBlock { extra_sites: u16, mean: i16 }
 
-fn AnyBlock.block(self) -> Block {
+fn AnyBlock.block(self) -> BlockSum {
   sites = Int(@extra_sites) + 1
-  Block { sites, sum: i128(sites) * @mean * one / 32_768 }
+  BlockSum { sites, sum: i128(sites) * @mean * one / 32_768 }
 }
 
 fn is_close(x: F64, y: F64) -> Bool { (x - y).abs() <= 1e-9 }
 
 // The standard error by pseudovalues, each of which takes a new pass over the other blocks.
-fn textbook_standard_error(blocks: [Block]) -> F64 {
+fn textbook_standard_error(blocks: [BlockSum]) -> F64 {
   g = F64(blocks.size)
   theta = textbook_mean(blocks)
 
@@ -24,13 +24,14 @@ fn textbook_standard_error(blocks: [Block]) -> F64 {
   variance.sqrt()
 }
 
-fn textbook_mean(blocks: [Block]) -> F64 {
+fn textbook_mean(blocks: [BlockSum]) -> F64 {
   F64(blocks.sum(block => block.sum)) / 1e12 / F64(blocks.sum(block => block.sites))
 }
 
 test "equal blocks give the ordinary standard error of their means" {
   // The means are 0.1, 0.2 and 0.6, whose sample variance is 0.07.
-  found = estimate([1, 2, 6].map(n => Block { sites: 10, sum: n * one })) else panic("no estimate")
+  found =
+    estimate([1, 2, 6].map(n => BlockSum { sites: 10, sum: n * one })) else panic("no estimate")
   uncertainty = found.uncertainty else panic("no uncertainty")
   expect is_close(found.f4, 0.3)
   expect is_close(uncertainty.standard_error, (0.07 / 3.0).sqrt())
@@ -52,7 +53,7 @@ test "reversing every sum reverses f4 and Z exactly" (first: AnyBlock, others: L
   blocks = [first].map(drawn => drawn.block()) + others.map(drawn => drawn.block())
   before = estimate(blocks) else panic("no estimate")
   after =
-    estimate(blocks.map(block => Block { ..block, sum: -block.sum })) else panic("no estimate")
+    estimate(blocks.map(block => BlockSum { ..block, sum: -block.sum })) else panic("no estimate")
   expect after.f4 == -before.f4
   expect after.z() == before.z().map(z => -z)
   expect after.uncertainty?.standard_error == before.uncertainty?.standard_error
@@ -61,7 +62,7 @@ test "reversing every sum reverses f4 and Z exactly" (first: AnyBlock, others: L
 
 test "there's no estimate without a block, and no Z without two" {
   expect estimate([]) is none
-  expect estimate([Block { sites: 2, sum: one }]) is some(found)
+  expect estimate([BlockSum { sites: 2, sum: one }]) is some(found)
     and found.f4 == 0.5
     and found.uncertainty is none
     and found.z() is none
@@ -69,12 +70,12 @@ test "there's no estimate without a block, and no Z without two" {
 
 test "blocks with the same mean give no Z, unless that mean is zero" {
   sizes = [3, 7, 11, 1001]
-  expect estimate(sizes.map(sites => Block { sites, sum: sites * 333_333_333 }))?.z() is none
-  expect estimate(sizes.map(sites => Block { sites, sum: 0 }))?.z() == 0.0
+  expect estimate(sizes.map(sites => BlockSum { sites, sum: sites * 333_333_333 }))?.z() is none
+  expect estimate(sizes.map(sites => BlockSum { sites, sum: 0 }))?.z() == 0.0
 }
 
 fn effective_blocks(sizes: [Int]) -> Int? {
-  estimate(sizes.map(sites => Block { sites, sum: 0 }))?.effective_blocks
+  estimate(sizes.map(sites => BlockSum { sites, sum: 0 }))?.effective_blocks
 }
 
 test "blocks count for less as their sizes grow uneven" {
@@ -86,6 +87,9 @@ test "blocks count for less as their sizes grow uneven" {
 }
 
 test "a trillion sites don't overflow" {
-  blocks = [Block { sites: one, sum: i128(one) * one }, Block { sites: one, sum: -i128(one) * one }]
+  blocks = [
+    BlockSum { sites: one, sum: i128(one) * one },
+    BlockSum { sites: one, sum: -i128(one) * one },
+  ]
   expect estimate(blocks)?.uncertainty?.standard_error is some(error) and is_close(error, 1.0)
 }

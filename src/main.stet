@@ -43,14 +43,14 @@ fn report_error(exit_code: u8, message: Str) -> u8 {
 fn main() -> u8 {
   // A report is only printed, and the exit code is only 0 after reading, if the whole table was
   // read.
-  claim before io.write_stdout(_) { input.read_genomes returned _ }
-  claim if input.read_genomes failed _ { result != 0 }
+  claim before io.write_stdout(_) { input.read_table returned _ }
+  claim if input.read_table failed _ { result != 0 }
 
   // The report is about the table that was read, and names the tree and blocks that it was read
   // for, and the chromosomes that were left out.
   claim before report(findings, named_tree, named_size, listed) {
-    any input.read_genomes(_, family, used_size, _, _) returned (genomes, plan, skipped) {
-      identical(findings, genomes.findings(0, plan))
+    any input.read_table(_, family, used_size, _, _) returned (sums, plan, skipped) {
+      identical(findings, sums.findings(0, plan))
         and named_tree == family.tree_of(plan.sets[0])
         and named_size == used_size
         and listed == skipped
@@ -58,20 +58,20 @@ fn main() -> u8 {
   }
 
   claim before survey(surveyed, its_plan, named_family, listed) {
-    any input.read_genomes(_, family, _, _, _) returned (genomes, plan, skipped) {
-      identical(surveyed, genomes)
+    any input.read_table(_, family, _, _, _) returned (sums, plan, skipped) {
+      identical(surveyed, sums)
         and its_plan == plan
         and named_family == family
         and listed == skipped
     }
   }
 
-  claim before input.read_genomes(_, _, _, names, _) {
+  claim before input.read_table(_, _, _, names, _) {
     any skips.parse(_) returned parsed { parsed is some(given) and identical(names, given) }
   }
 
   // Several names, or a name and its line end, are never looked for as one chromosome.
-  claim before input.read_genomes(_, _, _, names, _) {
+  claim before input.read_table(_, _, _, names, _) {
     every name in names {
       every byte in name { byte is not ',' | ' ' | '\t' | '\n' | '\r' }
     }
@@ -89,7 +89,7 @@ fn main() -> u8 {
     )
 
   path = options.file?.path()
-  (genomes, plan, skipped) = input.read_genomes(path, family, options.block_size, skip) catch e {
+  (sums, plan, skipped) = input.read_table(path, family, options.block_size, skip) catch e {
     return match e {
       input.BadLine(bad) => report_error(bad_data, "line {bad.line}: {bad.problem.message()}")
       io.Error(reason) => report_error(cannot_start, "{reason}")
@@ -97,9 +97,9 @@ fn main() -> u8 {
   }
 
   text = if family.groups.size == 4 {
-    report(genomes.findings(0, plan), family.tree_of(plan.sets[0]), options.block_size, skipped)
+    report(sums.findings(0, plan), family.tree_of(plan.sets[0]), options.block_size, skipped)
   } else {
-    survey(genomes, plan, family, skipped)
+    survey(sums, plan, family, skipped)
   }
 
   io.write_stdout(text) catch e {

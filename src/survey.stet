@@ -1,7 +1,7 @@
 // Reports on every set of four groups in a larger tree.
 import parallel
 import ./findings { Findings, Trial }
-import ./genomes { Genomes }
+import ./table_sums { TableSums }
 import ./jackknife { Estimate }
 import ./plan { Plan }
 import ./printing { f4_text, reading_text, table_text, z_text }
@@ -9,13 +9,13 @@ import ./skips { Skipped }
 import ./tree { Family, Quartet, Tree }
 import ./verdict { Cutoff, cutoff_for, fit, is_firmly_rejected, might_be_true }
 
-pub fn survey(genomes: Genomes, plan: Plan, family: Family, skipped: [Skipped]) -> Text {
+pub fn survey(sums: TableSums, plan: Plan, family: Family, skipped: [Skipped]) -> Text {
   cutoff = cutoff_for(family.groups.size)
-  rows = test_each_set(genomes, plan, family, cutoff)
+  rows = test_each_set(sums, plan, family, cutoff)
   mixed = mixed_sets(rows, plan.sets)
 
   var out = "Proposed tree: {family.newick}\n"
-  out.add(reading_text(genomes.sites_read(), plan.block_size, skipped))
+  out.add(reading_text(sums.sites_read(), plan.block_size, skipped))
   out.add("With {rows.size} sets of four groups, ")
   out.add("a tree is rejected at |Z| >= {cutoff.to_fixed(1)}.\n\n")
   out.add("{rows_text(rows)}\n")
@@ -24,14 +24,14 @@ pub fn survey(genomes: Genomes, plan: Plan, family: Family, skipped: [Skipped]) 
 }
 
 // A set's findings list its blocks, so only its row is kept.
-fn test_each_set(genomes: Genomes, plan: Plan, family: Family, cutoff: Cutoff) -> List<Row> {
+fn test_each_set(sums: TableSums, plan: Plan, family: Family, cutoff: Cutoff) -> List<Row> {
   claim result.size == plan.sets.size
   claim every set, row in result {
-    row == Row.new(genomes.findings(set, plan), family.tree_of(plan.sets[set]), cutoff)
+    row == Row.new(sums.findings(set, plan), family.tree_of(plan.sets[set]), cutoff)
   }
 
   parallel.filled_by(plan.sets.size, set => {
-    Row.new(genomes.findings(set, plan), family.tree_of(plan.sets[set]), cutoff)
+    Row.new(sums.findings(set, plan), family.tree_of(plan.sets[set]), cutoff)
   })
 }
 

@@ -1,5 +1,5 @@
 // Decides what the estimates say about mixing.
-import ./jackknife { Block, Estimate }
+import ./jackknife { BlockSum, Estimate }
 
 // A tree is rejected if |Z| is at least this.
 pub type Cutoff = F64 where it >= 3.0
@@ -43,7 +43,7 @@ pub fn fit(estimate: Estimate?, cutoff: Cutoff) -> Fit {
 }
 
 // However the blocks are counted, no tree is judged if one of them has a third of the sites.
-pub proof fn one_block_is_never_enough(blocks: [Block], cutoff: Cutoff) {
+pub proof fn one_block_is_never_enough(blocks: [BlockSum], cutoff: Cutoff) {
   claim if jackknife.estimate(blocks) returns found and fit(found, cutoff) is not :unknown {
     every block in blocks { 3 * block.sites < blocks.sum(each => each.sites) }
   }

@@ -63,10 +63,10 @@ test "either other tree's two results, when the proposed tree is firmly rejected
 }
 
 // The first block's mean product is 1, and the others' are less, so that there's a spread.
-fn blocks_of(sizes: [Int]) -> List<Block> {
+fn blocks_of(sizes: [Int]) -> List<BlockSum> {
   List.filled_by(sizes.size, i => {
     tenths = if i == 0 { 10 } else { Sim.below(20) - 10 }
-    Block { sites: sizes[i], sum: i128(sizes[i]) * tenths * 100_000_000_000 }
+    BlockSum { sites: sizes[i], sum: i128(sizes[i]) * tenths * 100_000_000_000 }
   })
 }
 
@@ -83,7 +83,7 @@ test "ten blocks of about the same size are enough, whatever smaller ones there 
   expect fit(jackknife.estimate(blocks_of(full + nearly_empty_sizes())), z_cutoff) != :unknown
 }
 
-fn standard_error_of(blocks: [Block]) -> F64 {
+fn standard_error_of(blocks: [BlockSum]) -> F64 {
   jackknife.estimate(blocks)?.uncertainty?.standard_error else panic("there are several blocks")
 }
 
@@ -95,8 +95,8 @@ test "nearly empty blocks never make f4 look much more certain" (extra: u8) {
 
 // The true f4 is zero. A block's sites are inherited together, so their mean is off by up to 0.1,
 // however many they are.
-fn unmixed_block(edit rng: random.Rng, sites: Int) -> Block {
-  Block { sites, sum: i128(sites) * rng.between(-1000, 1000) * 100_000_000 }
+fn unmixed_block(edit rng: random.Rng, sites: Int) -> BlockSum {
+  BlockSum { sites, sum: i128(sites) * rng.between(-1000, 1000) * 100_000_000 }
 }
 
 test "the true tree is seldom rejected, however the sites are spread" {
@@ -104,7 +104,7 @@ test "the true tree is seldom rejected, however the sites are spread" {
   scaffolds = each(0, 100, 2000)
   var rng = random.new(1), rejected = 0
   for _ in 0..300 {
-    var blocks = List<Block>()
+    var blocks = List<BlockSum>()
     for i in 0..full + scaffolds {
       sites = if i < full { rng.between(200, 2000) } else { rng.between(1, 3) }
       blocks.push(unmixed_block(edit rng, sites))
@@ -123,10 +123,10 @@ const billion = 1_000_000_000
 
 // Equal blocks whose Z is exactly `billionths`. If one block's sum is `count` steps above the
 // others', the standard error is exactly one step, which here is `unit` billions.
-fn blocks_with_z(billionths: Int, count: Size, sites: Int, unit: Int) -> List<Block> {
+fn blocks_with_z(billionths: Int, count: Size, sites: Int, unit: Int) -> List<BlockSum> {
   List.filled_by(count, i => {
     steps = if i == 0 { count - 1 } else { -1 }
-    Block { sites, sum: i128(billionths + steps * billion) * unit }
+    BlockSum { sites, sum: i128(billionths + steps * billion) * unit }
   })
 }
 

@@ -23,12 +23,12 @@ fn column_of(sites: [Waiting], group: Group) -> List<Frequency> {
   sites.map(site => site.frequencies[group])
 }
 
-type Block {
+type WideBlock {
   totals: List<Totals> = [],  // Each set's, once any sites have been added up.
   waiting: List<Waiting> = [],
 }
 
-fn Block.add_site(edit self, site: Waiting, sets: [Quartet]) {
+fn WideBlock.add_site(edit self, site: Waiting, sets: [Quartet]) {
   claim every key: Key {
     @sum(key, sets) == (old self).sum(key, sets) + site.share(key, sets)
   }
@@ -63,7 +63,7 @@ fn add_up_each(sites: [Waiting], sets: [Quartet]) -> List<Totals> {
   totals
 }
 
-fn Block.add_totals(edit self, more: [Totals]) {
+fn WideBlock.add_totals(edit self, more: [Totals]) {
   claim @waiting == old @waiting
   claim every key: Key {
     sum_in(@totals, key) == sum_in(old @totals, key) + sum_in(more, key)
@@ -73,7 +73,7 @@ fn Block.add_totals(edit self, more: [Totals]) {
   for set, totals in more { @totals[set].add(totals) }
 }
 
-fn Block.add(edit self, more: Block, sets: [Quartet]) {
+fn WideBlock.add(edit self, more: WideBlock, sets: [Quartet]) {
   claim every key: Key {
     @sum(key, sets) == (old self).sum(key, sets) + more.sum(key, sets)
   }
@@ -92,7 +92,7 @@ fn Block.add(edit self, more: Block, sets: [Quartet]) {
 }
 
 // This includes the sites that are still waiting.
-fn Block.totals_of(self, set: Size, sets: [Quartet]) -> Totals {
+fn WideBlock.totals_of(self, set: Size, sets: [Quartet]) -> Totals {
   claim every selection: Selection {
     every term: Term {
       result.of(selection).term(term) == @sum(Key { set, selection, term }, sets)
@@ -110,7 +110,7 @@ fn Block.totals_of(self, set: Size, sets: [Quartet]) -> Totals {
 }
 
 // What has been read. Every call has to be given the same plan.
-pub type WideGenome { pub readonly sites_read: Int = 0, blocks: Map<BlockId, Block> = Map() }
+pub type WideGenome { pub readonly sites_read: Int = 0, blocks: Map<BlockId, WideBlock> = Map() }
 
 pub spec fn WideGenome.figure(self, set: Size, figure: Figure, plan: Plan) -> Int {
   match figure {
@@ -137,7 +137,7 @@ pub fn WideGenome.add_site(edit self, site: Site, frequencies: [Frequency], plan
   for group, column in plan.columns { in_tree[group] = frequencies[column] }
 
   start = start_of_block(site.position, plan.block_size)
-  edit block = @blocks.get_or_insert(BlockId { chromosome: site.chromosome, start }, Block {})
+  edit block = @blocks.get_or_insert(BlockId { chromosome: site.chromosome, start }, WideBlock {})
   block.add_site(Waiting { frequencies: in_tree, is_damage_prone: site.is_damage_prone }, plan.sets)
   @sites_read += 1
 }
@@ -166,7 +166,7 @@ pub fn WideGenome.add(edit self, more: WideGenome, plan: Plan) {
       }
     }
 
-    @blocks.get_or_insert(id, Block {}).add(block, plan.sets)
+    @blocks.get_or_insert(id, WideBlock {}).add(block, plan.sets)
   }
 }
 

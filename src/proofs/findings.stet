@@ -121,8 +121,8 @@ proof fn opposite_sums_reverse_estimate(
 
   claim is_reverse_of(found, found_before)
 
-  prove every first: List<Block> {
-    every second: List<Block> {
+  prove every first: List<BlockSum> {
+    every second: List<BlockSum> {
       if are_sums_of(first, after, ids, selection, :ab_cd)
           and are_sums_of(second, before, ids, selection, :ab_cd)
           and estimate(first) is some(x)

@@ -1,11 +1,11 @@
 // Reversing the sign of every block's sum reverses f4 and Z, and changes nothing else.
 part of jackknife
 
-spec fn is_opposite(after: Block, before: Block) -> Bool {
+spec fn is_opposite(after: BlockSum, before: BlockSum) -> Bool {
   after.sites == before.sites and after.sum == -before.sum
 }
 
-pub spec fn are_opposite(after: [Block], before: [Block]) -> Bool {
+pub spec fn are_opposite(after: [BlockSum], before: [BlockSum]) -> Bool {
   after.size == before.size and every i in 0..before.size { is_opposite(after[i], before[i]) }
 }
 
@@ -32,7 +32,12 @@ proof fn mean_reverses(sum: Int, sites: Int) {
   claim is_negation(mean(-sum, sites), mean(sum, sites))
 }
 
-proof fn shift_stays(after: Block, before: Block, whole_after: Block, whole_before: Block) {
+proof fn shift_stays(
+  after: BlockSum,
+  before: BlockSum,
+  whole_after: BlockSum,
+  whole_before: BlockSum,
+) {
   require is_opposite(after, before), is_opposite(whole_after, whole_before)
   claim if shift_without(after, whole_after) returns x
       and shift_without(before, whole_before) returns y {
@@ -40,7 +45,12 @@ proof fn shift_stays(after: Block, before: Block, whole_after: Block, whole_befo
   }
 }
 
-proof fn spread_stays(after: [Block], before: [Block], whole_after: Block, whole_before: Block) {
+proof fn spread_stays(
+  after: [BlockSum],
+  before: [BlockSum],
+  whole_after: BlockSum,
+  whole_before: BlockSum,
+) {
   require are_opposite(after, before), before.size > 1, is_opposite(whole_after, whole_before)
   require every block in before { block.sites < whole_before.sites }
   claim if leave_each_out(after, whole_after) returns x
@@ -84,7 +94,7 @@ proof fn spread_stays(after: [Block], before: [Block], whole_after: Block, whole
   }
 }
 
-proof fn totals_reverse(after: [Block], before: [Block]) {
+proof fn totals_reverse(after: [BlockSum], before: [BlockSum]) {
   require are_opposite(after, before)
   claim after.sum(block => block.sites) == before.sum(block => block.sites)
   claim after.sum(block => block.sum) == -before.sum(block => block.sum)
@@ -94,7 +104,7 @@ proof fn totals_reverse(after: [Block], before: [Block]) {
   }
 }
 
-proof fn no_block_is_the_whole(blocks: [Block]) {
+proof fn no_block_is_the_whole(blocks: [BlockSum]) {
   require blocks.size > 1
   claim every block in blocks { block.sites < blocks.sum(each => each.sites) }
 }
@@ -107,18 +117,18 @@ proof fn z_reverses(x: Estimate, y: Estimate) {
   claim x.is_reverse_of(y)
 }
 
-pub proof fn reversing_the_sums_reverses_the_estimate(after: [Block], before: [Block]) {
+pub proof fn reversing_the_sums_reverses_the_estimate(after: [BlockSum], before: [BlockSum]) {
   require are_opposite(after, before)
   claim if estimate(after) is some(x) and estimate(before) is some(y) { x.is_reverse_of(y) }
 
   totals_reverse(after, before)
   if estimate(after) is some(x) and estimate(before) is some(y) {
-    whole_after = Block {
+    whole_after = BlockSum {
       sites: after.sum(block => block.sites),
       sum: after.sum(block => block.sum),
     }
 
-    whole_before = Block {
+    whole_before = BlockSum {
       sites: before.sum(block => block.sites),
       sum: before.sum(block => block.sum),
     }

@@ -21,7 +21,7 @@ spec fn sum_in(totals: [Totals], key: Key) -> Int {
   if key.set < totals.size { totals[key.set].of(key.selection).term(key.term) } else { 0 }
 }
 
-spec fn Block.sum(self, key: Key, sets: [Quartet]) -> Int {
+spec fn WideBlock.sum(self, key: Key, sets: [Quartet]) -> Int {
   sum_in(@totals, key) + @waiting.sum(site => site.share(key, sets))
 }
 

@@ -1,5 +1,5 @@
 // What a table adds up to for each set, whether it has four groups or more.
-part proofs/genomes
+part proofs/table_sums
 
 import ./blocks { BlockId, Genome, Tally }
 import ./findings { Findings }
@@ -12,9 +12,9 @@ import ./tree { are_different }
 import ./wide { WideGenome }
 
 // A table of four groups has just one set.
-pub type Genomes = four_columns(Genome) | wide(WideGenome)
+pub type TableSums = four_columns(Genome) | wide(WideGenome)
 
-pub spec fn Genomes.figure(self, set: Size, figure: Figure, plan: Plan) -> Int {
+pub spec fn TableSums.figure(self, set: Size, figure: Figure, plan: Plan) -> Int {
   require set < plan.sets.size
 
   match self {
@@ -23,7 +23,7 @@ pub spec fn Genomes.figure(self, set: Size, figure: Figure, plan: Plan) -> Int {
   }
 }
 
-pub spec fn Genomes.have_figures_of(self, text: [u8], plan: Plan) -> Bool {
+pub spec fn TableSums.have_figures_of(self, text: [u8], plan: Plan) -> Bool {
   every set in 0..plan.sets.size {
     every figure: Figure {
       @figure(set, figure, plan) == plain.figure_of(text, figure, plan.setup(set))
@@ -31,7 +31,7 @@ pub spec fn Genomes.have_figures_of(self, text: [u8], plan: Plan) -> Bool {
   }
 }
 
-pub fn Genomes.new(plan: Plan) -> Genomes {
+pub fn TableSums.new(plan: Plan) -> TableSums {
   claim every set in 0..plan.sets.size {
     every figure: Figure { result.figure(set, figure, plan) == 0 }
   }
@@ -39,7 +39,7 @@ pub fn Genomes.new(plan: Plan) -> Genomes {
   if plan.is_four_columns() { :four_columns(Genome {}) } else { :wide(WideGenome.new()) }
 }
 
-pub fn Genomes.add(edit self, more: Genomes, plan: Plan) {
+pub fn TableSums.add(edit self, more: TableSums, plan: Plan) {
   claim every set in 0..plan.sets.size {
     every figure: Figure {
       @figure(set, figure, plan)
@@ -57,7 +57,7 @@ pub fn Genomes.add(edit self, more: Genomes, plan: Plan) {
 }
 
 // `sites` is how many were read on those chromosomes.
-pub fn Genomes.leave_out(edit self, names: Names, sites: Int) {
+pub fn TableSums.leave_out(edit self, names: Names, sites: Int) {
   claim every plan: Plan {
     every set in 0..plan.sets.size { @have_lost(old self, names, sites, set, plan) }
   }
@@ -68,7 +68,7 @@ pub fn Genomes.leave_out(edit self, names: Names, sites: Int) {
   }
 }
 
-pub fn Genomes.sites_read(self) -> Int {
+pub fn TableSums.sites_read(self) -> Int {
   match self {
     :four_columns(genome) => genome.sites_read
     :wide(genome) => genome.sites_read
@@ -76,7 +76,7 @@ pub fn Genomes.sites_read(self) -> Int {
 }
 
 // These are the findings of a genome that has just this set's figures.
-pub spec fn Genomes.give(self, found: Findings, set: Size, plan: Plan) -> Bool {
+pub spec fn TableSums.give(self, found: Findings, set: Size, plan: Plan) -> Bool {
   require set < plan.sets.size
 
   any genome: Genome {
@@ -85,7 +85,7 @@ pub spec fn Genomes.give(self, found: Findings, set: Size, plan: Plan) -> Bool {
   }
 }
 
-pub fn Genomes.findings(self, set: Size, plan: Plan) -> Findings {
+pub fn TableSums.findings(self, set: Size, plan: Plan) -> Findings {
   require set < plan.sets.size
   claim @give(result, set, plan)
 
@@ -95,10 +95,10 @@ pub fn Genomes.findings(self, set: Size, plan: Plan) -> Findings {
   }
 }
 
-// Genomes that are still being read. Only a table of four groups can use the fast readers.
-pub type Counter = four_columns(Tally) | wide(WideGenome)
+// TableSums that are still being added up. Only a table of four groups can use the fast readers.
+pub type TableTally = four_columns(Tally) | wide(WideGenome)
 
-pub spec fn Counter.figure(self, set: Size, figure: Figure, plan: Plan) -> Int {
+pub spec fn TableTally.figure(self, set: Size, figure: Figure, plan: Plan) -> Int {
   require set < plan.sets.size
 
   match self {
@@ -107,11 +107,11 @@ pub spec fn Counter.figure(self, set: Size, figure: Figure, plan: Plan) -> Int {
   }
 }
 
-pub spec fn Counter.is_for(self, plan: Plan) -> Bool {
+pub spec fn TableTally.is_for(self, plan: Plan) -> Bool {
   if self is :four_columns(tally) { plan.is_four_columns() and tally.setup() == plan.setup(0) }
 }
 
-pub inline fn Counter.new(plan: Plan) -> Counter {
+pub inline fn TableTally.new(plan: Plan) -> TableTally {
   claim result.is_for(plan)
   claim every set in 0..plan.sets.size {
     every figure: Figure { result.figure(set, figure, plan) == 0 }
@@ -124,7 +124,7 @@ pub inline fn Counter.new(plan: Plan) -> Counter {
   }
 }
 
-pub fn Counter.add_line(edit self, line: [u8], plan: Plan) {
+pub fn TableTally.add_line(edit self, line: [u8], plan: Plan) {
   proved require @is_for(plan)
   claim @is_for(plan) and fails == plain.is_bad(line, plan.width)
   claim if succeeds {
@@ -146,7 +146,7 @@ pub fn Counter.add_line(edit self, line: [u8], plan: Plan) {
   }
 }
 
-pub fn Counter.finish(edit self) -> Genomes {
+pub fn TableTally.finish(edit self) -> TableSums {
   match edit self {
     :four_columns(tally) => :four_columns(tally.finish())
     :wide(genome) => :wide(replace(edit genome, WideGenome.new()))

@@ -1,7 +1,7 @@
-// Leaving chromosomes out of the genomes gives the figures of the table without their lines.
-part of genomes
+// Leaving chromosomes out of the sums gives the figures of the table without their lines.
+part of table_sums
 
-spec fn Genomes.block_ids(self) -> List<BlockId> {
+spec fn TableSums.block_ids(self) -> List<BlockId> {
   match self {
     :four_columns(genome) => genome.blocks.keys()
     :wide(genome) => genome.block_ids()
@@ -9,7 +9,7 @@ spec fn Genomes.block_ids(self) -> List<BlockId> {
 }
 
 // The sites that are used are those of these blocks.
-spec fn Genomes.are_within(self, ids: [BlockId], set: Size, plan: Plan) -> Bool {
+spec fn TableSums.are_within(self, ids: [BlockId], set: Size, plan: Plan) -> Bool {
   require set < plan.sets.size
 
   every selection: Selection {
@@ -18,33 +18,33 @@ spec fn Genomes.are_within(self, ids: [BlockId], set: Size, plan: Plan) -> Bool 
   }
 }
 
-proof fn used_sites_are_in_blocks(genomes: Genomes, set: Size, plan: Plan) {
+proof fn used_sites_are_in_blocks(sums: TableSums, set: Size, plan: Plan) {
   require set < plan.sets.size
-  claim genomes.are_within(genomes.block_ids(), set, plan)
+  claim sums.are_within(sums.block_ids(), set, plan)
 }
 
 proof fn same_blocks_give_same_count(
-  genomes: Genomes,
+  sums: TableSums,
   text: [u8],
   ids: [BlockId],
   selection: Selection,
   set: Size,
   plan: Plan,
 ) {
-  require set < plan.sets.size, genomes.are_within(ids, set, plan)
+  require set < plan.sets.size, sums.are_within(ids, set, plan)
   require every id in ids {
     figure: Figure = :in_block(id, selection, :sites)
-    genomes.figure(set, figure, plan) == plain.figure_of(text, figure, plan.setup(set))
+    sums.figure(set, figure, plan) == plain.figure_of(text, figure, plan.setup(set))
   }
 
-  claim genomes.figure(set, :sites_used(selection), plan)
+  claim sums.figure(set, :sites_used(selection), plan)
     == skips.used_in(text, ids, selection, plan.setup(set))
 }
 
 // They've lost those chromosomes' blocks, and this many sites, since they were `before`.
-pub spec fn Genomes.have_lost(
+pub spec fn TableSums.have_lost(
   self,
-  before: Genomes,
+  before: TableSums,
   names: Names,
   sites: Int,
   set: Size,
@@ -63,8 +63,8 @@ pub spec fn Genomes.have_lost(
 }
 
 pub proof fn losing_blocks_is_deleting_lines(
-  after: Genomes,
-  before: Genomes,
+  after: TableSums,
+  before: TableSums,
   rest: [u8],
   text: [u8],
   names: Names,
