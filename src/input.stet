@@ -3,16 +3,12 @@ import cores
 import io
 import ./batches { Adder, Batch, Part }
 import ./blocks { BlockSize }
-import ./census { Census }
-import ./table_sums { TableSums, losing_blocks_is_deleting_lines }
-import ./plain { Figure, first_bad_line, is_whole_lines, newlines_in }
+import ./plain { is_whole_lines }
 import ./plan { Plan }
-import ./rows { Header, Problem }
-import ./skips { Names, Skipped }
+import ./reading { JoinedParts, Reading }
+import ./rows { BadLine, Header }
+import ./skips { Names }
 import ./tree { Family }
-
-// Lines are counted from 1.
-pub data BadLine { line: Int, problem: Problem }
 
 pub data Sizes {
   // The part of a file that one core reads by itself, and how much of that it reads at once.
@@ -25,16 +21,16 @@ pub data Sizes {
 // Reads the file, or else standard input, and adds up its lines on all cores. The sums are exact,
 // so it doesn't matter how the lines are divided among them.
 //
-// The chromosomes in `skip` are read and checked like any others, and then taken out of the total.
+// The chromosomes in `skip` are read and checked like any others, and then taken out of the sums.
 pub fn read_table(
   path: Path?,
   family: Family,
   block_size: BlockSize,
   skip: Names,
   sizes: Sizes = Sizes {},
-) -> (TableSums, Plan, List<Skipped>) {
+) -> Reading {
   claim if succeeds {
-    result.1.block_size == block_size and result.1.sets == family.sets()
+    result.plan.block_size == block_size and result.plan.sets == family.sets()
   }
 
   file = if path is some(name) { io.open(name) } else { io.open_stdin() }
@@ -42,105 +38,28 @@ pub fn read_table(
   (header, header_line) = read_header(edit reader, family.groups)
   plan = Plan.new(family, header, block_size, takes_census: not skip.is_empty())
   job = Job { plan, sizes }
-  start = Total.new(header_line, plan)
-  total = if file is some(opened) and reader.size() is some(end) {
+  start = JoinedParts.new(header_line, plan)
+  joined = if file is some(opened) and reader.size() is some(end) {
     job.add_file(opened, Span { at: reader.position(), end }, start)
   } else {
     unused = reader.buffered()
     job.add_stream(file, Stream { at: reader.position() + unused.size, unused }, start)
   }
 
-  (sums, skipped) = total.without(skip)
-  (sums, plan, skipped)
+  joined.without(skip)
 }
 
 type Job { plan: Plan, sizes: Sizes }
 
-// What the parts add up to so far. `text` is all of their lines.
-type Total {
-  sums: TableSums,
-  census: Census = Census.new(),
-  header_line: Int,
-  lines: Int = 0,
-  text: ProofOnly<List<u8>> = proof_only([]),
-  plan: Plan,
-}
-  claim is_whole_lines(@text)
-    and first_bad_line(@text, @plan.width) is none
-    and @lines == newlines_in(@text)
-  claim @sums.have_figures_of(@text, @plan)
-  claim if @plan.takes_census { @census.is_of(@text) }
-
-fn Total.new(header_line: Int, plan: Plan) -> Total {
-  Total { sums: TableSums.new(plan), header_line, plan }
-}
-
-// The plan is tested on each call, since a proof can't follow it through the fold.
-fn Total.add(edit self, take part: Part) {
-  require part.plan == @plan
-  spec text = old @text + old part.text
-  claim match first_bad_line(text, @plan.width) {
-    some(bad) => fails BadLine(found) and found.line == @header_line + bad + 1
-    none => succeeds and @text == text
-  }
-
-  proof plain.lines_add_up(@text, part.text, @plan.width)
-  proof census.sites_add_up(@text, part.text)
-  lines = @lines + part.lines
-  if part.problem is some(problem) { fail BadLine { line: @header_line + lines, problem } }
-  @sums.add(part.sums, @plan)
-  @census.add(part.census)
-  (@lines, @text) = (lines, proof_only(text))
-}
-
-fn Total.without(take self, names: Names) -> (TableSums, List<Skipped>) {
-  require names.is_empty() or @plan.takes_census
-  spec text = old @text
-  spec plan = old @plan
-  spec before = old @sums
-
-  // What's left is what the table would add up to with those chromosomes' lines deleted.
-  claim every rest: List<u8> {
-    if skips.is_without(rest, text, names) { result.0.have_figures_of(rest, plan) }
-  }
-
-  claim result.1.map(each => each.chromosome) == names.keys()
-  claim every each in result.1 { each.sites == plain.sites_on(text, each.chromosome) }
-
-  // No site is lost, or counted twice.
-  claim every set in 0..plan.sets.size {
-    result.0.sites_read() + result.1.sum(each => each.sites)
-      == plain.figure_of(text, :sites_read, plan.setup(set))
-  }
-
-  skipped =
-    names.keys().map(chromosome => Skipped { chromosome, sites: @census.sites_on(chromosome) })
-  var sums = @sums
-  sums.leave_out(names, skipped.sum(each => each.sites))
-  prove every rest: List<u8> {
-    every set in 0..plan.sets.size {
-      if skips.is_without(rest, text, names) {
-        every figure: Figure {
-          sums.figure(set, figure, plan) == plain.figure_of(rest, figure, plan.setup(set))
-        }
-      }
-    }
-  } by {
-    losing_blocks_is_deleting_lines(sums, before, rest, text, names, set, plan)
-  }
-
-  (sums, skipped)
-}
-
 // Each core copies its own pieces out of the file, through one batch that stays in its cache.
-fn Job.add_file(self, file: io.File, body: Span, start: Total) -> Total {
+fn Job.add_file(self, file: io.File, body: Span, start: JoinedParts) -> JoinedParts {
   cores.fold_stream(
     body,
     (edit rest) => rest.next_piece(file, @sizes.piece_bytes),
     :in_order,
     start,
     piece => @add_piece(file, piece),
-    Total.add,
+    JoinedParts.add,
   ).0
 }
 
@@ -242,14 +161,14 @@ fn Span.next_piece(edit self, file: io.File, piece_bytes: Size) -> Span? {
 }
 
 // A pipe has to be read in order, so the cores take turns, and each adds up what it has read.
-fn Job.add_stream(self, file: io.File?, take stream: Stream, start: Total) -> Total {
+fn Job.add_stream(self, file: io.File?, take stream: Stream, start: JoinedParts) -> JoinedParts {
   cores.fold_stream(
     stream,
     (edit rest) => rest.next_batch(file, @sizes.pipe_batch_bytes),
     :in_order,
     start,
     ((batch, size)) => @add_batch(batch, size),
-    Total.add,
+    JoinedParts.add,
   ).0
 }
 

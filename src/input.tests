@@ -2,6 +2,7 @@ import sim
 import system { FakeDisk, FakeStdin }
 import ./blocks { BlockId, Genome }
 import ./sample_lines { any_line, ordinary_frequency, used_blocks }
+import ./skips { Skipped }
 import ./sums { Frequency, Sums, Totals, missing }
 
 with Fs, Disk, FileInfo, FileControl = FakeDisk.new()
@@ -27,14 +28,14 @@ fn read_without(
   block_size: BlockSize,
   sizes: Sizes,
 ) -> (Genome, List<Skipped>) {
-  (found, plan, skipped) = read_table(
+  Reading { sums, plan, skipped } = read_table(
     path,
     tree.parse("((A,B),(C,D))") catch _ { panic("it's a tree") },
     block_size,
     skip,
     sizes,
   )
-  match found {
+  match sums {
     :four_columns(genome) => (genome, skipped)
     :wide(genome) => (genome.genome_of(0, plan), skipped)
   }

@@ -5,6 +5,7 @@ import system
 import ./blocks { BlockSize }
 import ./input
 import ./report { report }
+import ./rows { BadLine }
 import ./skips
 import ./survey { survey }
 import ./tree
@@ -49,20 +50,17 @@ fn main() -> u8 {
   // The report is about the table that was read, and names the tree and blocks that it was read
   // for, and the chromosomes that were left out.
   claim before report(findings, named_tree, named_size, listed) {
-    any input.read_table(_, family, used_size, _, _) returned (sums, plan, skipped) {
-      identical(findings, sums.findings(0, plan))
-        and named_tree == family.tree_of(plan.sets[0])
+    any input.read_table(_, family, used_size, _, _) returned reading {
+      identical(findings, reading.sums.findings(0, reading.plan))
+        and named_tree == family.tree_of(reading.plan.sets[0])
         and named_size == used_size
-        and listed == skipped
+        and listed == reading.skipped
     }
   }
 
-  claim before survey(surveyed, its_plan, named_family, listed) {
-    any input.read_table(_, family, _, _, _) returned (sums, plan, skipped) {
-      identical(surveyed, sums)
-        and its_plan == plan
-        and named_family == family
-        and listed == skipped
+  claim before survey(surveyed, named_family) {
+    any input.read_table(_, family, _, _, _) returned reading {
+      identical(surveyed, reading) and named_family == family
     }
   }
 
@@ -89,17 +87,18 @@ fn main() -> u8 {
     )
 
   path = options.file?.path()
-  (sums, plan, skipped) = input.read_table(path, family, options.block_size, skip) catch e {
+  reading = input.read_table(path, family, options.block_size, skip) catch e {
     return match e {
-      input.BadLine(bad) => report_error(bad_data, "line {bad.line}: {bad.problem.message()}")
+      BadLine(bad) => report_error(bad_data, "line {bad.line}: {bad.problem.message()}")
       io.Error(reason) => report_error(cannot_start, "{reason}")
     }
   }
 
   text = if family.groups.size == 4 {
-    report(sums.findings(0, plan), family.tree_of(plan.sets[0]), options.block_size, skipped)
+    proposed = family.tree_of(reading.plan.sets[0])
+    report(reading.sums.findings(0, reading.plan), proposed, options.block_size, reading.skipped)
   } else {
-    survey(sums, plan, family, skipped)
+    survey(reading, family)
   }
 
   io.write_stdout(text) catch e {

@@ -50,6 +50,9 @@ pub fn Problem.message(self) -> Text {
   }
 }
 
+// Lines are counted from 1.
+pub data BadLine { line: Int, problem: Problem }
+
 pub fn is_blank_or_comment(line: [u8]) -> Bool {
   claim result == plain.is_ignored(line)
 

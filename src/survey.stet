@@ -5,11 +5,12 @@ import ./table_sums { TableSums }
 import ./jackknife { Estimate }
 import ./plan { Plan }
 import ./printing { f4_text, reading_text, table_text, z_text }
-import ./skips { Skipped }
+import ./reading { Reading }
 import ./tree { Family, Quartet, Tree }
 import ./verdict { Cutoff, cutoff_for, fit, is_firmly_rejected, might_be_true }
 
-pub fn survey(sums: TableSums, plan: Plan, family: Family, skipped: [Skipped]) -> Text {
+pub fn survey(reading: Reading, family: Family) -> Text {
+  Reading { sums, plan, skipped } = reading
   cutoff = cutoff_for(family.groups.size)
   rows = test_each_set(sums, plan, family, cutoff)
   mixed = mixed_sets(rows, plan.sets)

@@ -62,7 +62,7 @@ pub spec fn TableSums.have_lost(
     }
 }
 
-pub proof fn losing_blocks_is_deleting_lines(
+proof fn set_loses_its_lines(
   after: TableSums,
   before: TableSums,
   rest: [u8],
@@ -104,5 +104,34 @@ pub proof fn losing_blocks_is_deleting_lines(
     same_blocks_give_same_count(before, text, ids, selection, set, plan)
     same_blocks_give_same_count(after, rest, ids, selection, set, plan)
     skips.kept_sites_stay_in_their_blocks(rest, text, names, ids, selection, setup)
+  }
+}
+
+pub proof fn losing_blocks_is_deleting_lines(
+  after: TableSums,
+  before: TableSums,
+  text: [u8],
+  names: Names,
+  plan: Plan,
+) {
+  spec sites = names.keys().sum(name => plain.sites_on(text, name))
+
+  require before.have_figures_of(text, plan), plain.first_bad_line(text, plan.width) is none
+  require every set in 0..plan.sets.size { after.have_lost(before, names, sites, set, plan) }
+
+  claim every rest: List<u8> {
+    if skips.is_without(rest, text, names) { after.have_figures_of(rest, plan) }
+  }
+
+  prove every rest: List<u8> {
+    every set in 0..plan.sets.size {
+      if skips.is_without(rest, text, names) {
+        every figure: Figure {
+          after.figure(set, figure, plan) == plain.figure_of(rest, figure, plan.setup(set))
+        }
+      }
+    }
+  } by {
+    set_loses_its_lines(after, before, rest, text, names, set, plan)
   }
 }
