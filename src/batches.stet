@@ -10,6 +10,14 @@ import ./rows { Problem }
 import ./sums { Frequency }
 import ./tiles { TileReader, margin, padded_tile_bytes }
 
+pub data Sizes {
+  // The part of a file that one core reads by itself, and how much of that it reads at once.
+  piece_bytes: Size = 4 << 20,
+  file_batch_bytes: Size = 96 << 10,
+  // `cat` writes this much at once. Reading less than that at a time takes 15% longer.
+  pipe_batch_bytes: Size = 128 << 10,
+}
+
 // Text that's read straight into place, with the padding around it that tiles need.
 pub type Batch {
   bytes: List<u8>,

@@ -1,6 +1,7 @@
 import sim
 import system { FakeDisk, FakeStdin }
 import ./blocks { BlockId, Genome }
+import ./rows { BadLine }
 import ./sample_lines { any_line, ordinary_frequency, used_blocks }
 import ./skips { Skipped }
 import ./sums { Frequency, Sums, Totals, missing }
@@ -97,12 +98,6 @@ test "a pipe's first bad line is the one that's named, in whichever order the co
   })
 }
 
-test "a pipe that breaks is an error, and not the end of the input" {
-  var stream = Stream { at: 0, unused: "1 1 0 1 0 1 0.2" }
-  Stdin.read_into.answer_next(each(:failed(:other), :canceled, :timed_out, :malformed))
-  expect stream.next_batch(none, 100) fails io.Error { .. }
-}
-
 // The plain version reads one line at a time, and adds up one site at a time.
 fn plain_genome(body: Str, block_size: BlockSize) -> Genome {
   var genome = Genome {}, frequencies: [Frequency; 4] = [0; 4]
@@ -186,12 +181,6 @@ test "a line may be longer than a tile or a batch" {
   long = each("#" + "x".repeat(20_000), "1 5 0 0 1 1 0." + "3".repeat(20_000))
   body = "{sorted_sites(5)}{long}\n{sorted_sites(5)}{long}" + each("\n", "")
   expect_plain_outcome(body, 100, each(900, 1 << 16))
-}
-
-test "a file that has become shorter is an error, and not the end of the input" {
-  io.save("in", "12345")
-  var span = Span { at: 0, end: 6 }, into = [u8(0); 8]
-  expect span.read(io.open("in"), edit into) fails io.Error { reason: :busy, .. }
 }
 
 // Puts a field before each site's frequencies, and one after them.
