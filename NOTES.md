@@ -18,6 +18,7 @@
 - A block only counts in a test if it has a site that the test uses.
 - If every block gives exactly the same f4, there's no spread to judge it by. Z is then NA and the tree isn't judged, unless f4 is zero, which has a Z of 0.
 - Z is judged before it's rounded for printing, so a Z of 2.996 is shown as 3.00 and still fits.
+- A survey's cutoff is printed with one decimal place, as in `4.0`.
 - A bad line's number counts every line of the input, including those on skipped chromosomes.
 - A last line with no newline is refused for that, whatever it holds, and a carriage return alone doesn't end a line. Empty input is refused for having no header.
 - A header that both lacks one of the tree's groups and repeats another is refused for the one that it lacks.
